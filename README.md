@@ -1,0 +1,3 @@
+# bendseq
+
+Works out the flat length of a sheet metal part.
