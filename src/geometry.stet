@@ -1,0 +1,114 @@
+// Distances between solid polygons.
+import vectors { Vec2 }
+
+pub type Point = Vec2<F64>
+
+pub fn point(x: F64, y: F64) -> Point { vectors.vec2(x, y) }
+
+pub data Edge { from: Point, to: Point }
+
+fn Edge.squared_distance(self, to: Point) -> F64 {
+  along = @to - @from
+  offset = to - @from
+  projected = offset.dot(along)
+  if projected <= 0.0 { return offset.length_squared() }
+  if projected >= along.length_squared() { return (to - @to).length_squared() }
+  (offset - along * (projected / along.length_squared())).length_squared()
+}
+
+// Whether the other edge has an end on each side of the line through this one.
+fn Edge.splits(self, other: Edge) -> Bool {
+  along = @to - @from
+  along.cross(other.from - @from) * along.cross(other.to - @from) < 0.0
+}
+
+fn Edge.crosses(self, other: Edge) -> Bool {
+  // For edges on one line, rounding decides the sides, so see first that their ranges meet.
+  low = @from.min(@to).max(other.from.min(other.to))
+  high = @from.max(@to).min(other.from.max(other.to))
+  low.x <= high.x and low.y <= high.y and @splits(other) and other.splits(self)
+}
+
+// A filled shape, whose last corner joins its first. With two corners it's just a line segment.
+pub data Polygon { corners: List<Point> }
+
+// The edge from the corner at `index` to the next.
+pub fn Polygon.edge(self, index: Int) -> Edge {
+  next = if index + 1 == @corners.size { 0 } else { index + 1 }
+  Edge { from: @corners[index], to: @corners[next] }
+}
+
+// Counts the edges to the right of the point. A point on an edge may go either way.
+fn Polygon.contains(self, inner: Point) -> Bool {
+  if @corners.size < 3 { return false }
+  var is_inside = false
+  for index in 0..@corners.size {
+    Edge { from, to } = @edge(index)
+    if (from.y > inner.y) == (to.y > inner.y) { continue }
+    crossing_x = from.x + (inner.y - from.y) / (to.y - from.y) * (to.x - from.x)
+    if crossing_x > inner.x { is_inside = not is_inside }
+  }
+
+  is_inside
+}
+
+// This is 0 for a point inside.
+pub fn Polygon.distance(self, to: Point) -> F64 {
+  if @contains(to) { return 0.0 }
+  var least = F64.infinity()
+  for index in 0..@corners.size { least = min(least, @edge(index).squared_distance(to)) }
+  least.sqrt()
+}
+
+// The least distance between two polygons, which is 0 if they overlap.
+pub fn Polygon.gap(self, other: Polygon) -> F64 {
+  if @contains(other.corners[0]) or other.contains(@corners[0]) { return 0.0 }
+  var least = F64.infinity()
+  for index in 0..@corners.size {
+    ours = @edge(index)
+    for other_index in 0..other.corners.size {
+      theirs = other.edge(other_index)
+      if ours.crosses(theirs) { return 0.0 }
+
+      // Edges that don't cross are nearest at a corner, and each corner starts one edge.
+      least =
+        min(least, min(ours.squared_distance(theirs.from), theirs.squared_distance(ours.from)))
+    }
+  }
+
+  least.sqrt()
+}
+
+// This is positive if the corners run counterclockwise.
+pub fn Polygon.signed_area(self) -> F64 {
+  var doubled = 0.0
+  for index in 0..@corners.size {
+    Edge { from, to } = @edge(index)
+    doubled += from.cross(to)
+  }
+
+  doubled / 2.0
+}
+
+pub fn Polygon.crosses_itself(self) -> Bool {
+  for index in 0..@corners.size {
+    for earlier in 0..index {
+      if @edge(index).crosses(@edge(earlier)) { return true }
+    }
+  }
+
+  false
+}
+
+pub data Circle { center: Point, radius: F64 }
+
+// A circle with the whole polygon inside it.
+pub fn Polygon.bounds(self) -> Circle {
+  var low = @corners[0], high = @corners[0]
+  for corner in @corners {
+    low = low.min(corner)
+    high = high.max(corner)
+  }
+
+  Circle { center: low.mix(high, 0.5), radius: (high - low).length() / 2.0 }
+}
