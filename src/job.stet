@@ -1,17 +1,30 @@
 // The file that the operator writes.
 import json { Json }
+import ./machine { Drawing, Machine }
 import ./part { Part }
 
-pub data Job { part: Part }
+data JobFile { part: Part, machine: Drawing }
 
-Job is Json
+JobFile is Json
+
+pub data Job { part: Part, machine: Machine }
 
 // Says what's wrong with a job file, and where.
 pub data BadJob { message: Text }
 
-// A misspelled name is refused, since skipping it could leave an obstacle out.
 pub fn parse(source: [u8]) -> Job {
-  json.decode_strict<Job>(source, accepts_non_finite: false) catch e {
+  // A misspelled name is refused, since skipping it could leave an obstacle out.
+  file = json.decode_strict<JobFile>(source, accepts_non_finite: false) catch e {
     fail BadJob { message: "{e}" }
   }
+
+  press = Machine(file.machine) catch e {
+    fail BadJob { message: "\"machine.{e.field}\": {e.flaw.message}" }
+  }
+
+  if press.open_height < file.part.thickness {
+    fail BadJob { message: `"machine.open_height": must be at least the sheet's thickness` }
+  }
+
+  Job { part: file.part, machine: press }
 }

@@ -43,6 +43,18 @@ test "a mistake in the part is refused with its place" with scenarios {
   })
 }
 
+test "a mistake in the machine is refused with its place" with scenarios {
+  with_tool(() => {
+    expect run_job(channel.replace("[0, -12]", "[1, -12]"))
+      == refusal(`"machine.die": needs a groove whose corners mirror each other about x = 0`)
+    expect run_job(channel.replace(`"open_height": 10`, `"open_height": 1`))
+      == refusal(`"machine.open_height": must be at least the sheet's thickness`)
+    expect run_job(channel.replace("[5, 120]", "[5, 1e9]"))
+      == refusal(`"machine.punch[2][1]": must be from -100000 to 100000 mm`)
+    expect run_job(channel.replace("on_ram", "onram")).exit_code == 2
+  })
+}
+
 test "a missing file is refused, and there's help" with scenarios {
   with_tool(() => {
     expect run_command("x") == refusal(`"x": no such file or folder`)

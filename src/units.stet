@@ -5,3 +5,5 @@
 pub const max_length = 100_000.0
 
 pub type Length = F64 where 0.0 <= it <= max_length, "must be from 0 to 100000 mm"
+
+pub type Coordinate = F64 where -max_length <= it <= max_length, "must be from -100000 to 100000 mm"

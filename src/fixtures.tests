@@ -1,0 +1,30 @@
+// Tools and parts that several modules' tests share.
+import ./machine { Drawing, FrameDrawing, Machine, Outline }
+
+// A blade 10 mm thick, with a 53° point.
+pub const straight_punch: Outline = [
+  (0.0, 0.0),
+  (5.0, 10.0),
+  (5.0, 120.0),
+  (-5.0, 120.0),
+  (-5.0, 10.0),
+]
+
+// A block 30 mm wide and 60 mm tall, with a 67° groove that's 16 mm wide.
+pub const vee_die: Outline = [
+  (-15.0, 0.0),
+  (-8.0, 0.0),
+  (0.0, -12.0),
+  (8.0, 0.0),
+  (15.0, 0.0),
+  (15.0, -60.0),
+  (-15.0, -60.0),
+]
+
+pub fn press(
+  punch: Outline = straight_punch,
+  die: Outline = vee_die,
+  frame: [FrameDrawing] = [],
+) -> Machine {
+  Machine(Drawing { open_height: 10.0, punch, die, frame })
+}
