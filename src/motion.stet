@@ -1,0 +1,113 @@
+// How the sheet and the punch move during one stroke.
+//
+// The sheet lies across the die's groove, and wraps around the punch's tip at the bend's inside
+// radius. Its two legs rise equally and slide over the groove's shoulders, so the bend sinks as it
+// closes. The part of the bend's allowance that isn't wrapped yet is still straight.
+import ./geometry { Point, point }
+import ./machine { Machine }
+import ./part { Bend, Part }
+
+pub type Phase = descent | bending | retreat
+
+// Time runs from 0 to this, with one unit for each phase.
+pub const duration = 3.0
+
+// The time at which the bend is finished.
+pub const bottom = 2.0
+
+pub data Motion {
+  thickness: F64,
+  radius: F64,
+  neutral_radius: F64,
+  final_tilt: F64,
+  open_height: F64,
+  groove: List<Point>,
+}
+
+pub fn Motion.new(part: Part, bend: Bend, press: Machine) -> Motion {
+  Motion {
+    thickness: part.thickness,
+    radius: bend.radius,
+    neutral_radius: part.neutral_radius(bend),
+    final_tilt: bend.angle.to_radians() / 2.0,
+    open_height: press.open_height,
+    groove: press.groove,
+  }
+}
+
+pub data Pose {
+  phase: Phase,
+  tilt: F64,          // How many radians each leg has risen, which is half the bend so far.
+  along: Point,       // The direction of the back leg.
+  slack: F64,         // How much of the allowance is still straight, on each side.
+  center: Point,      // The center of the bend's arc.
+  punch_height: F64,  // Where the punch's tip is.
+  sunk: F64,          // How far the center has come down.
+  slid: F64,          // How far the punch has traveled apart from the center.
+}
+
+pub fn Motion.outer_radius(self) -> F64 { @radius + @thickness }
+
+pub fn Motion.pose(self, time: F64) -> Pose {
+  phase: Phase = if time < 1.0 { :descent } else if time <= bottom { :bending } else { :retreat }
+  tilt = @final_tilt * (time - 1.0).clamp(0.0, 1.0)
+  along = point(tilt.cos(), tilt.sin())
+  center = point(0.0, @rest_height(along))
+  inside = center.y - @radius
+  descent = @open_height - @thickness
+  (lift, slid) = match phase {
+    :descent => (descent * (1.0 - time), descent * time)
+    :bending => (0.0, descent)
+    :retreat => {
+      risen = (@open_height - inside) * (time - bottom)
+      (risen, descent + risen)
+    }
+  }
+
+  Pose {
+    phase,
+    tilt,
+    along,
+    slack: (@final_tilt - tilt) * @neutral_radius,
+    center,
+    punch_height: inside + lift,
+    sunk: @outer_radius() - center.y,
+    slid,
+  }
+}
+
+// The height of the arc's center when the sheet rests on the groove. It never rises with the tilt.
+fn Motion.rest_height(self, along: Point) -> F64 {
+  var height = -F64.infinity()
+  for corner in @groove { height = max(height, @height_on(corner, along)) }
+  height
+}
+
+// The height of the arc's center when the sheet's underside passes through this corner.
+fn Motion.height_on(self, corner: Point, along: Point) -> F64 {
+  outer = @outer_radius()
+  if @is_under_leg(corner, along) { return corner.y + (outer - corner.x * along.y) / along.x }
+  corner.y + ((outer - corner.x) * (outer + corner.x)).sqrt()
+}
+
+fn Motion.is_under_leg(self, corner: Point, along: Point) -> Bool {
+  corner.x >= @outer_radius() * along.y
+}
+
+// Once the sheet rests on its arc, it can't sink, and the die no longer lifts its legs.
+pub fn Motion.rests_on_legs(self, pose: Pose, tolerance: F64) -> Bool {
+  @groove.any(
+    corner => @is_under_leg(corner, pose.along)
+      and @height_on(corner, pose.along) >= pose.center.y - tolerance
+  )
+}
+
+// Places a point of the sheet that's behind the bend. Its x is measured along the leg from the end
+// of the bend's allowance, and its y from the leg's underside.
+pub fn Motion.place(self, pose: Pose, local: Point) -> Point {
+  pose.center + point(local.x + pose.slack, local.y - @outer_radius()).rotate(pose.along)
+}
+
+// The farthest that a point within `reach` of the local origin can move around the arc's center,
+// for each radian of tilt. It turns about the neutral layer, where that leaves the arc.
+pub fn Motion.swing(self, reach: F64) -> F64 { reach + @final_tilt * @neutral_radius + @thickness }
