@@ -1,5 +1,7 @@
 // Tools and parts that several modules' tests share.
 import ./machine { Drawing, FrameDrawing, Machine, Outline }
+import ./part { Bend, Part }
+import ./units { Length }
 
 // A blade 10 mm thick, with a 53° point.
 pub const straight_punch: Outline = [
@@ -27,4 +29,13 @@ pub fn press(
   frame: [FrameDrawing] = [],
 ) -> Machine {
   Machine(Drawing { open_height: 10.0, punch, die, frame })
+}
+
+// A part that's 2 mm thick, with 2 mm radii. A negative angle is a bend down.
+pub fn folded(straights: [F64], angles: [F64]) -> Part {
+  bends = angles.map(angle => {
+    Bend { angle: angle.abs(), radius: 2.0, direction: if angle > 0.0 { :up } else { :down } }
+  })
+
+  Part { thickness: 2.0, k_factor: 0.5, straights: straights.map(length => Length(length)), bends }
 }

@@ -13,6 +13,12 @@ pub type Angle = F64 where 0.0 < it <= 179.0, "must be over 0 and at most 179 de
 // `up` folds toward the sheet's top face, and `down` toward its bottom face.
 pub type Direction = up | down
 
+pub type End = a | b
+
+pub fn End.other(self) -> End {
+  if self is :a { :b } else { :a }
+}
+
 pub data Bend { angle: Angle, radius: Length, direction: Direction }
 
 // The cross section runs from end A to end B. Bend i lies between straights i and i + 1.
