@@ -39,3 +39,8 @@ pub fn folded(straights: [F64], angles: [F64]) -> Part {
 
   Part { thickness: 2.0, k_factor: 0.5, straights: straights.map(length => Length(length)), bends }
 }
+
+pub fn block(name: Str, left: F64, bottom: F64, right: F64, top: F64) -> FrameDrawing {
+  outline: Outline = [(left, bottom), (right, bottom), (right, top), (left, top)]
+  FrameDrawing { name, on_ram: false, outline }
+}

@@ -1,0 +1,123 @@
+import ./fixtures { block, folded, press }
+import ./machine { FrameDrawing, Machine, Outline }
+import ./part { Bend, Part }
+
+// Checks the last bend, with all the others made.
+fn last_stroke(part: Part, machine: Machine = press(), back: End = :a) -> Obstruction? {
+  bend = part.bends.size - 1
+  obstruction(Job { part, machine }, List.filled_by(bend + 1, at => at < bend), Setup {
+    bend,
+    back,
+  })
+}
+
+fn collision(found: Obstruction?) -> Cause? {
+  if found?.severity == :collision { found?.cause } else { none }
+}
+
+const angle_iron: Part = folded([100.0, 30.0], [90.0])
+
+test "touching the punch's tip and the die's shoulders is no obstruction" {
+  expect last_stroke(folded([30.0, 30.0], [each(1.0, 45.0, 90.0, -90.0, 110.0)])) is none
+}
+
+test "tools may fit the finished bend exactly, even beside an earlier flap" {
+  punch: Outline = [(0.0, 0.0), (30.0, 30.0), (-30.0, 30.0)]
+  die: Outline = [(-9.0, 0.0), (-8.0, 0.0), (0.0, -8.0), (8.0, 0.0), (9.0, 0.0), (0.0, -40.0)]
+  var zed = folded([5.0, 25.0, 30.0], [-90.0, 90.0])
+  zed.bends[1].radius = 0.0
+  expect last_stroke(zed, press(punch, die)) is none
+
+  // Any further, and the sheet is squeezed.
+  zed.bends[1].angle = 91.0
+  expect collision(last_stroke(zed, press(die: die))) == :meets(:bend(1), :die)
+  expect collision(last_stroke(zed, press(punch))) is some(:meets(_, :punch))
+}
+
+test "a blunt punch only matters as far as the legs reach" {
+  punch: Outline = [(0.0, 0.0), (60.0, 58.0), (-60.0, 58.0)]
+  expect last_stroke(folded([20.0, 20.0], [90.0]), press(punch)) is none
+  expect collision(last_stroke(folded([20.0, 60.0], [90.0]), press(punch)))
+    == :meets(:straight(1), :punch)
+}
+
+test "a leg has to stay on its shoulder to the end of the stroke" {
+  // It needs 8√2 - 4 = 7.314 mm at the end, and only 5.644 mm at the start.
+  expect last_stroke(folded([30.0, 7.35], [90.0])) is none
+  expect last_stroke(folded([30.0, 7.314], [90.0]))?.severity == :too_close
+  expect collision(last_stroke(folded([30.0, 7.28], [90.0]))) == :slips(:b)
+  expect collision(last_stroke(folded([30.0, 7.0, 30.0], [90.0, 90.0]))) == :slips(:a)
+}
+
+test "a radius can be too large for the groove" {
+  var part = angle_iron
+  part.bends[0].radius = 12.0
+  expect collision(last_stroke(part)) == :rests_on_arc
+}
+
+test "a rounded shoulder carries the leg" {
+  die: Outline = [
+    (-15.0, 0.0),
+    (-10.0, 0.0),
+    (-8.5, -0.3),
+    (-7.5, -1.2),
+    (0.0, -12.0),
+    (7.5, -1.2),
+    (8.5, -0.3),
+    (10.0, 0.0),
+    (15.0, 0.0),
+    (0.0, -60.0),
+  ]
+  expect last_stroke(angle_iron, press(die: die)) is none
+}
+
+test "an earlier flap may rise from the die's top, but not hang into it" {
+  expect last_stroke(folded([30.0, 10.0, 30.0], [each(2.0, 30.0), 90.0])) is none
+  expect collision(last_stroke(folded([30.0, 10.0, 30.0], [-90.0, 90.0]))) == :meets(:bend(0), :die)
+}
+
+test "the tall side of a narrow channel swings into the punch" {
+  expect last_stroke(folded([20.0, 30.0, 20.0], [90.0, 90.0])) is none
+  found = last_stroke(folded([40.0, 30.0, 40.0], [90.0, 90.0]))
+  expect collision(found) == :meets(:straight(0), :punch) and found?.phase == :bending
+  expect found?.first_bend == 0 and found?.last_bend == 1
+}
+
+test "a wire that's only in the way in mid-stroke is found, on its own side" {
+  machine = press(frame: [block("wire", 80.0, 30.0, 80.01, 30.01)])
+  expect last_stroke(angle_iron, machine, :b) is none
+  expect last_stroke(angle_iron, machine, :a) is some(found)
+    and found.severity == :collision
+    and found.cause == :meets(:straight(0), :frame("wire"))
+    and 40.0 < found.degrees < 45.0
+}
+
+test "a part on the ram moves with the punch" {
+  // The leg's top corner ends about 67 mm above the die, and 73 mm above the punch's tip.
+  beam = block("beam", 0.0, 70.0, 200.0, 90.0)
+  expect last_stroke(angle_iron, press(frame: [beam])) is none
+  expect collision(last_stroke(angle_iron, press(frame: [FrameDrawing { ..beam, on_ram: true }])))
+    == :meets(:straight(0), :frame("beam"))
+}
+
+test "the ram's way down and its way back up are checked" {
+  // This passes through the leg on the way down, and is below it by the time the bend starts.
+  low_pin = FrameDrawing { ..block("pin", 50.0, -5.0, 51.0, -4.0), on_ram: true }
+  expect last_stroke(angle_iron, press(frame: [low_pin]))?.phase == :descent
+
+  // The channel's side closes in over this ledge, which then rises into it.
+  channel = folded([20.0, 30.0, 20.0], [90.0, 90.0])
+  ledge = FrameDrawing { ..block("ledge", 0.0, 30.0, 10.0, 31.0), on_ram: true }
+  expect last_stroke(channel, press(frame: [ledge]))?.phase == :retreat
+}
+
+test "a sheet that's wholly inside the frame isn't clear" {
+  expect collision(last_stroke(angle_iron, press(frame: [
+    block("box", -900.0, -900.0, 900.0, 900.0),
+  ]))) == :meets(:bend(0), :frame("box"))
+}
+
+test "grazing the frame is a close call, and not a collision" {
+  arm = block("arm", 40.0, -10.0, 90.0, 0.0)
+  expect last_stroke(angle_iron, press(frame: [arm]))?.severity == :too_close
+}
