@@ -1,4 +1,4 @@
-// Decides whether one stroke clears the machine.
+// Decides whether one stroke clears the machine, and keeps the sheet clear of itself.
 import math
 import ./geometry { Circle, Edge, Point, Polygon, point }
 import ./job { Job }
@@ -11,7 +11,7 @@ import ./sweep { Approach, Reading, Severity, skin }
 // a choice, since the punch only folds upward.
 pub data Setup { bend: Size, back: End }
 
-pub type Obstacle = punch | die | frame(Text)
+pub type Obstacle = punch | die | frame(Text) | sheet(Section)
 
 pub type Cause =
   | meets(Section, Obstacle)
@@ -61,7 +61,8 @@ fn Stroke.check<E>(self, report: fn(Obstruction) fails E) {
   @check_support(report)
 
   overhang = punch_overhang(@job.machine.punch, @motion)
-  for body in @bodies() {
+  bodies = @bodies()
+  for index, body in bodies {
     // The sheet is meant to touch the punch and the die at the bend, and may lie against them next
     // to it. Where it can't cut into them, those surfaces are left out.
     if body is :rigid(piece, _) and not piece.is_over_die {
@@ -76,6 +77,10 @@ fn Stroke.check<E>(self, report: fn(Obstruction) fails E) {
 
     for part in @job.machine.frame {
       @check_body(body, :frame(part.name), part.shape, part.on_ram, report)
+    }
+
+    for nearer in bodies[..index] {
+      if can_meet(body, nearer) { @check_pair(body, nearer, report) }
     }
   }
 }
@@ -147,6 +152,39 @@ fn Stroke.approach(self, body: Body, shape: Polygon, on_ram: Bool) -> Approach? 
     gap = if is_ample(rough_gap, bounds) { rough_gap } else { shape.gap(@core(body, pose, origin)) }
     Reading { gap, odometer: swing * pose.tilt + if on_ram { pose.slid } else { pose.sunk } }
   })
+}
+
+// Whether two bodies can move into each other. Pieces of one half keep their places, which were
+// checked when their bends were made. The legs only spread apart from the working bend, which can
+// only meet a piece that reaches back over it.
+fn can_meet(body: Body, nearer: Body) -> Bool {
+  :rigid(piece, side) = body else return false
+  match nearer {
+    :working_bend => piece.core.corners.any(corner => corner.x < -sheet.rounding)
+    :rigid(other, other_side) => side != other_side and not (piece.is_leg and other.is_leg)
+  }
+}
+
+fn Stroke.check_pair<E>(self, body: Body, other: Body, report: fn(Obstruction) fails E) {
+  swing = @swing(body) + @swing(other)
+  origin = point(0.0, 0.0)
+  approach = sweep.first_approach(motion.duration, time => {
+    pose = @motion.pose(time)
+    (ours, theirs) = (@bounds(body, pose), @bounds(other, pose))
+    rough_gap = (ours.center - theirs.center).length() - ours.radius - theirs.radius
+    gap = if is_ample(rough_gap, ours) and is_ample(rough_gap, theirs) {
+      rough_gap
+    } else {
+      @core(body, pose, origin).gap(@core(other, pose, origin))
+    }
+
+    // A gap between two cores has twice the error, so this is measured at half scale.
+    Reading { gap: gap / 2.0, odometer: swing * pose.tilt / 2.0 }
+  })
+
+  found = approach else return
+  cause: Cause = :meets(@section(body), :sheet(@section(other)))
+  report(@describe(found, cause, @outermost_bend(body), @outermost_bend(other)))
 }
 
 // A gap that's measured from a bounding circle is too small, which is safe. It's used where it's

@@ -121,3 +121,16 @@ test "grazing the frame is a close call, and not a collision" {
   arm = block("arm", 40.0, -10.0, 90.0, 0.0)
   expect last_stroke(angle_iron, press(frame: [arm]))?.severity == :too_close
 }
+
+test "flaps that close on each other above a short punch are found" {
+  machine = press([(0.0, 0.0), (5.0, 10.0), (-5.0, 10.0)])
+  made = [true, false, true]
+  setup = Setup { bend: 1, back: each(:a, :b) }
+  open = folded([45.0, 50.0, 50.0, 45.0], [90.0, 90.0, 90.0])
+  expect obstruction(Job { part: open, machine }, made, setup) is none
+
+  closed = folded([60.0, 50.0, 50.0, 60.0], [90.0, 90.0, 90.0])
+  found = obstruction(Job { part: closed, machine }, made, setup)
+  expect collision(found) is some(:meets(:straight(0 | 3), :sheet(:straight(0 | 3))))
+  expect found?.first_bend == 0 and found?.last_bend == 2
+}
