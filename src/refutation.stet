@@ -1,0 +1,131 @@
+// The evidence that a part is impossible, and a check of it that's proved to miss no order.
+import ./part { End }
+import ./stroke { Obstruction, Setup }
+
+// Says which bends are made, for a run of neighboring bends that starts at `first`. The other
+// bends may be either way.
+pub data Pattern { first: Size, made: List<Bool> }
+
+pub fn Pattern.end(self) -> Int { @first + @made.size }
+
+// A setup that's obstructed whenever the sheet fits a pattern.
+pub data Ban { setup: Setup, when: Pattern, obstruction: Obstruction }
+
+// Why making a certain bend next doesn't help. The numbers are positions in a Refutation's lists.
+pub type Reason = already_made | banned(a_back: Size, b_back: Size) | leads_to(dead_end: Size)
+
+// No sheet that fits this pattern can be finished, since one of the pattern's bends would have to
+// be the next of them to be made. There's a reason for each of those bends.
+pub data DeadEnd { pattern: Pattern, reasons: List<Reason> }
+
+// `start` is the dead end that the flat sheet fits.
+pub data Refutation { bans: List<Ban>, dead_ends: List<DeadEnd>, start: Size }
+
+spec fn fits(made: [Bool], pattern: Pattern) -> Bool {
+  pattern.first + pattern.made.size <= made.size
+    and every at in 0..pattern.made.size { made[pattern.first + at] == pattern.made[at] }
+}
+
+// Whether these steps finish the sheet, each making a new bend, with none of them banned.
+pub spec fn gets_through(bans: [Ban], made: [Bool], steps: [Setup]) -> Bool {
+  step = steps.first() else return every is_made in made { is_made }
+  step.bend < made.size
+    and not made[step.bend]
+    and (every ban in bans { not (ban.setup == step and fits(made, ban.when)) })
+    and gets_through(bans, made.with_item_at(step.bend, true), steps[1..])
+}
+
+// Checks the evidence, for a part with this many bends.
+pub fn Refutation.is_complete(self, bend_count: Size) -> Bool {
+  start = @dead_ends.get(@start) else return false
+  start.pattern.end() <= bend_count
+    and not start.pattern.made.has(true)
+    and @dead_ends.all(dead_end => @justifies(dead_end))
+}
+
+// If the check passes, no order of the bends, in any orientations, avoids all the bans.
+pub proof fn no_order_gets_through(refutation: Refutation, flat: List<Bool>, steps: [Setup]) {
+  require refutation.is_complete(flat.size), not flat.has(true)
+
+  claim not gets_through(refutation.bans, flat, steps)
+
+  stays_dead(refutation, refutation.start, flat, steps)
+}
+
+fn Refutation.justifies(self, dead_end: DeadEnd) -> Bool {
+  claim if result {
+    dead_end.pattern.made.has(false)
+      and dead_end.reasons.size == dead_end.pattern.made.size
+      and every at in 0..dead_end.reasons.size {
+        @holds(dead_end.pattern, at, dead_end.reasons[at])
+      }
+  }
+
+  pattern = dead_end.pattern
+  if not pattern.made.has(false) or dead_end.reasons.size != pattern.made.size { return false }
+  for at, reason in dead_end.reasons {
+    if not @holds(pattern, at, reason) { return false }
+  }
+
+  true
+}
+
+// Checks the reason for the pattern's bend at position `at`.
+fn Refutation.holds(self, pattern: Pattern, at: Size, reason: Reason) -> Bool {
+  require at < pattern.made.size
+
+  bend = pattern.first + at
+  match reason {
+    :already_made => pattern.made[at]
+    :banned(a_back, b_back) =>
+      @is_banned(a_back, pattern, bend, :a) and @is_banned(b_back, pattern, bend, :b)
+    :leads_to(next) =>
+      @dead_ends.get(next) is some(dead_end) and implies(pattern, bend, dead_end.pattern)
+  }
+}
+
+fn Refutation.is_banned(self, id: Size, pattern: Pattern, bend: Int, back: End) -> Bool {
+  ban = @bans.get(id) else return false
+  ban.setup.bend == bend and ban.setup.back == back and implies(pattern, none, ban.when)
+}
+
+// Whether every sheet that fits `known` fits `wanted`, once the bend `also_made` is made too.
+fn implies(known: Pattern, also_made: Int?, wanted: Pattern) -> Bool {
+  claim result == follows(known, also_made, wanted)
+
+  if wanted.first < known.first or wanted.end() > known.end() { return false }
+  for at, is_made in wanted.made {
+    bend = wanted.first + at
+    if is_made != (known.made[bend - known.first] or also_made == bend) { return false }
+  }
+
+  true
+}
+
+spec fn follows(known: Pattern, also_made: Int?, wanted: Pattern) -> Bool {
+  known.first <= wanted.first
+    and wanted.first + wanted.made.size <= known.first + known.made.size
+    and every at in 0..wanted.made.size {
+      wanted.made[at]
+        == (known.made[wanted.first + at - known.first] or also_made == wanted.first + at)
+    }
+}
+
+// A step that isn't banned either leaves the dead end's bends alone, or leads to another dead end.
+proof fn stays_dead(refutation: Refutation, id: Size, made: [Bool], steps: [Setup]) {
+  require every dead_end in refutation.dead_ends { refutation.justifies(dead_end) }
+  require id < refutation.dead_ends.size, fits(made, refutation.dead_ends[id].pattern)
+
+  claim not gets_through(refutation.bans, made, steps)
+
+  DeadEnd { pattern, reasons } = refutation.dead_ends[id]
+  step = steps.first() else return
+  if step.bend >= made.size or made[step.bend] { return }
+
+  next_made = made.with_item_at(step.bend, true)
+  if step.bend < pattern.first or step.bend >= pattern.end() {
+    stays_dead(refutation, id, next_made, steps[1..])
+  } else if reasons[step.bend - pattern.first] is :leads_to(next) {
+    stays_dead(refutation, next, next_made, steps[1..])
+  }
+}
