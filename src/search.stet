@@ -1,0 +1,151 @@
+// Looks for an order of the bends, depth first. Each obstruction depends on just a run of bends,
+// so the search remembers its failures as patterns, and goes straight back past any choice that had
+// no part in one. If it finds no order, those patterns are the evidence that there is none.
+import ./part { Direction, End }
+import ./refutation { Ban, DeadEnd, Pattern, Reason, Refutation }
+import ./stroke { Obstruction, Setup }
+
+pub type Outcome = found(List<Setup>) | refuted(Refutation)
+
+// `check` says what obstructs a setup, given the bends that are made.
+pub fn search(directions: [Direction], check: fn([Bool], Setup) -> Obstruction?) -> Outcome {
+  var state = Search { directions, made: List.filled(directions.size, false) }
+  start = state.explore(check) else return :found(take state.steps)
+  :refuted(Refutation { bans: take state.bans, dead_ends: take state.dead_ends, start })
+}
+
+type Search {
+  directions: [Direction],
+  made: List<Bool>,
+  steps: List<Setup> = [],
+  bans: List<Ban> = [],
+  ban_index: Map<Setup, PatternIndex> = Map(),
+  dead_ends: List<DeadEnd> = [],
+  dead_end_index: PatternIndex = PatternIndex {},
+}
+
+// Returns a dead end that the sheet fits now, or none once `steps` finishes it.
+fn Search.explore(edit self, check: fn([Bool], Setup) -> Obstruction?) -> Size? {
+  var reasons: List<Reason?> = @made.map(is_made => if is_made { :already_made } else { none })
+  var bend = try @next_bend(Span { first: 0, end: @made.size }, reasons)
+  loop {
+    reason = try @attempt(bend, check)
+    if reason is :leads_to(id) and not @span_of(reason).has(bend) { return id }
+    reasons[bend] = reason
+
+    // Only the bends that this failure depends on can get around it.
+    span = @involved(bend, reasons)
+    bend = @next_bend(span, reasons) else return @add_dead_end(span, reasons)
+  }
+}
+
+// Chooses a bend that has no reason yet, and prefers one that leaves the same face up.
+fn Search.next_bend(self, span: Span, reasons: [Reason?]) -> Size? {
+  previous = @steps.last().map(step => @directions[step.bend])
+  var choice: Size? = none
+  for bend in span.first..span.end {
+    if reasons[bend] is not none { continue }
+    if previous is none or previous == @directions[bend] { return bend }
+    if choice is none { choice = bend }
+  }
+
+  choice
+}
+
+// Makes this bend next. Returns why that fails, or none once `steps` finishes the sheet.
+fn Search.attempt(edit self, bend: Size, check: fn([Bool], Setup) -> Obstruction?) -> Reason? {
+  var after = copy @made
+  after[bend] = true
+  if @dead_end_index.find(after) is some(id) { return :leads_to(id) }
+
+  // The operator would rather not turn the sheet around. Either way gives the same shape.
+  var setup = Setup { bend, back: @steps.last()?.back else End.a }
+  if @find_ban(setup, check) is some(first) {
+    setup.back = setup.back.other()
+    if @find_ban(setup, check) is some(second) {
+      return if setup.back is :b { :banned(first, second) } else { :banned(second, first) }
+    }
+  }
+
+  @made[bend] = true
+  @steps.push(setup)
+  id = try @explore(check)
+  _ = @steps.pop()
+  @made[bend] = false
+  :leads_to(id)
+}
+
+fn Search.find_ban(edit self, setup: Setup, check: fn([Bool], Setup) -> Obstruction?) -> Size? {
+  edit index = @ban_index.get_or_insert(setup, PatternIndex {})
+  if index.find(@made) is some(id) { return id }
+
+  obstruction = try check(@made, setup)
+  when = Span { first: obstruction.first_bend, end: obstruction.last_bend + 1 }.pattern(@made)
+  id = @bans.size
+  index.add(when, id)
+  @bans.push(Ban { setup, when, obstruction })
+  id
+}
+
+// The least run that has this bend, and all that the reasons for its own bends depend on.
+fn Search.involved(self, bend: Size, reasons: [Reason?]) -> Span {
+  var span = Span { first: bend, end: bend + 1 }
+  loop {
+    var wider = span
+    for known in reasons[span.first..span.end] {
+      if known is some(reason) and reason is not :already_made {
+        wider = wider.join(@span_of(reason))
+      }
+    }
+
+    if wider == span { return span }
+    span = wider
+  }
+}
+
+fn Search.span_of(self, reason: Reason) -> Span {
+  match reason {
+    :already_made => panic("a bend that's made is never attempted")
+    :banned(a_back, b_back) => Span.of(@bans[a_back].when).join(Span.of(@bans[b_back].when))
+    :leads_to(id) => Span.of(@dead_ends[id].pattern)
+  }
+}
+
+fn Search.add_dead_end(edit self, span: Span, reasons: [Reason?]) -> Size {
+  pattern = span.pattern(@made)
+  known = reasons[span.first..span.end].map(reason => reason else panic("every bend was tried"))
+  id = @dead_ends.size
+  @dead_end_index.add(pattern, id)
+  @dead_ends.push(DeadEnd { pattern, reasons: known })
+  id
+}
+
+// The bends from `first` up to, but not including, `end`.
+data Span { first: Size, end: Size }
+
+fn Span.of(pattern: Pattern) -> Span { Span { first: pattern.first, end: pattern.end() } }
+
+fn Span.has(self, bend: Size) -> Bool { @first <= bend < @end }
+
+fn Span.join(self, other: Span) -> Span {
+  Span { first: min(@first, other.first), end: max(@end, other.end) }
+}
+
+fn Span.pattern(self, made: [Bool]) -> Pattern {
+  Pattern { first: @first, made: made[@first..@end] }
+}
+
+// Finds a pattern that a sheet fits, with one lookup for each span that any pattern has.
+type PatternIndex { by_span: Map<Span, Map<List<Bool>, Size>> = Map() }
+
+fn PatternIndex.add(edit self, pattern: Pattern, id: Size) {
+  @by_span.get_or_insert(Span.of(pattern), Map()).put(pattern.made, id)
+}
+
+fn PatternIndex.find(self, made: [Bool]) -> Size? {
+  for span, ids in @by_span {
+    if ids.get(made[span.first..span.end]) is some(id) { return id }
+  }
+
+  none
+}

@@ -1,0 +1,96 @@
+// These tests make up their obstructions, so that they can tangle the bends in any way.
+import random
+
+// A setup is obstructed if the bends from `first` on are as `made` says.
+data Rule { setup: Setup, first: Size, made: List<Bool> }
+
+fn apply(rules: [Rule], made: [Bool], setup: Setup) -> Obstruction? {
+  rule = try rules.first_where(rule => {
+    rule.setup == setup and made[rule.first..rule.first + rule.made.size] == rule.made
+  })
+
+  Obstruction {
+    severity: :collision,
+    cause: :rests_on_arc,
+    phase: :bending,
+    degrees: 0.0,
+    first_bend: rule.first,
+    last_bend: rule.first + rule.made.size - 1,
+  }
+}
+
+fn search_with(bend_count: Size, rules: [Rule]) -> Outcome {
+  search(List.filled(bend_count, Direction.up), (made, setup) => apply(rules, made, setup))
+}
+
+fn either_way(bend: Size, first: Size, made: [Bool]) -> List<Rule> {
+  End.all.map(back => Rule { setup: Setup { bend, back }, first, made })
+}
+
+fn random_rules(bend_count: Size, seed: u64) -> List<Rule> {
+  var rng = random.new(seed), rules = List<Rule>()
+  for _ in 0..rng.below(bend_count * 12) {
+    bend = rng.below(bend_count)
+    first = max(0, bend - rng.below(4))
+    last = min(bend_count - 1, bend + rng.below(4))
+    made = List.filled_by(last - first + 1, at => first + at != bend and rng.below(2) == 0)
+    if rng.below(2) == 0 { rules.append(either_way(bend, first, made)) }
+    rules.push(Rule { setup: Setup { bend, back: End.all[rng.below(2)] }, first, made })
+  }
+
+  rules
+}
+
+// Tries every order and orientation.
+fn can_finish(rules: [Rule], made: [Bool]) -> Bool {
+  for bend, is_made in made {
+    if is_made or End.all.all(back => apply(rules, made, Setup { bend, back }) is not none) {
+      continue
+    }
+
+    var after = copy made
+    after[bend] = true
+    if can_finish(rules, after) { return true }
+  }
+
+  not made.has(false)
+}
+
+test "finds an order exactly when trying them all does" (seed: u64) {
+  bend_count = each(1, 3, 6)
+  rules = random_rules(bend_count, seed)
+  var made = List.filled(bend_count, false)
+  match search_with(bend_count, rules) {
+    :refuted(evidence) => expect not can_finish(rules, made) and evidence.is_complete(bend_count)
+    :found(steps) => {
+      for step in steps {
+        expect not made[step.bend] and apply(rules, made, step) is none
+        made[step.bend] = true
+      }
+
+      expect not made.has(false)
+    }
+  }
+}
+
+test "a part with no bends needs no steps" { expect search_with(0, []) == :found([]) }
+
+test "two bends that block each other are found among sixty" {
+  first = each(0, 30, 58)
+  rules = either_way(first, first, [false, true]) + either_way(first + 1, first, [true, false])
+  :refuted(evidence) = search_with(60, rules) else panic("there's no order")
+  expect evidence.dead_ends[evidence.start].pattern == Pattern { first, made: [false, false] }
+}
+
+test "sixty bends that only work backward are found" {
+  var rules = List<Rule>()
+  for bend in 1..60 { rules.append(either_way(bend, bend - 1, [true, false])) }
+  expect search_with(60, rules)
+    == :found(List.filled_by(60, at => Setup { bend: 59 - at, back: :a }))
+}
+
+test "bends that keep the same face up go together" {
+  :found(steps) =
+    search([:up, :down, :up, :down], (_, _) => none) else panic("nothing is in the way")
+  expect steps.map(step => step.bend) == [0, 2, 1, 3]
+}
