@@ -1,0 +1,96 @@
+// Reaches a verdict on a job. The search proposes one, and it's checked before it's given.
+import ./job { Job }
+import ./refutation { Refutation }
+import ./search
+import ./stroke { Obstruction, Setup }
+
+pub data CloseCall { setup: Setup, obstruction: Obstruction }
+
+pub type Verdict =
+  | sequence(List<Setup>)
+  | impossible(Refutation)
+  // No sequence is sure to clear, and one has no collision. These are that one's close calls.
+  | too_close(List<CloseCall>)
+
+pub fn plan(job: Job) -> Verdict {
+  claim if result is :sequence(steps) {
+    every bend in 0..job.part.bends.size { steps.count(step => step.bend == bend) == 1 }
+      and every at in 0..steps.size { obstruction_at(job, steps, at) is none }
+  }
+
+  claim if result is :impossible(evidence) {
+    evidence.is_complete(job.part.bends.size)
+      and every ban in evidence.bans { ban.obstruction.severity is :collision }
+  }
+
+  verdict = propose(job)
+  is_sound = match verdict {
+    :sequence(steps) => makes_each_bend_once(steps, job.part.bends.size) and is_clear(job, steps)
+    :impossible(evidence) => evidence.is_complete(job.part.bends.size)
+      and evidence.bans.all(ban => ban.obstruction.severity is :collision)
+    :too_close(calls) => not calls.is_empty()
+  }
+
+  if not is_sound { panic("the search's answer failed its check") }
+  verdict
+}
+
+// Only collisions can rule a part out, so the first search lets close calls through. If its
+// sequence has any, a second search looks for one that has none.
+fn propose(job: Job) -> Verdict {
+  directions = job.part.bends.map(bend => bend.direction)
+  steps = match search.search(directions, (made, setup) => collision(job, made, setup)) {
+    :refuted(evidence) => return :impossible(evidence)
+    :found(found) => found
+  }
+
+  calls = close_calls(job, steps)
+  if calls.is_empty() { return :sequence(steps) }
+
+  match search.search(directions, (made, setup) => stroke.obstruction(job, made, setup)) {
+    :refuted(_) => :too_close(calls)
+    :found(found) => :sequence(found)
+  }
+}
+
+fn collision(job: Job, made: [Bool], setup: Setup) -> Obstruction? {
+  found = try stroke.obstruction(job, made, setup)
+  if found.severity is :collision { found } else { none }
+}
+
+fn close_calls(job: Job, steps: [Setup]) -> List<CloseCall> {
+  var calls = List<CloseCall>()
+  for at, setup in steps {
+    if obstruction_at(job, steps, at) is some(obstruction) {
+      calls.push(CloseCall { setup, obstruction })
+    }
+  }
+
+  calls
+}
+
+// Checks one step of a sequence, with the bends of the steps before it made.
+fn obstruction_at(job: Job, steps: [Setup], at: Size) -> Obstruction? {
+  made = List.filled_by(job.part.bends.size, bend => steps[..at].any(step => step.bend == bend))
+  stroke.obstruction(job, made, steps[at])
+}
+
+fn is_clear(job: Job, steps: [Setup]) -> Bool {
+  claim if result {
+    every at in 0..steps.size { obstruction_at(job, steps, at) is none }
+  }
+
+  for at in 0..steps.size {
+    if obstruction_at(job, steps, at) is not none { return false }
+  }
+
+  true
+}
+
+fn makes_each_bend_once(steps: [Setup], bend_count: Size) -> Bool {
+  for bend in 0..bend_count {
+    if steps.count(step => step.bend == bend) != 1 { return false }
+  }
+
+  steps.size == bend_count
+}

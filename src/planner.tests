@@ -1,0 +1,74 @@
+import random
+import ./fixtures { block, folded, press }
+import ./part { End }
+
+test "the sheet is turned so that its long end misses a wall behind the die" {
+  machine = press(frame: [block("wall", 60.0, -50.0, 70.0, 300.0)])
+  (straights, back) = each(([200.0, 30.0], End.b), ([30.0, 200.0], End.a))
+  expect plan(Job { part: folded(straights, [90.0]), machine })
+    == :sequence([Setup { bend: 0, back }])
+}
+
+test "a return flap is bent before its wall" {
+  part = folded([90.0, 60.0, 10.0], [90.0, 90.0])
+  expect plan(Job { part, machine: press() }) is :sequence(steps)
+    and steps.map(step => step.bend) == [1, 0]
+}
+
+test "a deep, narrow channel is impossible" {
+  expect plan(Job { part: folded([60.0, 20.0, 60.0], [90.0, 90.0]), machine: press() })
+    is :impossible(_)
+}
+
+test "a close call is avoided if it can be, and otherwise isn't called impossible" {
+  part = folded([100.0, 30.0], [90.0])
+  behind = block("arm", 50.0, -10.0, 90.0, 0.0)
+  expect plan(Job { part, machine: press(frame: [behind]) })
+    == :sequence([Setup { bend: 0, back: :b }])
+
+  ahead = block("arm", -90.0, -10.0, -50.0, 0.0)
+  expect plan(Job { part, machine: press(frame: [behind, ahead]) }) is :too_close([_])
+}
+
+test "the final check rejects a sequence that skips, repeats or collides" {
+  (first, second) = (Setup { bend: 0, back: :a }, Setup { bend: 1, back: :a })
+  expect not makes_each_bend_once([first], 2) and not makes_each_bend_once([first, first], 2)
+
+  job = Job { part: folded([90.0, 60.0, 10.0], [90.0, 90.0]), machine: press() }
+  expect is_clear(job, [second, first]) and not is_clear(job, [first, second])
+}
+
+// Tries every order and orientation, and remembers nothing.
+fn can_finish(job: Job, made: [Bool], allows_close_calls: Bool) -> Bool {
+  for bend, is_made in made {
+    if is_made { continue }
+    can_make = End.all.any(back => {
+      found = stroke.obstruction(job, made, Setup { bend, back }) else return true
+      allows_close_calls and found.severity is :too_close
+    })
+
+    var after = copy made
+    after[bend] = true
+    if can_make and can_finish(job, after, allows_close_calls) { return true }
+  }
+
+  not made.has(false)
+}
+
+test "the verdict is the one that trying every order gives" (seed: u64) {
+  set_time_limit(120s)
+  var rng = random.new(seed)
+  bend_count = 1 + rng.below(4)
+  straights = List.filled_by(bend_count + 1, _ => F64(8 + rng.below(50)))
+  angles = List.filled_by(bend_count, _ => [90.0, -90.0, 90.0, 45.0, -60.0, 110.0][rng.below(6)])
+  wall = F64(30 + rng.below(100))
+  frame = [block("wall", wall, -50.0, 200.0, 300.0), block("arm", -90.0, -9.0, -80.0, 0.0)]
+  job = Job { part: folded(straights, angles), machine: press(frame: frame) }
+
+  flat = List.filled(bend_count, false)
+  match plan(job) {
+    :sequence(_) => expect can_finish(job, flat, false)
+    :impossible(_) => expect not can_finish(job, flat, true)
+    :too_close(_) => expect can_finish(job, flat, true) and not can_finish(job, flat, false)
+  }
+}
