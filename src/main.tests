@@ -1,6 +1,8 @@
 // These tests run the real main on a simulated machine.
 import server/scenarios { CommandResult, run_command, write_file }
 
+const bracket: Str = embed "../examples/bracket.json"
+const deep_channel: Str = embed "../examples/deep-channel.json"
 const channel: Str = embed "../examples/channel.json"
 
 fn with_tool(scene: fn()) { scenarios.run(main, autostart: false, scene) }
@@ -14,18 +16,58 @@ fn refusal(message: Str) -> CommandResult {
   CommandResult { exit_code: 2, stderr: "bendseq: {message}\n" }
 }
 
-test "prints the flat length and the bend lines" with scenarios {
+test "prints the flat length and a bending order" with scenarios {
   with_tool(() => {
-    expect run_job(channel) == CommandResult {
+    expect run_job(bracket) == CommandResult {
       stdout: """
-        Flat length: 139.05 mm
+        Flat length: 226.59 mm
 
         Bend  Angle  Direction  Allowance  Line from end A
-           1    90°  up           4.52 mm         27.26 mm
-           2    90°  up           4.52 mm        111.79 mm
+           1    90°  down         4.52 mm         22.26 mm
+           2    60°  up           3.02 mm         66.03 mm
+           3    90°  up           4.52 mm        159.80 mm
+           4    90°  up           4.52 mm        214.33 mm
+
+        Bending order:
+
+        Step  Bend  Face up  End into the machine
+           1     1  bottom   A
+           2     2  top      A
+           3     4  top      B
+           4     3  top      B
 
         """,
     }
+  })
+}
+
+test "says what makes a part impossible" with scenarios {
+  with_tool(() => {
+    expect run_job(deep_channel) == CommandResult {
+      exit_code: 1,
+      stdout: """
+        Flat length: 159.05 mm
+
+        Bend  Angle  Direction  Allowance  Line from end A
+           1    90°  up           4.52 mm         62.26 mm
+           2    90°  up           4.52 mm         96.79 mm
+
+        Impossible: bends 1 and 2 can't both be made, in any order or orientation.
+        In the way: the punch.
+
+        - Bend 1 after 2, either end in: straight 3 hits the punch at about 49° of bend.
+        - Bend 2 after 1, either end in: straight 1 hits the punch at about 49° of bend.
+
+        """,
+    }
+  })
+}
+
+test "a close call has its own exit code, and no order is offered" with scenarios {
+  with_tool(() => {
+    result = run_job(channel.replace("[25, 80, 25]", "[7.314, 80, 25]"))
+    expect result.exit_code == 3 and not result.stdout.contains("Bending order")
+    expect result.stdout.contains("the leg toward end A only just reaches the die's shoulder")
   })
 }
 

@@ -21,6 +21,24 @@ pub data DeadEnd { pattern: Pattern, reasons: List<Reason> }
 // `start` is the dead end that the flat sheet fits.
 pub data Refutation { bans: List<Ban>, dead_ends: List<DeadEnd>, start: Size }
 
+// The bans that the argument rests on, the simplest first. A search may have met others.
+pub fn Refutation.bans_in_use(self) -> List<Ban> {
+  var used = Set<Size>(), seen = Set<Size>(), pending: List<Size> = [@start]
+  while pending.pop() is some(id) {
+    if seen.has(id) { continue }
+    seen.add(id)
+    for reason in @dead_ends[id].reasons {
+      match reason {
+        :already_made => {}
+        :banned(a_back, b_back) => used.extend([a_back, b_back])
+        :leads_to(next) => pending.push(next)
+      }
+    }
+  }
+
+  used.map(id => @bans[id]).sorted_by(ban => (ban.when.made.size, ban.setup.bend))
+}
+
 spec fn fits(made: [Bool], pattern: Pattern) -> Bool {
   pattern.first + pattern.made.size <= made.size
     and every at in 0..pattern.made.size { made[pattern.first + at] == pattern.made[at] }

@@ -1,6 +1,14 @@
 // The words that the operator reads. Straights and bends are numbered from 1, starting at end A.
+import printf
 import unicode
-import ./part { Part }
+import ./part { Direction, End, Part }
+import ./planner { CloseCall, Verdict }
+import ./refutation { Pattern, Refutation }
+import ./sheet { Section }
+import ./stroke { Cause, Obstacle, Obstruction, Setup }
+
+// A tangled part can have thousands of obstructions, and the first few show what's wrong.
+const max_listed = 12
 
 pub fn blank(part: Part) -> Text {
   blank = part.blank()
@@ -19,4 +27,134 @@ pub fn blank(part: Part) -> Text {
   }
 
   "{heading}\n{unicode.format_table(rows, [:right, :right, :left, :right, :right])}"
+}
+
+pub fn verdict(part: Part, reached: Verdict) -> Text {
+  match reached {
+    :sequence(steps) => sequence(part, steps)
+    :impossible(evidence) => impossible(evidence)
+    :too_close(calls) => too_close(calls)
+  }
+}
+
+// The punch folds the sheet toward whichever face is up.
+table face_up(direction: Direction) -> Str {
+  :up   => "top"
+  :down => "bottom"
+}
+
+fn sequence(part: Part, steps: [Setup]) -> Text {
+  if steps.is_empty() { return "There's nothing to bend.\n" }
+
+  var rows: List<List<Text>> = [["Step", "Bend", "Face up", "End into the machine"]]
+  for index, step in steps {
+    face = face_up(part.bends[step.bend].direction)
+    rows.push(["{index + 1}", "{step.bend + 1}", face, end_name(step.back)])
+  }
+
+  "Bending order:\n\n{unicode.format_table(rows, [:right, :right])}"
+}
+
+fn too_close(calls: [CloseCall]) -> Text {
+  var text = "Too close to call: no order is sure to clear, and one comes down to this.\n\n"
+  for CloseCall { setup, obstruction } in calls {
+    text += "- Bend {setup.bend + 1}, {facing([setup.back])}: {event(obstruction)}.\n"
+  }
+
+  text
+}
+
+fn impossible(evidence: Refutation) -> Text {
+  stuck = evidence.dead_ends[evidence.start].pattern
+  bends = match stuck.made.size {
+    1 => "bend {stuck.end()} can't be made"
+    2 => "bends {stuck.first + 1} and {stuck.end()} can't both be made"
+    else => "bends {stuck.first + 1} to {stuck.end()} can't all be made"
+  }
+
+  // Where both orientations end in the same way, they share a line.
+  var culprits = Set<Text>(), lines = Map<(Text, Text), List<End>>()
+  for ban in evidence.bans_in_use() {
+    culprits.add(culprit(ban.obstruction.cause))
+    attempt = "Bend {ban.setup.bend + 1}{circumstances(ban.when, ban.setup.bend)}"
+    lines.get_or_insert((attempt, event(ban.obstruction)), []).push(ban.setup.back)
+  }
+
+  var text = "Impossible: {bends}, in any order or orientation.\n"
+  text += "In the way: {listing(culprits.keys())}.\n\n"
+  for line in lines.entry_list().first_items(max_listed) {
+    text += "- {line.key.0}, {facing(line.value)}: {line.key.1}.\n"
+  }
+
+  if lines.size > max_listed { text += "- And {lines.size - max_listed} more.\n" }
+  text
+}
+
+// Says which of the other bends that matter are made, as in " after 1 and 2 and before 4".
+fn circumstances(pattern: Pattern, working: Size) -> Text {
+  var made = List<Text>(), flat = List<Text>()
+  for at, is_made in pattern.made {
+    bend = pattern.first + at
+    if is_made { made.push("{bend + 1}") } else if bend != working { flat.push("{bend + 1}") }
+  }
+
+  after = if made.is_empty() { "" } else { " after {listing(made)}" }
+  if flat.is_empty() { return after }
+  "{after}{if made.is_empty() { "" } else { " but" }} before {listing(flat)}"
+}
+
+fn facing(ends: [End]) -> Text {
+  [end] = ends else return "either end in"
+  "end {end_name(end)} in"
+}
+
+fn event(obstruction: Obstruction) -> Text {
+  is_real = obstruction.severity is :collision
+  what = match obstruction.cause {
+    :meets(section, obstacle) =>
+      "{section_name(section)} {if is_real { "hits" } else { "grazes" }} {obstacle_name(obstacle)}"
+    :slips(end) => {
+      how = if is_real { "is too short to reach" } else { "only just reaches" }
+      "the leg toward end {end_name(end)} {how} the die's shoulder"
+    }
+    :rests_on_arc => return "its radius is too large for the die's groove"
+  }
+
+  match obstruction.phase {
+    :descent => "{what} before the bend starts"
+    :bending => "{what} at about {obstruction.degrees.to_fixed(0)}° of bend"
+    :retreat => "{what} as the ram goes back up"
+  }
+}
+
+fn culprit(cause: Cause) -> Text {
+  match cause {
+    :meets(_, :sheet(_)) => "the sheet itself"
+    :meets(_, obstacle) => obstacle_name(obstacle)
+    :slips(_) | :rests_on_arc => "the width of the die's groove"
+  }
+}
+
+fn obstacle_name(obstacle: Obstacle) -> Text {
+  match obstacle {
+    :punch => "the punch"
+    :die => "the die"
+    :frame(name) => "the frame ({printf.replace_control_chars(name)})"
+    :sheet(section) => section_name(section)
+  }
+}
+
+fn section_name(section: Section) -> Text {
+  match section {
+    :straight(index) => "straight {index + 1}"
+    :bend(index) => "bend {index + 1}"
+  }
+}
+
+fn end_name(end: End) -> Text { end.name.upper_ascii() }
+
+// As in "1, 2 and 3".
+fn listing(items: [Text]) -> Text {
+  if items.size <= 1 { return items.join("") }
+  "{items[..items.size - 1].join(", ")} and {items[items.size - 1]}"
 }

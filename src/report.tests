@@ -1,0 +1,50 @@
+import ./fixtures { block, folded, press }
+import ./job { Job }
+import ./machine { Machine }
+
+fn verdict_on(part: Part, machine: Machine = press()) -> Text {
+  verdict(part, planner.plan(Job { part, machine }))
+}
+
+test "a flat sheet has only a length" {
+  expect blank(folded([12.5], [])) == "Flat length: 12.50 mm\n"
+  expect verdict_on(folded([12.5], [])) == "There's nothing to bend.\n"
+}
+
+test "only the bend that can't be made is blamed" {
+  expect verdict_on(folded([30.0, 90.0, 90.0, 3.0], [45.0, 45.0, 90.0])) == """
+    Impossible: bend 3 can't be made, in any order or orientation.
+    In the way: the width of the die's groove.
+
+    - Bend 3, either end in: the leg toward end B is too short to reach the die's shoulder before the bend starts.
+
+    """
+}
+
+test "each orientation has its own line if it meets something else" {
+  frame = [block("wall", 60.0, -50.0, 70.0, 300.0), block("guard\n", -90.0, 20.0, -50.0, 25.0)]
+  expect verdict_on(folded([100.0, 30.0], [90.0]), press(frame: frame)) == """
+    Impossible: bend 1 can't be made, in any order or orientation.
+    In the way: the frame (wall) and the frame (guard�).
+
+    - Bend 1, end A in: straight 1 hits the frame (wall) before the bend starts.
+    - Bend 1, end B in: straight 1 hits the frame (guard�) at about 25° of bend.
+
+    """
+}
+
+test "a close call names what's grazed" {
+  machine = press(frame: [block("arm", 20.0, -9.0, 90.0, 0.0)])
+  expect verdict_on(folded([30.0, 30.0], [90.0]), machine) == """
+    Too close to call: no order is sure to clear, and one comes down to this.
+
+    - Bend 1, end A in: straight 1 grazes the frame (arm) before the bend starts.
+
+    """
+}
+
+test "the circumstances name the bends that are made and those that aren't" {
+  pattern = Pattern { first: 1, made: [true, true, false, false, true] }
+  expect circumstances(pattern, 3) == " after 2, 3 and 6 but before 5"
+  expect circumstances(Pattern { first: 0, made: [false, false] }, 0) == " before 2"
+}
