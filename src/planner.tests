@@ -1,6 +1,8 @@
 import random
-import ./fixtures { block, folded, press }
-import ./part { End }
+import ./fixtures { block, folded, press, straight_punch, vee_die }
+import ./machine { Drawing, Machine }
+import ./part { Bend, End, KFactor, Part, Thickness }
+import ./units { Length }
 
 test "the sheet is turned so that its long end misses a wall behind the die" {
   machine = press(frame: [block("wall", 60.0, -50.0, 70.0, 300.0)])
@@ -71,4 +73,21 @@ test "the verdict is the one that trying every order gives" (seed: u64) {
     :impossible(_) => expect not can_finish(job, flat, true)
     :too_close(_) => expect can_finish(job, flat, true) and not can_finish(job, flat, false)
   }
+}
+
+type FewBends = List<(Bend, Length)> where it.size <= 3
+
+test "any numbers that a file allows get a verdict" (
+  thickness: Thickness,
+  k_factor: KFactor,
+  first: Length,
+  rest: FewBends,
+) {
+  set_time_limit(120s)
+  straights = [first] + rest.map(((_, straight)) => straight)
+  part = Part { thickness, k_factor, straights, bends: rest.map(((bend, _)) => bend) }
+  drawing = Drawing { open_height: thickness, punch: straight_punch, die: vee_die, frame: [] }
+  expect plan(Job { part, machine: Machine(drawing) }) is :sequence(_)
+    | :impossible(_)
+    | :too_close([_, ..])
 }

@@ -99,8 +99,7 @@ fn Stroke.bodies(self) -> List<Body> {
 // Checks that the die can form this bend at all.
 fn Stroke.check_support<E>(self, report: fn(Obstruction) fails E) {
   working = @setup.bend
-  if @approach(:working_bend, @job.machine.die, false) is some(found)
-      and found.severity is :collision {
+  if @bottoming() is some(found) {
     report(@describe(found, :meets(:bend(working), :die), working, working))
   }
 
@@ -116,6 +115,29 @@ fn Stroke.check_support<E>(self, report: fn(Obstruction) fails E) {
   if @slip(@front) is some(found) {
     report(@describe(found, :slips(@setup.back.other()), working, @front.leg_outermost_bend))
   }
+}
+
+// Finds when the working bend runs into the groove's walls or floor. Its underside is meant to
+// touch the shoulders all along, so a sweep would crawl. But the bend only sinks, so once it's in
+// the die it stays there, and bisection will do.
+fn Stroke.bottoming(self) -> Approach? {
+  if not @has_cut_die(motion.bottom) { return none }
+  var before = 0.0, after = motion.bottom
+  for _ in 0..16 {
+    middle = (before + after) / 2.0
+    if @has_cut_die(middle) { after = middle } else { before = middle }
+  }
+
+  Approach { severity: :collision, time: after }
+}
+
+// Whether any of the die is above the underside of the working bend's core.
+fn Stroke.has_cut_die(self, time: F64) -> Bool {
+  pose = @motion.pose(time)
+  end = @motion.place(pose, point(0.0, skin))
+  top = max(end.y, 0.0) + 1.0
+  above = Polygon { corners: @working_face(pose, skin) + [point(end.x, top), point(-end.x, top)] }
+  above.gap(@job.machine.die) == 0.0
 }
 
 // Follows how far a leg reaches past the die's shoulder.

@@ -1,5 +1,5 @@
-import ./fixtures { block, folded, press }
-import ./machine { FrameDrawing, Machine, Outline }
+import ./fixtures { block, folded, press, straight_punch, vee_die }
+import ./machine { Drawing, FrameDrawing, Machine, Outline }
 import ./part { Bend, Part }
 
 // Checks the last bend, with all the others made.
@@ -133,4 +133,28 @@ test "flaps that close on each other above a short punch are found" {
   found = obstruction(Job { part: closed, machine }, made, setup)
   expect collision(found) is some(:meets(:straight(0 | 3), :sheet(:straight(0 | 3))))
   expect found?.first_bend == 0 and found?.last_bend == 2
+}
+
+test "a bend can't pass through a thin floor" {
+  die: Outline = [
+    (-9.0, 0.0),
+    (-8.0, 0.0),
+    (-8.0, -1.0),
+    (8.0, -1.0),
+    (8.0, 0.0),
+    (9.0, 0.0),
+    (9.0, -1.5),
+    (-9.0, -1.5),
+  ]
+  found = last_stroke(folded([30.0, 30.0], [120.0]), press(die: die))
+  expect collision(found) == :meets(:bend(0), :die)
+  expect found is some(hit) and 14.0 < hit.degrees < 16.0
+}
+
+// This took minutes when the working bend was swept against the die.
+test "a vast bend that slides on the shoulders is judged quickly" {
+  var part = folded([2.0, 70_000.0], [24.0])
+  part.thickness = 95_000.0
+  drawing = Drawing { open_height: 95_000.0, punch: straight_punch, die: vee_die, frame: [] }
+  expect collision(last_stroke(part, Machine(drawing))) == :rests_on_arc
 }

@@ -22,6 +22,10 @@ examples=$(dirname "$0")/../examples
 
 expect_exit 0 "$PROGRAM" "$examples/channel.json"
 expect_text out 'Flat length: 139.05 mm'
+expect_text out 'Bending order'
+
+expect_exit 1 "$PROGRAM" "$examples/deep-channel.json"
+expect_text out 'In the way: the punch.'
 
 expect_exit 2 "$PROGRAM" missing
 expect_text err 'no such file or folder'
