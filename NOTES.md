@@ -19,3 +19,23 @@
 4. A part is called impossible only if every order and orientation runs into something real, and
    I'm told what's in the way. A near miss never counts as a collision.
 5. A file with a mistake in it is refused with the reason, and never gets a plan.
+
+## Other rules
+- A gap of more than about 0.02 mm always counts as clear, and an overlap of more than about that as
+  a collision. Anything between may be too close to call. Between two flaps, those figures double.
+  No safety margin is added, so draw the outlines larger to get one.
+- The intended contact is the bend and its two flat legs against the punch and the die, where an
+  overlap of about 0.01 mm is let through. Sheet that's in line with a leg may also lie on the die's
+  top or against the punch's flank. Touching the frame, even a support arm, is never intended.
+- Each leg has to be flat out to the top edge of the die's groove for the whole stroke, or it would
+  slip in. A bend that isn't made yet counts as flat.
+- A bend can't be made if its arc would come to rest on the die before its angle is reached.
+- The sheet goes in and comes out sideways, along the bend line, and that isn't checked. Nor is the
+  machine checked against itself.
+- Each bend is made in one stroke, with the one punch and die. There are no hems.
+- The search prefers to leave the same face up and the same end in, but doesn't promise the fewest
+  turns.
+- An impossible part's report names everything that its argument ran into, and details the twelve
+  simplest obstructions. The part may have other problems too.
+- Lengths and coordinates go up to 100 m, and a sheet is at least 0.05 mm thick, so that the
+  tolerances mean something. An unknown field is refused.
