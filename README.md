@@ -91,8 +91,8 @@ tip at the bend's radius, while its legs rise equally and slide over the groove'
 the punch goes back up. The check bounds how far each piece can move between the moments that it
 looks at, so even a thin obstacle in mid-swing is found. NOTES.md has the tolerances.
 
-Parts with a dozen bends take a fraction of a second. The worst case grows exponentially, so one
-with twenty or more, where distant flaps decide the order, can take minutes or much longer.
+Parts with a dozen bends take a fraction of a second. The worst case grows exponentially: the
+slowest of 25 random parts with twenty shallow bends took half a minute and 250 MB.
 
 ## What's proved and what's tested
 **Proved:** evidence that passes the check for "impossible" leaves no order of the bends, in any
