@@ -39,3 +39,4 @@
   simplest obstructions. The part may have other problems too.
 - Lengths and coordinates go up to 100 m, and a sheet is at least 0.05 mm thick, so that the
   tolerances mean something. An unknown field is refused.
+- An outline may not cross or touch itself, so a frame with a window in it is drawn as two parts.

@@ -29,6 +29,10 @@ fn Edge.crosses(self, other: Edge) -> Bool {
   low.x <= high.x and low.y <= high.y and @splits(other) and other.splits(self)
 }
 
+fn Edge.passes_through(self, spot: Point) -> Bool {
+  (@to - @from).cross(spot - @from) == 0.0 and (spot - @from).dot(spot - @to) <= 0.0
+}
+
 // A filled shape, whose last corner joins its first. With two corners it's just a line segment.
 pub data Polygon { corners: List<Point> }
 
@@ -94,6 +98,18 @@ pub fn Polygon.crosses_itself(self) -> Bool {
   for index in 0..@corners.size {
     for earlier in 0..index {
       if @edge(index).crosses(@edge(earlier)) { return true }
+    }
+  }
+
+  false
+}
+
+// Whether a corner lies on an edge other than its own two. An outline can cross over there, or go
+// around again, and then `contains` would take what's inside for empty space.
+pub fn Polygon.touches_itself(self) -> Bool {
+  for index in 0..@corners.size {
+    for step in 2..@corners.size {
+      if @edge(index).passes_through(@corners[(index + step) % @corners.size]) { return true }
     }
   }
 

@@ -29,6 +29,7 @@ pub type Machine {
 pub table Flaw  | message: Str {
   no_area       | "needs at least three corners that enclose an area"
   crossed       | "crosses itself"
+  touching      | "touches itself"
   no_tip        | "needs a corner at [0, 0] for its tip, with all others above it"
   above_zero    | "has to have its top at y = 0"
   no_groove     | "needs a groove at x = 0, between two corners at y = 0"
@@ -64,6 +65,7 @@ fn solid(outline: Outline) -> Polygon {
   var shape = Polygon { corners }
   if shape.crosses_itself() { fail Flaw.crossed }
   if shape.signed_area() == 0.0 { fail Flaw.no_area }
+  if shape.touches_itself() { fail Flaw.touching }
   if shape.signed_area() < 0.0 { shape.corners.reverse() }
   shape
 }

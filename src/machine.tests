@@ -53,3 +53,39 @@ test "an outline has to be a solid shape" {
     flaw: :crossed,
   }
 }
+
+fn with_frame(outline: Outline) -> Machine {
+  press(frame: [FrameDrawing { name: "post", on_ram: false, outline }])
+}
+
+// Such a frame was once taken for hollow, so a sheet inside it got a plan.
+test "an outline that goes around twice is refused" {
+  square: Outline = [(-900.0, -900.0), (900.0, -900.0), (900.0, 900.0), (-900.0, 900.0)]
+  expect with_frame(square + square) fails BadOutline { field: "frame[0]", flaw: :touching }
+  expect press(die: vee_die + vee_die) fails BadOutline { field: "die", flaw: :touching }
+}
+
+test "an outline can't cross itself at a corner" {
+  var outline: Outline = [(50.0, 0.0), (70.0, 20.0), (70.0, -10.0), (55.0, 5.0), (50.0, 10.0)]
+  if each(false, true) { outline.insert(1, (55.0, 5.0)) }
+  expect with_frame(outline) fails BadOutline { flaw: :touching, .. }
+}
+
+test "an outline may have a corner in the middle of a side" {
+  outline: Outline = [(50.0, 0.0), (55.0, 0.0), (60.0, 0.0), (60.0, 9.0)]
+  expect with_frame(outline).frame[0].shape.corners.size == 4
+}
+
+test "a groove has to come back up, and can't be undercut" {
+  one_shoulder: Outline = [(0.0, -12.0), (8.0, 0.0), (0.0, -60.0)]
+  dovetail: Outline = [
+    (-15.0, 0.0),
+    (-8.0, 0.0),
+    (-9.0, -12.0),
+    (9.0, -12.0),
+    (8.0, 0.0),
+    (15.0, 0.0),
+    (0.0, -60.0),
+  ]
+  expect press(die: each(one_shoulder, dovetail)) fails BadOutline { flaw: :no_groove, .. }
+}
