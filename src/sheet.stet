@@ -45,8 +45,9 @@ pub fn half(part: Part, made: [Bool], working: Size, end: End) -> Half {
   var index = working
   loop {
     straight = if end is :a { index } else { index + 1 }
-    pen.line(:straight(straight), part.straights[straight], index)
-    if straight == 0 or straight == part.bends.size { return take pen.drawn }
+    is_last = straight == 0 or straight == part.bends.size
+    pen.line(:straight(straight), part.straights[straight], index, is_last)
+    if is_last { return take pen.drawn }
 
     index = if end is :a { index - 1 } else { index + 1 }
     bend = part.bends[index]
@@ -55,7 +56,7 @@ pub fn half(part: Part, made: [Bool], working: Size, end: End) -> Half {
       turn = if bend.direction == part.bends[working].direction { 1.0 } else { -1.0 }
       pen.arc(index, bend.radius + part.thickness / 2.0, turn * bend.angle.to_radians())
     } else {
-      pen.line(:bend(index), part.allowance(bend), index)
+      pen.line(:bend(index), part.allowance(bend), index, is_last: false)
     }
   }
 }
@@ -63,10 +64,10 @@ pub fn half(part: Part, made: [Bool], working: Size, end: End) -> Half {
 // Follows the middle of the sheet, and draws its core.
 type Pen { at: Point, heading: F64 = 0.0, is_on_leg: Bool = true, half_width: F64, drawn: Half }
 
-fn Pen.line(edit self, section: Section, length: F64, outermost_bend: Size) {
+fn Pen.line(edit self, section: Section, length: F64, outermost_bend: Size, is_last: Bool) {
   along = direction(@heading)
   across = along.perpendicular() * @half_width
-  end = @at + along * length
+  end = @at + along * if is_last { max(0.0, length - skin) } else { length }
   if @is_on_leg {
     @drawn.leg_length += length
     @drawn.leg_outermost_bend = outermost_bend

@@ -1,9 +1,10 @@
 import ./fixtures { folded }
 
-// The middle of the sheet's edge.
+// The middle of the sheet's edge, which is a skin past the end of its core.
 fn Half.tip(self) -> Point {
   corners = @pieces[@pieces.size - 1].core.corners
-  corners[1].mix(corners[2], 0.5)
+  along = corners[1] - corners[0]
+  corners[1].mix(corners[2], 0.5) + along * (skin / along.length())
 }
 
 fn is_at(found: Point, x: F64, y: F64) -> Bool { (found - point(x, y)).length() < 1e-9 }

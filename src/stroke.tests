@@ -122,6 +122,17 @@ test "grazing the frame is a close call, and not a collision" {
   expect last_stroke(angle_iron, press(frame: [arm]))?.severity == :too_close
 }
 
+// An end that touched at all once counted as a collision, so rounding could rule a part out.
+test "the sheet's end grazes with the same tolerance as its faces" {
+  (overlap, severity): (F64, Severity?) =
+    each((-0.02, none), (0.0, :too_close), (0.001, :too_close), (0.02, :collision))
+
+  // The flap hangs 2 mm further than its length below the die's top.
+  bed = block("bed", -50.0, -400.0, 50.0, -60.0)
+  part = folded([58.0 + overlap, 30.0, 30.0], [-90.0, 90.0])
+  expect last_stroke(part, press(frame: [bed]))?.severity == severity
+}
+
 test "flaps that close on each other above a short punch are found" {
   machine = press([(0.0, 0.0), (5.0, 10.0), (-5.0, 10.0)])
   made = [true, false, true]

@@ -2,15 +2,17 @@
 // that far, so a span of time is clear if the gaps at its ends add up to more than the travel
 // between them. Any other span is halved and checked again.
 
-// Gaps are measured from the sheet's core, which is the sheet with this much taken off each face.
-// If even the core touches something, the collision is real, and not a matter of rounding.
+// Gaps are measured from the sheet's core, which is the sheet with this much taken off each face
+// and each end. If even the core touches something, the collision is real, and not a matter of
+// rounding.
 pub const skin = 0.01
 
 // How far a chord that stands in for an arc may stray from it.
 pub const max_sag = 0.4 * skin
 
-// The most by which a measured gap may exceed the true one.
-pub const max_error = skin + max_sag
+// The most by which a measured gap may exceed the true one. That's the skin and the sag along an
+// arc, and slightly more, √2 skins, at a corner of the sheet's end.
+pub const max_error = 1.42 * skin
 
 // The gap that a clear motion keeps. It's over the error, to leave room for rounding.
 const margin = 1.5 * skin
