@@ -1,0 +1,167 @@
+// Holds what's said about a stroke against the plain model, with the tolerances in NOTES.md.
+import ./job { Job }
+import ./machine { Drawing, Machine, Outline }
+import ./model { Dot, Lay, Shape }
+import ./motion { Phase }
+import ./part { End, Part }
+import ./stroke { Cause, Obstacle, Obstruction, Setup }
+
+// A machine as it's drawn, and how far its shoulders are from the center line.
+pub data Brake { drawing: Drawing, half_opening: F64 }
+
+pub data Trial { part: Part, brake: Brake, made: List<Bool>, setup: Setup }
+
+pub fn Trial.job(self) -> Job { Job { part: @part, machine: Machine(@brake.drawing) } }
+
+pub fn Trial.obstruction(self) -> Obstruction? { stroke.obstruction(@job(), @made, @setup) }
+
+pub fn Trial.angle(self) -> F64 { @part.bends[@setup.bend].angle }
+
+pub fn Trial.lay(self, degrees: F64) -> Lay {
+  model.lay(@part, @made, @setup, degrees, @brake.drawing.die)
+}
+
+// Checks the code's answer for this stroke, and returns it.
+pub fn Trial.expect_agreement(self) -> Obstruction? {
+  found = @obstruction()
+  if found is some(obstruction) { @expect_real(obstruction) }
+  if found?.severity != :collision {
+    @expect_no_overlap(if found is none { 0.0 } else { sure_overlap })
+  }
+
+  found
+}
+
+// An overlap this deep has to be called a collision, and twice this between two flaps.
+pub const sure_overlap = 0.02
+
+// A collision has to be at least this deep, so that it's no graze.
+const least_collision = 0.005
+
+// A close call has a gap of 0.02 mm at most, and its moment is given to within 0.005 mm of travel.
+const widest_close_call = 0.025 + 2.0 * model.sag
+
+// The overlap that's let through where the tools form the bend.
+const intended_overlap = 0.015
+
+// What's reported has to happen, to that section and at that moment.
+pub fn Trial.expect_real(self, found: Obstruction) {
+  match found.phase {
+    :descent => expect found.degrees == 0.0
+    :bending => expect 0.0 <= found.degrees <= @angle() + 1e-9
+    :retreat => expect found.degrees.is_near(@angle(), 1e-9)
+  }
+
+  lay = @lay(found.degrees)
+  (inset, widest) = if found.severity is :collision {
+    (least_collision, 0.0)
+  } else {
+    (0.0, widest_close_call)
+  }
+
+  match found.cause {
+    :meets(section, :sheet(other)) => {
+      gap = lay.shape(lay.strip(section), inset).gap(lay.shape(lay.strip(other), inset))
+      expect section != other and gap <= 2.0 * widest
+    }
+    :meets(section, obstacle) => {
+      shape = lay.shape(lay.strip(section), inset)
+      expect @tools(lay, found.phase)
+        .any(tool => tool.obstacle == obstacle and shape.gap(tool.shape) <= widest)
+    }
+    :slips(end) => expect @overhang(lay, end) <= widest - inset
+    :rests_on_arc => expect lay.arc_lift > 0.0
+  }
+}
+
+// Looks at all of the ram's way down and up, and at many moments of the bend.
+pub fn Trial.expect_no_overlap(self, allowed: F64) {
+  expect @overlap(0.0, :descent, allowed) == none
+  for step in 1..16 {
+    expect @overlap(@angle() * F64(step) / 16.0, :bending, allowed) == none
+  }
+
+  expect @overlap(@angle(), :retreat, allowed) == none
+}
+
+// Finds anything that's wrong by more than `allowed`. It leaves out only the pairs of sections that
+// are on one side of the working bend, which this stroke doesn't move against each other.
+pub fn Trial.overlap(self, degrees: F64, phase: Phase, allowed: F64) -> Cause? {
+  lay = @lay(degrees)
+  if lay.arc_lift > intended_overlap { return :rests_on_arc }
+  for end in End.all {
+    if @overhang(lay, end) <= -allowed { return :slips(end) }
+  }
+
+  tools = @tools(lay, phase)
+  for strip in lay.strips {
+    whole = lay.shape(strip, allowed)
+    pressed = lay.shape(strip, max(allowed, intended_overlap))
+    for Tool { obstacle, shape } in tools {
+      gap = if obstacle is :frame(_) { whole.gap(shape) } else { pressed.gap(shape) }
+      if gap == 0.0 { return :meets(strip.section, obstacle) }
+    }
+  }
+
+  working = 2 * @setup.bend + 1
+  self_overlap(lay, working + 1, working, allowed)
+}
+
+// Looks for a strip before `before` that overlaps one from `from` on, and isn't joined to it.
+pub fn self_overlap(lay: Lay, before: Size, from: Size, allowed: F64) -> Cause? {
+  shapes = lay.strips.map(strip => lay.shape(strip, allowed + model.sag))
+  for first in 0..before {
+    for second in from..shapes.size {
+      if lay.strips[first].to + 1e-9 < lay.strips[second].from
+          and shapes[first].gap(shapes[second]) == 0.0 {
+        return :meets(lay.strips[first].section, :sheet(lay.strips[second].section))
+      }
+    }
+  }
+
+  none
+}
+
+fn Trial.overhang(self, lay: Lay, toward: End) -> F64 {
+  straight = match toward {
+    :a => @made[..@setup.bend].find_last_where(is_made => is_made).map(bend => bend + 1) else 0
+    :b => @made[@setup.bend + 1..].find(true).map(at => @setup.bend + 1 + at) else @made.size
+  }
+
+  x = if toward == @setup.back { @brake.half_opening } else { -@brake.half_opening }
+  lay.overhang(straight, toward, Dot { x, y: 0.0 })
+}
+
+data Tool { obstacle: Obstacle, shape: Shape }
+
+// All the space that the machine takes up while the sheet lies like this.
+fn Trial.tools(self, lay: Lay, phase: Phase) -> List<Tool> {
+  Drawing { open_height, punch, die, frame } = @brake.drawing
+  top = if phase is :bending { lay.tip_height } else { open_height }
+  var tools = swept(:die, die, 0.0, 0.0) + swept(:punch, punch, lay.tip_height, top)
+  for part in frame {
+    (low, high) = if part.on_ram { (lay.tip_height, top) } else { (0.0, 0.0) }
+    tools += swept(:frame(part.name), part.outline, low, high)
+  }
+
+  tools
+}
+
+// An outline at its lowest, and what each of its edges passes over on the way to its highest.
+fn swept(obstacle: Obstacle, outline: Outline, low: F64, high: F64) -> List<Tool> {
+  var tools: List<Tool> = [Tool { obstacle, shape: Shape.raised(outline, low) }]
+  if low == high { return tools }
+  for index, (x, y) in outline {
+    (next_x, next_y) = outline[(index + 1) % outline.size]
+    shape = Shape([
+      Dot { x, y: y + low },
+      Dot { x: next_x, y: next_y + low },
+      Dot { x: next_x, y: next_y + high },
+      Dot { x, y: y + high },
+    ])
+
+    tools.push(Tool { obstacle, shape })
+  }
+
+  tools
+}
