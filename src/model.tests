@@ -202,7 +202,8 @@ pub fn Shape.gap(self, other: Shape) -> F64 {
     }
   }
 
-  least.sqrt()
+  // Where a corner lies on an edge, rounding leaves a trace of a gap.
+  if least < 1e-24 { 0.0 } else { least.sqrt() }
 }
 
 fn Shape.surrounds(self, dot: Dot) -> Bool {

@@ -4,20 +4,9 @@ import ./fixtures { block, straight_punch, vee_die }
 import ./judge { Brake, Trial }
 import ./machine { Drawing, FrameDrawing, Outline }
 import ./part { Bend, Direction, End, Part }
-import ./stroke { Setup }
+import ./shop { gooseneck }
+import ./stroke { Obstruction, Setup }
 import ./units { Length }
-
-const gooseneck: Outline = [
-  (0.0, 0.0),
-  (3.0, 5.0),
-  (25.0, 32.0),
-  (25.0, 70.0),
-  (-8.0, 100.0),
-  (-8.0, 70.0),
-  (14.0, 50.0),
-  (14.0, 32.0),
-  (-3.0, 8.0),
-]
 
 type Degrees = Int where 5 <= it <= 110
 type Millimeters = Int where 0 <= it <= 50
@@ -90,11 +79,55 @@ test "the same goes for parts with steep bends" (drawn: Scene, seed: u64) {
   _ = scene.trial().expect_agreement()
 }
 
+test "the same goes for any tools, open height and angle" (seed: u64) {
+  set_time_limit(120s)
+  var rng = random.new(seed)
+  for _ in 0..10 { _ = shop.trial(edit rng).expect_agreement() }
+}
+
+fn kind_of_answer(trial: Trial, answer: Obstruction?) -> Text {
+  found = answer else return if trial.angle() > 150.0 { "clear and acute" } else { "clear" }
+  if found.severity is :too_close { return "close call" }
+  match found.cause {
+    :meets(_, :punch) => "punch in {found.phase}"
+    :meets(section, :die) => if section == :bend(trial.setup.bend) { "groove" } else { "die" }
+    :meets(_, :frame(_)) => "frame in {found.phase}"
+    :meets(_, :sheet(_)) => "sheet"
+    :slips(_) => "slip in {found.phase}"
+    :rests_on_arc => "arc"
+  }
+}
+
+// Otherwise the tests that draw from the shop could pass without trying much.
+test "the shop's strokes get every kind of answer" {
+  set_time_limit(120s)
+  var rng = random.new(1), kinds = Map<Text, Int>()
+  for _ in 0..3000 {
+    trial = shop.trial(edit rng)
+    kinds.increment(kind_of_answer(trial, trial.expect_agreement()))
+  }
+
+  common = kinds.keys().filter(kind => kinds[kind] >= 5 and kind != "close call")
+  expect common.sorted().join(", ")
+    == "arc, clear, clear and acute, die, frame in bending, frame in descent, frame in retreat, "
+      + "groove, punch in bending, punch in descent, punch in retreat, sheet, slip in bending, "
+      + "slip in descent"
+}
+
 test "a collision stays, whatever is done to the bends that it doesn't depend on" (scene: Scene) {
-  var trial = scene.trial()
+  expect_stays(scene.trial())
+}
+
+test "the same goes for all the tools in the shop" (seed: u64) {
+  var rng = random.new(seed)
+  expect_stays(shop.trial(edit rng))
+}
+
+fn expect_stays(take given: Trial) {
+  var trial = given
   found = trial.obstruction() else return
-  for changes in 0..16 {
-    for bend in 0..4 {
+  for changes in 0..1 << trial.made.size {
+    for bend in 0..trial.made.size {
       if bend < found.first_bend or bend > found.last_bend {
         trial.made[bend] = ((changes >> bend) & 1) == 1
       }

@@ -1,0 +1,156 @@
+// Draws jobs at random, from a rack of tools with many shapes.
+import random { Rng }
+import ./fixtures { block, straight_punch, vee_die }
+import ./judge { Brake, Trial }
+import ./machine { Drawing, FrameDrawing, Outline }
+import ./part { Angle, Bend, End, KFactor, Part, Thickness }
+import ./stroke { Setup }
+import ./units { Length }
+
+pub const gooseneck: Outline = [
+  (0.0, 0.0),
+  (3.0, 5.0),
+  (25.0, 32.0),
+  (25.0, 70.0),
+  (-8.0, 100.0),
+  (-8.0, 70.0),
+  (14.0, 50.0),
+  (14.0, 32.0),
+  (-3.0, 8.0),
+]
+
+// Completes an outline from its back half.
+fn mirrored(half: Outline) -> Outline { half + half.reversed().map(((x, y)) => (-x, y)) }
+
+// Flaps can meet above this one, and it fits into any bend with a radius of 1 mm or more.
+const stub_punch: Outline = mirrored([(0.0, 0.0), (0.1, 1.0)])
+
+const punches: List<Outline> = [
+  straight_punch,
+  gooseneck,
+  stub_punch,
+  mirrored([(0.0, 0.0), (0.2, 2.0), (0.2, 150.0)]),    // a blade
+  mirrored([(0.0, 0.0), (20.0, 20.0), (20.0, 60.0)]),  // a right angle
+  // A round nose.
+  mirrored([(0.0, 0.0), (1.0, 0.27), (1.73, 1.0), (2.0, 2.0), (2.0, 40.0), (12.0, 50.0)]),
+]
+
+// This is deep enough for acute bends.
+const slot_die: Outline =
+  mirrored([(6.0, -400.0), (6.0, -1.0), (7.0, 0.0), (9.0, 0.0), (9.0, -410.0)])
+
+// Each die comes with the distance from its center line to its shoulders.
+const dies: List<(Outline, F64)> = [
+  (vee_die, 8.0),
+  // Rounded shoulders, so that the legs roll from corner to corner.
+  (
+    mirrored([(0.0, -14.0), (7.5, -1.2), (8.5, -0.3), (10.0, 0.0), (15.0, 0.0), (15.0, -60.0)]),
+    10.0,
+  ),
+  // A wide V.
+  (mirrored([(0.0, -22.0), (20.0, 0.0), (45.0, 0.0), (45.0, -40.0)]), 20.0),
+  (slot_die, 7.0),
+  // A shallow floor.
+  (mirrored([(6.0, -3.0), (8.0, 0.0), (12.0, 0.0), (12.0, -20.0)]), 8.0),
+  // A ridge in the groove.
+  (mirrored([(0.0, -4.0), (5.0, -11.0), (9.0, 0.0), (14.0, 0.0), (14.0, -30.0)]), 9.0),
+  // A narrow V with knife edges, on a wide foot.
+  (mirrored([(0.0, -9.0), (3.0, 0.0), (4.0, -25.0), (40.0, -25.0), (40.0, -35.0)]), 3.0),
+  // A second groove behind the first.
+  (
+    vee_die[..4]
+      + [(12.0, 0.0), (20.0, -9.0), (28.0, 0.0), (31.0, 0.0), (31.0, -60.0), (-15.0, -60.0)],
+    8.0,
+  ),
+]
+
+pub fn between(edit rng: Rng, low: F64, high: F64) -> F64 { low + (high - low) * rng.float() }
+
+fn pick<T: Copy>(edit rng: Rng, items: [T]) -> T { items[rng.below(items.size)] }
+
+// Half of these are whole, so that faces often line up exactly.
+fn measure(edit rng: Rng, low: F64, high: F64) -> F64 {
+  exact = between(edit rng, low, high)
+  if rng.chance(0.5) { exact.ceil() } else { exact }
+}
+
+fn part(edit rng: Rng, bend_count: Size) -> Part {
+  up_share = pick(edit rng, [0.0, 0.5, 1.0])  // Parts that curl one way meet themselves.
+  bends = List.filled_by(bend_count, _ => {
+    (low, high) = pick(edit rng, [(0.0, 90.0), (90.0, 90.0), (60.0, 135.0), (110.0, 179.0)])
+    widest = pick(edit rng, [0.0, 2.0, 2.0, 4.0, 12.0])
+    Bend {
+      angle: Angle(measure(edit rng, low, high)),
+      radius: Length(measure(edit rng, 0.0, widest)),
+      direction: if rng.chance(up_share) { :up } else { :down },
+    }
+  })
+
+  straights = List.filled_by(bend_count + 1, _ => {
+    (low, high) = pick(edit rng, [
+      (0.0, 0.0),
+      (0.0, 15.0),
+      (10.0, 40.0),
+      (10.0, 40.0),
+      (20.0, 90.0),
+      (20.0, 90.0),
+    ])
+    Length(measure(edit rng, low, high))
+  })
+
+  Part {
+    thickness: Thickness(pick(edit rng, [0.05, 0.5, 1.0, 2.0, 4.0])),
+    k_factor: KFactor(pick(edit rng, [0.0, 0.33, 0.5, 1.0])),
+    straights,
+    bends,
+  }
+}
+
+fn brake(edit rng: Rng, thickness: F64) -> Brake {
+  frame = List.filled_by(rng.below(3), index => {
+    (x, y) = (measure(edit rng, -90.0, 90.0), measure(edit rng, -40.0, 90.0))
+    (width, height) = (pick(edit rng, [0.01, 6.0, 40.0]), pick(edit rng, [0.01, 6.0]))
+    FrameDrawing { ..block("block {index}", x, y, x + width, y + height), on_ram: rng.chance(0.5) }
+  })
+
+  (die, half_opening) = pick(edit rng, dies)
+  open_height = Length(pick(edit rng, [thickness, 10.0, 40.0, 200.0]))
+  Brake {
+    drawing: Drawing { open_height, punch: pick(edit rng, punches), die, frame },
+    half_opening,
+  }
+}
+
+// Most parts from `part` are stopped by the tools. These get as far as meeting themselves.
+fn curled_part(edit rng: Rng, bend_count: Size) -> Part {
+  var curled = part(edit rng, bend_count)
+  for edit straight in curled.straights { straight = Length(measure(edit rng, 12.0, 70.0)) }
+  for edit bend in curled.bends {
+    bend.radius = Length(measure(edit rng, 1.0, 2.0))
+    if rng.chance(0.8) { bend.direction = :up }
+  }
+
+  curled
+}
+
+pub fn part_and_brake(edit rng: Rng, bend_count: Size) -> (Part, Brake) {
+  is_curled = rng.chance(0.5)
+  drawn = if is_curled { curled_part(edit rng, bend_count) } else { part(edit rng, bend_count) }
+  var tools = brake(edit rng, drawn.thickness)
+  if is_curled {
+    tools.drawing.punch = stub_punch
+    tools.drawing.die = slot_die
+    tools.half_opening = 7.0
+  }
+
+  (drawn, tools)
+}
+
+// One stroke on a part with up to five bends, most of which are made.
+pub fn trial(edit rng: Rng) -> Trial {
+  bend_count = 1 + rng.below(5)
+  (drawn, tools) = part_and_brake(edit rng, bend_count)
+  setup = Setup { bend: rng.below(bend_count), back: pick(edit rng, End.all) }
+  made = List.filled_by(bend_count, bend => bend != setup.bend and rng.chance(0.7))
+  Trial { part: drawn, brake: tools, made, setup }
+}
