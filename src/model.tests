@@ -160,7 +160,7 @@ pub fn Lay.overhang(self, straight: Size, toward: End, shoulder: Dot) -> F64 {
   leftness(shoulder, under, over) / @thickness.copysign(shoulder.x)
 }
 
-fn Dot.toward(self, other: Dot, share: F64) -> Dot {
+pub fn Dot.toward(self, other: Dot, share: F64) -> Dot {
   Dot { x: @x + (other.x - @x) * share, y: @y + (other.y - @y) * share }
 }
 

@@ -1,0 +1,134 @@
+// Random strokes seldom come close to anything. These tests look for the ones that do.
+import random { Rng }
+import ./fixtures { block }
+import ./judge { Trial, sure_overlap }
+import ./machine { FrameDrawing }
+import ./motion { Phase }
+import ./part { Angle }
+import ./shop { between }
+import ./sweep { Severity }
+import ./units { Length }
+
+fn clear_trial(edit rng: Rng) -> Trial {
+  loop {
+    var trial = shop.trial(edit rng)
+
+    // A straight at the end needs some length, or there's no depth to measure at its edge.
+    for end in [0, trial.made.size] {
+      trial.part.straights[end] = max(trial.part.straights[end], 1.0)
+    }
+
+    if trial.obstruction() is none { return trial }
+  }
+}
+
+// Adds a wire that's `depth` inside the sheet's outline at one moment of the stroke.
+fn Trial.with_wire(self, edit rng: Rng, depth: F64) -> Trial {
+  phase = Phase.all[rng.below(3)]
+  lay = @lay(match phase {
+    :descent => 0.0
+    :bending => between(edit rng, 0.0, @angle())
+    :retreat => @angle()
+  })
+
+  // A corner may touch the wire for just an instant.
+  dots = lay.shape(lay.strips[rng.below(lay.strips.size)], depth).dots
+  at = rng.below(dots.size)
+  share = if rng.chance(0.5) { 0.0 } else { rng.float() }
+  spot = dots[at].toward(dots[(at + 1) % dots.size], share)
+
+  on_ram = rng.chance(0.5)
+  top = if phase is :bending { lay.tip_height } else { @brake.drawing.open_height }
+  y = spot.y - if on_ram { between(edit rng, lay.tip_height, top) } else { 0.0 }
+  var wired = self
+  wired.brake.drawing.frame.push(FrameDrawing {
+    ..block("wire", spot.x, y, spot.x + 1e-4, y + 1e-4),
+    on_ram,
+  })
+
+  wired
+}
+
+test "a wire is found wherever and whenever any of the sheet reaches it" (seed: u64) {
+  set_time_limit(120s)
+  var rng = random.new(seed)
+  trial = clear_trial(edit rng)
+  for _ in 0..10 {
+    expect trial.with_wire(edit rng, 0.0).obstruction()?.cause is some(:meets(_, :frame("wire")))
+
+    wired = trial.with_wire(edit rng, sure_overlap)
+    expect wired.expect_agreement()?.severity == :collision
+  }
+}
+
+type Knob = straight(Size) | angle(Size) | radius | open_height
+
+fn Trial.turned(self, knob: Knob, share: F64) -> Trial {
+  var trial = self
+  edit part = trial.part
+  match knob {
+    :straight(index) => {
+      goal = if part.straights[index] > 40.0 { 1.0 } else { 200.0 }
+      part.straights[index] = Length(mix(part.straights[index], goal, share))
+    }
+    :angle(index) => part.bends[index].angle = Angle(mix(part.bends[index].angle, 178.9, share))
+    :radius =>
+      part.bends[@setup.bend].radius = Length(mix(part.bends[@setup.bend].radius, 30.0, share))
+    :open_height =>
+      trial.brake.drawing.open_height = Length(mix(@brake.drawing.open_height, 300.0, share))
+  }
+
+  trial
+}
+
+fn mix(from: F64, to: F64, share: F64) -> F64 { from + (to - from) * share }
+
+// Finds two trials that barely differ, of which only the first has an answer that's accepted.
+fn Trial.threshold(self, knob: Knob, accepts: fn(Severity?) -> Bool) -> (Trial, Trial) {
+  var near = 0.0, far = 1.0
+  for _ in 0..20 {
+    middle = (near + far) / 2.0
+    if accepts(@turned(knob, middle).obstruction()?.severity) {
+      near = middle
+    } else {
+      far = middle
+    }
+  }
+
+  (@turned(knob, near), @turned(knob, far))
+}
+
+// Turns a knob of a clear stroke until it collides, and checks each side of each change of answer.
+fn expect_tight_limits(edit rng: Rng) -> Bool {
+  trial = clear_trial(edit rng)
+  bend = rng.below(trial.made.size)
+  knobs: List<Knob> = [
+    :straight(bend),
+    :straight(bend + 1),
+    :angle(bend),
+    :angle(trial.setup.bend),
+    :radius,
+    :open_height,
+  ]
+  knob = knobs[rng.below(knobs.size)]
+  if trial.turned(knob, 1.0).obstruction()?.severity != :collision { return false }
+
+  (last_clear, first_unclear) = trial.threshold(knob, severity => severity is none)
+  (last_unsure, first_hit) = trial.threshold(knob, severity => severity != :collision)
+  for each_side in [last_clear, first_unclear, last_unsure] { _ = each_side.expect_agreement() }
+
+  // The slightest collision shows the moment at which the others come closest.
+  hit = first_hit.expect_agreement() else panic("the bisection keeps a collision")
+  for (nearby, allowed) in [(last_clear, 0.0), (last_unsure, sure_overlap)] {
+    degrees = hit.degrees / first_hit.angle() * nearby.angle()
+    expect nearby.overlap(degrees, hit.phase, allowed) == none
+  }
+
+  true
+}
+
+test "the answer changes within the tolerance of where the model touches" (seed: u64) {
+  set_time_limit(120s)
+  var rng = random.new(seed)
+  while not expect_tight_limits(edit rng) {}
+}
