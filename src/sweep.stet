@@ -33,16 +33,50 @@ data Sample { time: F64, reading: Reading }
 // Returns the first collision between times 0 and `end`, or else the first moment that's too
 // close, or else none, which means that the true gap stays above zero throughout.
 pub fn first_approach(end: F64, measure: fn(F64) -> Reading) -> Approach? {
+  require end > 0.0
+
+  // No moment of a clear motion is skipped. `stays_apart` says what that means for the true gap.
+  claim if result is none {
+    every moment: F64 {
+      if 0.0 <= moment <= end { is_covered(moment, measure) }
+    }
+  }
+
+  // A collision is a reading with no gap at all.
+  claim if result is some(found) and found.severity is :collision { measure(found.time).gap == 0.0 }
+  claim if result is some(found) { 0.0 <= found.time <= end }
+
+  // A near miss is clear.
+  claim if is_roomy(end, measure) { result is none }
+
   var from = Sample { time: 0.0, reading: measure(0.0) }
   var ahead: List<Sample> = [Sample { time: end, reading: measure(end) }]
   var close_call: Approach? = none
   loop {
+    invariant 0.0 <= from.time <= end and identical(from.reading, measure(from.time))
+    invariant every sample in ahead {
+      0.0 <= sample.time <= end and identical(sample.reading, measure(sample.time))
+    }
+
+    invariant if ahead.is_empty() { from.time == end } else { ahead[0].time == end }
+    invariant if close_call is some(call) {
+      call.severity is :too_close and 0.0 <= call.time <= end
+    }
+
+    invariant if is_roomy(end, measure) { close_call is none }
+    invariant if close_call is none and from.time > 0.0 {
+      every moment: F64 {
+        if 0.0 <= moment <= from.time { is_covered(moment, measure) }
+      }
+    }
+
     if from.reading.gap == 0.0 { return Approach { severity: :collision, time: from.time } }
     to = ahead.last() else return close_call
-    travel = to.reading.odometer - from.reading.odometer
-    if not is_clear(from.reading.gap, to.reading.gap, travel) {
-      if travel > skin {
+    if not is_clear(from.reading, to.reading) {
+      proof is_close_or_long(from.reading, to.reading)
+      if to.reading.odometer - from.reading.odometer > skin {
         time = (from.time + to.time) / 2.0
+        if not (from.time < time < to.time) { panic("an odometer never jumps") }
         ahead.push(Sample { time, reading: measure(time) })
         continue
       }
@@ -52,10 +86,65 @@ pub fn first_approach(end: F64, measure: fn(F64) -> Reading) -> Approach? {
       }
     }
 
+    prove if close_call is none {
+      every moment: F64 {
+        if from.time <= moment <= to.time { is_covered(moment, measure) }
+      }
+    }
+
     from = ahead.pop() else panic("`to` is still there")
   }
 }
 
-fn is_clear(first_gap: F64, last_gap: F64, travel: F64) -> Bool {
-  min(first_gap, last_gap) > margin and first_gap + last_gap - travel > 2.0 * margin
+fn is_clear(early: Reading, late: Reading) -> Bool {
+  claim if result { keeps_margin(early, late) }
+
+  travel = late.odometer - early.odometer
+  min(early.gap, late.gap) > margin and early.gap + late.gap - travel > 2.0 * margin
+}
+
+// Whether a moment lies in a span that's clear.
+spec fn is_covered(moment: F64, measure: fn(F64) -> Reading) -> Bool {
+  any early: F64, late: F64 {
+    early <= moment <= late and keeps_margin(measure(early), measure(late))
+  }
+}
+
+// Whether the gaps at a span's ends add up to more than its travel, with room for their errors.
+spec fn keeps_margin(early: Reading, late: Reading) -> Bool {
+  opaque
+  early.gap + late.gap - (late.odometer - early.odometer) > 0.03
+}
+
+// Whether the gap is over 0.02 mm throughout.
+spec fn is_roomy(end: F64, measure: fn(F64) -> Reading) -> Bool {
+  every moment: F64 {
+    if 0.0 <= moment <= end { is_wide(measure(moment)) }
+  }
+}
+
+spec fn is_wide(reading: Reading) -> Bool {
+  opaque
+  reading.gap >= 0.0201 and is_in_range(reading)
+}
+
+proof fn is_close_or_long(early: Reading, late: Reading) {
+  require not is_clear(early, late)
+  claim if is_wide(early) and is_wide(late) { late.odometer - early.odometer > skin }
+}
+
+// Up to 1000 km, rounding is far smaller than the margin.
+spec fn is_in_range(reading: Reading) -> Bool {
+  0.0 <= reading.gap <= 1e9 and reading.odometer.abs() <= 1e9
+}
+
+// At any moment of a clear span, the true gap is above zero. This takes the readings at the span's
+// ends to be as good as `max_error` and `Reading` promise.
+pub proof fn stays_apart(early: Reading, late: Reading, odometer: F64, true_gap: F64) {
+  require is_in_range(early), is_in_range(late), keeps_margin(early, late)
+  require early.odometer <= odometer <= late.odometer
+  require true_gap >= early.gap - max_error - (odometer - early.odometer)
+  require true_gap >= late.gap - max_error - (late.odometer - odometer)
+
+  claim true_gap > 0.0
 }
