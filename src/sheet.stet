@@ -20,13 +20,21 @@ pub data Piece {
   is_over_die: Bool,
   // Whether the sheet, out to here, stays on or below the plane of the leg's top face.
   is_under_punch: Bool,
+  leg_length: F64,  // How much of the leg there is out to here.
+  pen: Pen,         // Where the next piece starts.
 }
 
+// Follows the middle of the sheet.
+pub data Pen { at: Point, heading: F64 }
+
+// The pieces are in order from the working bend outward: a straight, and then a bend and a straight
+// for each further bend.
+pub data Half { pieces: List<Piece> }
+
 // The leg is the flat stretch from the working bend to the first bend that's made, or to the end.
-pub data Half {
-  pieces: List<Piece> = [],  // These are in order from the working bend outward.
-  leg_length: F64 = 0.0,
-  leg_outermost_bend: Size,
+// This is the piece that stops it.
+pub fn Half.leg_end(self) -> read Piece {
+  @pieces[@pieces.find_where(piece => not piece.is_leg) else (@pieces.size - 1)]
 }
 
 // Allows for rounding where a face lies exactly in a leg's plane.
@@ -36,81 +44,95 @@ pub const rounding = 1e-7
 pub fn half(part: Part, made: [Bool], working: Size, end: End) -> Half {
   require made.size == part.bends.size, working < made.size
 
-  var pen = Pen {
-    at: point(0.0, part.thickness / 2.0),
-    half_width: part.thickness / 2.0 - skin,
-    drawn: Half { leg_outermost_bend: working },
+  claim Side { part, working, end }.is_drawn(result, made)
+
+  side = Side { part, working, end }
+  var pieces = List<Piece>()
+  for index in 0..side.piece_count() {
+    invariant pieces.size == index
+    invariant every at in 0..index { side.follows_on(pieces, at, made) }
+
+    pieces.push(side.next_piece(index, made[side.outermost_bend(index)], pieces.last()))
   }
 
-  var index = working
-  loop {
-    straight = if end is :a { index } else { index + 1 }
-    is_last = straight == 0 or straight == part.bends.size
-    pen.line(:straight(straight), part.straights[straight], index, is_last)
-    if is_last { return take pen.drawn }
+  Half { pieces }
+}
 
-    index = if end is :a { index - 1 } else { index + 1 }
-    bend = part.bends[index]
-    if made[index] {
-      // The working bend folds toward the punch, and so does any other with its direction.
-      turn = if bend.direction == part.bends[working].direction { 1.0 } else { -1.0 }
-      pen.arc(index, bend.radius + part.thickness / 2.0, turn * bend.angle.to_radians())
-    } else {
-      pen.line(:bend(index), part.allowance(bend), index, is_last: false)
-    }
+// The stretch of a part from its working bend to one end, whichever bends are made.
+pub data Side { part: read Part, working: Size, end: End }
+
+fn Side.piece_count(self) -> Int {
+  further_bends = if @end is :a { @working } else { @part.bends.size - 1 - @working }
+  2 * further_bends + 1
+}
+
+fn Side.outermost_bend(self, index: Size) -> Int {
+  if @end is :a { @working - (index + 1) / 2 } else { @working + (index + 1) / 2 }
+}
+
+// Draws the piece at `index`. It's only told whether that piece's outermost bend is made.
+fn Side.next_piece(self, index: Size, is_made: Bool, previous: read Piece?) -> Piece {
+  claim result.outermost_bend == @outermost_bend(index)
+
+  part = @part
+  outermost = @outermost_bend(index)
+  bend = part.bends[outermost]
+  straight = if @end is :a { outermost } else { outermost + 1 }
+  section: Section = if index % 2 == 0 { :straight(straight) } else { :bend(outermost) }
+  is_arc = section is :bend(_) and is_made
+  length = if section is :bend(_) { part.allowance(bend) } else { part.straights[straight] }
+
+  start = previous?.pen else Pen { at: point(0.0, part.thickness / 2.0), heading: 0.0 }
+  half_width = part.thickness / 2.0 - skin
+  (core, pen) = if is_arc {
+    // The working bend folds toward the punch, and so does any other with its direction.
+    turn = if bend.direction == part.bends[@working].direction { 1.0 } else { -1.0 }
+    start.arc(bend.radius + part.thickness / 2.0, turn * bend.angle.to_radians(), half_width)
+  } else {
+    is_last = index + 1 == @piece_count()
+    start.line(if is_last { max(0.0, length - skin) } else { length }, half_width)
   }
-}
 
-// Follows the middle of the sheet, and draws its core.
-type Pen { at: Point, heading: F64 = 0.0, is_on_leg: Bool = true, half_width: F64, drawn: Half }
-
-fn Pen.line(edit self, section: Section, length: F64, outermost_bend: Size, is_last: Bool) {
-  along = direction(@heading)
-  across = along.perpendicular() * @half_width
-  end = @at + along * if is_last { max(0.0, length - skin) } else { length }
-  if @is_on_leg {
-    @drawn.leg_length += length
-    @drawn.leg_outermost_bend = outermost_bend
-  }
-
-  core = Polygon { corners: [@at - across, end - across, end + across, @at + across] }
-  @add(section, core, outermost_bend)
-  @at = end
-}
-
-// A positive `turn` is counterclockwise, in radians.
-fn Pen.arc(edit self, bend: Size, radius: F64, turn: F64) {
-  if @is_on_leg { @drawn.leg_outermost_bend = bend }
-  @is_on_leg = false
-
-  start = @heading - (math.pi / 2.0).copysign(turn)
-  center = @at - direction(start) * radius
-  outer = arc_points(center, radius + @half_width, start, turn)
-  inner = arc_points(center, radius - @half_width, start + turn, -turn)
-  @add(:bend(bend), Polygon { corners: outer + inner }, bend)
-  @at = center + direction(start + turn) * radius
-  @heading += turn
-}
-
-fn Pen.add(edit self, section: Section, take core: Polygon, outermost_bend: Size) {
-  least_x = if @is_on_leg { 0.0 } else { @drawn.leg_length }
-  is_over_die = @drawn.pieces.all(piece => piece.is_over_die)
+  is_leg = (previous?.is_leg else true) and not is_arc
+  leg_length = (previous?.leg_length else 0.0) + if is_leg { length } else { 0.0 }
+  least_x = if is_leg { 0.0 } else { leg_length }
+  is_over_die = (previous?.is_over_die else true)
     and core.corners.all(corner => corner.y >= skin - rounding and corner.x >= least_x - rounding)
 
-  top = skin + 2.0 * @half_width
-  is_under_punch = @drawn.pieces.all(piece => piece.is_under_punch)
-    and core.corners.all(corner => corner.y <= top + rounding)
+  is_under_punch = (previous?.is_under_punch else true)
+    and core.corners.all(corner => corner.y <= part.thickness - skin + rounding)
 
   bounds = core.bounds()
-  @drawn.pieces.push(Piece {
+  Piece {
     section,
     core,
     bounds,
-    outermost_bend,
-    is_leg: @is_on_leg,
+    outermost_bend: outermost,
+    is_leg,
     is_over_die,
     is_under_punch,
-  })
+    leg_length,
+    pen,
+  }
+}
+
+// Returns the core that's drawn, and the pen at its far end.
+fn Pen.line(self, length: F64, half_width: F64) -> (Polygon, Pen) {
+  along = direction(@heading)
+  across = along.perpendicular() * half_width
+  end = @at + along * length
+  core = Polygon { corners: [@at - across, end - across, end + across, @at + across] }
+  (core, Pen { at: end, heading: @heading })
+}
+
+// A positive `turn` is counterclockwise, in radians.
+fn Pen.arc(self, radius: F64, turn: F64, half_width: F64) -> (Polygon, Pen) {
+  start = @heading - (math.pi / 2.0).copysign(turn)
+  center = @at - direction(start) * radius
+  outer = arc_points(center, radius + half_width, start, turn)
+  inner = arc_points(center, radius - half_width, start + turn, -turn)
+  end = Pen { at: center + direction(start + turn) * radius, heading: @heading + turn }
+  (Polygon { corners: outer + inner }, end)
 }
 
 fn direction(radians: F64) -> Point { point(radians.cos(), radians.sin()) }
@@ -124,4 +146,50 @@ pub fn arc_points(center: Point, radius: F64, start: F64, turn: F64) -> List<Poi
     chords + 2,
     step => center + direction(start + turn * F64(step) / F64(chords + 1)) * radius,
   )
+}
+
+// Whether a half has all of its pieces, each drawn from the one before.
+pub spec fn Side.is_drawn(self, drawn: Half, made: [Bool]) -> Bool {
+  made.size == @part.bends.size
+    and @working < made.size
+    and drawn.pieces.size == @piece_count()
+    and every at in 0..drawn.pieces.size { @follows_on(drawn.pieces, at, made) }
+}
+
+spec fn Side.follows_on(self, pieces: [Piece], at: Size, made: [Bool]) -> Bool {
+  bend = @outermost_bend(at)
+  at < pieces.size
+    and 0 <= bend < made.size
+    and @next_piece(at, made[bend], pieces.get(at - 1)) returns _
+    and identical(pieces[at], @next_piece(at, made[bend], pieces.get(at - 1)))
+}
+
+// Whether two sheets have the same bends made, from bend `from` to bend `to`, in either direction.
+pub spec fn agree(made: [Bool], other: [Bool], from: Int, to: Int) -> Bool {
+  made.size == other.size and every bend in 0..made.size {
+    if min(from, to) <= bend <= max(from, to) { made[bend] == other[bend] }
+  }
+}
+
+// Out to any piece, a half is the same whichever of the bends beyond that piece are made.
+pub proof fn ignores_outer_bends(
+  side: Side,
+  ours: Half,
+  made: [Bool],
+  theirs: Half,
+  other: [Bool],
+  index: Size,
+) {
+  require side.is_drawn(ours, made), side.is_drawn(theirs, other), index < ours.pieces.size
+  require agree(made, other, side.working, ours.pieces[index].outermost_bend)
+  decreases index
+
+  claim every at in 0..=index { identical(ours.pieces[at], theirs.pieces[at]) }
+
+  prove side.follows_on(ours.pieces, index, made) and side.follows_on(theirs.pieces, index, other)
+
+  if index > 0 {
+    prove side.follows_on(ours.pieces, index - 1, made)
+    ignores_outer_bends(side, ours, made, theirs, other, index - 1)
+  }
 }

@@ -11,8 +11,8 @@ fn is_at(found: Point, x: F64, y: F64) -> Bool { (found - point(x, y)).length() 
 
 test "a bend that isn't made yet is part of the leg" {
   side = half(folded([10.0, 20.0, 30.0], [90.0, 90.0]), [false, false], 0, :b)
-  expect side.leg_length.is_near(50.0 + 1.5 * math.pi, 1e-9)
-  expect is_at(side.tip(), side.leg_length, 1.0)
+  expect side.leg_end().leg_length.is_near(50.0 + 1.5 * math.pi, 1e-9)
+  expect is_at(side.tip(), side.leg_end().leg_length, 1.0)
   expect side.pieces.map(piece => piece.section) == [:straight(1), :bend(1), :straight(2)]
   expect side.pieces.map(piece => piece.outermost_bend) == [0, 1, 1]
   expect side.pieces.all(piece => piece.is_leg and piece.is_over_die and piece.is_under_punch)
@@ -21,7 +21,7 @@ test "a bend that isn't made yet is part of the leg" {
 test "a flap with the working bend's direction rises toward the punch" {
   angle = each(90.0, -90.0)
   side = half(folded([10.0, 20.0, 30.0], [angle, angle]), [true, false], 1, :a)
-  expect side.leg_length == 20.0 and side.leg_outermost_bend == 0
+  expect side.leg_end().leg_length == 20.0 and side.leg_end().outermost_bend == 0
   expect is_at(side.tip(), 23.0, 14.0)
   expect side.pieces.map(piece => piece.is_over_die) == [true, true, true]
   expect side.pieces.map(piece => piece.is_under_punch) == [true, false, false]

@@ -109,11 +109,11 @@ fn Stroke.check_support<E>(self, report: fn(Obstruction) fails E) {
   }
 
   if @slip(@back) is some(found) {
-    report(@describe(found, :slips(@setup.back), working, @back.leg_outermost_bend))
+    report(@describe(found, :slips(@setup.back), working, @back.leg_end().outermost_bend))
   }
 
   if @slip(@front) is some(found) {
-    report(@describe(found, :slips(@setup.back.other()), working, @front.leg_outermost_bend))
+    report(@describe(found, :slips(@setup.back.other()), working, @front.leg_end().outermost_bend))
   }
 }
 
@@ -142,12 +142,13 @@ fn Stroke.has_cut_die(self, time: F64) -> Bool {
 
 // Follows how far a leg reaches past the die's shoulder.
 fn Stroke.slip(self, half: Half) -> Approach? {
+  leg_length = half.leg_end().leg_length
   shoulder = point(@job.machine.half_opening(), 0.0)
   farthest_center = max(@motion.outer_radius(), -@motion.pose(motion.bottom).center.y)
   swing = @motion.neutral_radius + shoulder.x + farthest_center
   sweep.first_approach(motion.duration, time => {
     pose = @motion.pose(time)
-    spare = half.leg_length + pose.slack - (shoulder - pose.center).dot(pose.along)
+    spare = leg_length + pose.slack - (shoulder - pose.center).dot(pose.along)
     Reading { gap: max(0.0, spare + skin), odometer: swing * pose.tilt + pose.sunk }
   })
 }
