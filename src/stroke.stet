@@ -3,7 +3,7 @@ import math
 import ./geometry { Circle, Edge, Point, Polygon, point }
 import ./job { Job }
 import ./motion { Motion, Phase, Pose }
-import ./part { End }
+import ./part { End, Part }
 import ./sheet { Half, Piece, Section }
 import ./sweep { Approach, Reading, Severity, skin }
 
@@ -32,89 +32,132 @@ pub data Obstruction {
 // Returns none if the stroke is clear. Otherwise it prefers a collision to a close call, and then
 // what's nearest to the working bend, since that rules out the most orders.
 pub fn obstruction(job: Job, made: [Bool], setup: Setup) -> Obstruction? {
-  stroke = Stroke {
-    job,
-    setup,
-    motion: Motion(job.part, job.part.bends[setup.bend], job.machine),
-    back: sheet.half(job.part, made, setup.bend, setup.back),
-    front: sheet.half(job.part, made, setup.bend, setup.back.other()),
+  // No check is skipped, and a close call never hides a collision.
+  claim every check: Check {
+    if Stroke(job, setup).run(Sheet(job.part, made, setup), check) returns found {
+      gravity(found) <= gravity(result)
+    }
   }
 
-  var close_call: Obstruction? = none
-  stroke.check(found => {
-    if found.severity is :collision { fail found }
-    if close_call is none { close_call = found }
-  }) catch collision {
-    return collision
+  stroke = Stroke(job, setup)
+  shape = Sheet(job.part, made, setup)
+  var worst = stroke.run(shape, :seating)
+  stroke.also_run(shape, :leg(setup.back), edit worst)
+  stroke.also_run(shape, :leg(setup.back.other()), edit worst)
+  for rank in 0..shape.rank_count() {
+    invariant every check: Check {
+      if check.outermost_rank() < rank and stroke.run(shape, check) returns found {
+        gravity(found) <= gravity(worst)
+      }
+    }
+
+    if worst?.severity == :collision { return worst }
+    spec before = worst
+    stroke.also_run(shape, :machine(rank), edit worst)
+    spec after = worst
+    for nearer in 0..rank {
+      invariant gravity(worst) >= gravity(after)
+      invariant every done in 0..nearer {
+        if stroke.run(shape, :pair(rank, done)) returns found { gravity(found) <= gravity(worst) }
+      }
+
+      stroke.also_run(shape, :pair(rank, nearer), edit worst)
+    }
   }
 
-  close_call
+  worst
 }
 
-data Stroke { job: read Job, setup: Setup, motion: Motion, back: Half, front: Half }
+spec fn gravity(found: Obstruction?) -> Int {
+  if found is some(obstruction) {
+    if obstruction.severity is :collision { 2 } else { 1 }
+  } else {
+    0
+  }
+}
+
+// One of the things that could go wrong in a stroke. The numbers are the ranks of bodies.
+type Check = seating | leg(End) | machine(Size) | pair(Size, nearer: Size)
+
+spec fn Check.outermost_rank(self) -> Int {
+  match self {
+    :seating | :leg(_) => -1
+    :machine(rank) | :pair(rank, _) => rank
+  }
+}
 
 // A stretch of the sheet that's checked as one. The working bend changes its shape as it wraps,
 // and every other piece is rigid. `side` is 1 behind the punch and -1 in front of it.
 type Body = working_bend | rigid(piece: read Piece, side: F64)
 
-fn Stroke.check<E>(self, report: fn(Obstruction) fails E) {
-  @check_support(report)
+data Sheet { back: Half, front: Half }
 
-  overhang = punch_overhang(@job.machine.punch, @motion)
-  bodies = @bodies()
-  for index, body in bodies {
-    // The sheet is meant to touch the punch and the die at the bend, and may lie against them next
-    // to it. Where it can't cut into them, those surfaces are left out.
-    if body is :rigid(piece, _) and not piece.is_over_die {
-      @check_body(body, :die, @job.machine.die, false, report)
-    }
+fn Sheet.new(part: Part, made: [Bool], setup: Setup) -> Sheet {
+  Sheet {
+    back: sheet.half(part, made, setup.bend, setup.back),
+    front: sheet.half(part, made, setup.bend, setup.back.other()),
+  }
+}
 
-    if body is :rigid(piece, _) and not piece.is_under_punch {
-      @check_body(body, :punch, @job.machine.punch, true, report)
+// The working bend has rank 0. From there outward, the back half's pieces have the odd ranks, and
+// the front half's have the even ones.
+fn Sheet.body(self, rank: Size) -> Body? {
+  if rank == 0 { return :working_bend }
+  index = (rank - 1) / 2
+  if rank % 2 == 1 {
+    :rigid(try @back.pieces.get(index), 1.0)
+  } else {
+    :rigid(try @front.pieces.get(index), -1.0)
+  }
+}
+
+fn Sheet.rank_count(self) -> Int { 2 * max(@back.pieces.size, @front.pieces.size) + 1 }
+
+// All of a stroke that's the same whichever of the other bends are made.
+data Stroke { job: read Job, setup: Setup, motion: Motion, overhang: List<Polygon> }
+
+fn Stroke.new(job: Job, setup: Setup) -> Stroke {
+  bending = Motion(job.part, job.part.bends[setup.bend], job.machine)
+  Stroke { job, setup, motion: bending, overhang: punch_overhang(job.machine.punch, bending) }
+}
+
+fn Stroke.run(self, shape: Sheet, check: Check) -> Obstruction? {
+  match check {
+    :seating => @check_seating()
+    :leg(end) =>
+      @check_leg(if end == @setup.back { shape.back.leg_end() } else { shape.front.leg_end() }, end)
+    :machine(rank) => @check_machine(try shape.body(rank))
+    :pair(rank, nearer) => if nearer < rank {
+      @check_pair(try shape.body(rank), try shape.body(nearer))
     } else {
-      for edge in overhang { @check_body(body, :punch, edge, true, report) }
-    }
-
-    for part in @job.machine.frame {
-      @check_body(body, :frame(part.name), part.shape, part.on_ram, report)
-    }
-
-    for nearer in bodies[..index] {
-      if can_meet(body, nearer) { @check_pair(body, nearer, report) }
+      none
     }
   }
 }
 
-// Lists the whole sheet, from the working bend outward.
-fn Stroke.bodies(self) -> List<Body> {
-  var bodies: List<Body> = [:working_bend]
-  for index in 0..max(@back.pieces.size, @front.pieces.size) {
-    if index < @back.pieces.size { bodies.push(:rigid(@back.pieces[index], 1.0)) }
-    if index < @front.pieces.size { bodies.push(:rigid(@front.pieces[index], -1.0)) }
-  }
+fn Stroke.also_run(self, shape: Sheet, check: Check, edit worst: Obstruction?) {
+  claim gravity(worst) >= gravity(old worst)
+  claim if @run(shape, check) returns found { gravity(found) <= gravity(worst) }
 
-  bodies
+  keep_worst(edit worst, () => @run(shape, check))
+}
+
+// Keeps the first collision, or else the first close call.
+fn keep_worst(edit worst: Obstruction?, find: fn() -> Obstruction?) {
+  if worst?.severity == :collision { return }
+  found = find() else return
+  if worst is none or found.severity is :collision { worst = found }
 }
 
 // Checks that the die can form this bend at all.
-fn Stroke.check_support<E>(self, report: fn(Obstruction) fails E) {
+fn Stroke.check_seating(self) -> Obstruction? {
   working = @setup.bend
   if @bottoming() is some(found) {
-    report(@describe(found, :meets(:bend(working), :die), working, working))
+    return @describe(found, :meets(:bend(working), :die), working, working)
   }
 
-  if not @motion.rests_on_legs(@motion.pose(motion.bottom), skin) {
-    stuck = Approach { severity: :collision, time: motion.bottom }
-    report(@describe(stuck, :rests_on_arc, working, working))
-  }
-
-  if @slip(@back) is some(found) {
-    report(@describe(found, :slips(@setup.back), working, @back.leg_end().outermost_bend))
-  }
-
-  if @slip(@front) is some(found) {
-    report(@describe(found, :slips(@setup.back.other()), working, @front.leg_end().outermost_bend))
-  }
+  if @motion.rests_on_legs(@motion.pose(motion.bottom), skin) { return none }
+  @describe(Approach { severity: :collision, time: motion.bottom }, :rests_on_arc, working, working)
 }
 
 // Finds when the working bend runs into the groove's walls or floor. Its underside is meant to
@@ -141,28 +184,52 @@ fn Stroke.has_cut_die(self, time: F64) -> Bool {
 }
 
 // Follows how far a leg reaches past the die's shoulder.
-fn Stroke.slip(self, half: Half) -> Approach? {
-  leg_length = half.leg_end().leg_length
+fn Stroke.check_leg(self, leg_end: Piece, end: End) -> Obstruction? {
   shoulder = point(@job.machine.half_opening(), 0.0)
   farthest_center = max(@motion.outer_radius(), -@motion.pose(motion.bottom).center.y)
   swing = @motion.neutral_radius + shoulder.x + farthest_center
-  sweep.first_approach(motion.duration, time => {
+  found = try sweep.first_approach(motion.duration, time => {
     pose = @motion.pose(time)
-    spare = leg_length + pose.slack - (shoulder - pose.center).dot(pose.along)
+    spare = leg_end.leg_length + pose.slack - (shoulder - pose.center).dot(pose.along)
     Reading { gap: max(0.0, spare + skin), odometer: swing * pose.tilt + pose.sunk }
   })
+
+  @describe(found, :slips(end), @setup.bend, leg_end.outermost_bend)
 }
 
-fn Stroke.check_body<E>(
+fn Stroke.check_machine(self, body: Body) -> Obstruction? {
+  var worst: Obstruction? = none
+
+  // The sheet is meant to touch the punch and the die at the bend, and may lie against them next
+  // to it. Where it can't cut into them, those surfaces are left out.
+  if body is :rigid(piece, _) and not piece.is_over_die {
+    worst = @check_body(body, :die, @job.machine.die, false)
+  }
+
+  if body is :rigid(piece, _) and not piece.is_under_punch {
+    keep_worst(edit worst, () => @check_body(body, :punch, @job.machine.punch, true))
+  } else {
+    for edge in @overhang {
+      keep_worst(edit worst, () => @check_body(body, :punch, edge, true))
+    }
+  }
+
+  for part in @job.machine.frame {
+    keep_worst(edit worst, () => @check_body(body, :frame(part.name), part.shape, part.on_ram))
+  }
+
+  worst
+}
+
+fn Stroke.check_body(
   self,
   body: Body,
   obstacle: Obstacle,
   shape: Polygon,
   on_ram: Bool,
-  report: fn(Obstruction) fails E,
-) {
-  found = @approach(body, shape, on_ram) else return
-  report(@describe(found, :meets(@section(body), obstacle), @setup.bend, @outermost_bend(body)))
+) -> Obstruction? {
+  found = try @approach(body, shape, on_ram)
+  @describe(found, :meets(@section(body), obstacle), @setup.bend, @outermost_bend(body))
 }
 
 fn Stroke.approach(self, body: Body, shape: Polygon, on_ram: Bool) -> Approach? {
@@ -188,10 +255,11 @@ fn can_meet(body: Body, nearer: Body) -> Bool {
   }
 }
 
-fn Stroke.check_pair<E>(self, body: Body, other: Body, report: fn(Obstruction) fails E) {
+fn Stroke.check_pair(self, body: Body, other: Body) -> Obstruction? {
+  if not can_meet(body, other) { return none }
   swing = @swing(body) + @swing(other)
   origin = point(0.0, 0.0)
-  approach = sweep.first_approach(motion.duration, time => {
+  found = try sweep.first_approach(motion.duration, time => {
     pose = @motion.pose(time)
     (ours, theirs) = (@bounds(body, pose), @bounds(other, pose))
     rough_gap = (ours.center - theirs.center).length() - ours.radius - theirs.radius
@@ -205,9 +273,8 @@ fn Stroke.check_pair<E>(self, body: Body, other: Body, report: fn(Obstruction) f
     Reading { gap: gap / 2.0, odometer: swing * pose.tilt / 2.0 }
   })
 
-  found = approach else return
   cause: Cause = :meets(@section(body), :sheet(@section(other)))
-  report(@describe(found, cause, @outermost_bend(body), @outermost_bend(other)))
+  @describe(found, cause, @outermost_bend(body), @outermost_bend(other))
 }
 
 // A gap that's measured from a bounding circle is too small, which is safe. It's used where it's
