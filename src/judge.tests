@@ -24,7 +24,11 @@ pub fn Trial.lay(self, degrees: F64) -> Lay {
 // Checks the code's answer for this stroke, and returns it.
 pub fn Trial.expect_agreement(self) -> Obstruction? {
   found = @obstruction()
-  if found is some(obstruction) { @expect_real(obstruction) }
+  if found is some(obstruction) {
+    @expect_real(obstruction)
+    expect stroke.runs_into(@job(), @made, @setup, obstruction)
+  }
+
   if found?.severity != :collision {
     @expect_no_overlap(if found is none { 0.0 } else { sure_overlap })
   }

@@ -20,14 +20,14 @@ pub fn plan(job: Job) -> Verdict {
 
   claim if result is :impossible(evidence) {
     evidence.is_complete(job.part.bends.size)
-      and every ban in evidence.bans { ban.obstruction.severity is :collision }
+      and every ban in evidence.bans { ban.obstruction.severity is :collision and ban.is_real(job) }
   }
 
   verdict = propose(job)
   is_sound = match verdict {
     :sequence(steps) => makes_each_bend_once(steps, job.part.bends.size) and is_clear(job, steps)
-    :impossible(evidence) => evidence.is_complete(job.part.bends.size)
-      and evidence.bans.all(ban => ban.obstruction.severity is :collision)
+    :impossible(evidence) =>
+      evidence.is_complete(job.part.bends.size) and evidence.bans.all(ban => ban.is_real(job))
     :too_close(calls) => not calls.is_empty()
   }
 

@@ -1,4 +1,5 @@
 // The evidence that a part is impossible, and a check of it that's proved to miss no order.
+import ./job { Job }
 import ./part { End }
 import ./stroke { Obstruction, Setup }
 
@@ -10,6 +11,20 @@ pub fn Pattern.end(self) -> Int { @first + @made.size }
 
 // A setup that's obstructed whenever the sheet fits a pattern.
 pub data Ban { setup: Setup, when: Pattern, obstruction: Obstruction }
+
+// Whether this is a collision that the job really has, and the pattern has all the bends that it
+// depends on.
+pub fn Ban.is_real(self, job: Job) -> Bool {
+  Obstruction { severity, first_bend, last_bend, .. } = @obstruction
+  severity is :collision
+    and @when.first <= first_bend
+    and last_bend < @when.end() <= job.part.bends.size
+    and stroke.runs_into(job, @when.flat_elsewhere(job.part.bends.size), @setup, @obstruction)
+}
+
+fn Pattern.flat_elsewhere(self, bend_count: Size) -> List<Bool> {
+  List.filled_by(bend_count, bend => @made.get(bend - @first) == true)
+}
 
 // Why making a certain bend next doesn't help. The numbers are positions in a Refutation's lists.
 pub type Reason = already_made | banned(a_back: Size, b_back: Size) | leads_to(dead_end: Size)

@@ -1,3 +1,5 @@
+import ./fixtures { folded, press }
+
 fn ban(bend: Size, back: End, made: [Bool]) -> Ban {
   obstruction = Obstruction {
     severity: :collision,
@@ -51,4 +53,64 @@ test "evidence with a hole in it is rejected" {
   }
 
   expect not damaged.is_complete(4)
+}
+
+// The tall side of this channel hits the punch, once bend 0 is made.
+const channel: Job = Job {
+  part: folded([40.0, 30.0, 40.0, 30.0], [90.0, 90.0, 90.0]),
+  machine: press(),
+}
+
+fn channel_ban() -> Ban {
+  setup = Setup { bend: 1, back: :a }
+  obstruction = stroke.obstruction(channel, [true, false, false], setup) else panic("it collides")
+  Ban { setup, when: Pattern { first: 0, made: [true, false] }, obstruction }
+}
+
+test "a ban is real for its own job, and not for one that clears" {
+  expect channel_ban().is_real(channel)
+
+  var shallow = channel
+  shallow.part.straights[0] = 20.0
+  expect not channel_ban().is_real(shallow)
+}
+
+test "a ban isn't real if it's made up, or leaves out a bend that it depends on" {
+  var forged = channel_ban()
+  match each(0..8) {
+    0 => forged.obstruction.cause = :meets(:straight(0), :die)
+    1 => forged.obstruction.cause = :meets(:straight(9), :punch)
+    2 => forged.obstruction.degrees += 1.0
+    3 => forged.setup.bend = 0
+    4 => forged.when.made[0] = false
+    5 => forged.when.made.append([false, false])
+    6 => forged.when = Pattern { first: 1, made: [false] }
+    else => {
+      forged.when = Pattern { first: 1, made: [false] }
+      forged.obstruction.first_bend = 1
+    }
+  }
+
+  expect not forged.is_real(channel)
+}
+
+// With the bends outside its pattern flat, this collision does happen.
+test "a ban can't rely on a bend outside its pattern being flat" {
+  wall = fixtures.block("wall", 100.0, -50.0, 110.0, 300.0)
+  job = Job { part: folded([30.0, 30.0, 90.0], [90.0, 90.0]), machine: press(frame: [wall]) }
+  setup = Setup { bend: 0, back: :b }
+  obstruction = stroke.obstruction(job, [false, false], setup) else panic("it hits the wall")
+  var claimed = Ban { setup, when: Pattern { first: 0, made: [false, false] }, obstruction }
+  expect claimed.is_real(job)
+
+  claimed.when.made = [false]
+  claimed.obstruction.last_bend = each(0, 1)
+  expect not claimed.is_real(job)
+}
+
+test "a close call is no ground for a ban" {
+  job = Job { part: folded([30.0, 7.314], [90.0]), machine: press() }
+  setup = Setup { bend: 0, back: :a }
+  obstruction = stroke.obstruction(job, [false], setup) else panic("the leg barely reaches")
+  expect not Ban { setup, when: Pattern { first: 0, made: [false] }, obstruction }.is_real(job)
 }

@@ -68,6 +68,33 @@ pub fn obstruction(job: Job, made: [Bool], setup: Setup) -> Obstruction? {
   worst
 }
 
+// Whether the stroke runs into just this obstruction. Only the check that finds it is run, so this
+// is quick, and it doesn't matter what else is in the way.
+pub fn runs_into(job: Job, made: [Bool], setup: Setup, found: Obstruction) -> Bool {
+  found.first_bend <= setup.bend <= found.last_bend
+    and Stroke(job, setup).run(Sheet(job.part, made, setup), check_for(found.cause, setup)) == found
+}
+
+fn check_for(cause: Cause, setup: Setup) -> Check {
+  match cause {
+    :rests_on_arc => :seating
+    :meets(section, :die) if section == :bend(setup.bend) => :seating
+    :slips(end) => :leg(end)
+    :meets(section, :sheet(other)) => :pair(rank_of(section, setup), rank_of(other, setup))
+    :meets(section, _) => :machine(rank_of(section, setup))
+  }
+}
+
+fn rank_of(section: Section, setup: Setup) -> Size {
+  steps_toward_b = match section {
+    :straight(index) => 2 * (index - setup.bend) - 1
+    :bend(index) => 2 * (index - setup.bend)
+  }
+
+  is_behind = if setup.back is :b { steps_toward_b > 0 } else { steps_toward_b < 0 }
+  2 * steps_toward_b.abs() - if is_behind { 1 } else { 0 }
+}
+
 spec fn gravity(found: Obstruction?) -> Int {
   if found is some(obstruction) {
     if obstruction.severity is :collision { 2 } else { 1 }
