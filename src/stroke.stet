@@ -141,14 +141,34 @@ fn Sheet.body(self, rank: Size) -> Body? {
 fn Sheet.rank_count(self) -> Int { 2 * max(@back.pieces.size, @front.pieces.size) + 1 }
 
 // All of a stroke that's the same whichever of the other bends are made.
-data Stroke { job: read Job, setup: Setup, motion: Motion, overhang: List<Polygon> }
+data Stroke {
+  job: read Job,
+  setup: Setup,
+  motion: Motion,
+  overhang: List<Polygon>,
+  first_pose: Pose,
+  last_pose: Pose,
+}
 
 fn Stroke.new(job: Job, setup: Setup) -> Stroke {
   bending = Motion(job.part, job.part.bends[setup.bend], job.machine)
-  Stroke { job, setup, motion: bending, overhang: punch_overhang(job.machine.punch, bending) }
+  Stroke {
+    job,
+    setup,
+    motion: bending,
+    overhang: punch_overhang(job.machine.punch, bending),
+    first_pose: bending.pose(0.0),
+    last_pose: bending.pose(motion.duration),
+  }
 }
 
-fn Stroke.run(self, shape: Sheet, check: Check) -> Obstruction? {
+// Most sweeps are settled by the two ends of the stroke, so those are only worked out once.
+fn Stroke.pose(self, time: F64) -> Pose {
+  if time == 0.0 { return @first_pose }
+  if time == motion.duration { @last_pose } else { @motion.pose(time) }
+}
+
+inline fn Stroke.run(self, shape: Sheet, check: Check) -> Obstruction? {
   match check {
     :seating => @check_seating()
     :leg(end) =>
@@ -162,7 +182,7 @@ fn Stroke.run(self, shape: Sheet, check: Check) -> Obstruction? {
   }
 }
 
-fn Stroke.also_run(self, shape: Sheet, check: Check, edit worst: Obstruction?) {
+inline fn Stroke.also_run(self, shape: Sheet, check: Check, edit worst: Obstruction?) {
   claim gravity(worst) >= gravity(old worst)
   claim if @run(shape, check) returns found { gravity(found) <= gravity(worst) }
 
@@ -216,7 +236,7 @@ fn Stroke.check_leg(self, leg_end: Piece, end: End) -> Obstruction? {
   farthest_center = max(@motion.outer_radius(), -@motion.pose(motion.bottom).center.y)
   swing = @motion.neutral_radius + shoulder.x + farthest_center
   found = try sweep.first_approach(motion.duration, time => {
-    pose = @motion.pose(time)
+    pose = @pose(time)
     spare = leg_end.leg_length + pose.slack - (shoulder - pose.center).dot(pose.along)
     Reading { gap: max(0.0, spare + skin), odometer: swing * pose.tilt + pose.sunk }
   })
@@ -262,7 +282,7 @@ fn Stroke.check_body(
 fn Stroke.approach(self, body: Body, shape: Polygon, on_ram: Bool) -> Approach? {
   swing = @swing(body)
   sweep.first_approach(motion.duration, time => {
-    pose = @motion.pose(time)
+    pose = @pose(time)
     origin = point(0.0, if on_ram { pose.punch_height } else { 0.0 })
     bounds = @bounds(body, pose)
     rough_gap = shape.distance(bounds.center - origin) - bounds.radius
@@ -287,7 +307,7 @@ fn Stroke.check_pair(self, body: Body, other: Body) -> Obstruction? {
   swing = @swing(body) + @swing(other)
   origin = point(0.0, 0.0)
   found = try sweep.first_approach(motion.duration, time => {
-    pose = @motion.pose(time)
+    pose = @pose(time)
     (ours, theirs) = (@bounds(body, pose), @bounds(other, pose))
     rough_gap = (ours.center - theirs.center).length() - ours.radius - theirs.radius
     gap = if is_ample(rough_gap, ours) and is_ample(rough_gap, theirs) {
