@@ -1,10 +1,12 @@
 // Decides whether one stroke clears the machine, and keeps the sheet clear of itself.
+part proofs/stroke
+
 import math
 import ./geometry { Circle, Edge, Point, Polygon, point }
 import ./job { Job }
 import ./motion { Motion, Phase, Pose }
 import ./part { End, Part }
-import ./sheet { Half, Piece, Section }
+import ./sheet { Half, Piece, Section, Side }
 import ./sweep { Approach, Reading, Severity, skin }
 
 // A bend to make, and the end of the sheet that points into the machine. The face that's up isn't
@@ -29,6 +31,8 @@ pub data Obstruction {
   last_bend: Size,
 }
 
+pub fn Obstruction.depends_on(self, bend: Size) -> Bool { @first_bend <= bend <= @last_bend }
+
 // Returns none if the stroke is clear. Otherwise it prefers a collision to a close call, and then
 // what's nearest to the working bend, since that rules out the most orders.
 pub fn obstruction(job: Job, made: [Bool], setup: Setup) -> Obstruction? {
@@ -38,6 +42,8 @@ pub fn obstruction(job: Job, made: [Bool], setup: Setup) -> Obstruction? {
       gravity(found) <= gravity(result)
     }
   }
+
+  claim Sheet(job.part, made, setup) returns _
 
   stroke = Stroke(job, setup)
   shape = Sheet(job.part, made, setup)
@@ -71,7 +77,7 @@ pub fn obstruction(job: Job, made: [Bool], setup: Setup) -> Obstruction? {
 // Whether the stroke runs into just this obstruction. Only the check that finds it is run, so this
 // is quick, and it doesn't matter what else is in the way.
 pub fn runs_into(job: Job, made: [Bool], setup: Setup, found: Obstruction) -> Bool {
-  found.first_bend <= setup.bend <= found.last_bend
+  found.depends_on(setup.bend)
     and Stroke(job, setup).run(Sheet(job.part, made, setup), check_for(found.cause, setup)) == found
 }
 
@@ -120,6 +126,8 @@ type Body = working_bend | rigid(piece: read Piece, side: F64)
 data Sheet { back: Half, front: Half }
 
 fn Sheet.new(part: Part, made: [Bool], setup: Setup) -> Sheet {
+  claim result.is_drawn(part, made, setup)
+
   Sheet {
     back: sheet.half(part, made, setup.bend, setup.back),
     front: sheet.half(part, made, setup.bend, setup.back.other()),
@@ -232,6 +240,8 @@ fn Stroke.has_cut_die(self, time: F64) -> Bool {
 
 // Follows how far a leg reaches past the die's shoulder.
 fn Stroke.check_leg(self, leg_end: Piece, end: End) -> Obstruction? {
+  claim if result is some(found) { found.depends_on(leg_end.outermost_bend) }
+
   shoulder = point(@job.machine.half_opening(), 0.0)
   farthest_center = max(@motion.outer_radius(), -@motion.pose(motion.bottom).center.y)
   swing = @motion.neutral_radius + shoulder.x + farthest_center
@@ -245,6 +255,8 @@ fn Stroke.check_leg(self, leg_end: Piece, end: End) -> Obstruction? {
 }
 
 fn Stroke.check_machine(self, body: Body) -> Obstruction? {
+  claim if result is some(found) { found.depends_on(@outermost_bend(body)) }
+
   var worst: Obstruction? = none
 
   // The sheet is meant to touch the punch and the die at the bend, and may lie against them next
@@ -303,6 +315,10 @@ fn can_meet(body: Body, nearer: Body) -> Bool {
 }
 
 fn Stroke.check_pair(self, body: Body, other: Body) -> Obstruction? {
+  claim if result is some(found) {
+    found.depends_on(@outermost_bend(body)) and found.depends_on(@outermost_bend(other))
+  }
+
   if not can_meet(body, other) { return none }
   swing = @swing(body) + @swing(other)
   origin = point(0.0, 0.0)
