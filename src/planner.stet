@@ -1,4 +1,6 @@
 // Reaches a verdict on a job. The search proposes one, and it's checked before it's given.
+part proofs/planner
+
 import ./job { Job }
 import ./refutation { Refutation }
 import ./search
@@ -14,10 +16,11 @@ pub type Verdict =
 
 pub fn plan(job: Job) -> Verdict {
   claim if result is :sequence(steps) {
-    every bend in 0..job.part.bends.size { steps.count(step => step.bend == bend) == 1 }
+    is_order(steps, job.part.bends.size)
       and every at in 0..steps.size { obstruction_at(job, steps, at) is none }
   }
 
+  // `impossible_means_every_order_collides` says what follows from this.
   claim if result is :impossible(evidence) {
     evidence.is_complete(job.part.bends.size)
       and every ban in evidence.bans { ban.obstruction.severity is :collision and ban.is_real(job) }
@@ -71,8 +74,21 @@ fn close_calls(job: Job, steps: [Setup]) -> List<CloseCall> {
 
 // Checks one step of a sequence, with the bends of the steps before it made.
 fn obstruction_at(job: Job, steps: [Setup], at: Size) -> Obstruction? {
-  made = List.filled_by(job.part.bends.size, bend => steps[..at].any(step => step.bend == bend))
-  stroke.obstruction(job, made, steps[at])
+  stroke.obstruction(job, made_before(steps, at, job.part.bends.size), steps[at])
+}
+
+fn made_before(steps: [Setup], at: Size, bend_count: Size) -> List<Bool> {
+  require at <= steps.size
+
+  claim result.size == bend_count and is_state_before(result, steps, at)
+
+  List.filled_by(bend_count, bend => steps[..at].any(step => step.bend == bend))
+}
+
+spec fn is_state_before(made: [Bool], steps: [Setup], at: Size) -> Bool {
+  at <= steps.size and every bend in 0..made.size {
+    made[bend] == any earlier in 0..at { steps[earlier].bend == bend }
+  }
 }
 
 fn is_clear(job: Job, steps: [Setup]) -> Bool {
@@ -87,10 +103,16 @@ fn is_clear(job: Job, steps: [Setup]) -> Bool {
   true
 }
 
+// Whether the steps make each of a part's bends exactly once, and nothing else.
+spec fn is_order(steps: [Setup], bend_count: Size) -> Bool {
+  (every step in steps { step.bend < bend_count })
+    and every bend in 0..bend_count { steps.count(step => step.bend == bend) == 1 }
+}
+
 fn makes_each_bend_once(steps: [Setup], bend_count: Size) -> Bool {
   for bend in 0..bend_count {
     if steps.count(step => step.bend == bend) != 1 { return false }
   }
 
-  steps.size == bend_count
+  steps.all(step => step.bend < bend_count)
 }

@@ -35,6 +35,7 @@ test "a close call is avoided if it can be, and otherwise isn't called impossibl
 test "the final check rejects a sequence that skips, repeats or collides" {
   (first, second) = (Setup { bend: 0, back: :a }, Setup { bend: 1, back: :a })
   expect not makes_each_bend_once([first], 2) and not makes_each_bend_once([first, first], 2)
+  expect not makes_each_bend_once([first, second], 1)
 
   job = Job { part: folded([90.0, 60.0, 10.0], [90.0, 90.0]), machine: press() }
   expect is_clear(job, [second, first]) and not is_clear(job, [first, second])

@@ -54,7 +54,7 @@ pub fn Refutation.bans_in_use(self) -> List<Ban> {
   used.map(id => @bans[id]).sorted_by(ban => (ban.when.made.size, ban.setup.bend))
 }
 
-spec fn fits(made: [Bool], pattern: Pattern) -> Bool {
+pub spec fn fits(made: [Bool], pattern: Pattern) -> Bool {
   pattern.first + pattern.made.size <= made.size
     and every at in 0..pattern.made.size { made[pattern.first + at] == pattern.made[at] }
 }
@@ -83,6 +83,17 @@ pub proof fn no_order_gets_through(refutation: Refutation, flat: List<Bool>, ste
   claim not gets_through(refutation.bans, flat, steps)
 
   stays_dead(refutation, refutation.start, flat, steps)
+}
+
+// A real ban's obstruction is there in every sheet that fits its pattern.
+pub proof fn ban_holds(job: Job, ban: Ban, made: List<Bool>) {
+  require ban.is_real(job), made.size == job.part.bends.size, fits(made, ban.when)
+  require stroke.obstruction(job, made, ban.setup) returns _
+
+  claim if stroke.runs_into(job, made, ban.setup, ban.obstruction) returns does { does }
+  claim stroke.obstruction(job, made, ban.setup)?.severity == :collision
+
+  stroke.collision_stays(job, ban.when.flat_elsewhere(made.size), made, ban.setup, ban.obstruction)
 }
 
 fn Refutation.justifies(self, dead_end: DeadEnd) -> Bool {

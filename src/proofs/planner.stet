@@ -1,0 +1,53 @@
+// Why a part that's called impossible has a collision in every order and orientation.
+part of planner
+
+import ../refutation { Ban }
+
+pub proof fn impossible_means_every_order_collides(job: Job, steps: [Setup]) {
+  require plan(job) is :impossible(_), is_order(steps, job.part.bends.size)
+  require every at in 0..steps.size { obstruction_at(job, steps, at) returns _ }
+
+  claim any at in 0..steps.size { obstruction_at(job, steps, at)?.severity == :collision }
+
+  if plan(job) is :impossible(evidence)
+      and every at in 0..steps.size { obstruction_at(job, steps, at)?.severity != :collision } {
+    flat = List.filled(job.part.bends.size, false)
+    refutation.no_order_gets_through(evidence, flat, steps)
+    passes_every_ban(job, evidence.bans, steps, 0, flat)
+  }
+}
+
+// A ban that's real can't apply to a step that has no collision.
+proof fn passes_every_ban(job: Job, bans: [Ban], steps: [Setup], from: Size, made: List<Bool>) {
+  require made.size == job.part.bends.size, is_state_before(made, steps, from)
+  require is_order(steps, job.part.bends.size), from <= steps.size
+  require every ban in bans { ban.is_real(job) }
+  require every at in 0..steps.size { obstruction_at(job, steps, at) returns _ }
+  require every at in 0..steps.size { obstruction_at(job, steps, at)?.severity != :collision }
+  decreases steps.size - from
+
+  claim refutation.gets_through(bans, made, steps[from..])
+
+  if from < steps.size {
+    step = steps[from]
+    prove obstruction_at(job, steps, from) returns _
+    prove made_before(steps, from, made.size) == made
+    prove stroke.obstruction(job, made, step) returns _
+    prove every ban in bans { not (ban.setup == step and refutation.fits(made, ban.when)) } by {
+      refutation.ban_holds(job, ban, made)
+    }
+
+    is_first_time(steps, from, step.bend)
+    passes_every_ban(job, bans, steps, from + 1, made.with_item_at(step.bend, true))
+  }
+}
+
+proof fn is_first_time(steps: [Setup], at: Size, bend: Int) {
+  require at < steps.size, steps[at].bend == bend, steps.count(step => step.bend == bend) == 1
+
+  claim every earlier in 0..at { steps[earlier].bend != bend }
+
+  prove steps == steps[..at] + steps[at..]
+  prove steps[at..].count(step => step.bend == bend) >= 1
+  prove steps[..at].count(step => step.bend == bend) == 0
+}
