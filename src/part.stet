@@ -35,7 +35,25 @@ pub Part is Json
 pub fn Part.neutral_radius(self, bend: Bend) -> F64 { bend.radius + @k_factor * @thickness }
 
 // The length of flat sheet that a bend uses up.
-pub fn Part.allowance(self, bend: Bend) -> F64 { bend.angle.to_radians() * @neutral_radius(bend) }
+pub fn Part.allowance(self, bend: Bend) -> F64 {
+  claim (result - @arc_length(bend)).abs() <= 1e-8
+  claim 0.0 <= result <= 1e6
+
+  bend.angle.to_radians() * @neutral_radius(bend)
+}
+
+// A bend's share of a full circle, along the layer that doesn't stretch.
+spec fn Part.arc_length(self, bend: Bend) -> F64 {
+  bend.angle / 360.0 * 6.283185307179586 * (bend.radius + @k_factor * @thickness)
+}
+
+// How far the end of a straight is from end A of the blank.
+spec fn Part.length_through(self, straight: Int) -> F64 {
+  require 0 <= straight < @straights.size
+
+  if straight == 0 { return @straights[0] }
+  @length_through(straight - 1) + (@allowance(@bends[straight - 1]) + @straights[straight])
+}
 
 pub data Blank {
   length: F64,
@@ -43,15 +61,46 @@ pub data Blank {
 }
 
 pub fn Part.blank(self) -> Blank {
-  // Every bend gets a line.
+  // The blank has every straight and every bend's allowance.
+  claim identical(result.length, @length_through(@bends.size))
+
+  // Every bend gets a line, in the middle of its allowance.
   claim result.bend_lines.size == @bends.size
+  claim every index, line in result.bend_lines {
+    identical(line, @length_through(index) + @allowance(@bends[index]) / 2.0)
+  }
+
+  // No line is off the sheet, or before the one that it should follow.
+  claim every line in result.bend_lines { 0.0 <= line <= result.length }
+  claim every index in 1..@bends.size { result.bend_lines[index - 1] <= result.bend_lines[index] }
 
   var length: F64 = @straights[0], bend_lines = List<F64>()
   for index, bend in @bends {
+    invariant bend_lines.size == index and identical(length, @length_through(index))
+    invariant every at, line in bend_lines {
+      identical(line, @length_through(at) + @allowance(@bends[at]) / 2.0)
+    }
+
+    invariant length >= 0.0 and every line in bend_lines { 0.0 <= line <= length }
+    invariant every at in 1..index { bend_lines[at - 1] <= bend_lines[at] }
+
     allowance = @allowance(bend)
+    proof line_is_between(length, allowance, @straights[index + 1])
     bend_lines.push(length + allowance / 2.0)
     length += allowance + @straights[index + 1]
   }
 
   Blank { length, bend_lines }
+}
+
+// Rounding can't move a bend's line past the end of the straight before it, or the one after it.
+proof fn line_is_between(start: F64, allowance: F64, straight: Length) {
+  require start >= 0.0, 0.0 <= allowance <= 1e6
+
+  claim start <= start + allowance / 2.0
+  claim start + allowance / 2.0 <= start + (allowance + straight)
+
+  prove 0.0 <= allowance / 2.0
+  prove allowance / 2.0 <= allowance
+  prove allowance <= allowance + straight
 }
