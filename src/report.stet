@@ -1,6 +1,6 @@
 // The words that the operator reads. Straights and bends are numbered from 1, starting at end A.
 import printf
-import unicode
+import unicode { Align }
 import ./part { Direction, End, Part }
 import ./planner { CloseCall, Verdict }
 import ./refutation { Pattern, Refutation }
@@ -10,11 +10,36 @@ import ./stroke { Cause, Obstacle, Obstruction, Setup }
 // A tangled part can have thousands of obstructions, and the first few show what's wrong.
 const max_listed = 12
 
-pub fn blank(part: Part) -> Text {
-  blank = part.blank()
-  heading = "Flat length: {blank.length.to_fixed(2)} mm\n"
-  if part.bends.is_empty() { return heading }
+const bend_alignments: List<Align> = [:right, :right, :left, :right, :right]
+const step_alignments: List<Align> = [:right, :right]
 
+pub fn blank(part: Part) -> Text {
+  spec length = part.blank().length.to_fixed(2)
+  claim result
+    == if part.bends.is_empty() {
+      "Flat length: {length} mm\n"
+    } else {
+      "Flat length: {length} mm\n\n{unicode.format_table(bend_rows(part), bend_alignments)}"
+    }
+
+  heading = "Flat length: {part.blank().length.to_fixed(2)} mm\n"
+  if part.bends.is_empty() { return heading }
+  "{heading}\n{unicode.format_table(bend_rows(part), bend_alignments)}"
+}
+
+fn bend_rows(part: Part) -> List<List<Text>> {
+  // Below the heading, each bend has a row with its own measurements.
+  claim result.size == part.bends.size + 1
+  claim every index, bend in part.bends {
+    result[index + 1] is [number, angle, direction, allowance, line]
+      and number == "{index + 1}"
+      and angle == "{bend.angle}°"
+      and direction == bend.direction.name
+      and allowance == "{part.allowance(bend).to_fixed(2)} mm"
+      and line == "{part.blank().bend_lines[index].to_fixed(2)} mm"
+  }
+
+  lines = part.blank().bend_lines
   var rows: List<List<Text>> = [["Bend", "Angle", "Direction", "Allowance", "Line from end A"]]
   for index, bend in part.bends {
     rows.push([
@@ -22,14 +47,18 @@ pub fn blank(part: Part) -> Text {
       "{bend.angle}°",
       bend.direction.name,
       "{part.allowance(bend).to_fixed(2)} mm",
-      "{blank.bend_lines[index].to_fixed(2)} mm",
+      "{lines[index].to_fixed(2)} mm",
     ])
   }
 
-  "{heading}\n{unicode.format_table(rows, [:right, :right, :left, :right, :right])}"
+  rows
 }
 
 pub fn verdict(part: Part, reached: Verdict) -> Text {
+  claim if reached is :sequence(steps) and not steps.is_empty() {
+    result == "Bending order:\n\n{unicode.format_table(step_rows(part, steps), step_alignments)}"
+  }
+
   match reached {
     :sequence(steps) => sequence(part, steps)
     :impossible(evidence) => impossible(evidence)
@@ -45,6 +74,22 @@ table face_up(direction: Direction) -> Str {
 
 fn sequence(part: Part, steps: [Setup]) -> Text {
   if steps.is_empty() { return "There's nothing to bend.\n" }
+  "Bending order:\n\n{unicode.format_table(step_rows(part, steps), step_alignments)}"
+}
+
+fn step_rows(part: Part, steps: [Setup]) -> List<List<Text>> {
+  require steps.all(step => step.bend < part.bends.size)
+
+  // Below the heading, each step has a row with its bend, the face that the bend folds toward, and
+  // the end that was checked behind the punch.
+  claim result.size == steps.size + 1
+  claim every index, step in steps {
+    result[index + 1] is [number, bend, face, end]
+      and number == "{index + 1}"
+      and bend == "{step.bend + 1}"
+      and face == (if part.bends[step.bend].direction is :up { "top" } else { "bottom" })
+      and end == (if step.back is :a { "A" } else { "B" })
+  }
 
   var rows: List<List<Text>> = [["Step", "Bend", "Face up", "End into the machine"]]
   for index, step in steps {
@@ -52,7 +97,7 @@ fn sequence(part: Part, steps: [Setup]) -> Text {
     rows.push(["{index + 1}", "{step.bend + 1}", face, end_name(step.back)])
   }
 
-  "Bending order:\n\n{unicode.format_table(rows, [:right, :right])}"
+  rows
 }
 
 fn too_close(calls: [CloseCall]) -> Text {
