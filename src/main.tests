@@ -97,6 +97,20 @@ test "a mistake in the machine is refused with its place" with scenarios {
   })
 }
 
+// Reading any of these leniently could leave an obstacle out.
+test "a field that's repeated, missing or unknown is refused, as is a second job" with scenarios {
+  with_tool(() => {
+    expect run_job(channel.replace(`"frame": [`, `"frame": [], "frame": [`))
+      == refusal(`"machine.frame": appears twice`)
+    expect run_job(channel.replace(`"on_ram": true, `, ""))
+      == refusal(`"machine.frame[0].on_ram": is needed`)
+    expect run_job(channel.replace(`"frame": [`, `"frame": [], "guards": [`))
+      == refusal(`"machine": line 15: the name at column 18 isn't allowed here`)
+    expect run_job(channel + channel)
+      == refusal("must be JSON, but has a syntax error at line 21, column 1")
+  })
+}
+
 test "a missing file is refused, and there's help" with scenarios {
   with_tool(() => {
     expect run_command("x") == refusal(`"x": no such file or folder`)
