@@ -1,0 +1,112 @@
+// Follows whole reports in the plain model, as an operator would: from the printed words alone.
+import json
+import random { Rng }
+import ./job
+import ./judge { Brake, Trial }
+import ./model
+import ./part { End, Part }
+import ./planner { Verdict }
+import ./refutation { Ban }
+import ./report
+import ./shop
+import ./stroke { Setup }
+
+data WorkOrder { part: Part, brake: Brake }
+
+fn work_order(edit rng: Rng) -> WorkOrder {
+  (part, brake) = shop.part_and_brake(edit rng, 1 + rng.below(5))
+  WorkOrder { part, brake }
+}
+
+// Checks the verdict on this job's file, and returns it.
+fn WorkOrder.expect_sound(self, edit rng: Rng) -> Verdict {
+  file = "\{\"part\": {json.encode(@part)}, \"machine\": {json.encode(@brake.drawing)}}"
+  given = job.parse(file)
+  verdict = planner.plan(given)
+  @expect_blank(report.blank(given.part))
+  match verdict {
+    :sequence(_) => @follow(report.verdict(given.part, verdict))
+    :impossible(evidence) => for ban in evidence.bans_in_use() { @expect_real(ban, edit rng) }
+    :too_close(calls) => expect calls.all(call => call.obstruction.severity is :too_close)
+  }
+
+  verdict
+}
+
+// The words of each row of the table that follows a title.
+fn rows(printed: Str) -> List<List<Str>> { printed.lines()[3..].map(line => line.words().list()) }
+
+fn is_rounded(word: Str, exact: F64) -> Bool {
+  word.to_float() is some(number) and number.is_near(exact, 0.005 + 1e-9)
+}
+
+fn WorkOrder.expect_blank(self, printed: Str) {
+  unbent = List.filled(@part.bends.size, false)
+  flat = model.lay(@part, unbent, Setup { bend: 0, back: :a }, 0.0, @brake.drawing.die)
+  expect printed.words().list() is ["Flat", "length:", length, "mm", ..]
+    and is_rounded(length, flat.strip(:straight(unbent.size)).to)
+
+  expect rows(printed).size == unbent.size
+  for index, row in rows(printed) {
+    strip = flat.strip(:bend(index))
+    expect row is [_, _, _, allowance, "mm", line, "mm"]
+      and is_rounded(allowance, strip.to - strip.from)
+      and is_rounded(line, (strip.from + strip.to) / 2.0)
+  }
+}
+
+fn WorkOrder.follow(self, printed: Str) {
+  var made = List.filled(@part.bends.size, false)
+  for row in rows(printed) {
+    [_, number, face, end] = row else panic("a step has four words")
+    bend = (number.to_int() else panic("a bend has a number")) - 1
+    back = End.from_name(end.lower_ascii()) else panic("an end is A or B")
+    expect not made[bend]
+    expect (face, @part.bends[bend].direction) is ("top", :up) | ("bottom", :down)
+
+    trial = Trial { part: @part, brake: @brake, made, setup: Setup { bend, back } }
+    trial.expect_no_overlap(0.0)
+
+    // A stroke's check leaves out the pairs on one side of its bend, and trusts the earlier strokes
+    // for those. This looks at every pair.
+    lay = trial.lay(trial.angle())
+    expect judge.self_overlap(lay, lay.strips.size, 0, 0.0) == none
+    made[bend] = true
+  }
+
+  expect not made.has(false)
+}
+
+// The bends outside the ban's pattern are made or not at random.
+fn WorkOrder.expect_real(self, ban: Ban, edit rng: Rng) {
+  made = List.filled_by(@part.bends.size, bend => {
+    ban.when.made.get(bend - ban.when.first) else rng.chance(0.5)
+  })
+
+  expect ban.obstruction.severity is :collision
+  Trial { part: @part, brake: @brake, made, setup: ban.setup }.expect_real(ban.obstruction)
+}
+
+test "a printed plan makes the part, and what's said to be in the way is there" (seed: u64) {
+  set_time_limit(120s)
+  var rng = random.new(seed)
+  _ = work_order(edit rng).expect_sound(edit rng)
+}
+
+// Otherwise the test above could pass without trying much.
+test "the shop's jobs include long plans, and parts that are in their own way" {
+  set_time_limit(120s)
+  var rng = random.new(1), long_plans = 0, tangles = 0
+  for _ in 0..400 {
+    match work_order(edit rng).expect_sound(edit rng) {
+      :sequence(steps) => if steps.size >= 3 { long_plans += 1 }
+      :impossible(evidence) => if evidence.bans_in_use()
+          .any(ban => ban.obstruction.cause is :meets(_, :sheet(_))) {
+        tangles += 1
+      }
+      :too_close(_) => {}
+    }
+  }
+
+  expect long_plans >= 20 and tangles >= 10
+}
