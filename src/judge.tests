@@ -74,7 +74,7 @@ pub fn Trial.expect_real(self, found: Obstruction) {
         .any(tool => tool.obstacle == obstacle and shape.gap(tool.shape) <= widest)
     }
     :slips(end) => expect @overhang(lay, end) <= widest - inset
-    :rests_on_arc => expect lay.arc_lift > 0.0
+    :rests_on_arc => expect lay.arc_lift >= least_collision
   }
 }
 

@@ -20,10 +20,10 @@ pub const gooseneck: Outline = [
 ]
 
 // Completes an outline from its back half.
-fn mirrored(half: Outline) -> Outline { half + half.reversed().map(((x, y)) => (-x, y)) }
+pub fn mirrored(half: Outline) -> Outline { half + half.reversed().map(((x, y)) => (-x, y)) }
 
 // Flaps can meet above this one, and it fits into any bend with a radius of 1 mm or more.
-const stub_punch: Outline = mirrored([(0.0, 0.0), (0.1, 1.0)])
+pub const stub_punch: Outline = mirrored([(0.0, 0.0), (0.1, 1.0)])
 
 const punches: List<Outline> = [
   straight_punch,
@@ -34,6 +34,8 @@ const punches: List<Outline> = [
   // A round nose.
   mirrored([(0.0, 0.0), (1.0, 0.27), (1.73, 1.0), (2.0, 2.0), (2.0, 40.0), (12.0, 50.0)]),
 ]
+
+pub const wide_die: Outline = mirrored([(0.0, -22.0), (20.0, 0.0), (45.0, 0.0), (45.0, -40.0)])
 
 // This is deep enough for acute bends.
 const slot_die: Outline =
@@ -47,8 +49,7 @@ const dies: List<(Outline, F64)> = [
     mirrored([(0.0, -14.0), (7.5, -1.2), (8.5, -0.3), (10.0, 0.0), (15.0, 0.0), (15.0, -60.0)]),
     10.0,
   ),
-  // A wide V.
-  (mirrored([(0.0, -22.0), (20.0, 0.0), (45.0, 0.0), (45.0, -40.0)]), 20.0),
+  (wide_die, 20.0),
   (slot_die, 7.0),
   // A shallow floor.
   (mirrored([(6.0, -3.0), (8.0, 0.0), (12.0, 0.0), (12.0, -20.0)]), 8.0),

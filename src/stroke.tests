@@ -1,6 +1,8 @@
+import random
 import ./fixtures { block, folded, press, straight_punch, vee_die }
 import ./machine { Drawing, FrameDrawing, Machine, Outline }
 import ./part { Bend, Part }
+import ./shop
 
 // Checks the last bend, with all the others made.
 fn last_stroke(part: Part, machine: Machine = press(), back: End = :a) -> Obstruction? {
@@ -168,4 +170,20 @@ test "a vast bend that slides on the shoulders is judged quickly" {
   part.thickness = 95_000.0
   drawing = Drawing { open_height: 95_000.0, punch: straight_punch, die: vee_die, frame: [] }
   expect collision(last_stroke(part, Machine(drawing))) == :rests_on_arc
+}
+
+// Whatever is far from the circle is passed without a closer look.
+test "each body stays inside its bounding circle" (seed: u64) {
+  var rng = random.new(seed)
+  trial = shop.trial(edit rng)
+  job = trial.job()
+  stroke = Stroke(job, trial.setup)
+  shape = Sheet(job.part, trial.made, trial.setup)
+  pose = stroke.pose(shop.between(edit rng, 0.0, motion.duration))
+  for rank in 0..shape.rank_count() {
+    body = shape.body(rank) else continue
+    Circle { center, radius } = stroke.bounds(body, pose)
+    core = stroke.core(body, pose, point(0.0, 0.0))
+    expect core.corners.all(corner => (corner - center).length() <= radius + 1e-9)
+  }
 }
