@@ -257,6 +257,11 @@ fn Stroke.check_leg(self, leg_end: Piece, end: End) -> Obstruction? {
 fn Stroke.check_machine(self, body: Body) -> Obstruction? {
   claim if result is some(found) { found.depends_on(@outermost_bend(body)) }
 
+  // No contact with the frame is intended, so none of it is ever left out.
+  claim every part in @job.machine.frame {
+    if result is none and @approach(body, part.shape, part.on_ram) returns found { found is none }
+  }
+
   var worst: Obstruction? = none
 
   // The sheet is meant to touch the punch and the die at the bend, and may lie against them next

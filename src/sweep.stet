@@ -38,7 +38,7 @@ pub fn first_approach(end: F64, measure: fn(F64) -> Reading) -> Approach? {
   // No moment of a clear motion is skipped. `stays_apart` says what that means for the true gap.
   claim if result is none {
     every moment: F64 {
-      if 0.0 <= moment <= end { is_covered(moment, measure) }
+      if 0.0 <= moment <= end { is_covered(moment, end, measure) }
     }
   }
 
@@ -66,7 +66,7 @@ pub fn first_approach(end: F64, measure: fn(F64) -> Reading) -> Approach? {
     invariant if is_roomy(end, measure) { close_call is none }
     invariant if close_call is none and from.time > 0.0 {
       every moment: F64 {
-        if 0.0 <= moment <= from.time { is_covered(moment, measure) }
+        if 0.0 <= moment <= from.time { is_covered(moment, end, measure) }
       }
     }
 
@@ -88,7 +88,7 @@ pub fn first_approach(end: F64, measure: fn(F64) -> Reading) -> Approach? {
 
     prove if close_call is none {
       every moment: F64 {
-        if from.time <= moment <= to.time { is_covered(moment, measure) }
+        if from.time <= moment <= to.time { is_covered(moment, end, measure) }
       }
     }
 
@@ -103,10 +103,10 @@ fn is_clear(early: Reading, late: Reading) -> Bool {
   min(early.gap, late.gap) > margin and early.gap + late.gap - travel > 2.0 * margin
 }
 
-// Whether a moment lies in a span that's clear.
-spec fn is_covered(moment: F64, measure: fn(F64) -> Reading) -> Bool {
+// Whether a moment lies in a span of the motion that's clear.
+spec fn is_covered(moment: F64, end: F64, measure: fn(F64) -> Reading) -> Bool {
   any early: F64, late: F64 {
-    early <= moment <= late and keeps_margin(measure(early), measure(late))
+    0.0 <= early <= moment <= late <= end and keeps_margin(measure(early), measure(late))
   }
 }
 
