@@ -23,7 +23,8 @@
 ## Other rules
 - A gap of more than about 0.02 mm always counts as clear, and an overlap of more than about that as
   a collision. Anything between may be too close to call. Between two flaps, those figures double.
-  No safety margin is added, so draw the outlines larger to get one.
+  No safety margin is added, so draw the outlines larger to get one. The sheet's ends have the same
+  tolerance, unless the last straight and its bend together are under 0.01 mm long.
 - The intended contact is the bend and its two flat legs against the punch and the die, where an
   overlap of about 0.01 mm is let through. Sheet that's in line with a leg may also lie on the die's
   top or against the punch's flank. Touching the frame, even a support arm, is never intended.

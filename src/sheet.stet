@@ -70,6 +70,16 @@ fn Side.outermost_bend(self, index: Size) -> Int {
   if @end is :a { @working - (index + 1) / 2 } else { @working + (index + 1) / 2 }
 }
 
+// The skin comes off the sheet's end: off the last straight, and what's left off the bend before
+// it.
+fn Side.end_trim(self, index: Size) -> F64 {
+  match @piece_count() - index {
+    1 => skin
+    2 => max(0.0, skin - @part.straights[if @end is :a { 0 } else { @part.bends.size }])
+    else => 0.0
+  }
+}
+
 // Draws the piece at `index`. It's only told whether that piece's outermost bend is made.
 fn Side.next_piece(self, index: Size, is_made: Bool, previous: read Piece?) -> Piece {
   claim result.outermost_bend == @outermost_bend(index)
@@ -84,13 +94,14 @@ fn Side.next_piece(self, index: Size, is_made: Bool, previous: read Piece?) -> P
 
   start = previous?.pen else Pen { at: point(0.0, part.thickness / 2.0), heading: 0.0 }
   half_width = part.thickness / 2.0 - skin
+  trim = @end_trim(index)
   (core, pen) = if is_arc {
     // The working bend folds toward the punch, and so does any other with its direction.
     turn = if bend.direction == part.bends[@working].direction { 1.0 } else { -1.0 }
-    start.arc(bend.radius + part.thickness / 2.0, turn * bend.angle.to_radians(), half_width)
+    radians = max(0.0, bend.angle.to_radians() - trim / (bend.radius + part.thickness))
+    start.arc(bend.radius + part.thickness / 2.0, turn * radians, half_width)
   } else {
-    is_last = index + 1 == @piece_count()
-    start.line(if is_last { max(0.0, length - skin) } else { length }, half_width)
+    start.line(max(0.0, length - trim), half_width)
   }
 
   is_leg = (previous?.is_leg else true) and not is_arc

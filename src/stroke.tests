@@ -135,6 +135,17 @@ test "the sheet's end grazes with the same tolerance as its faces" {
   expect last_stroke(part, press(frame: [bed]))?.severity == severity
 }
 
+test "so does an end that has next to no straight after its bend" {
+  (overlap, severity): (F64, Severity?) =
+    each((-0.02, none), (0.0, :too_close), (0.002, :too_close), (0.02, :collision))
+
+  // The arc ends 2 mm below the die's top.
+  straight = each(0.0, 0.001)
+  arm = block("arm", 20.0, -9.0, 50.0, -2.0 - straight + overlap)
+  part = folded([straight, 30.0, 30.0], [-90.0, 90.0])
+  expect last_stroke(part, press(frame: [arm]))?.severity == severity
+}
+
 test "flaps that close on each other above a short punch are found" {
   machine = press([(0.0, 0.0), (5.0, 10.0), (-5.0, 10.0)])
   made = [true, false, true]

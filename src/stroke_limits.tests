@@ -9,13 +9,12 @@ import ./shop { between }
 import ./sweep { Severity }
 import ./units { Length }
 
-fn clear_trial(edit rng: Rng) -> Trial {
+// A straight at the end needs some length, if the model is to measure a depth at its edge.
+fn clear_trial(edit rng: Rng, shortest_end: Length = 1.0) -> Trial {
   loop {
     var trial = shop.trial(edit rng)
-
-    // A straight at the end needs some length, or there's no depth to measure at its edge.
     for end in [0, trial.made.size] {
-      trial.part.straights[end] = max(trial.part.straights[end], 1.0)
+      trial.part.straights[end] = max(trial.part.straights[end], shortest_end)
     }
 
     if trial.obstruction() is none { return trial }
@@ -58,6 +57,18 @@ test "a wire is found wherever and whenever any of the sheet reaches it" (seed: 
 
     wired = trial.with_wire(edit rng, sure_overlap)
     expect wired.expect_agreement()?.severity == :collision
+  }
+}
+
+test "the same goes for a sheet that ends in a bend" (seed: u64) {
+  set_time_limit(120s)
+  var rng = random.new(seed), trial = clear_trial(edit rng, 0.0)
+  while trial.part.straights[0] > 0.0 and trial.part.straights[trial.made.size] > 0.0 {
+    trial = clear_trial(edit rng, 0.0)
+  }
+
+  for _ in 0..30 {
+    expect trial.with_wire(edit rng, 0.0).obstruction()?.cause is some(:meets(_, :frame("wire")))
   }
 }
 
