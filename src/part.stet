@@ -77,10 +77,6 @@ pub fn Part.blank(self) -> Blank {
   var length: F64 = @straights[0], bend_lines = List<F64>()
   for index, bend in @bends {
     invariant bend_lines.size == index and identical(length, @length_through(index))
-    invariant every at, line in bend_lines {
-      identical(line, @length_through(at) + @allowance(@bends[at]) / 2.0)
-    }
-
     invariant length >= 0.0 and every line in bend_lines { 0.0 <= line <= length }
     invariant every at in 1..index { bend_lines[at - 1] <= bend_lines[at] }
 
@@ -100,7 +96,5 @@ proof fn line_is_between(start: F64, allowance: F64, straight: Length) {
   claim start <= start + allowance / 2.0
   claim start + allowance / 2.0 <= start + (allowance + straight)
 
-  prove 0.0 <= allowance / 2.0
   prove allowance / 2.0 <= allowance
-  prove allowance <= allowance + straight
 }

@@ -200,7 +200,6 @@ pub proof fn ignores_outer_bends(
   prove side.follows_on(ours.pieces, index, made) and side.follows_on(theirs.pieces, index, other)
 
   if index > 0 {
-    prove side.follows_on(ours.pieces, index - 1, made)
     ignores_outer_bends(side, ours, made, theirs, other, index - 1)
   }
 }

@@ -63,6 +63,7 @@ pub fn first_approach(end: F64, measure: fn(F64) -> Reading) -> Approach? {
       call.severity is :too_close and 0.0 <= call.time <= end
     }
 
+    // With room to spare, a span is cleared before it's short enough to be a close call.
     invariant if is_roomy(end, measure) { close_call is none }
     invariant if close_call is none and from.time > 0.0 {
       every moment: F64 {
@@ -86,6 +87,7 @@ pub fn first_approach(end: F64, measure: fn(F64) -> Reading) -> Approach? {
       }
     }
 
+    // A span that's passed without a close call is itself what covers its moments.
     prove if close_call is none {
       every moment: F64 {
         if from.time <= moment <= to.time { is_covered(moment, end, measure) }

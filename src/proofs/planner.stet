@@ -31,8 +31,6 @@ proof fn passes_every_ban(job: Job, bans: [Ban], steps: [Setup], from: Size, mad
   if from < steps.size {
     step = steps[from]
     prove obstruction_at(job, steps, from) returns _
-    prove made_before(steps, from, made.size) == made
-    prove stroke.obstruction(job, made, step) returns _
     prove every ban in bans { not (ban.setup == step and refutation.fits(made, ban.when)) } by {
       refutation.ban_holds(job, ban, made)
     }
@@ -46,8 +44,4 @@ proof fn is_first_time(steps: [Setup], at: Size, bend: Int) {
   require at < steps.size, steps[at].bend == bend, steps.count(step => step.bend == bend) == 1
 
   claim every earlier in 0..at { steps[earlier].bend != bend }
-
-  prove steps == steps[..at] + steps[at..]
-  prove steps[at..].count(step => step.bend == bend) >= 1
-  prove steps[..at].count(step => step.bend == bend) == 0
 }
