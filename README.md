@@ -95,16 +95,50 @@ Parts with a dozen bends take a fraction of a second. The worst case grows expon
 slowest of 25 random parts with twenty shallow bends took half a minute and 250 MB.
 
 ## What's proved and what's tested
-**Proved:** evidence that passes the check for "impossible" leaves no order of the bends, in any
-orientations, that avoids all the obstructions that it lists.
+The proofs are about runs that finish. They cover the logic, but not the geometry: that the gaps
+which the program measures are the real ones is only tested.
 
-**Checked on every run,** and proved never to be skipped: an offered order makes each bend exactly
-once, and each of its strokes passes the clearance check. A part is only called impossible with
-evidence that passes the check above, and that lists no close calls.
+**The blank** (src/part.stet)
+- Proved: each allowance is within 0.00000001 mm of the formula above. The flat length is the sum of
+  every straight and allowance, added in floating point. Each bend's line is in the middle of its
+  allowance, and the lines are in order and on the sheet.
 
-**Only tested:**
-- The clearance check itself, including that a listed obstruction is real, and doesn't depend on
-  bends that it leaves out. It's tested on cases worked by hand, and against a separate, plain model
-  of the sheet on generated parts. The sheet meeting itself has only a case by hand.
-- That the search reaches a verdict, which is compared with trying every order.
-- The flat length, the reading of the file, and the printed words, including which face is up.
+**An offered order** (src/planner.stet, src/stroke.stet, src/sweep.stet)
+- Checked on every run, and proved never to be skipped: it makes each bend exactly once, and each of
+  its strokes passes the clearance check, with just the earlier steps' bends made.
+- Proved: a stroke only passes if every one of its checks does, and a close call in one never hides a
+  collision in another. A section's check only passes if it's swept against every part of the frame.
+- Proved, for gaps and travels under 1000 km: a sweep skips no moment. Each lies in a span whose gaps
+  exceed its travel, so the true gap stays above zero, provided that the gaps are measured to
+  0.0142 mm and the travel isn't understated. A sweep only reports a collision where it measures no
+  gap, and is always clear if it measures at least 0.0201 mm throughout.
+- Only tested: the sheet's shape and motion, and so those gaps and travels. That a stroke's checks
+  cover its seating on the die, both legs, every section and every pair of sections. And that it's
+  safe to pass some things without a sweep: the tools' faces where they form the bend, and pairs of
+  sections that can't move into each other.
+
+**An impossible part** (src/refutation.stet, src/proofs/)
+- Checked on every run, and proved never to be skipped: its evidence has no hole, and each
+  obstruction in it is a collision that the clearance check finds again in this job.
+- Proved: such a collision stays, whichever of the bends that the evidence leaves open are made. So
+  every order, in any orientations, has a stroke in which the clearance check finds a collision.
+- Only tested: that what the check calls a collision is a real one, and the words that describe it.
+
+**What's printed** (src/report.stet, src/main.stet)
+- Proved: the command prints one report, on the checked verdict for the job that it read, and none
+  for a file that it refuses. The report has the blank's measurements, and for an order, each checked
+  step's bend and end, with the face up that the bend folds toward. Once it's written, the exit code
+  is 0 just for an order, and 1 just for an impossible part.
+- Only tested: the tables' headings and layout, and that the file is read correctly and its mistakes
+  are refused. Also that the search reaches a verdict, and only says "too close to call" when it has
+  to, which is compared with trying every order.
+
+**How the geometry is tested.** src/model.tests is a plain model of the sheet that shares no geometry
+with the program. It judges generated strokes with eight dies, six punches, open heights up to
+200 mm and angles up to 179°.
+- A collision has to overlap by 0.005 mm in the model, at the section and moment reported. A leg that
+  slips or a radius that's too large has to miss by as much.
+- A clear stroke has to be clear for all of the ram's way down and up, and at 15 moments of the bend.
+  Wires are put in its path at other moments, and its dimensions are changed until it just collides.
+- Printed orders are followed in the model, where no two sections may overlap after any step.
+- src/stroke_exemptions.tests has cases worked by hand, at the edge of what's passed without a sweep.
