@@ -22,6 +22,13 @@ test "a deep, narrow channel is impossible" {
     is :impossible(_)
 }
 
+// Whichever bend is last closes it on the punch.
+test "a tube of thirty bends is ruled out without trying every order" {
+  set_time_limit(60s)
+  tube = folded(List.filled(31, 9.0), List.filled(30, 11.6))
+  expect plan(Job { part: tube, machine: press() }) is :impossible(_)
+}
+
 test "a close call is avoided if it can be, and otherwise isn't called impossible" {
   part = folded([100.0, 30.0], [90.0])
   behind = block("arm", 50.0, -10.0, 90.0, 0.0)
