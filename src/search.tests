@@ -94,3 +94,44 @@ test "bends that keep the same face up go together" {
     search([:up, :down, :up, :down], (_, _) => none) else panic("nothing is in the way")
   expect steps.map(step => step.bend) == [0, 2, 1, 3]
 }
+
+// Once just `done` of a run's bends are made, only `way_through` can be the next of them. That
+// depends on the whole run, as it does when a curved part reaches the machine.
+data Bottleneck { first: Size, size: Size, done: Size, way_through: Size? }
+
+fn Bottleneck.obstruction(self, made: [Bool], setup: Setup) -> Obstruction? {
+  run = made[@first..@first + @size]
+  if setup.bend < @first or setup.bend >= @first + @size or setup.bend == @way_through {
+    return none
+  }
+
+  if run.count(is_made => is_made) != @done { return none }
+  apply([Rule { setup, first: @first, made: run }], made, setup)
+}
+
+test "the work stays small when only the first few steps go wrong, or the last few" (seed: u64) {
+  set_time_limit(120s)
+  var rng = random.new(seed)
+  size = 20 + rng.below(11)
+  first = rng.below(41 - size)
+  done = each(0, 1, size - 2, size - 1)
+  way_through = each(none, some(first + rng.below(size)))
+  bottleneck = Bottleneck { first, size, done, way_through }
+
+  // There are over a million ways to have some of the run's bends made.
+  var checks = 0
+  directions = List.filled_by(40, _ => Direction.all[rng.below(2)])
+  outcome = search(directions, (made, setup) => {
+    checks += 1
+    if checks > 20_000 { panic("the search made over 20,000 checks") }
+    bottleneck.obstruction(made, setup)
+  })
+
+  match outcome {
+    :refuted(evidence) => expect way_through is none and evidence.is_complete(40)
+    :found(steps) => {
+      in_run = steps.filter(step => first <= step.bend < first + size)
+      expect steps.size == 40 and way_through == in_run[done].bend
+    }
+  }
+}
