@@ -91,8 +91,9 @@ tip at the bend's radius, while its legs rise equally and slide over the groove'
 the punch goes back up. The check bounds how far each piece can move between the moments that it
 looks at, so even a thin obstacle in mid-swing is found. NOTES.md has the tolerances.
 
-Parts with a dozen bends take a fraction of a second. The worst case grows exponentially: the
-slowest of 25 random parts with twenty shallow bends took half a minute and 250 MB.
+Most parts take a fraction of a second, even with forty bends. But the worst case grows
+exponentially, and there's no time limit. It's met by a long, curved part whose middle bends reach
+the frame whichever end goes in. One with 24 bends took over two minutes and 900 MB.
 
 ## What's proved and what's tested
 The proofs are about runs that finish. They cover the logic, but not the geometry: that the gaps

@@ -26,15 +26,22 @@ fn Pattern.flat_elsewhere(self, bend_count: Size) -> List<Bool> {
   List.filled_by(bend_count, bend => @made.get(bend - @first) == true)
 }
 
-// Why making a certain bend next doesn't help. The numbers are positions in a Refutation's lists.
-pub type Reason = already_made | banned(a_back: Size, b_back: Size) | leads_to(dead_end: Size)
+// An argument runs forward from the flat sheet, making a bend with each move, or backward from the
+// finished part, undoing one. `goal` is whether a bend is made after its move.
+pub table Course | goal: Bool {
+  forward        | true
+  backward       | false
+}
 
-// No sheet that fits this pattern can be finished, since one of the pattern's bends would have to
-// be the next of them to be made. There's a reason for each of those bends.
+// Why moving a certain bend next doesn't help. The numbers are positions in a Refutation's lists.
+pub type Reason = already_moved | banned(a_back: Size, b_back: Size) | leads_to(dead_end: Size)
+
+// No sheet that fits this pattern gets to the end of the course, since one of the pattern's bends
+// would have to be the next of them to be moved. There's a reason for each of those bends.
 pub data DeadEnd { pattern: Pattern, reasons: List<Reason> }
 
-// `start` is the dead end that the flat sheet fits.
-pub data Refutation { bans: List<Ban>, dead_ends: List<DeadEnd>, start: Size }
+// `start` is the dead end that the sheet fits before any move.
+pub data Refutation { course: Course, bans: List<Ban>, dead_ends: List<DeadEnd>, start: Size }
 
 // The bans that the argument rests on, the simplest first. A search may have met others.
 pub fn Refutation.bans_in_use(self) -> List<Ban> {
@@ -44,7 +51,7 @@ pub fn Refutation.bans_in_use(self) -> List<Ban> {
     seen.add(id)
     for reason in @dead_ends[id].reasons {
       match reason {
-        :already_made => {}
+        :already_moved => {}
         :banned(a_back, b_back) => used.extend([a_back, b_back])
         :leads_to(next) => pending.push(next)
       }
@@ -72,7 +79,7 @@ pub spec fn gets_through(bans: [Ban], made: [Bool], steps: [Setup]) -> Bool {
 pub fn Refutation.is_complete(self, bend_count: Size) -> Bool {
   start = @dead_ends.get(@start) else return false
   start.pattern.end() <= bend_count
-    and not start.pattern.made.has(true)
+    and not start.pattern.made.has(@course.goal)
     and @dead_ends.all(dead_end => @justifies(dead_end))
 }
 
@@ -82,7 +89,12 @@ pub proof fn no_order_gets_through(refutation: Refutation, flat: List<Bool>, ste
 
   claim not gets_through(refutation.bans, flat, steps)
 
-  stays_dead(refutation, refutation.start, flat, steps)
+  match refutation.course {
+    :forward => stays_dead(refutation, refutation.start, flat, steps)
+    :backward => if gets_through(refutation.bans, flat, steps) {
+      comes_from_dead_end(refutation, flat, steps)
+    }
+  }
 }
 
 // A real ban's obstruction is there in every sheet that fits its pattern.
@@ -98,7 +110,7 @@ pub proof fn ban_holds(job: Job, ban: Ban, made: List<Bool>) {
 
 fn Refutation.justifies(self, dead_end: DeadEnd) -> Bool {
   claim if result {
-    dead_end.pattern.made.has(false)
+    dead_end.pattern.made.has(not @course.goal)
       and dead_end.reasons.size == dead_end.pattern.made.size
       and every at in 0..dead_end.reasons.size {
         @holds(dead_end.pattern, at, dead_end.reasons[at])
@@ -106,7 +118,10 @@ fn Refutation.justifies(self, dead_end: DeadEnd) -> Bool {
   }
 
   pattern = dead_end.pattern
-  if not pattern.made.has(false) or dead_end.reasons.size != pattern.made.size { return false }
+  if not pattern.made.has(not @course.goal) or dead_end.reasons.size != pattern.made.size {
+    return false
+  }
+
   for at, reason in dead_end.reasons {
     if not @holds(pattern, at, reason) { return false }
   }
@@ -120,43 +135,49 @@ fn Refutation.holds(self, pattern: Pattern, at: Size, reason: Reason) -> Bool {
 
   bend = pattern.first + at
   match reason {
-    :already_made => pattern.made[at]
+    :already_moved => pattern.made[at] == @course.goal
     :banned(a_back, b_back) =>
       @is_banned(a_back, pattern, bend, :a) and @is_banned(b_back, pattern, bend, :b)
-    :leads_to(next) =>
-      @dead_ends.get(next) is some(dead_end) and implies(pattern, bend, dead_end.pattern)
+    :leads_to(next) => @dead_ends.get(next) is some(dead_end)
+      and implies(pattern, bend, @course.goal, dead_end.pattern)
   }
 }
 
 fn Refutation.is_banned(self, id: Size, pattern: Pattern, bend: Int, back: End) -> Bool {
   ban = @bans.get(id) else return false
-  ban.setup.bend == bend and ban.setup.back == back and implies(pattern, none, ban.when)
+  ban.setup.bend == bend and ban.setup.back == back and implies(pattern, bend, false, ban.when)
 }
 
-// Whether every sheet that fits `known` fits `wanted`, once the bend `also_made` is made too.
-fn implies(known: Pattern, also_made: Int?, wanted: Pattern) -> Bool {
-  claim result == follows(known, also_made, wanted)
+// Whether every sheet that fits `known` fits `wanted`, once `moved` is made or undone.
+fn implies(known: Pattern, moved: Int, is_now_made: Bool, wanted: Pattern) -> Bool {
+  claim result == follows(known, moved, is_now_made, wanted)
 
   if wanted.first < known.first or wanted.end() > known.end() { return false }
   for at, is_made in wanted.made {
     bend = wanted.first + at
-    if is_made != (known.made[bend - known.first] or also_made == bend) { return false }
+    is_known_made = if bend == moved { is_now_made } else { known.made[bend - known.first] }
+    if is_made != is_known_made { return false }
   }
 
   true
 }
 
-spec fn follows(known: Pattern, also_made: Int?, wanted: Pattern) -> Bool {
+spec fn follows(known: Pattern, moved: Int, is_now_made: Bool, wanted: Pattern) -> Bool {
   known.first <= wanted.first
     and wanted.first + wanted.made.size <= known.first + known.made.size
     and every at in 0..wanted.made.size {
       wanted.made[at]
-        == (known.made[wanted.first + at - known.first] or also_made == wanted.first + at)
+        == if wanted.first + at == moved {
+          is_now_made
+        } else {
+          known.made[wanted.first + at - known.first]
+        }
     }
 }
 
 // A step that isn't banned either leaves the dead end's bends alone, or leads to another dead end.
 proof fn stays_dead(refutation: Refutation, id: Size, made: [Bool], steps: [Setup]) {
+  require refutation.course is :forward
   require every dead_end in refutation.dead_ends { refutation.justifies(dead_end) }
   require id < refutation.dead_ends.size, fits(made, refutation.dead_ends[id].pattern)
 
@@ -172,4 +193,20 @@ proof fn stays_dead(refutation: Refutation, id: Size, made: [Bool], steps: [Setu
   } else if reasons[step.bend - pattern.first] is :leads_to(next) {
     stays_dead(refutation, next, next_made, steps[1..])
   }
+}
+
+// The finished part fits a dead end, and a step that isn't banned only gets to one from another.
+proof fn comes_from_dead_end(refutation: Refutation, made: [Bool], steps: [Setup]) {
+  require refutation.course is :backward, refutation.is_complete(made.size)
+  require gets_through(refutation.bans, made, steps)
+  decreases steps.size
+
+  claim any dead_end in refutation.dead_ends { fits(made, dead_end.pattern) }
+
+  step = steps.first() else {
+    prove fits(made, refutation.dead_ends[refutation.start].pattern)
+    return
+  }
+
+  comes_from_dead_end(refutation, made.with_item_at(step.bend, true), steps[1..])
 }

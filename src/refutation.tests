@@ -20,6 +20,7 @@ fn dead_end(made: [Bool], reasons: [Reason]) -> DeadEnd {
 // Whichever of bends 1 and 2 is made first blocks the other.
 fn deadlock() -> Refutation {
   Refutation {
+    course: :forward,
     bans: [
       ban(2, :a, [true, false]),
       ban(2, :b, [true, false]),
@@ -27,8 +28,8 @@ fn deadlock() -> Refutation {
       ban(1, :b, [false, true]),
     ],
     dead_ends: [
-      dead_end([true, false], [:already_made, :banned(0, 1)]),
-      dead_end([false, true], [:banned(2, 3), :already_made]),
+      dead_end([true, false], [:already_moved, :banned(0, 1)]),
+      dead_end([false, true], [:banned(2, 3), :already_moved]),
       dead_end([false, false], [:leads_to(0), :leads_to(1)]),
     ],
     start: 2,
@@ -47,12 +48,37 @@ test "evidence with a hole in it is rejected" {
     1 => damaged.bans[0].when.made.push(true)
     2 => damaged.dead_ends[2].reasons[1] = :leads_to(0)
     3 => damaged.dead_ends[2].reasons[1] = :leads_to(2)
-    4 => damaged.dead_ends[2].reasons[1] = :already_made
-    5 => damaged.dead_ends[0] = dead_end([true], [:already_made])
+    4 => damaged.dead_ends[2].reasons[1] = :already_moved
+    5 => damaged.dead_ends[0] = dead_end([true], [:already_moved])
     else => damaged.start = 0
   }
 
   expect not damaged.is_complete(4)
+}
+
+// Neither of bends 1 and 2 can be the last of them.
+fn deadlock_from_the_end() -> Refutation {
+  Refutation {
+    ..deadlock(),
+    course: :backward,
+    dead_ends: [dead_end([true, true], [:banned(2, 3), :banned(0, 1)])],
+    start: 0,
+  }
+}
+
+test "evidence may run backward from the finished part, and can't have a hole either" {
+  var evidence = deadlock_from_the_end()
+  expect evidence.is_complete(4)
+
+  match each(0..5) {
+    0 => evidence.course = :forward
+    1 => evidence.dead_ends[0].reasons[0] = :already_moved
+    2 => evidence.dead_ends[0].reasons[0] = :leads_to(0)
+    3 => evidence.bans[0].when.made = [false, false]
+    else => evidence = Refutation { ..deadlock(), course: :backward }
+  }
+
+  expect not evidence.is_complete(4)
 }
 
 // The tall side of this channel hits the punch, once bend 0 is made.

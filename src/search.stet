@@ -1,22 +1,32 @@
 // Looks for an order of the bends, depth first. Each obstruction depends on just a run of bends,
 // so the search remembers its failures as patterns, and goes straight back past any choice that had
 // no part in one. If it finds no order, those patterns are the evidence that there is none.
+//
+// A search learns slowly about what only goes wrong at the far end of its course, as when a tube
+// closes on the punch. So one runs forward and one backward, and they take turns.
 import ./part { Direction, End }
-import ./refutation { Ban, DeadEnd, Pattern, Reason, Refutation }
+import ./refutation { Ban, Course, DeadEnd, Pattern, Reason, Refutation }
 import ./stroke { Obstruction, Setup }
 
 pub type Outcome = found(List<Setup>) | refuted(Refutation)
 
 // `check` says what obstructs a setup, given the bends that are made.
 pub fn search(directions: [Direction], check: fn([Bool], Setup) -> Obstruction?) -> Outcome {
-  var state = Search { directions, made: List.filled(directions.size, false) }
-  start = state.explore(check) else return :found(take state.steps)
-  :refuted(Refutation { bans: take state.bans, dead_ends: take state.dead_ends, start })
+  var searches = Course.all.map(course => Search { course, directions })
+  loop {
+    for edit state in searches {
+      return state.take_turn(check) catch TurnIsOver { .. } { continue }
+    }
+  }
 }
 
+type TurnIsOver {}
+
 type Search {
+  course: Course,
   directions: [Direction],
-  made: List<Bool>,
+  most_dead_ends: Int = 64,  // A turn ends once this many are known.
+  made: List<Bool> = [],
   steps: List<Setup> = [],
   bans: List<Ban> = [],
   ban_index: Map<Setup, PatternIndex> = Map(),
@@ -24,9 +34,24 @@ type Search {
   dead_end_index: PatternIndex = PatternIndex {},
 }
 
-// Returns a dead end that the sheet fits now, or none once `steps` finishes it.
+// Starts the course again, with all that earlier turns learned.
+fn Search.take_turn(edit self, check: fn([Bool], Setup) -> Obstruction?) -> Outcome {
+  if @dead_ends.size >= @most_dead_ends { @most_dead_ends = 2 * @dead_ends.size }
+  @made = List.filled(@directions.size, not @course.goal)
+  @steps.clear()
+  if @explore(check) is some(start) {
+    return :refuted(Refutation { course: @course, bans: @bans, dead_ends: @dead_ends, start })
+  }
+
+  :found(if @course is :forward { @steps } else { @steps.reversed() })
+}
+
+// Returns a dead end that the sheet fits now, or none once `steps` finishes the course.
 fn Search.explore(edit self, check: fn([Bool], Setup) -> Obstruction?) -> Size? {
-  var reasons: List<Reason?> = @made.map(is_made => if is_made { :already_made } else { none })
+  if @dead_ends.size >= @most_dead_ends { fail TurnIsOver {} }
+
+  var reasons: List<Reason?> =
+    @made.map(is_made => if is_made == @course.goal { :already_moved } else { none })
   var bend = try @next_bend(Span { first: 0, end: @made.size }, reasons)
   loop {
     reason = try @attempt(bend, check)
@@ -52,35 +77,44 @@ fn Search.next_bend(self, span: Span, reasons: [Reason?]) -> Size? {
   choice
 }
 
-// Makes this bend next. Returns why that fails, or none once `steps` finishes the sheet.
+// Moves this bend next. Returns why that fails, or none once `steps` finishes the course.
 fn Search.attempt(edit self, bend: Size, check: fn([Bool], Setup) -> Obstruction?) -> Reason? {
   var after = copy @made
-  after[bend] = true
+  after[bend] = @course.goal
   if @dead_end_index.find(after) is some(id) { return :leads_to(id) }
+
+  // Whichever the course, a stroke starts with its own bend flat.
+  var before_stroke = copy @made
+  before_stroke[bend] = false
 
   // The operator would rather not turn the sheet around. Either way gives the same shape.
   var setup = Setup { bend, back: @steps.last()?.back else End.a }
-  if @find_ban(setup, check) is some(first) {
+  if @find_ban(before_stroke, setup, check) is some(first) {
     setup.back = setup.back.other()
-    if @find_ban(setup, check) is some(second) {
+    if @find_ban(before_stroke, setup, check) is some(second) {
       return if setup.back is :b { :banned(first, second) } else { :banned(second, first) }
     }
   }
 
-  @made[bend] = true
+  @made[bend] = @course.goal
   @steps.push(setup)
   id = try @explore(check)
   _ = @steps.pop()
-  @made[bend] = false
+  @made[bend] = not @course.goal
   :leads_to(id)
 }
 
-fn Search.find_ban(edit self, setup: Setup, check: fn([Bool], Setup) -> Obstruction?) -> Size? {
+fn Search.find_ban(
+  edit self,
+  made: [Bool],
+  setup: Setup,
+  check: fn([Bool], Setup) -> Obstruction?,
+) -> Size? {
   edit index = @ban_index.get_or_insert(setup, PatternIndex {})
-  if index.find(@made) is some(id) { return id }
+  if index.find(made) is some(id) { return id }
 
-  obstruction = try check(@made, setup)
-  when = Span { first: obstruction.first_bend, end: obstruction.last_bend + 1 }.pattern(@made)
+  obstruction = try check(made, setup)
+  when = Span { first: obstruction.first_bend, end: obstruction.last_bend + 1 }.pattern(made)
   id = @bans.size
   index.add(when, id)
   @bans.push(Ban { setup, when, obstruction })
@@ -93,7 +127,7 @@ fn Search.involved(self, bend: Size, reasons: [Reason?]) -> Span {
   loop {
     var wider = span
     for known in reasons[span.first..span.end] {
-      if known is some(reason) and reason is not :already_made {
+      if known is some(reason) and reason is not :already_moved {
         wider = wider.join(@span_of(reason))
       }
     }
@@ -105,7 +139,7 @@ fn Search.involved(self, bend: Size, reasons: [Reason?]) -> Span {
 
 fn Search.span_of(self, reason: Reason) -> Span {
   match reason {
-    :already_made => panic("a bend that's made is never attempted")
+    :already_moved => panic("a bend that's moved is never attempted")
     :banned(a_back, b_back) => Span.of(@bans[a_back].when).join(Span.of(@bans[b_back].when))
     :leads_to(id) => Span.of(@dead_ends[id].pattern)
   }

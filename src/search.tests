@@ -56,11 +56,9 @@ fn can_finish(rules: [Rule], made: [Bool]) -> Bool {
   not made.has(false)
 }
 
-test "finds an order exactly when trying them all does" (seed: u64) {
-  bend_count = each(1, 3, 6)
-  rules = random_rules(bend_count, seed)
+fn expect_right(outcome: Outcome, bend_count: Size, rules: [Rule]) {
   var made = List.filled(bend_count, false)
-  match search_with(bend_count, rules) {
+  match outcome {
     :refuted(evidence) => expect not can_finish(rules, made) and evidence.is_complete(bend_count)
     :found(steps) => {
       for step in steps {
@@ -70,6 +68,25 @@ test "finds an order exactly when trying them all does" (seed: u64) {
 
       expect not made.has(false)
     }
+  }
+}
+
+test "finds an order exactly when trying them all does" (seed: u64) {
+  bend_count = each(1, 3, 6)
+  rules = random_rules(bend_count, seed)
+  expect_right(search_with(bend_count, rules), bend_count, rules)
+}
+
+// So few bends would otherwise be settled in the first turn.
+test "so does each course alone, though its turns are cut short" (seed: u64) {
+  bend_count = each(1, 3, 6)
+  rules = random_rules(bend_count, seed)
+  directions = List.filled(bend_count, Direction.up)
+  var state = Search { course: each(Course.all), directions, most_dead_ends: 1 }
+  loop {
+    outcome = state.take_turn((made, setup) => apply(rules, made, setup)) catch _ { continue }
+    expect_right(outcome, bend_count, rules)
+    return
   }
 }
 

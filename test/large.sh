@@ -34,9 +34,11 @@ grep -qx 'Flat length: 12374.16 mm' out
 [ "$(grep -cE '(top|bottom) +[AB]$' out)" = 200 ]
 
 # A tube closes on the punch whichever bend is last, so the search has many orders to rule out.
-write_job 15 25 24 up
-code=0
-"$PROGRAM" job.json > out || code=$?
-[ "$code" = 1 ]
-grep -q '^In the way: the punch' out
-grep -qE '^- And [0-9]+ more\.$' out
+for count in 15 40; do
+  write_job "$count" $((375 / count)) $((360 / count)) up
+  code=0
+  "$PROGRAM" job.json > out || code=$?
+  [ "$code" = 1 ]
+  grep -q '^In the way: the punch' out
+  grep -qE '^- And [0-9]+ more\.$' out
+done
