@@ -57,20 +57,28 @@ test "a radius can be too large for the groove" {
   expect collision(last_stroke(part)) == :rests_on_arc
 }
 
+const rounded_die: Outline = [
+  (-15.0, 0.0),
+  (-10.0, 0.0),
+  (-8.5, -0.3),
+  (-7.5, -1.2),
+  (0.0, -12.0),
+  (7.5, -1.2),
+  (8.5, -0.3),
+  (10.0, 0.0),
+  (15.0, 0.0),
+  (0.0, -60.0),
+]
+
 test "a rounded shoulder carries the leg" {
-  die: Outline = [
-    (-15.0, 0.0),
-    (-10.0, 0.0),
-    (-8.5, -0.3),
-    (-7.5, -1.2),
-    (0.0, -12.0),
-    (7.5, -1.2),
-    (8.5, -0.3),
-    (10.0, 0.0),
-    (15.0, 0.0),
-    (0.0, -60.0),
-  ]
-  expect last_stroke(angle_iron, press(die: die)) is none
+  expect last_stroke(angle_iron, press(die: rounded_die)) is none
+}
+
+test "a leg may leave the top of a rounded shoulder once it has rolled on" {
+  // It needs 10 - 3π/4 = 7.644 mm to lie on the die, and only 7.5√2 - 4 = 6.607 mm at the end.
+  machine = press(die: rounded_die)
+  expect last_stroke(folded([30.0, 7.7], [90.0]), machine) is none
+  expect collision(last_stroke(folded([30.0, 7.6], [90.0]), machine)) == :slips(:b)
 }
 
 test "an earlier flap may rise from the die's top, but not hang into it" {
