@@ -6,20 +6,15 @@ import ./motion { Phase }
 import ./part { End, Part }
 import ./stroke { Cause, Obstacle, Obstruction, Setup }
 
-// A machine as it's drawn, and how far its shoulders are from the center line.
-pub data Brake { drawing: Drawing, half_opening: F64 }
+pub data Trial { part: Part, brake: Drawing, made: List<Bool>, setup: Setup }
 
-pub data Trial { part: Part, brake: Brake, made: List<Bool>, setup: Setup }
-
-pub fn Trial.job(self) -> Job { Job { part: @part, machine: Machine(@brake.drawing) } }
+pub fn Trial.job(self) -> Job { Job { part: @part, machine: Machine(@brake) } }
 
 pub fn Trial.obstruction(self) -> Obstruction? { stroke.obstruction(@job(), @made, @setup) }
 
 pub fn Trial.angle(self) -> F64 { @part.bends[@setup.bend].angle }
 
-pub fn Trial.lay(self, degrees: F64) -> Lay {
-  model.lay(@part, @made, @setup, degrees, @brake.drawing.die)
-}
+pub fn Trial.lay(self, degrees: F64) -> Lay { model.lay(@part, @made, @setup, degrees, @brake.die) }
 
 // Checks the code's answer for this stroke, and returns it.
 pub fn Trial.expect_agreement(self) -> Obstruction? {
@@ -132,15 +127,15 @@ fn Trial.overhang(self, lay: Lay, toward: End) -> F64 {
     :b => @made[@setup.bend + 1..].find(true).map(at => @setup.bend + 1 + at) else @made.size
   }
 
-  x = if toward == @setup.back { @brake.half_opening } else { -@brake.half_opening }
-  lay.overhang(straight, toward, Dot { x, y: 0.0 })
+  Dot { x, y } = lay.support
+  lay.overhang(straight, toward, Dot { x: if toward == @setup.back { x } else { -x }, y })
 }
 
 data Tool { obstacle: Obstacle, shape: Shape }
 
 // All the space that the machine takes up while the sheet lies like this.
 fn Trial.tools(self, lay: Lay, phase: Phase) -> List<Tool> {
-  Drawing { open_height, punch, die, frame } = @brake.drawing
+  Drawing { open_height, punch, die, frame } = @brake
   top = if phase is :bending { lay.tip_height } else { open_height }
   var tools = swept(:die, die, 0.0, 0.0) + swept(:punch, punch, lay.tip_height, top)
   for part in frame {

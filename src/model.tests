@@ -57,6 +57,7 @@ pub data Lay {
   thickness: F64,
   tip_height: F64,  // How far above the die the inside of the working bend is.
   arc_lift: F64,    // How far the die holds the sheet up by its arc, and not by its legs.
+  support: Dot,     // The corner of the die that the back leg lies on.
 }
 
 // Lays the sheet on the die, with the working bend closed to `degrees`.
@@ -81,7 +82,8 @@ pub fn lay(part: Part, made: [Bool], setup: Setup, degrees: F64, die: Outline) -
   }
 
   working = part.bends[setup.bend]
-  (by_legs, by_arc) = resting_heights(working.radius + part.thickness, degrees * pi / 360.0, die)
+  (outer_radius, tilt) = (working.radius + part.thickness, degrees * pi / 360.0)
+  (by_legs, by_arc) = resting_heights(outer_radius, tilt, die)
   underside = max(by_legs, by_arc)
   is_top_up = working.direction is :up
   seat = Seat {
@@ -107,6 +109,7 @@ pub fn lay(part: Part, made: [Bool], setup: Setup, degrees: F64, die: Outline) -
     thickness: part.thickness,
     tip_height: underside + part.thickness,
     arc_lift: by_arc - by_legs,
+    support: support(outer_radius, tilt, die),
   }
 }
 
@@ -132,6 +135,15 @@ fn resting_heights(outer_radius: F64, tilt: F64, die: Outline) -> (F64, F64) {
   }
 
   (by_legs, by_arc)
+}
+
+// A leg may lie on several corners at once. This is the one that it lay on an instant earlier, or
+// for a flat sheet, an instant later.
+fn support(outer_radius: F64, tilt: F64, die: Outline) -> Dot {
+  nearby = (tilt - 1e-9).abs()
+  (x, y) = die.max_by(corner => resting_heights(outer_radius, nearby, [corner]).0)
+    else panic("a die has corners")
+  Dot { x: x.abs(), y }
 }
 
 pub fn Lay.strip(self, section: Section) -> read Strip {

@@ -2,7 +2,8 @@
 import json
 import random { Rng }
 import ./job
-import ./judge { Brake, Trial }
+import ./judge { Trial }
+import ./machine { Drawing }
 import ./model
 import ./part { End, Part }
 import ./planner { Verdict }
@@ -11,7 +12,7 @@ import ./report
 import ./shop
 import ./stroke { Setup }
 
-data WorkOrder { part: Part, brake: Brake }
+data WorkOrder { part: Part, brake: Drawing }
 
 fn work_order(edit rng: Rng) -> WorkOrder {
   (part, brake) = shop.part_and_brake(edit rng, 1 + rng.below(5))
@@ -20,7 +21,7 @@ fn work_order(edit rng: Rng) -> WorkOrder {
 
 // Checks the verdict on this job's file, and returns it.
 fn WorkOrder.expect_sound(self, edit rng: Rng) -> Verdict {
-  file = "\{\"part\": {json.encode(@part)}, \"machine\": {json.encode(@brake.drawing)}}"
+  file = "\{\"part\": {json.encode(@part)}, \"machine\": {json.encode(@brake)}}"
   given = job.parse(file)
   verdict = planner.plan(given)
   @expect_blank(report.blank(given.part))
@@ -42,7 +43,7 @@ fn is_rounded(word: Str, exact: F64) -> Bool {
 
 fn WorkOrder.expect_blank(self, printed: Str) {
   unbent = List.filled(@part.bends.size, false)
-  flat = model.lay(@part, unbent, Setup { bend: 0, back: :a }, 0.0, @brake.drawing.die)
+  flat = model.lay(@part, unbent, Setup { bend: 0, back: :a }, 0.0, @brake.die)
   expect printed.words().list() is ["Flat", "length:", length, "mm", ..]
     and is_rounded(length, flat.strip(:straight(unbent.size)).to)
 

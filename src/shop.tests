@@ -1,7 +1,7 @@
 // Draws jobs at random, from a rack of tools with many shapes.
 import random { Rng }
 import ./fixtures { block, straight_punch, vee_die }
-import ./judge { Brake, Trial }
+import ./judge { Trial }
 import ./machine { Drawing, FrameDrawing, Outline }
 import ./part { Angle, Bend, End, KFactor, Part, Thickness }
 import ./stroke { Setup }
@@ -41,28 +41,26 @@ pub const wide_die: Outline = mirrored([(0.0, -22.0), (20.0, 0.0), (45.0, 0.0), 
 const slot_die: Outline =
   mirrored([(6.0, -400.0), (6.0, -1.0), (7.0, 0.0), (9.0, 0.0), (9.0, -410.0)])
 
-// Each die comes with the distance from its center line to its shoulders.
-const dies: List<(Outline, F64)> = [
-  (vee_die, 8.0),
+// A slot at the bottom of a wide recess, where a short leg ends up well below the die's top.
+pub const stepped_die: Outline =
+  mirrored([(5.0, -60.0), (5.0, -10.0), (12.0, -10.0), (12.0, 0.0), (15.0, 0.0), (15.0, -70.0)])
+
+const dies: List<Outline> = [
+  vee_die,
   // Rounded shoulders, so that the legs roll from corner to corner.
-  (
-    mirrored([(0.0, -14.0), (7.5, -1.2), (8.5, -0.3), (10.0, 0.0), (15.0, 0.0), (15.0, -60.0)]),
-    10.0,
-  ),
-  (wide_die, 20.0),
-  (slot_die, 7.0),
+  mirrored([(0.0, -14.0), (7.5, -1.2), (8.5, -0.3), (10.0, 0.0), (15.0, 0.0), (15.0, -60.0)]),
+  wide_die,
+  slot_die,
+  stepped_die,
   // A shallow floor.
-  (mirrored([(6.0, -3.0), (8.0, 0.0), (12.0, 0.0), (12.0, -20.0)]), 8.0),
+  mirrored([(6.0, -3.0), (8.0, 0.0), (12.0, 0.0), (12.0, -20.0)]),
   // A ridge in the groove.
-  (mirrored([(0.0, -4.0), (5.0, -11.0), (9.0, 0.0), (14.0, 0.0), (14.0, -30.0)]), 9.0),
+  mirrored([(0.0, -4.0), (5.0, -11.0), (9.0, 0.0), (14.0, 0.0), (14.0, -30.0)]),
   // A narrow V with knife edges, on a wide foot.
-  (mirrored([(0.0, -9.0), (3.0, 0.0), (4.0, -25.0), (40.0, -25.0), (40.0, -35.0)]), 3.0),
+  mirrored([(0.0, -9.0), (3.0, 0.0), (4.0, -25.0), (40.0, -25.0), (40.0, -35.0)]),
   // A second groove behind the first.
-  (
-    vee_die[..4]
-      + [(12.0, 0.0), (20.0, -9.0), (28.0, 0.0), (31.0, 0.0), (31.0, -60.0), (-15.0, -60.0)],
-    8.0,
-  ),
+  vee_die[..4]
+    + [(12.0, 0.0), (20.0, -9.0), (28.0, 0.0), (31.0, 0.0), (31.0, -60.0), (-15.0, -60.0)],
 ]
 
 pub fn between(edit rng: Rng, low: F64, high: F64) -> F64 { low + (high - low) * rng.float() }
@@ -107,19 +105,16 @@ fn part(edit rng: Rng, bend_count: Size) -> Part {
   }
 }
 
-fn brake(edit rng: Rng, thickness: F64) -> Brake {
+fn brake(edit rng: Rng, thickness: F64) -> Drawing {
   frame = List.filled_by(rng.below(3), index => {
     (x, y) = (measure(edit rng, -90.0, 90.0), measure(edit rng, -40.0, 90.0))
     (width, height) = (pick(edit rng, [0.01, 6.0, 40.0]), pick(edit rng, [0.01, 6.0]))
     FrameDrawing { ..block("block {index}", x, y, x + width, y + height), on_ram: rng.chance(0.5) }
   })
 
-  (die, half_opening) = pick(edit rng, dies)
+  die = pick(edit rng, dies)
   open_height = Length(pick(edit rng, [thickness, 10.0, 40.0, 200.0]))
-  Brake {
-    drawing: Drawing { open_height, punch: pick(edit rng, punches), die, frame },
-    half_opening,
-  }
+  Drawing { open_height, punch: pick(edit rng, punches), die, frame }
 }
 
 // Most parts from `part` are stopped by the tools. These get as far as meeting themselves.
@@ -134,14 +129,13 @@ fn curled_part(edit rng: Rng, bend_count: Size) -> Part {
   curled
 }
 
-pub fn part_and_brake(edit rng: Rng, bend_count: Size) -> (Part, Brake) {
+pub fn part_and_brake(edit rng: Rng, bend_count: Size) -> (Part, Drawing) {
   is_curled = rng.chance(0.5)
   drawn = if is_curled { curled_part(edit rng, bend_count) } else { part(edit rng, bend_count) }
   var tools = brake(edit rng, drawn.thickness)
   if is_curled {
-    tools.drawing.punch = stub_punch
-    tools.drawing.die = slot_die
-    tools.half_opening = 7.0
+    tools.punch = stub_punch
+    tools.die = slot_die
   }
 
   (drawn, tools)

@@ -2,7 +2,7 @@
 // meant to touch. These cases are worked by hand to lie at the edge of each, and the model judges
 // them too.
 import ./fixtures { folded, straight_punch, vee_die }
-import ./judge { Brake, Trial }
+import ./judge { Trial }
 import ./machine { Drawing, Outline }
 import ./part { End, Part }
 import ./sheet { Section }
@@ -11,12 +11,12 @@ import ./stroke { Cause, Obstruction, Setup }
 import ./sweep { Severity }
 
 // The ram barely rises, so that only the bend itself can go wrong.
-fn brake(punch: Outline, die: Outline = vee_die, half_opening: F64 = 8.0) -> Brake {
-  Brake { drawing: Drawing { open_height: 2.0, punch, die, frame: [] }, half_opening }
+fn brake(punch: Outline, die: Outline = vee_die) -> Drawing {
+  Drawing { open_height: 2.0, punch, die, frame: [] }
 }
 
 // Makes a bend with either end in, after the bends between it and end A.
-fn answer(part: Part, bend: Size, tools: Brake) -> Obstruction? {
+fn answer(part: Part, bend: Size, tools: Drawing) -> Obstruction? {
   made = List.filled_by(part.bends.size, other => other < bend)
   Trial { part, brake: tools, made, setup: Setup { bend, back: each(End.all) } }.expect_agreement()
 }
@@ -39,7 +39,7 @@ test "the working bend closes on a flap that reaches back over it" {
   reach = (20.0 * 20.0 - 4.0 * 4.0).sqrt()
   var part = folded([30.0 + reach + overlap, 12.0, 30.0, 30.0], [90.0, 90.0, 90.0])
   part.bends[2].radius = 20.0
-  found = answer(part, 2, brake(stub_punch, wide_die, 20.0))
+  found = answer(part, 2, brake(stub_punch, wide_die))
   expect found?.severity == severity
   if found is some(contact) { expect is_between(contact, :straight(0), :bend(2)) }
 }
@@ -56,7 +56,7 @@ test "the other leg closes on a flap, even beyond bends that aren't made yet" {
 
 // Over 10 mm, a bend of 0.2° takes the sheet 0.035 mm out of line.
 test "a flap that's barely out of line with its leg is no longer meant to touch the die" {
-  tools = brake(straight_punch, wide_die, 20.0)
+  tools = brake(straight_punch, wide_die)
   expect answer(folded([10.0, 25.0, 30.0], [0.2, 90.0]), 1, tools) is none
   found = answer(folded([10.0, 25.0, 30.0], [-0.2, 90.0]), 1, tools)
   expect is_collision(found, :meets(:straight(0), :die))

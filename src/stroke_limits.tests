@@ -2,10 +2,11 @@
 import random { Rng }
 import ./fixtures { block }
 import ./judge { Trial, sure_overlap }
-import ./machine { FrameDrawing }
+import ./machine { Drawing, FrameDrawing, Outline }
 import ./motion { Phase }
-import ./part { Angle }
+import ./part { Angle, End }
 import ./shop { between }
+import ./stroke { Setup }
 import ./sweep { Severity }
 import ./units { Length }
 
@@ -37,10 +38,10 @@ fn Trial.with_wire(self, edit rng: Rng, depth: F64) -> Trial {
   spot = dots[at].toward(dots[(at + 1) % dots.size], share)
 
   on_ram = rng.chance(0.5)
-  top = if phase is :bending { lay.tip_height } else { @brake.drawing.open_height }
+  top = if phase is :bending { lay.tip_height } else { @brake.open_height }
   y = spot.y - if on_ram { between(edit rng, lay.tip_height, top) } else { 0.0 }
   var wired = self
-  wired.brake.drawing.frame.push(FrameDrawing {
+  wired.brake.frame.push(FrameDrawing {
     ..block("wire", spot.x, y, spot.x + 1e-4, y + 1e-4),
     on_ram,
   })
@@ -85,8 +86,7 @@ fn Trial.turned(self, knob: Knob, share: F64) -> Trial {
     :angle(index) => part.bends[index].angle = Angle(mix(part.bends[index].angle, 178.9, share))
     :radius =>
       part.bends[@setup.bend].radius = Length(mix(part.bends[@setup.bend].radius, 30.0, share))
-    :open_height =>
-      trial.brake.drawing.open_height = Length(mix(@brake.drawing.open_height, 300.0, share))
+    :open_height => trial.brake.open_height = Length(mix(@brake.open_height, 300.0, share))
   }
 
   trial
@@ -109,8 +109,8 @@ fn Trial.threshold(self, knob: Knob, accepts: fn(Severity?) -> Bool) -> (Trial, 
   (@turned(knob, near), @turned(knob, far))
 }
 
-// Turns a knob of a clear stroke until it collides, and checks each side of each change of answer.
-fn expect_tight_limits(edit rng: Rng) -> Bool {
+// Returns false if the knob that it draws never leads to a collision.
+fn try_a_limit(edit rng: Rng) -> Bool {
   trial = clear_trial(edit rng)
   bend = rng.below(trial.made.size)
   knobs: List<Knob> = [
@@ -123,7 +123,12 @@ fn expect_tight_limits(edit rng: Rng) -> Bool {
   ]
   knob = knobs[rng.below(knobs.size)]
   if trial.turned(knob, 1.0).obstruction()?.severity != :collision { return false }
+  expect_tight_limit(trial, knob)
+  true
+}
 
+// Turns a knob of a clear stroke until it collides, and checks each side of each change of answer.
+fn expect_tight_limit(trial: Trial, knob: Knob) {
   (last_clear, first_unclear) = trial.threshold(knob, severity => severity is none)
   (last_unsure, first_hit) = trial.threshold(knob, severity => severity != :collision)
   for each_side in [last_clear, first_unclear, last_unsure] { _ = each_side.expect_agreement() }
@@ -134,12 +139,31 @@ fn expect_tight_limits(edit rng: Rng) -> Bool {
     degrees = hit.degrees / first_hit.angle() * nearby.angle()
     expect nearby.overlap(degrees, hit.phase, allowed) == none
   }
-
-  true
 }
 
 test "the answer changes within the tolerance of where the model touches" (seed: u64) {
   set_time_limit(120s)
   var rng = random.new(seed)
-  while not expect_tight_limits(edit rng) {}
+  while not try_a_limit(edit rng) {}
+}
+
+// A groove of any shape, with up to five corners on each side below its top edge.
+fn any_die(edit rng: Rng) -> Outline {
+  var half: Outline = [(10.0, 0.0), (15.0, 0.0), (15.0, -90.0)]
+  for _ in 0..1 + rng.below(5) {
+    (x, y) = half[0]
+    half.insert(0, (x * between(edit rng, 0.6, 1.0), between(edit rng, max(-80.0, y - 4.0), -0.01)))
+  }
+
+  shop.mirrored([(0.0, -85.0)] + half)
+}
+
+test "a leg is only too short if it comes off the corner that it lies on" (seed: u64) {
+  set_time_limit(120s)
+  var rng = random.new(seed)
+  var part = fixtures.folded([60.0, 60.0], [between(edit rng, 1.0, 170.0)])
+  part.bends[0].radius = Length(between(edit rng, 1.0, 4.0))
+  brake = Drawing { open_height: 2.0, punch: shop.stub_punch, die: any_die(edit rng), frame: [] }
+  trial = Trial { part, brake, made: [false], setup: Setup { bend: 0, back: each(End.all) } }
+  if trial.expect_agreement() is none { expect_tight_limit(trial, :straight(0)) }
 }

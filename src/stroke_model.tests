@@ -1,7 +1,7 @@
 // Compares the stroke check with the plain model, on generated parts and machines.
 import random
 import ./fixtures { block, straight_punch, vee_die }
-import ./judge { Brake, Trial }
+import ./judge { Trial }
 import ./machine { Drawing, FrameDrawing, Outline }
 import ./part { Bend, Direction, End, Part }
 import ./shop { gooseneck }
@@ -52,10 +52,9 @@ fn Scene.trial(self) -> Trial {
     }),
   }
 
-  drawing = Drawing { open_height: 10.0, punch: @punch(), die: vee_die, frame: [@post()] }
   Trial {
     part,
-    brake: Brake { drawing, half_opening: 8.0 },
+    brake: Drawing { open_height: 10.0, punch: @punch(), die: vee_die, frame: [@post()] },
     made: List.filled_by(4, bend => bend != @working and @folds[bend].is_made),
     setup: Setup { bend: @working, back: @back },
   }
