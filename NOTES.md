@@ -28,8 +28,9 @@
 - The intended contact is the bend and its two flat legs against the punch and the die, where an
   overlap of about 0.01 mm is let through. Sheet that's in line with a leg may also lie on the die's
   top or against the punch's flank. Touching the frame, even a support arm, is never intended.
-- Each leg has to be flat out to the top edge of the die's groove for the whole stroke, or it would
-  slip in. A bend that isn't made yet counts as flat.
+- Each leg has to be flat out to where it lies on the die, or it would slip in. That's the groove's
+  top edge at the start, and farther in as the leg rolls down a rounded shoulder. A bend that isn't
+  made yet counts as flat.
 - A bend can't be made if its arc would come to rest on the die before its angle is reached.
 - The sheet goes in and comes out sideways, along the bend line, and that isn't checked. Nor is the
   machine checked against itself.

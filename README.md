@@ -135,7 +135,7 @@ which the program measures are the real ones is only tested.
   to, which is compared with trying every order.
 
 **How the geometry is tested.** src/model.tests is a plain model of the sheet that shares no geometry
-with the program. It judges generated strokes with eight dies, six punches, open heights up to
+with the program. It judges generated strokes with nine dies, six punches, open heights up to
 200 mm and angles up to 179°.
 - A collision has to overlap by 0.005 mm in the model, at the section and moment reported. A leg that
   slips or a radius that's too large has to miss by as much.

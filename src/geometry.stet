@@ -83,6 +83,19 @@ pub fn Polygon.gap(self, other: Polygon) -> F64 {
   least.sqrt()
 }
 
+// The part of a polygon where x has the sign of `side`. If that's in pieces, they're joined along
+// x = 0.
+pub fn Polygon.half(self, side: F64) -> Polygon {
+  var corners = List<Point>()
+  for index in 0..@corners.size {
+    Edge { from, to } = @edge(index)
+    if from.x * side >= 0.0 { corners.push(from) }
+    if from.x * to.x < 0.0 { corners.push(from.mix(to, from.x / (from.x - to.x))) }
+  }
+
+  Polygon { corners }
+}
+
 // This is positive if the corners run counterclockwise.
 pub fn Polygon.signed_area(self) -> F64 {
   var doubled = 0.0

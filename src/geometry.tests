@@ -42,6 +42,11 @@ test "a segment has no inside" {
   expect segment.gap(box(-9.0, -9.0, 9.0, 9.0)) == 0.0
 }
 
+test "a half is cut off at x = 0" {
+  expect box(-1.0, 0.0, 3.0, 2.0).half(1.0) == box(0.0, 0.0, 3.0, 2.0)
+  expect box(-1.0, 0.0, 3.0, 2.0).half(-1.0) == box(-1.0, 0.0, 0.0, 2.0)
+}
+
 test "a bow tie crosses itself, and a box doesn't" {
   bow_tie = Polygon {
     corners: [point(0.0, 0.0), point(2.0, 2.0), point(2.0, 0.0), point(0.0, 2.0)],

@@ -21,6 +21,8 @@ pub type Machine {
   pub readonly open_height: F64,
   pub readonly punch: Polygon,
   pub readonly die: Polygon,
+  pub readonly die_front: Polygon,
+  pub readonly die_back: Polygon,
   // The corners of the groove's back half, from its shoulder down. The front half mirrors it.
   pub readonly groove: List<Point>,
   pub readonly frame: List<FramePart>,
@@ -50,11 +52,16 @@ pub fn Machine.new(drawing: Drawing) -> Machine {
     frame.push(FramePart { name: drawn.name, on_ram: drawn.on_ram, shape })
   }
 
-  Machine { open_height: drawing.open_height, punch, die, groove, frame }
+  Machine {
+    open_height: drawing.open_height,
+    punch,
+    die,
+    die_front: die.half(-1.0),
+    die_back: die.half(1.0),
+    groove,
+    frame,
+  }
 }
-
-// How far each of the groove's shoulders is from the center line.
-pub fn Machine.half_opening(self) -> F64 { @groove[0].x }
 
 // Returns the outline counterclockwise, without repeated corners.
 fn solid(outline: Outline) -> Polygon {

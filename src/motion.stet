@@ -94,6 +94,32 @@ fn Motion.is_under_leg(self, corner: Point, along: Point) -> Bool {
   corner.x >= @outer_radius() * along.y
 }
 
+// A corner of the groove that carries the back leg, and the time at which it stops doing so.
+pub data Support { corner: Point, until: F64 }
+
+// A leg starts on the groove's top edge. As it rises, it may roll on to corners farther in.
+pub fn Motion.supports(self) -> List<Support> {
+  var supports = List<Support>(), corner = @groove[0], tilt = 0.0
+  while @next_support(corner, tilt) is some((next, next_tilt)) and next_tilt < @final_tilt {
+    supports.push(Support { corner, until: 1.0 + next_tilt / @final_tilt })
+    corner = next
+    tilt = next_tilt
+  }
+
+  supports + [Support { corner, until: duration }]
+}
+
+// The next corner that a leg meets as it turns about this one from `since`, and its tilt by then.
+fn Motion.next_support(self, corner: Point, since: F64) -> (Point, F64)? {
+  @groove
+    .filter_map(inner => {
+      if inner.x >= corner.x { return none }
+      tilt = max(since, (corner.y - inner.y).atan2(corner.x - inner.x))
+      if @is_under_leg(inner, point(tilt.cos(), tilt.sin())) { (inner, tilt) } else { none }
+    })
+    .min_by(((_, tilt)) => tilt)
+}
+
 // Once the sheet rests on its arc, it can't sink, and the die no longer lifts its legs.
 pub fn Motion.rests_on_legs(self, pose: Pose, tolerance: F64) -> Bool {
   @groove.any(

@@ -16,7 +16,7 @@ pub data Piece {
   outermost_bend: Size,
   is_leg: Bool,
   // Whether the sheet, out to here, stays on or above the plane of the leg's underside without
-  // turning back over the leg. It can then lie on the die, but can't cut into it.
+  // turning back over the leg. It can then lie on its own half of the die, but can't cut into that.
   is_over_die: Bool,
   // Whether the sheet, out to here, stays on or below the plane of the leg's top face.
   is_under_punch: Bool,

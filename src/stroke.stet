@@ -4,7 +4,7 @@ part proofs/stroke
 import math
 import ./geometry { Circle, Edge, Point, Polygon, point }
 import ./job { Job }
-import ./motion { Motion, Phase, Pose }
+import ./motion { Motion, Phase, Pose, Support }
 import ./part { End, Part }
 import ./sheet { Half, Piece, Section, Side }
 import ./sweep { Approach, Reading, Severity, skin }
@@ -153,6 +153,7 @@ data Stroke {
   job: read Job,
   setup: Setup,
   motion: Motion,
+  supports: List<Support>,
   overhang: List<Polygon>,
   first_pose: Pose,
   last_pose: Pose,
@@ -164,6 +165,7 @@ fn Stroke.new(job: Job, setup: Setup) -> Stroke {
     job,
     setup,
     motion: bending,
+    supports: bending.supports(),
     overhang: punch_overhang(job.machine.punch, bending),
     first_pose: bending.pose(0.0),
     last_pose: bending.pose(motion.duration),
@@ -238,20 +240,31 @@ fn Stroke.has_cut_die(self, time: F64) -> Bool {
   above.gap(@job.machine.die) == 0.0
 }
 
-// Follows how far a leg reaches past the die's shoulder.
+// Checks that a leg reaches each corner of the die's shoulder for as long as it lies on it.
 fn Stroke.check_leg(self, leg_end: Piece, end: End) -> Obstruction? {
   claim if result is some(found) { found.depends_on(leg_end.outermost_bend) }
 
-  shoulder = point(@job.machine.half_opening(), 0.0)
-  farthest_center = max(@motion.outer_radius(), -@motion.pose(motion.bottom).center.y)
-  swing = @motion.neutral_radius + shoulder.x + farthest_center
-  found = try sweep.first_approach(motion.duration, time => {
+  var worst: Obstruction? = none
+  for support in @supports {
+    keep_worst(edit worst, () => {
+      found = try @slip(leg_end.leg_length, support)
+      @describe(found, :slips(end), @setup.bend, leg_end.outermost_bend)
+    })
+  }
+
+  worst
+}
+
+// Follows how far a leg reaches past one corner. Before that carries it, a corner farther out does.
+fn Stroke.slip(self, leg_length: F64, support: Support) -> Approach? {
+  Support { corner, until } = support
+  farthest_center = max(@motion.outer_radius(), -@last_pose.center.y)
+  swing = @motion.neutral_radius + corner.length() + farthest_center
+  sweep.first_approach(until, time => {
     pose = @pose(time)
-    spare = leg_end.leg_length + pose.slack - (shoulder - pose.center).dot(pose.along)
+    spare = leg_length + pose.slack - (corner - pose.center).dot(pose.along)
     Reading { gap: max(0.0, spare + skin), odometer: swing * pose.tilt + pose.sunk }
   })
-
-  @describe(found, :slips(end), @setup.bend, leg_end.outermost_bend)
 }
 
 fn Stroke.check_machine(self, body: Body) -> Obstruction? {
@@ -268,6 +281,10 @@ fn Stroke.check_machine(self, body: Body) -> Obstruction? {
   // to it. Where it can't cut into them, those surfaces are left out.
   if body is :rigid(piece, _) and not piece.is_over_die {
     worst = @check_body(body, :die, @job.machine.die, false)
+  } else if body is :rigid(piece, side) and not piece.is_leg {
+    // A short leg can end below the die's top, and its flap then reaches across the groove.
+    far_half = if side > 0.0 { @job.machine.die_front } else { @job.machine.die_back }
+    worst = @check_body(body, :die, far_half, false)
   }
 
   if body is :rigid(piece, _) and not piece.is_under_punch {

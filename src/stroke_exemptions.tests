@@ -6,7 +6,7 @@ import ./judge { Trial }
 import ./machine { Drawing, Outline }
 import ./part { End, Part }
 import ./sheet { Section }
-import ./shop { mirrored, stub_punch, wide_die }
+import ./shop { mirrored, stepped_die, stub_punch, wide_die }
 import ./stroke { Cause, Obstruction, Setup }
 import ./sweep { Severity }
 
@@ -70,6 +70,14 @@ test "nor is it meant to touch the punch" {
 
   part.bends[0].direction = :up
   expect is_collision(answer(part, 1, tools), :meets(:straight(0), :punch))
+}
+
+test "a flap that rises from its leg can still hit the far side of the groove" {
+  // The legs end 7 mm below the die's top, and the flap starts 13.4 mm from the far wall.
+  tools = brake(stub_punch, stepped_die)
+  found = answer(folded([14.0, 14.5, 14.5], [90.0, 170.0]), 1, tools)
+  expect is_collision(found, :meets(:straight(0), :die))
+  expect answer(folded([1.0, 14.5, 14.5], [90.0, 170.0]), 1, tools) is none
 }
 
 test "a leg hits an arm of the punch that hangs outside the finished bend" {
