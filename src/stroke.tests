@@ -57,6 +57,16 @@ test "a radius can be too large for the groove" {
   expect collision(last_stroke(part)) == :rests_on_arc
 }
 
+test "a radius that only just fills the groove isn't too large" {
+  // At 60°, an outer radius of 16 mm ends right on the shoulders.
+  var part = folded([30.0, 30.0], [60.0])
+  part.bends[0].radius = each(14.0, 14.001)
+  expect last_stroke(part) is none
+
+  part.bends[0].radius = 14.04
+  expect collision(last_stroke(part)) == :rests_on_arc
+}
+
 const rounded_die: Outline = [
   (-15.0, 0.0),
   (-10.0, 0.0),
