@@ -69,7 +69,7 @@ pub fn Trial.expect_real(self, found: Obstruction) {
         .any(tool => tool.obstacle == obstacle and shape.gap(tool.shape) <= widest)
     }
     :slips(end) => expect @overhang(lay, end) <= widest - inset
-    :rests_on_arc => expect lay.arc_lift >= least_collision
+    :rests_on_arc => expect lay.arc_rest >= least_collision
   }
 }
 
@@ -87,7 +87,7 @@ pub fn Trial.expect_no_overlap(self, allowed: F64) {
 // are on one side of the working bend, which this stroke doesn't move against each other.
 pub fn Trial.overlap(self, degrees: F64, phase: Phase, allowed: F64) -> Cause? {
   lay = @lay(degrees)
-  if lay.arc_lift > intended_overlap { return :rests_on_arc }
+  if lay.arc_rest > intended_overlap { return :rests_on_arc }
   for end in End.all {
     if @overhang(lay, end) <= -allowed { return :slips(end) }
   }

@@ -56,7 +56,7 @@ pub data Lay {
   strips: List<Strip>,  // From end A to end B.
   thickness: F64,
   tip_height: F64,  // How far above the die the inside of the working bend is.
-  arc_lift: F64,    // How far the die holds the sheet up by its arc, and not by its legs.
+  arc_rest: F64,    // How far the sheet is from resting on its legs, and not on its arc.
   support: Dot,     // The corner of the die that the back leg lies on.
 }
 
@@ -108,7 +108,7 @@ pub fn lay(part: Part, made: [Bool], setup: Setup, degrees: F64, die: Outline) -
     strips,
     thickness: part.thickness,
     tip_height: underside + part.thickness,
-    arc_lift: by_arc - by_legs,
+    arc_rest: arc_rest(outer_radius, tilt, underside, die),
     support: support(outer_radius, tilt, die),
   }
 }
@@ -135,6 +135,18 @@ fn resting_heights(outer_radius: F64, tilt: F64, die: Outline) -> (F64, F64) {
   }
 
   (by_legs, by_arc)
+}
+
+// The least by which a corner of the die misses a leg, by being below it or short of its start.
+fn arc_rest(outer_radius: F64, tilt: F64, underside: F64, die: Outline) -> F64 {
+  var least = F64.infinity()
+  for (x, y) in die {
+    (by_legs, by_arc) = resting_heights(outer_radius, tilt, [(x, y)])
+    short = (underside + outer_radius - y) * tilt.sin() - x.abs() * tilt.cos()
+    least = min(least, max(underside - max(by_legs, by_arc), short))
+  }
+
+  least
 }
 
 // A leg may lie on several corners at once. This is the one that it lay on an instant earlier, or

@@ -158,12 +158,32 @@ fn any_die(edit rng: Rng) -> Outline {
   shop.mirrored([(0.0, -85.0)] + half)
 }
 
+// One bend with long legs, that clears a groove of any shape.
+fn clear_angle_iron(edit rng: Rng) -> Trial {
+  loop {
+    var part = fixtures.folded([60.0, 60.0], [between(edit rng, 1.0, 170.0)])
+    part.bends[0].radius = Length(between(edit rng, 1.0, 4.0))
+    brake = Drawing { open_height: 2.0, punch: shop.stub_punch, die: any_die(edit rng), frame: [] }
+    trial = Trial {
+      part,
+      brake,
+      made: [false],
+      setup: Setup { bend: 0, back: End.all[rng.below(2)] },
+    }
+
+    if trial.expect_agreement() is none { return trial }
+  }
+}
+
 test "a leg is only too short if it comes off the corner that it lies on" (seed: u64) {
   set_time_limit(120s)
   var rng = random.new(seed)
-  var part = fixtures.folded([60.0, 60.0], [between(edit rng, 1.0, 170.0)])
-  part.bends[0].radius = Length(between(edit rng, 1.0, 4.0))
-  brake = Drawing { open_height: 2.0, punch: shop.stub_punch, die: any_die(edit rng), frame: [] }
-  trial = Trial { part, brake, made: [false], setup: Setup { bend: 0, back: each(End.all) } }
-  if trial.expect_agreement() is none { expect_tight_limit(trial, :straight(0)) }
+  expect_tight_limit(clear_angle_iron(edit rng), :straight(0))
+}
+
+test "a radius is only too large if the die misses the legs by more than a graze" (seed: u64) {
+  set_time_limit(120s)
+  var rng = random.new(seed), trial = clear_angle_iron(edit rng)
+  while trial.turned(:radius, 1.0).obstruction() is none { trial = clear_angle_iron(edit rng) }
+  expect_tight_limit(trial, :radius)
 }
