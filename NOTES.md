@@ -31,7 +31,8 @@
 - Each leg has to be flat out to where it lies on the die, or it would slip in. That's the groove's
   top edge at the start, and farther in as the leg rolls down a rounded shoulder. A bend that isn't
   made yet counts as flat.
-- A bend can't be made if its arc would come to rest on the die before its angle is reached.
+- A bend can't be made if its arc would come to rest on the die before its angle is reached. The
+  arc may pass the die's shoulder by 0.01 mm.
 - The sheet goes in and comes out sideways, along the bend line, and that isn't checked. Nor is the
   machine checked against itself.
 - Each bend is made in one stroke, with the one punch and die. There are no hems.

@@ -120,10 +120,11 @@ fn Motion.next_support(self, corner: Point, since: F64) -> (Point, F64)? {
     .min_by(((_, tilt)) => tilt)
 }
 
-// Once the sheet rests on its arc, it can't sink, and the die no longer lifts its legs.
+// Once the sheet rests on its arc, it can't sink, and the die no longer lifts its legs. A corner
+// may be within `tolerance` of a leg, below it or short of its start.
 pub fn Motion.rests_on_legs(self, pose: Pose, tolerance: F64) -> Bool {
   @groove.any(
-    corner => @is_under_leg(corner, pose.along)
+    corner => (corner - pose.center).dot(pose.along) >= -tolerance
       and @height_on(corner, pose.along) >= pose.center.y - tolerance
   )
 }
