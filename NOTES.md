@@ -4,9 +4,19 @@
 - **Does a stroke include the punch's way down and its way back up?** We assume so, since that's
   the safer reading. The sheet lies still on the die for both. A part that has to be tilted off a
   rising punch is refused, unless the file's `open_height` is lowered to where the operator would
-  take it off.
+  take it off. For example, a gooseneck may make a channel at an `open_height` of 10, and not at 100.
 - **What if the sheet only grazes the machine?** That's neither clear nor ruled out, so there's a
   third answer, "too close to call".
+- **May the sheet lie on a support arm, or touch a back gauge?** We assume not, so a part that has
+  to gets no order. The alternative is a way to mark the frame parts that it's meant to touch.
+- **May a flat nose stand off the inside of its bend?** We assume that the tip touches the sheet, so
+  the nose has to fit within the bend's radius. A flat that's 0.5 mm wide makes a 2 mm radius
+  impossible. The alternative is to stop the ram where the nose's corners touch.
+- **Should a part be refused if the machine would hit itself?** It isn't. A clamp on the ram that
+  comes down onto a fixed gauge still gets an order. Checking would also refuse parts that only
+  overlap in the drawing, such as a ram between its side frames.
+- **Should the search give up after a while?** It doesn't, so a long, curved part that's too deep
+  for the frame can take minutes or far longer, and gigabytes. A limit needs a fourth answer.
 - **Are the lengths outside dimensions?** We assume not. They're the straight stretches between
   the bends' arcs, and the file calls them `straights` so that nobody mixes the two up.
 
@@ -24,17 +34,17 @@
 - A gap of more than about 0.02 mm always counts as clear, and an overlap of more than about that as
   a collision. Anything between may be too close to call. Between two flaps, those figures double.
   No safety margin is added, so draw the outlines larger to get one. The sheet's ends have the same
-  tolerance, unless the last straight and its bend together are under 0.01 mm long.
+  tolerance, unless the last straight is under 0.01 mm long.
 - The intended contact is the bend and its two flat legs against the punch and the die, where an
   overlap of about 0.01 mm is let through. Sheet that's in line with a leg may also lie on the die's
   top or against the punch's flank. Touching the frame, even a support arm, is never intended.
 - Each leg has to be flat out to where it lies on the die, or it would slip in. That's the groove's
   top edge at the start, and farther in as the leg rolls down a rounded shoulder. A bend that isn't
-  made yet counts as flat.
+  made yet counts as flat. So neighboring bends, however shallow, have to be about half the groove's
+  width apart.
 - A bend can't be made if its arc would come to rest on the die before its angle is reached. The
   arc may pass the die's shoulder by 0.01 mm.
-- The sheet goes in and comes out sideways, along the bend line, and that isn't checked. Nor is the
-  machine checked against itself.
+- The sheet goes in and comes out sideways, along the bend line, and that isn't checked.
 - Each bend is made in one stroke, with the one punch and die. There are no hems.
 - The search prefers to leave the same face up and the same end in, but doesn't promise the fewest
   turns.

@@ -80,7 +80,8 @@ It's JSON, in millimeters and degrees, and every field is required. This is exam
 `[x, y]` corners of a solid shape, in either direction.
 - The `die` has its top at y = 0, and a groove that's symmetric about x = 0.
 - The `punch` is drawn lowered, with its tip as a corner at `[0, 0]`. Give a round or flat nose a
-  lowest corner in its middle.
+  lowest corner in its middle. The nose has to fit within each bend's inside radius, so for a radius
+  of 2 mm, a flat has to be under 0.4 mm wide.
 - A `frame` part that's `on_ram` moves with the punch, and is drawn lowered with it. The others
   stand still.
 - `open_height` is how far the punch's tip is above the die when the ram is up.
@@ -93,7 +94,7 @@ looks at, so even a thin obstacle in mid-swing is found. NOTES.md has the tolera
 
 Most parts take a fraction of a second, even with forty bends. But the worst case grows
 exponentially, and there's no time limit. It's met by a long, curved part whose middle bends reach
-the frame whichever end goes in. One with 24 bends took over two minutes and 900 MB.
+the frame whichever end goes in. One with 24 bends took over two minutes and 1.4 GB.
 
 ## What's proved and what's tested
 The proofs are about runs that finish. They cover the logic, but not the geometry: that the gaps
@@ -114,16 +115,17 @@ which the program measures are the real ones is only tested.
   0.0142 mm and the travel isn't understated. A sweep only reports a collision where it measures no
   gap, and is always clear if it measures at least 0.0201 mm throughout.
 - Only tested: the sheet's shape and motion, and so those gaps and travels. That a stroke's checks
-  cover its seating on the die, both legs, every section and every pair of sections. And that it's
-  safe to pass some things without a sweep: the tools' faces where they form the bend, and pairs of
-  sections that can't move into each other.
+  run from its start to its finish, and cover its seating on the die, both legs, every section and
+  every pair of sections. And that it's safe to pass some things without a sweep: the tools' faces
+  where they form the bend, and pairs of sections that can't move into each other.
 
 **An impossible part** (src/refutation.stet, src/proofs/)
 - Checked on every run, and proved never to be skipped: its evidence has no hole, and each
   obstruction in it is a collision that the clearance check finds again in this job.
 - Proved: such a collision stays, whichever of the bends that the evidence leaves open are made. So
   every order, in any orientations, has a stroke in which the clearance check finds a collision.
-- Only tested: that what the check calls a collision is a real one, and the words that describe it.
+- Only tested: that what the check calls a collision is a real one, and the report's words, including
+  which bends it blames.
 
 **What's printed** (src/report.stet, src/main.stet)
 - Proved: the command prints one report, on the checked verdict for the job that it read, and none
@@ -141,5 +143,6 @@ with the program. It judges generated strokes with nine dies, six punches, open 
   slips or a radius that's too large has to miss by as much.
 - A clear stroke has to be clear for all of the ram's way down and up, and at 15 moments of the bend.
   Wires are put in its path at other moments, and its dimensions are changed until it just collides.
+- Legs are shortened and radii enlarged until they're refused, in grooves of random shapes.
 - Printed orders are followed in the model, where no two sections may overlap after any step.
 - src/stroke_exemptions.tests has cases worked by hand, at the edge of what's passed without a sweep.
