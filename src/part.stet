@@ -76,6 +76,7 @@ pub fn Part.blank(self) -> Blank {
 
   var length: F64 = @straights[0], bend_lines = List<F64>()
   for index, bend in @bends {
+    // Each earlier bend has its line, and `length` reaches the start of this one.
     invariant bend_lines.size == index and identical(length, @length_through(index))
     invariant length >= 0.0 and every line in bend_lines { 0.0 <= line <= length }
     invariant every at in 1..index { bend_lines[at - 1] <= bend_lines[at] }
