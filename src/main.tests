@@ -4,6 +4,7 @@ import server/scenarios { CommandResult, run_command, write_file }
 const bracket: Str = embed "../examples/bracket.json"
 const deep_channel: Str = embed "../examples/deep-channel.json"
 const channel: Str = embed "../examples/channel.json"
+const gooseneck: Str = embed "../examples/gooseneck.json"
 
 fn with_tool(scene: fn()) { scenarios.run(main, autostart: false, scene) }
 
@@ -57,6 +58,29 @@ test "says what makes a part impossible" with scenarios {
 
         - Bend 1 after 2, either end in: straight 3 hits the punch at about 49° of bend.
         - Bend 2 after 1, either end in: straight 1 hits the punch at about 49° of bend.
+
+        """,
+    }
+  })
+}
+
+test "a gooseneck makes a channel, if the ram stops before it catches the flange" with scenarios {
+  with_tool(() => {
+    expect run_job(gooseneck) == CommandResult {
+      stdout: """
+        Flat length: 119.05 mm
+
+        Bend  Angle  Direction  Allowance  Line from end A
+           1    90°  up           4.52 mm         42.26 mm
+           2    90°  up           4.52 mm         76.79 mm
+
+        Bending order:
+
+        Step  Bend  Face up  End into the machine
+           1     1  top      A
+           2     2  top      B
+
+        Step 2: raise the ram only 2.00 mm, then slide the part off sideways.
 
         """,
     }
