@@ -6,7 +6,7 @@ import ./motion { Phase }
 import ./part { End, Part }
 import ./stroke { Cause, Obstacle, Obstruction, Setup }
 
-pub data Trial { part: Part, brake: Drawing, made: List<Bool>, setup: Setup }
+pub data Trial { part: Part, brake: Drawing, made: List<Bool>, setup: Setup, has_stop: Bool = false }
 
 pub fn Trial.job(self) -> Job { Job { part: @part, machine: Machine(@brake) } }
 
@@ -133,10 +133,18 @@ fn Trial.overhang(self, lay: Lay, toward: End) -> F64 {
 
 data Tool { obstacle: Obstacle, shape: Shape }
 
+// The highest that the punch's tip gets while the sheet lies like this.
+pub fn Trial.highest_tip(self, lay: Lay, phase: Phase) -> F64 {
+  if phase is :bending { return lay.tip_height }
+  stop = lay.tip_height + @part.thickness
+  if phase is :retreat and @has_stop and stop < @brake.open_height { return stop }
+  @brake.open_height
+}
+
 // All the space that the machine takes up while the sheet lies like this.
 fn Trial.tools(self, lay: Lay, phase: Phase) -> List<Tool> {
-  Drawing { open_height, punch, die, frame } = @brake
-  top = if phase is :bending { lay.tip_height } else { open_height }
+  Drawing { punch, die, frame, .. } = @brake
+  top = @highest_tip(lay, phase)
   var tools = swept(:die, die, 0.0, 0.0) + swept(:punch, punch, lay.tip_height, top)
   for part in frame {
     (low, high) = if part.on_ram { (lay.tip_height, top) } else { (0.0, 0.0) }

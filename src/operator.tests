@@ -57,16 +57,23 @@ fn WorkOrder.expect_blank(self, printed: Str) {
 }
 
 fn WorkOrder.follow(self, printed: Str) {
-  var made = List.filled(@part.bends.size, false)
-  for row in rows(printed) {
+  var made = List.filled(@part.bends.size, false), stops = List<Text>()
+  for index, row in rows(printed).first_items(made.size) {
     [_, number, face, end] = row else panic("a step has four words")
     bend = (number.to_int() else panic("a bend has a number")) - 1
     back = End.from_name(end.lower_ascii()) else panic("an end is A or B")
     expect not made[bend]
     expect (face, @part.bends[bend].direction) is ("top", :up) | ("bottom", :down)
 
-    trial = Trial { part: @part, brake: @brake, made, setup: Setup { bend, back } }
+    rise = @part.thickness.to_fixed(2)
+    stop = "Step {index + 1}: raise the ram only {rise} mm, then slide the part off sideways."
+    has_stop = printed.contains(stop)
+    trial = Trial { part: @part, brake: @brake, made, setup: Setup { bend, back }, has_stop }
     trial.expect_no_overlap(0.0)
+    if has_stop {
+      expect Trial { ..trial, has_stop: false }.expect_agreement() is not none
+      stops.push(stop)
+    }
 
     // A stroke's check leaves out the pairs on one side of its bend, and trusts the earlier strokes
     // for those. This looks at every pair.
@@ -76,16 +83,21 @@ fn WorkOrder.follow(self, printed: Str) {
   }
 
   expect not made.has(false)
+  below_table = printed.lines()[3 + made.size..].join("\n")
+  expect below_table == stops.map(stop => "\n{stop}").join("")
 }
 
-// The bends outside the ban's pattern are made or not at random.
+// It has to be in the way even with a stop. The bends outside the ban's pattern are made or not at
+// random.
 fn WorkOrder.expect_real(self, ban: Ban, edit rng: Rng) {
   made = List.filled_by(@part.bends.size, bend => {
     ban.when.made.get(bend - ban.when.first) else rng.chance(0.5)
   })
 
   expect ban.obstruction.severity is :collision
-  Trial { part: @part, brake: @brake, made, setup: ban.setup }.expect_real(ban.obstruction)
+  Trial { part: @part, brake: @brake, made, setup: ban.setup, has_stop: true }.expect_real(
+    ban.obstruction
+  )
 }
 
 test "a printed plan makes the part, and what's said to be in the way is there" (seed: u64) {
@@ -94,7 +106,18 @@ test "a printed plan makes the part, and what's said to be in the way is there" 
   _ = work_order(edit rng).expect_sound(edit rng)
 }
 
-// Otherwise the test above could pass without trying much.
+fn hooked_work_order(edit rng: Rng) -> WorkOrder {
+  (part, brake) = shop.hooked_part_and_brake(edit rng, 2 + rng.below(3))
+  WorkOrder { part, brake }
+}
+
+test "the same goes for parts that hook over the punch or the ram" (seed: u64) {
+  set_time_limit(120s)
+  var rng = random.new(seed)
+  _ = hooked_work_order(edit rng).expect_sound(edit rng)
+}
+
+// Otherwise the tests above could pass without trying much.
 test "the shop's jobs include long plans, and parts that are in their own way" {
   set_time_limit(120s)
   var rng = random.new(1), long_plans = 0, tangles = 0

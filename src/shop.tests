@@ -141,6 +141,24 @@ pub fn part_and_brake(edit rng: Rng, bend_count: Size) -> (Part, Drawing) {
   (drawn, tools)
 }
 
+// Channels, whose sides often close in over a gooseneck's nose, or over a ledge on the ram.
+pub fn hooked_part_and_brake(edit rng: Rng, bend_count: Size) -> (Part, Drawing) {
+  var hooked = fixtures.folded(
+    List.filled_by(bend_count + 1, _ => measure(edit rng, 9.0, 45.0)),
+    List.filled_by(bend_count, _ => pick(edit rng, [90.0, 90.0, 90.0, 75.0, -90.0])),
+  )
+
+  hooked.thickness = Thickness(pick(edit rng, [0.5, 1.5, 2.0, 4.0]))
+  height = measure(edit rng, 15.0, 45.0)
+  ledge = FrameDrawing { ..block("ledge", -10.0, height, 10.0, height + 1.0), on_ram: true }
+  open_height = Length(pick(edit rng, [10.0, 40.0, 100.0]))
+  if rng.chance(0.5) {
+    (hooked, Drawing { open_height, punch: gooseneck, die: vee_die, frame: [] })
+  } else {
+    (hooked, Drawing { open_height, punch: stub_punch, die: vee_die, frame: [ledge] })
+  }
+}
+
 // One stroke on a part with up to five bends, most of which are made.
 pub fn trial(edit rng: Rng) -> Trial {
   bend_count = 1 + rng.below(5)

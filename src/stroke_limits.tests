@@ -38,7 +38,7 @@ fn Trial.with_wire(self, edit rng: Rng, depth: F64) -> Trial {
   spot = dots[at].toward(dots[(at + 1) % dots.size], share)
 
   on_ram = rng.chance(0.5)
-  top = if phase is :bending { lay.tip_height } else { @brake.open_height }
+  top = @highest_tip(lay, phase)
   y = spot.y - if on_ram { between(edit rng, lay.tip_height, top) } else { 0.0 }
   var wired = self
   wired.brake.frame.push(FrameDrawing {
