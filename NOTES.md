@@ -1,10 +1,6 @@
 # Notes
 
 ## Open questions
-- **Does a stroke include the punch's way down and its way back up?** We assume so, since that's
-  the safer reading. The sheet lies still on the die for both. A part that has to be tilted off a
-  rising punch is refused, unless the file's `open_height` is lowered to where the operator would
-  take it off. For example, a gooseneck may make a channel at an `open_height` of 10, and not at 100.
 - **What if the sheet only grazes the machine?** That's neither clear nor ruled out, so there's a
   third answer, "too close to call".
 - **May the sheet lie on a support arm, or touch a back gauge?** We assume not, so a part that has
@@ -24,13 +20,15 @@
 1. The blank is the right length: every straight, plus each bend's arc along the layer that doesn't
    stretch.
 2. An offered sequence makes every bend exactly once, with the face up that folds it the right way.
-3. In an offered sequence the sheet never hits the machine or itself, at any moment of any stroke.
-   It only touches the punch and the die where they form the bend.
-4. A part is called impossible only if every order and orientation runs into something real, and
-   I'm told what's in the way. A near miss never counts as a collision.
+3. If I follow an offered sequence, stopping the ram only where it tells me to, the sheet never hits
+   the machine or itself, at any moment of any stroke. It only touches the punch and the die where
+   they form the bend.
+4. A part is called impossible only if every order and orientation runs into something real, even
+   with stops, and I'm told what's in the way. A near miss never counts as a collision.
 5. A file with a mistake in it is refused with the reason, and never gets a plan.
 
 ## Other rules
+- The sheet lies still on the die while the ram comes down, and while it goes back up.
 - A gap of more than about 0.02 mm always counts as clear, and an overlap of more than about that as
   a collision. Anything between may be too close to call. Between two flaps, those figures double.
   No safety margin is added, so draw the outlines larger to get one. The sheet's ends have the same

@@ -25,6 +25,18 @@ Step  Bend  Face up  End into the machine
 ```
 
 "End into the machine" names the end of the blank whose side of the bend goes behind the punch.
+
+A step may end with a **stop**, where the ram only rises by the sheet's thickness, and never past its
+open height. For `tmp/main examples/gooseneck.json`, this follows the table:
+
+```
+Step 2: raise the ram only 2.00 mm, then slide the part off sideways.
+```
+
+A step has a stop just when its full rise would hit or graze the sheet, by the punch or by anything
+else on the ram. An order without stops is preferred, but one with stops needn't have the fewest.
+"Impossible" and "Too close to call" are judged with stops allowed.
+
 For `tmp/main examples/deep-channel.json`, the output ends like this:
 
 ```
@@ -89,8 +101,9 @@ It's JSON, in millimeters and degrees, and every field is required. This is exam
 ## What's checked in a stroke
 The sheet lies on the die, and the punch comes down from its open height. The sheet wraps around the
 tip at the bend's radius, while its legs rise equally and slide over the groove's shoulders. Then
-the punch goes back up. The check bounds how far each piece can move between the moments that it
-looks at, so even a thin obstacle in mid-swing is found. NOTES.md has the tolerances.
+the punch goes back up, to its open height or to a stop. The check bounds how far each piece can
+move between the moments that it looks at, so even a thin obstacle in mid-swing is found. NOTES.md
+has the tolerances.
 
 Most parts take a fraction of a second, even with forty bends. But the worst case grows
 exponentially, and there's no time limit. It's met by a long, curved part whose middle bends reach

@@ -2,15 +2,27 @@
 import ./job { Job }
 import ./machine { Drawing, Machine, Outline }
 import ./model { Dot, Lay, Shape }
-import ./motion { Phase }
+import ./motion { Phase, Rise }
 import ./part { End, Part }
 import ./stroke { Cause, Obstacle, Obstruction, Setup }
 
-pub data Trial { part: Part, brake: Drawing, made: List<Bool>, setup: Setup, has_stop: Bool = false }
+pub data Trial {
+  part: Part,
+  brake: Drawing,
+  made: List<Bool>,
+  setup: Setup,
+  has_stop: Bool = false,
+}
 
 pub fn Trial.job(self) -> Job { Job { part: @part, machine: Machine(@brake) } }
 
-pub fn Trial.obstruction(self) -> Obstruction? { stroke.obstruction(@job(), @made, @setup) }
+pub fn Trial.rise(self) -> Rise {
+  if @has_stop { :short } else { :full }
+}
+
+pub fn Trial.obstruction(self) -> Obstruction? {
+  stroke.obstruction(@job(), @made, @setup, @rise())
+}
 
 pub fn Trial.angle(self) -> F64 { @part.bends[@setup.bend].angle }
 
@@ -21,7 +33,7 @@ pub fn Trial.expect_agreement(self) -> Obstruction? {
   found = @obstruction()
   if found is some(obstruction) {
     @expect_real(obstruction)
-    expect stroke.runs_into(@job(), @made, @setup, obstruction)
+    expect stroke.runs_into(@job(), @made, @setup, @rise(), obstruction)
   }
 
   if found?.severity != :collision {

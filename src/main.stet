@@ -16,9 +16,9 @@ Options is cli.Cli { file as "FILE" }
 const exit_trouble: u8 = 2
 
 table exit_code(verdict: Verdict) -> u8 {
-  :sequence(_)   => 0
-  :impossible(_) => 1
-  :too_close(_)  => 3
+  :sequence(_, _) => 0
+  :impossible(_)  => 1
+  :too_close(_)   => 3
 }
 
 fn refuse(message: Str) -> u8 {
@@ -47,7 +47,7 @@ fn main() -> u8 {
   claim if io.read failed _ or job.parse failed _ or io.write_stdout failed _ { result == 2 }
   claim every planner.plan(_) returned reached {
     if io.write_stdout returned _ {
-      (result == 0) == (reached is :sequence(_)) and (result == 1) == (reached is :impossible(_))
+      (result == 0) == (reached is :sequence(_, _)) and (result == 1) == (reached is :impossible(_))
     }
   }
 

@@ -9,6 +9,10 @@ import ./part { Bend, Part }
 
 pub type Phase = descent | bending | retreat
 
+// How far the ram goes back up with the sheet still in the press. A `short` rise is for a step that
+// ends with a stop. It's just the sheet's thickness, and never goes past the open height.
+pub type Rise = full | short
+
 // Time runs from 0 to this, with one unit for each phase.
 pub const duration = 3.0
 
@@ -21,16 +25,18 @@ pub data Motion {
   neutral_radius: F64,
   final_tilt: F64,
   open_height: F64,
+  rise: Rise,
   groove: List<Point>,
 }
 
-pub fn Motion.new(part: Part, bend: Bend, press: Machine) -> Motion {
+pub fn Motion.new(part: Part, bend: Bend, press: Machine, rise: Rise) -> Motion {
   Motion {
     thickness: part.thickness,
     radius: bend.radius,
     neutral_radius: part.neutral_radius(bend),
     final_tilt: bend.angle.to_radians() / 2.0,
     open_height: press.open_height,
+    rise,
     groove: press.groove,
   }
 }
@@ -59,7 +65,9 @@ pub fn Motion.pose(self, time: F64) -> Pose {
     :descent => (descent * (1.0 - time), descent * time)
     :bending => (0.0, descent)
     :retreat => {
-      risen = (@open_height - inside) * (time - bottom)
+      headroom = @open_height - inside
+      climb = if @rise is :short { min(@thickness, headroom) } else { headroom }
+      risen = climb * (time - bottom)
       (risen, descent + risen)
     }
   }

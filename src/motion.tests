@@ -4,10 +4,10 @@ import ./units
 
 const machine_under_test: Machine = press()
 
-fn motion_for(angle: Angle, radius: units.Length = 2.0) -> Motion {
+fn motion_for(angle: Angle, radius: units.Length = 2.0, rise: Rise = :full) -> Motion {
   bend = Bend { angle, radius, direction: :up }
   sheet = Part { thickness: 2.0, k_factor: 0.4, straights: [30.0, 30.0], bends: [bend] }
-  Motion(sheet, bend, machine_under_test)
+  Motion(sheet, bend, machine_under_test, rise)
 }
 
 test "the punch comes down onto a flat sheet, and goes back up from a bent one" {
@@ -17,6 +17,16 @@ test "the punch comes down onto a flat sheet, and goes back up from a bent one" 
   expect motion.place(motion.pose(0.5), point(30.0, 0.0)).y == 0.0
   expect motion.pose(duration).punch_height.is_near(10.0, 1e-12)
   expect motion.pose(duration).tilt == 45.0.to_radians()
+}
+
+test "a short rise is the sheet's thickness, but never goes past the open height" {
+  steep = motion_for(90.0, rise: :short)
+  expect steep.pose(0.0).punch_height == 10.0
+  expect steep.pose(duration).punch_height.is_near(steep.pose(bottom).punch_height + 2.0, 1e-12)
+
+  // This bend only sinks by about 0.7 mm.
+  shallow = Motion { ..motion_for(10.0, rise: :short), open_height: 2.5 }
+  expect shallow.pose(duration).punch_height.is_near(2.5, 1e-12)
 }
 
 test "a right angle sinks until its legs pass through the shoulders" {
@@ -34,7 +44,7 @@ type Time = F64 where 0.0 <= it <= 2.999
 
 // The sweep is only safe if these bounds hold.
 test "nothing moves farther than its bound" (angle: Angle, radius: u8, time: Time, x: i8, y: i8) {
-  motion = motion_for(angle, F64(radius) / 8.0)
+  motion = motion_for(angle, F64(radius) / 8.0, each(Rise.all))
   local = point(F64(x), F64(y))
   (early, late) = (motion.pose(time), motion.pose(time + 0.001))
   moved = motion.place(late, local) - motion.place(early, local)

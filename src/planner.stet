@@ -2,6 +2,7 @@
 part proofs/planner
 
 import ./job { Job }
+import ./motion { Rise }
 import ./refutation { Refutation }
 import ./search
 import ./stroke { Obstruction, Setup }
@@ -9,15 +10,25 @@ import ./stroke { Obstruction, Setup }
 pub data CloseCall { setup: Setup, obstruction: Obstruction }
 
 pub type Verdict =
-  | sequence(List<Setup>)
+  // `stops` has the positions of the steps that end with a stop, in order.
+  | sequence(List<Setup>, stops: List<Size>)
   | impossible(Refutation)
   // No sequence is sure to clear, and one has no collision. These are that one's close calls.
   | too_close(List<CloseCall>)
 
 pub fn plan(job: Job) -> Verdict {
-  claim if result is :sequence(steps) {
-    is_order(steps, job.part.bends.size)
-      and every at in 0..steps.size { obstruction_at(job, steps, at) is none }
+  claim if result is :sequence(steps, _) { is_order(steps, job.part.bends.size) }
+
+  // Each step clears as the operator is told to make it, and has a stop just if it needs one.
+  claim if result is :sequence(steps, stops) {
+    every at in 0..steps.size {
+      if stops.has(at) {
+        obstruction_at(job, steps, at, :short) is none
+          and obstruction_at(job, steps, at, :full) is not none
+      } else {
+        obstruction_at(job, steps, at, :full) is none
+      }
+    }
   }
 
   // `impossible_means_every_order_collides` says what follows from this.
@@ -28,7 +39,8 @@ pub fn plan(job: Job) -> Verdict {
 
   verdict = propose(job)
   is_sound = match verdict {
-    :sequence(steps) => makes_each_bend_once(steps, job.part.bends.size) and is_clear(job, steps)
+    :sequence(steps, stops) =>
+      makes_each_bend_once(steps, job.part.bends.size) and is_clear(job, steps, stops)
     :impossible(evidence) =>
       evidence.is_complete(job.part.bends.size) and evidence.bans.all(ban => ban.is_real(job))
     :too_close(calls) => not calls.is_empty()
@@ -38,33 +50,42 @@ pub fn plan(job: Job) -> Verdict {
   verdict
 }
 
+// A sequence without stops is best. Any other verdict is reached with a stop allowed at every step.
+fn propose(job: Job) -> Verdict {
+  without_stops = propose_with(job, :full)
+  if without_stops is :sequence(_, _) { without_stops } else { propose_with(job, :short) }
+}
+
 // Only collisions can rule a part out, so the first search lets close calls through. If its
 // sequence has any, a second search looks for one that has none.
-fn propose(job: Job) -> Verdict {
+fn propose_with(job: Job, rise: Rise) -> Verdict {
   directions = job.part.bends.map(bend => bend.direction)
-  steps = match search.search(directions, (made, setup) => collision(job, made, setup)) {
+  var steps = match search.search(directions, (made, setup) => collision(job, made, setup, rise)) {
     :refuted(evidence) => return :impossible(evidence)
     :found(found) => found
   }
 
-  calls = close_calls(job, steps)
-  if calls.is_empty() { return :sequence(steps) }
-
-  match search.search(directions, (made, setup) => stroke.obstruction(job, made, setup)) {
-    :refuted(_) => :too_close(calls)
-    :found(found) => :sequence(found)
+  calls = close_calls(job, steps, rise)
+  if not calls.is_empty() {
+    outcome = search.search(directions, (made, setup) => stroke.obstruction(job, made, setup, rise))
+    steps = match outcome {
+      :refuted(_) => return :too_close(calls)
+      :found(found) => found
+    }
   }
+
+  :sequence(steps, if rise is :short { needed_stops(job, steps) } else { [] })
 }
 
-fn collision(job: Job, made: [Bool], setup: Setup) -> Obstruction? {
-  found = try stroke.obstruction(job, made, setup)
+fn collision(job: Job, made: [Bool], setup: Setup, rise: Rise) -> Obstruction? {
+  found = try stroke.obstruction(job, made, setup, rise)
   if found.severity is :collision { found } else { none }
 }
 
-fn close_calls(job: Job, steps: [Setup]) -> List<CloseCall> {
+fn close_calls(job: Job, steps: [Setup], rise: Rise) -> List<CloseCall> {
   var calls = List<CloseCall>()
   for at, setup in steps {
-    if obstruction_at(job, steps, at) is some(obstruction) {
+    if obstruction_at(job, steps, at, rise) is some(obstruction) {
       calls.push(CloseCall { setup, obstruction })
     }
   }
@@ -72,9 +93,18 @@ fn close_calls(job: Job, steps: [Setup]) -> List<CloseCall> {
   calls
 }
 
+fn needed_stops(job: Job, steps: [Setup]) -> List<Size> {
+  var stops = List<Size>()
+  for at in 0..steps.size {
+    if obstruction_at(job, steps, at, :full) is not none { stops.push(at) }
+  }
+
+  stops
+}
+
 // Checks one step of a sequence, with the bends of the steps before it made.
-fn obstruction_at(job: Job, steps: [Setup], at: Size) -> Obstruction? {
-  stroke.obstruction(job, made_before(steps, at, job.part.bends.size), steps[at])
+fn obstruction_at(job: Job, steps: [Setup], at: Size, rise: Rise) -> Obstruction? {
+  stroke.obstruction(job, made_before(steps, at, job.part.bends.size), steps[at], rise)
 }
 
 fn made_before(steps: [Setup], at: Size, bend_count: Size) -> List<Bool> {
@@ -91,13 +121,19 @@ spec fn is_state_before(made: [Bool], steps: [Setup], at: Size) -> Bool {
   }
 }
 
-fn is_clear(job: Job, steps: [Setup]) -> Bool {
+// Whether the steps clear with these stops, and wouldn't without any one of them.
+fn is_clear(job: Job, steps: [Setup], stops: [Size]) -> Bool {
   claim if result {
-    every at in 0..steps.size { obstruction_at(job, steps, at) is none }
+    every at in 0..steps.size {
+      stops.has(at) == (obstruction_at(job, steps, at, :full) is not none)
+        and if stops.has(at) { obstruction_at(job, steps, at, :short) is none }
+    }
   }
 
   for at in 0..steps.size {
-    if obstruction_at(job, steps, at) is not none { return false }
+    needs_stop = obstruction_at(job, steps, at, :full) is not none
+    if stops.has(at) != needs_stop { return false }
+    if needs_stop and obstruction_at(job, steps, at, :short) is not none { return false }
   }
 
   true

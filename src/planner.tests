@@ -8,12 +8,12 @@ test "the sheet is turned so that its long end misses a wall behind the die" {
   machine = press(frame: [block("wall", 60.0, -50.0, 70.0, 300.0)])
   (straights, back) = each(([200.0, 30.0], End.b), ([30.0, 200.0], End.a))
   expect plan(Job { part: folded(straights, [90.0]), machine })
-    == :sequence([Setup { bend: 0, back }])
+    == :sequence([Setup { bend: 0, back }], [])
 }
 
 test "a return flap is bent before its wall" {
   part = folded([90.0, 60.0, 10.0], [90.0, 90.0])
-  expect plan(Job { part, machine: press() }) is :sequence(steps)
+  expect plan(Job { part, machine: press() }) is :sequence(steps, [])
     and steps.map(step => step.bend) == [1, 0]
 }
 
@@ -33,7 +33,7 @@ test "a close call is avoided if it can be, and otherwise isn't called impossibl
   part = folded([100.0, 30.0], [90.0])
   behind = block("arm", 50.0, -10.0, 90.0, 0.0)
   expect plan(Job { part, machine: press(frame: [behind]) })
-    == :sequence([Setup { bend: 0, back: :b }])
+    == :sequence([Setup { bend: 0, back: :b }], [])
 
   ahead = block("arm", -90.0, -10.0, -50.0, 0.0)
   expect plan(Job { part, machine: press(frame: [behind, ahead]) }) is :too_close([_])
@@ -45,21 +45,21 @@ test "the final check rejects a sequence that skips, repeats or collides" {
   expect not makes_each_bend_once([first, second], 1)
 
   job = Job { part: folded([90.0, 60.0, 10.0], [90.0, 90.0]), machine: press() }
-  expect is_clear(job, [second, first]) and not is_clear(job, [first, second])
+  expect is_clear(job, [second, first], []) and not is_clear(job, [first, second], [])
 }
 
 // Tries every order and orientation, and remembers nothing.
-fn can_finish(job: Job, made: [Bool], allows_close_calls: Bool) -> Bool {
+fn can_finish(job: Job, made: [Bool], rise: Rise, allows_close_calls: Bool) -> Bool {
   for bend, is_made in made {
     if is_made { continue }
     can_make = End.all.any(back => {
-      found = stroke.obstruction(job, made, Setup { bend, back }) else return true
+      found = stroke.obstruction(job, made, Setup { bend, back }, rise) else return true
       allows_close_calls and found.severity is :too_close
     })
 
     var after = copy made
     after[bend] = true
-    if can_make and can_finish(job, after, allows_close_calls) { return true }
+    if can_make and can_finish(job, after, rise, allows_close_calls) { return true }
   }
 
   not made.has(false)
@@ -77,9 +77,14 @@ test "the verdict is the one that trying every order gives" (seed: u64) {
 
   flat = List.filled(bend_count, false)
   match plan(job) {
-    :sequence(_) => expect can_finish(job, flat, false)
-    :impossible(_) => expect not can_finish(job, flat, true)
-    :too_close(_) => expect can_finish(job, flat, true) and not can_finish(job, flat, false)
+    :sequence(_, []) => expect can_finish(job, flat, :full, false)
+    :sequence(_, _) =>
+      expect can_finish(job, flat, :short, false) and not can_finish(job, flat, :full, false)
+    :impossible(_) => expect Rise.all.all(rise => not can_finish(job, flat, rise, true))
+    :too_close(_) => {
+      expect can_finish(job, flat, :short, true)
+      expect Rise.all.all(rise => not can_finish(job, flat, rise, false))
+    }
   }
 }
 
@@ -95,7 +100,7 @@ test "any numbers that a file allows get a verdict" (
   straights = [first] + rest.map(((_, straight)) => straight)
   part = Part { thickness, k_factor, straights, bends: rest.map(((bend, _)) => bend) }
   drawing = Drawing { open_height: thickness, punch: straight_punch, die: vee_die, frame: [] }
-  expect plan(Job { part, machine: Machine(drawing) }) is :sequence(_)
+  expect plan(Job { part, machine: Machine(drawing) }) is :sequence(_, _)
     | :impossible(_)
     | :too_close([_, ..])
 }
@@ -115,6 +120,6 @@ test "a gooseneck punch makes a channel that a straight one can't" {
   expect plan(Job { part, machine: press() }) is :impossible(_)
 
   // The first side has to be in front, where it swings into the punch's throat.
-  expect plan(Job { part, machine: press(gooseneck) }) is :sequence([_, last])
+  expect plan(Job { part, machine: press(gooseneck) }) is :sequence([_, last], [])
     and last == Setup { bend: 1, back: :b }
 }

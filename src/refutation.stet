@@ -12,14 +12,20 @@ pub fn Pattern.end(self) -> Int { @first + @made.size }
 // A setup that's obstructed whenever the sheet fits a pattern.
 pub data Ban { setup: Setup, when: Pattern, obstruction: Obstruction }
 
-// Whether this is a collision that the job really has, and the pattern has all the bends that it
-// depends on.
+// Whether this is a collision that the job really has, even with a stop, and the pattern has all
+// the bends that it depends on.
 pub fn Ban.is_real(self, job: Job) -> Bool {
   Obstruction { severity, first_bend, last_bend, .. } = @obstruction
   severity is :collision
     and @when.first <= first_bend
     and last_bend < @when.end() <= job.part.bends.size
-    and stroke.runs_into(job, @when.flat_elsewhere(job.part.bends.size), @setup, @obstruction)
+    and stroke.runs_into(
+      job,
+      @when.flat_elsewhere(job.part.bends.size),
+      @setup,
+      :short,
+      @obstruction,
+    )
 }
 
 fn Pattern.flat_elsewhere(self, bend_count: Size) -> List<Bool> {
@@ -100,12 +106,19 @@ pub proof fn no_order_gets_through(refutation: Refutation, flat: List<Bool>, ste
 // A real ban's obstruction is there in every sheet that fits its pattern.
 pub proof fn ban_holds(job: Job, ban: Ban, made: List<Bool>) {
   require ban.is_real(job), made.size == job.part.bends.size, fits(made, ban.when)
-  require stroke.obstruction(job, made, ban.setup) returns _
+  require stroke.obstruction(job, made, ban.setup, :short) returns _
 
-  claim if stroke.runs_into(job, made, ban.setup, ban.obstruction) returns does { does }
-  claim stroke.obstruction(job, made, ban.setup)?.severity == :collision
+  claim if stroke.runs_into(job, made, ban.setup, :short, ban.obstruction) returns does { does }
+  claim stroke.obstruction(job, made, ban.setup, :short)?.severity == :collision
 
-  stroke.collision_stays(job, ban.when.flat_elsewhere(made.size), made, ban.setup, ban.obstruction)
+  stroke.collision_stays(
+    job,
+    ban.when.flat_elsewhere(made.size),
+    made,
+    ban.setup,
+    :short,
+    ban.obstruction,
+  )
 }
 
 fn Refutation.justifies(self, dead_end: DeadEnd) -> Bool {

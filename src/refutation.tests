@@ -89,7 +89,8 @@ const channel: Job = Job {
 
 fn channel_ban() -> Ban {
   setup = Setup { bend: 1, back: :a }
-  obstruction = stroke.obstruction(channel, [true, false, false], setup) else panic("it collides")
+  obstruction =
+    stroke.obstruction(channel, [true, false, false], setup, :short) else panic("it collides")
   Ban { setup, when: Pattern { first: 0, made: [true, false] }, obstruction }
 }
 
@@ -125,7 +126,8 @@ test "a ban can't rely on a bend outside its pattern being flat" {
   wall = fixtures.block("wall", 100.0, -50.0, 110.0, 300.0)
   job = Job { part: folded([30.0, 30.0, 90.0], [90.0, 90.0]), machine: press(frame: [wall]) }
   setup = Setup { bend: 0, back: :b }
-  obstruction = stroke.obstruction(job, [false, false], setup) else panic("it hits the wall")
+  obstruction =
+    stroke.obstruction(job, [false, false], setup, :short) else panic("it hits the wall")
   var claimed = Ban { setup, when: Pattern { first: 0, made: [false, false] }, obstruction }
   expect claimed.is_real(job)
 
@@ -137,6 +139,6 @@ test "a ban can't rely on a bend outside its pattern being flat" {
 test "a close call is no ground for a ban" {
   job = Job { part: folded([30.0, 7.314], [90.0]), machine: press() }
   setup = Setup { bend: 0, back: :a }
-  obstruction = stroke.obstruction(job, [false], setup) else panic("the leg barely reaches")
+  obstruction = stroke.obstruction(job, [false], setup, :short) else panic("the leg barely reaches")
   expect not Ban { setup, when: Pattern { first: 0, made: [false] }, obstruction }.is_real(job)
 }

@@ -55,12 +55,14 @@ fn bend_rows(part: Part) -> List<List<Text>> {
 }
 
 pub fn verdict(part: Part, reached: Verdict) -> Text {
-  claim if reached is :sequence(steps) and not steps.is_empty() {
-    result == "Bending order:\n\n{unicode.format_table(step_rows(part, steps), step_alignments)}"
+  claim if reached is :sequence(steps, stops) and not steps.is_empty() {
+    result
+      == "Bending order:\n\n{unicode.format_table(step_rows(part, steps), step_alignments)}"
+        + stop_notes(part, stops)
   }
 
   match reached {
-    :sequence(steps) => sequence(part, steps)
+    :sequence(steps, stops) => sequence(part, steps) + stop_notes(part, stops)
     :impossible(evidence) => impossible(evidence)
     :too_close(calls) => too_close(calls)
   }
@@ -98,6 +100,29 @@ fn step_rows(part: Part, steps: [Setup]) -> List<List<Text>> {
   }
 
   rows
+}
+
+fn stop_notes(part: Part, stops: [Size]) -> Text {
+  // Each stop has a line, and there are no others.
+  claim result == if stops.is_empty() { "" } else { "\n{stop_lines(part, stops).join("")}" }
+
+  if stops.is_empty() { return "" }
+  "\n{stop_lines(part, stops).join("")}"
+}
+
+fn stop_lines(part: Part, stops: [Size]) -> List<Text> {
+  // A line has its step's number in the table, and the rise that was checked.
+  claim result.size == stops.size
+  claim every index, at in stops {
+    result[index]
+      == "Step {at + 1}: raise the ram only {part.thickness.to_fixed(2)} mm, "
+        + "then slide the part off sideways.\n"
+  }
+
+  rise = part.thickness.to_fixed(2)
+  stops.map(
+    at => "Step {at + 1}: raise the ram only {rise} mm, then slide the part off sideways.\n"
+  )
 }
 
 fn too_close(calls: [CloseCall]) -> Text {

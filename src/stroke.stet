@@ -4,7 +4,7 @@ part proofs/stroke
 import math
 import ./geometry { Circle, Edge, Point, Polygon, point }
 import ./job { Job }
-import ./motion { Motion, Phase, Pose, Support }
+import ./motion { Motion, Phase, Pose, Rise, Support }
 import ./part { End, Part }
 import ./sheet { Half, Piece, Section, Side }
 import ./sweep { Approach, Reading, Severity, skin }
@@ -35,17 +35,17 @@ pub fn Obstruction.depends_on(self, bend: Size) -> Bool { @first_bend <= bend <=
 
 // Returns none if the stroke is clear. Otherwise it prefers a collision to a close call, and then
 // what's nearest to the working bend, since that rules out the most orders.
-pub fn obstruction(job: Job, made: [Bool], setup: Setup) -> Obstruction? {
+pub fn obstruction(job: Job, made: [Bool], setup: Setup, rise: Rise) -> Obstruction? {
   // No check is skipped, and a close call never hides a collision.
   claim every check: Check {
-    if Stroke(job, setup).run(Sheet(job.part, made, setup), check) returns found {
+    if Stroke(job, setup, rise).run(Sheet(job.part, made, setup), check) returns found {
       gravity(found) <= gravity(result)
     }
   }
 
   claim Sheet(job.part, made, setup) returns _
 
-  stroke = Stroke(job, setup)
+  stroke = Stroke(job, setup, rise)
   shape = Sheet(job.part, made, setup)
   var worst = stroke.run(shape, :seating)
   stroke.also_run(shape, :leg(setup.back), edit worst)
@@ -76,9 +76,10 @@ pub fn obstruction(job: Job, made: [Bool], setup: Setup) -> Obstruction? {
 
 // Whether the stroke runs into just this obstruction. Only the check that finds it is run, so this
 // is quick, and it doesn't matter what else is in the way.
-pub fn runs_into(job: Job, made: [Bool], setup: Setup, found: Obstruction) -> Bool {
+pub fn runs_into(job: Job, made: [Bool], setup: Setup, rise: Rise, found: Obstruction) -> Bool {
   found.depends_on(setup.bend)
-    and Stroke(job, setup).run(Sheet(job.part, made, setup), check_for(found.cause, setup)) == found
+    and Stroke(job, setup, rise).run(Sheet(job.part, made, setup), check_for(found.cause, setup))
+      == found
 }
 
 fn check_for(cause: Cause, setup: Setup) -> Check {
@@ -159,8 +160,8 @@ data Stroke {
   last_pose: Pose,
 }
 
-fn Stroke.new(job: Job, setup: Setup) -> Stroke {
-  bending = Motion(job.part, job.part.bends[setup.bend], job.machine)
+fn Stroke.new(job: Job, setup: Setup, rise: Rise) -> Stroke {
+  bending = Motion(job.part, job.part.bends[setup.bend], job.machine, rise)
   Stroke {
     job,
     setup,

@@ -7,10 +7,8 @@ import ./shop
 // Checks the last bend, with all the others made.
 fn last_stroke(part: Part, machine: Machine = press(), back: End = :a) -> Obstruction? {
   bend = part.bends.size - 1
-  obstruction(Job { part, machine }, List.filled_by(bend + 1, at => at < bend), Setup {
-    bend,
-    back,
-  })
+  made = List.filled_by(bend + 1, at => at < bend)
+  obstruction(Job { part, machine }, made, Setup { bend, back }, :full)
 }
 
 fn collision(found: Obstruction?) -> Cause? {
@@ -169,10 +167,10 @@ test "flaps that close on each other above a short punch are found" {
   made = [true, false, true]
   setup = Setup { bend: 1, back: each(:a, :b) }
   open = folded([45.0, 50.0, 50.0, 45.0], [90.0, 90.0, 90.0])
-  expect obstruction(Job { part: open, machine }, made, setup) is none
+  expect obstruction(Job { part: open, machine }, made, setup, :full) is none
 
   closed = folded([60.0, 50.0, 50.0, 60.0], [90.0, 90.0, 90.0])
-  found = obstruction(Job { part: closed, machine }, made, setup)
+  found = obstruction(Job { part: closed, machine }, made, setup, :full)
   expect collision(found) is some(:meets(:straight(0 | 3), :sheet(:straight(0 | 3))))
   expect found?.first_bend == 0 and found?.last_bend == 2
 }
@@ -206,7 +204,7 @@ test "each body stays inside its bounding circle" (seed: u64) {
   var rng = random.new(seed)
   trial = shop.trial(edit rng)
   job = trial.job()
-  stroke = Stroke(job, trial.setup)
+  stroke = Stroke(job, trial.setup, trial.rise())
   shape = Sheet(job.part, trial.made, trial.setup)
   pose = stroke.pose(shop.between(edit rng, 0.0, motion.duration))
   for rank in 0..shape.rank_count() {

@@ -1,16 +1,20 @@
-// Why a part that's called impossible has a collision in every order and orientation.
+// Why a part that's called impossible has a collision in every order and orientation, even if every
+// step ends with a stop.
 part of planner
 
 import ../refutation { Ban }
 
 pub proof fn impossible_means_every_order_collides(job: Job, steps: [Setup]) {
   require plan(job) is :impossible(_), is_order(steps, job.part.bends.size)
-  require every at in 0..steps.size { obstruction_at(job, steps, at) returns _ }
+  require every at in 0..steps.size { obstruction_at(job, steps, at, :short) returns _ }
 
-  claim any at in 0..steps.size { obstruction_at(job, steps, at)?.severity == :collision }
+  claim any at in 0..steps.size {
+    obstruction_at(job, steps, at, :short)?.severity == :collision
+  }
 
-  if plan(job) is :impossible(evidence)
-      and every at in 0..steps.size { obstruction_at(job, steps, at)?.severity != :collision } {
+  if plan(job) is :impossible(evidence) and every at in 0..steps.size {
+    obstruction_at(job, steps, at, :short)?.severity != :collision
+  } {
     flat = List.filled(job.part.bends.size, false)
     refutation.no_order_gets_through(evidence, flat, steps)
     passes_every_ban(job, evidence.bans, steps, 0, flat)
@@ -22,15 +26,18 @@ proof fn passes_every_ban(job: Job, bans: [Ban], steps: [Setup], from: Size, mad
   require made.size == job.part.bends.size, is_state_before(made, steps, from)
   require is_order(steps, job.part.bends.size), from <= steps.size
   require every ban in bans { ban.is_real(job) }
-  require every at in 0..steps.size { obstruction_at(job, steps, at) returns _ }
-  require every at in 0..steps.size { obstruction_at(job, steps, at)?.severity != :collision }
+  require every at in 0..steps.size { obstruction_at(job, steps, at, :short) returns _ }
+  require every at in 0..steps.size {
+    obstruction_at(job, steps, at, :short)?.severity != :collision
+  }
+
   decreases steps.size - from
 
   claim refutation.gets_through(bans, made, steps[from..])
 
   if from < steps.size {
     step = steps[from]
-    prove obstruction_at(job, steps, from) returns _
+    prove obstruction_at(job, steps, from, :short) returns _
     prove every ban in bans { not (ban.setup == step and refutation.fits(made, ban.when)) } by {
       refutation.ban_holds(job, ban, made)
     }

@@ -6,18 +6,19 @@ pub proof fn collision_stays(
   made: [Bool],
   other: [Bool],
   setup: Setup,
+  rise: Rise,
   found: Obstruction,
 ) {
-  require runs_into(job, made, setup, found), found.severity is :collision
+  require runs_into(job, made, setup, rise, found), found.severity is :collision
   require sheet.agree(made, other, found.first_bend, found.last_bend)
-  require obstruction(job, other, setup) returns _
+  require obstruction(job, other, setup, rise) returns _
 
-  claim if runs_into(job, other, setup, found) returns does { does }
-  claim obstruction(job, other, setup)?.severity == :collision
+  claim if runs_into(job, other, setup, rise, found) returns does { does }
+  claim obstruction(job, other, setup, rise)?.severity == :collision
 
   ours = Sheet(job.part, made, setup)
   theirs = Sheet(job.part, other, setup)
-  same_answer(Stroke(job, setup), check_for(found.cause, setup), ours, made, theirs, other)
+  same_answer(Stroke(job, setup, rise), check_for(found.cause, setup), ours, made, theirs, other)
 }
 
 spec fn Sheet.is_drawn(self, part: Part, made: [Bool], setup: Setup) -> Bool {
