@@ -87,6 +87,78 @@ test "a gooseneck makes a channel, if the ram stops before it catches the flange
   })
 }
 
+fn on_gooseneck(straights: Str) -> Text { gooseneck.replace("[40, 30, 40]", straights) }
+
+// The lines below the heading of the order that's offered.
+fn order_for(text: Str) -> List<Text> {
+  result = run_job(text)
+  expect result.exit_code == 0
+  (_, some(order)) = result.stdout.cut_text("End into the machine\n") else panic("there's an order")
+  order.lines().map(line => "{line}")
+}
+
+test "there's no stop if the ram opens less, or another order needs none" with scenarios {
+  with_tool(() => {
+    expect order_for(gooseneck.replace(`"open_height": 100`, `"open_height": 10`))
+      == ["   1     1  top      A", "   2     2  top      B"]
+    expect order_for(on_gooseneck("[40, 30, 15]"))
+      == ["   1     2  top      A", "   2     1  top      A"]
+  })
+}
+
+test "a stop's rise is the sheet's thickness, whichever face is up" with scenarios {
+  with_tool(() => {
+    thin = on_gooseneck("[40, 30, 200]").replace(`"thickness": 2`, `"thickness": 1.5`)
+    expect order_for(thin.replace(`"up"`, `"down"`)) == [
+      "   1     1  bottom   A",
+      "   2     2  bottom   B",
+      "",
+      "Step 2: raise the ram only 1.50 mm, then slide the part off sideways.",
+    ]
+  })
+}
+
+test "each stop has a line, with the number of its step and not its bend" with scenarios {
+  with_tool(() => {
+    down = `{"angle": 90, "radius": 2, "direction": "down"}`
+    two_channels =
+      on_gooseneck("[40, 30, 200, 30, 40]").replace("\"up\"}\n", "\"up\"}, {down}, {down}\n")
+    expect order_for(two_channels) == [
+      "   1     1  top      A",
+      "   2     2  top      B",
+      "   3     4  bottom   B",
+      "   4     3  bottom   A",
+      "",
+      "Step 2: raise the ram only 2.00 mm, then slide the part off sideways.",
+      "Step 4: raise the ram only 2.00 mm, then slide the part off sideways.",
+    ]
+  })
+}
+
+test "a channel is impossible if even the short rise catches it" with scenarios {
+  with_tool(() => {
+    stout = gooseneck.replace("[35, 52], [-3, 6]", "[35, 51.5], [-6, 10.5]")
+    expect order_for(stout.replace("[40, 30, 40]", "[40, 10, 40]")) == [
+      "   1     1  top      A",
+      "   2     2  top      B",
+      "",
+      "Step 2: raise the ram only 2.00 mm, then slide the part off sideways.",
+    ]
+
+    result = run_job(stout.replace("[40, 30, 40]", "[40, 9.3, 40]"))
+    expect result.exit_code == 1 and result.stdout.ends_with("""
+      Impossible: bends 1 and 2 can't both be made, in any order or orientation.
+      In the way: the punch.
+
+      - Bend 1 after 2, end A in: straight 3 hits the punch as the ram goes back up.
+      - Bend 1 after 2, end B in: bend 2 hits the punch at about 81° of bend.
+      - Bend 2 after 1, end A in: bend 1 hits the punch at about 81° of bend.
+      - Bend 2 after 1, end B in: straight 1 hits the punch as the ram goes back up.
+
+      """)
+  })
+}
+
 test "a close call has its own exit code, and no order is offered" with scenarios {
   with_tool(() => {
     result = run_job(channel.replace("[25, 80, 25]", "[7.314, 80, 25]"))

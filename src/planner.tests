@@ -1,7 +1,8 @@
 import random
 import ./fixtures { block, folded, press, straight_punch, vee_die }
-import ./machine { Drawing, Machine, Outline }
+import ./machine { Drawing, FrameDrawing, Machine, Outline }
 import ./part { Bend, End, KFactor, Part, Thickness }
+import ./shop
 import ./units { Length }
 
 test "the sheet is turned so that its long end misses a wall behind the die" {
@@ -48,6 +49,37 @@ test "the final check rejects a sequence that skips, repeats or collides" {
   expect is_clear(job, [second, first], []) and not is_clear(job, [first, second], [])
 }
 
+// Its sides close in over a ledge on the ram, whichever end is in.
+const shallow_channel: Part = folded([20.0, 30.0, 20.0], [90.0, 90.0])
+
+fn ledge(reach: F64) -> FrameDrawing {
+  FrameDrawing { ..block("ledge", -reach, 30.0, reach, 31.0), on_ram: true }
+}
+
+test "a step has a stop if a part on the ram would hit or graze the sheet on its way up" {
+  (overlap, stops): (F64, List<Size>) = each((-0.03, []), (0.0, [1]), (0.03, [1]))
+
+  // The side's inner corner ends 36 mm along one leg's underside and 24 mm above it.
+  machine = press(frame: [ledge(12.0 / 2.0.sqrt() + overlap)])
+  expect plan(Job { part: shallow_channel, machine }) is :sequence(_, found) and found == stops
+}
+
+test "a close call leaves out what a stop would avoid" {
+  reach = each(12.0 / 2.0.sqrt(), 10.0)
+  arms = [block("arm", -30.0, -9.0, -20.0, 0.0), block("arm", 20.0, -9.0, 30.0, 0.0)]
+  machine = press(frame: arms + [ledge(reach)])
+  expect plan(Job { part: shallow_channel, machine }) is :too_close(calls)
+    and calls.all(call => call.obstruction.cause is :meets(_, :frame("arm")))
+}
+
+test "the final check rejects a stop that's missing, isn't needed or doesn't help" {
+  steps = [Setup { bend: 0, back: :a }, Setup { bend: 1, back: :a }]
+  job = Job { part: shallow_channel, machine: press(frame: [ledge(10.0)]) }
+  expect is_clear(job, steps, [1])
+  expect not is_clear(job, steps, []) and not is_clear(job, steps, [0, 1])
+  expect not is_clear(Job { ..job, machine: press(frame: [ledge(20.0)]) }, steps, [1])
+}
+
 // Tries every order and orientation, and remembers nothing.
 fn can_finish(job: Job, made: [Bool], rise: Rise, allows_close_calls: Bool) -> Bool {
   for bend, is_made in made {
@@ -73,10 +105,29 @@ test "the verdict is the one that trying every order gives" (seed: u64) {
   angles = List.filled_by(bend_count, _ => [90.0, -90.0, 90.0, 45.0, -60.0, 110.0][rng.below(6)])
   wall = F64(30 + rng.below(100))
   frame = [block("wall", wall, -50.0, 200.0, 300.0), block("arm", -90.0, -9.0, -80.0, 0.0)]
-  job = Job { part: folded(straights, angles), machine: press(frame: frame) }
+  _ = expect_as_if_all_were_tried(Job {
+    part: folded(straights, angles),
+    machine: press(frame: frame),
+  })
+}
 
-  flat = List.filled(bend_count, false)
-  match plan(job) {
+test "the same goes for parts that hook over the ram, many of which need a stop" {
+  set_time_limit(120s)
+  var rng = random.new(1), with_stops = 0
+  for _ in 0..200 {
+    (part, brake) = shop.hooked_part_and_brake(edit rng, 2 + rng.below(3))
+    verdict = expect_as_if_all_were_tried(Job { part, machine: Machine(brake) })
+    if verdict is :sequence(_, [_, ..]) { with_stops += 1 }
+  }
+
+  expect with_stops >= 20
+}
+
+// Returns the verdict.
+fn expect_as_if_all_were_tried(job: Job) -> Verdict {
+  flat = List.filled(job.part.bends.size, false)
+  verdict = plan(job)
+  match verdict {
     :sequence(_, []) => expect can_finish(job, flat, :full, false)
     :sequence(_, _) =>
       expect can_finish(job, flat, :short, false) and not can_finish(job, flat, :full, false)
@@ -86,6 +137,8 @@ test "the verdict is the one that trying every order gives" (seed: u64) {
       expect Rise.all.all(rise => not can_finish(job, flat, rise, false))
     }
   }
+
+  verdict
 }
 
 type FewBends = List<(Bend, Length)> where it.size <= 3

@@ -165,5 +165,5 @@ pub fn trial(edit rng: Rng) -> Trial {
   (drawn, tools) = part_and_brake(edit rng, bend_count)
   setup = Setup { bend: rng.below(bend_count), back: pick(edit rng, End.all) }
   made = List.filled_by(bend_count, bend => bend != setup.bend and rng.chance(0.7))
-  Trial { part: drawn, brake: tools, made, setup }
+  Trial { part: drawn, brake: tools, made, setup, has_stop: rng.chance(0.3) }
 }
