@@ -1,5 +1,5 @@
 // These tests make up their obstructions, so that they can tangle the bends in any way.
-import random
+import random { Rng }
 
 // A setup is obstructed if the bends from `first` on are as `made` says.
 data Rule { setup: Setup, first: Size, made: List<Bool> }
@@ -126,6 +126,26 @@ fn Bottleneck.obstruction(self, made: [Bool], setup: Setup) -> Obstruction? {
   apply([Rule { setup, first: @first, made: run }], made, setup)
 }
 
+// Searches a part of forty bends, and checks how much work that takes and what comes of it.
+fn Bottleneck.expect_prompt_answer(self, edit rng: Rng) {
+  var checks = 0
+  directions = List.filled_by(40, _ => Direction.all[rng.below(2)])
+  outcome = search(directions, (made, setup) => {
+    checks += 1
+    if checks > 20_000 { panic("the search made over 20,000 checks") }
+    @obstruction(made, setup)
+  })
+
+  match outcome {
+    :refuted(evidence) => expect @way_through is none and evidence.is_complete(40)
+    :found(steps) => {
+      in_run = steps.filter(step => @first <= step.bend < @first + @size)
+      expect steps.size == 40 and @way_through == in_run[@done].bend
+    }
+  }
+}
+
+// There are over a million ways to have some of the run's bends made.
 test "the work stays small when only the first few steps go wrong, or the last few" (seed: u64) {
   set_time_limit(120s)
   var rng = random.new(seed)
@@ -133,22 +153,14 @@ test "the work stays small when only the first few steps go wrong, or the last f
   first = rng.below(41 - size)
   done = each(0, 1, size - 2, size - 1)
   way_through = each(none, some(first + rng.below(size)))
-  bottleneck = Bottleneck { first, size, done, way_through }
+  Bottleneck { first, size, done, way_through }.expect_prompt_answer(edit rng)
+}
 
-  // There are over a million ways to have some of the run's bends made.
-  var checks = 0
-  directions = List.filled_by(40, _ => Direction.all[rng.below(2)])
-  outcome = search(directions, (made, setup) => {
-    checks += 1
-    if checks > 20_000 { panic("the search made over 20,000 checks") }
-    bottleneck.obstruction(made, setup)
-  })
-
-  match outcome {
-    :refuted(evidence) => expect way_through is none and evidence.is_complete(40)
-    :found(steps) => {
-      in_run = steps.filter(step => first <= step.bend < first + size)
-      expect steps.size == 40 and way_through == in_run[done].bend
-    }
-  }
+test "the work is bounded whichever step goes wrong" (seed: u64) {
+  set_time_limit(120s)
+  var rng = random.new(seed)
+  size = 1 + rng.below(40)
+  first = rng.below(41 - size)
+  way_through = each(none, some(first + rng.below(size)))
+  Bottleneck { first, size, done: rng.below(size), way_through }.expect_prompt_answer(edit rng)
 }
