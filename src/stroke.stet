@@ -8,6 +8,7 @@ import ./motion { Motion, Phase, Pose, Rise, Support }
 import ./part { End, Part }
 import ./sheet { Half, Piece, Section, Side }
 import ./sweep { Approach, Reading, Severity, skin }
+import ./work { Counted }
 
 // A bend to make, and the end of the sheet that points into the machine. The face that's up isn't
 // a choice, since the punch only folds upward.
@@ -36,6 +37,15 @@ pub fn Obstruction.depends_on(self, bend: Size) -> Bool { @first_bend <= bend <=
 // Returns none if the stroke is clear. Otherwise it prefers a collision to a close call, and then
 // what's nearest to the working bend, since that rules out the most orders.
 pub fn obstruction(job: Job, made: [Bool], setup: Setup, rise: Rise) -> Obstruction? {
+  examine(job, made, setup, rise).found
+}
+
+pub type Finding = Counted<Obstruction>
+
+const nothing: Finding = Counted { found: none, work: 0 }
+
+// Finds the stroke's obstruction, and counts the work that takes.
+pub fn examine(job: Job, made: [Bool], setup: Setup, rise: Rise) -> Finding {
   // No check is skipped, and a close call never hides a collision.
   claim every check: Check {
     if Stroke(job, setup, rise).run(Sheet(job.part, made, setup), check) returns found {
@@ -48,6 +58,7 @@ pub fn obstruction(job: Job, made: [Bool], setup: Setup, rise: Rise) -> Obstruct
   stroke = Stroke(job, setup, rise)
   shape = Sheet(job.part, made, setup)
   var worst = stroke.run(shape, :seating)
+  worst.work += stroke.setup_work() + shape.drawing_work()
   stroke.also_run(shape, :leg(setup.back), edit worst)
   stroke.also_run(shape, :leg(setup.back.other()), edit worst)
   for rank in 0..shape.rank_count() {
@@ -57,7 +68,7 @@ pub fn obstruction(job: Job, made: [Bool], setup: Setup, rise: Rise) -> Obstruct
       }
     }
 
-    if worst?.severity == :collision { return worst }
+    if worst.found?.severity == :collision { return worst }
     spec before = worst
     stroke.also_run(shape, :machine(rank), edit worst)
     spec after = worst
@@ -78,7 +89,8 @@ pub fn obstruction(job: Job, made: [Bool], setup: Setup, rise: Rise) -> Obstruct
 // is quick, and it doesn't matter what else is in the way.
 pub fn runs_into(job: Job, made: [Bool], setup: Setup, rise: Rise, found: Obstruction) -> Bool {
   found.depends_on(setup.bend)
-    and Stroke(job, setup, rise).run(Sheet(job.part, made, setup), check_for(found.cause, setup))
+    and Stroke(job, setup, rise)
+        .run(Sheet(job.part, made, setup), check_for(found.cause, setup)).found
       == found
 }
 
@@ -102,8 +114,8 @@ fn rank_of(section: Section, setup: Setup) -> Size {
   2 * steps_toward_b.abs() - if is_behind { 1 } else { 0 }
 }
 
-spec fn gravity(found: Obstruction?) -> Int {
-  if found is some(obstruction) {
+spec fn gravity(finding: Finding) -> Int {
+  if finding.found is some(obstruction) {
     if obstruction.severity is :collision { 2 } else { 1 }
   } else {
     0
@@ -149,6 +161,12 @@ fn Sheet.body(self, rank: Size) -> Body? {
 
 fn Sheet.rank_count(self) -> Int { 2 * max(@back.pieces.size, @front.pieces.size) + 1 }
 
+fn Sheet.drawing_work(self) -> Int {
+  corners = @back.pieces.sum(piece => piece.core.corners.size)
+    + @front.pieces.sum(piece => piece.core.corners.size)
+  corners * work.per_angle
+}
+
 // All of a stroke that's the same whichever of the other bends are made.
 data Stroke {
   job: read Job,
@@ -173,82 +191,102 @@ fn Stroke.new(job: Job, setup: Setup, rise: Rise) -> Stroke {
   }
 }
 
+// Finding the overhang takes in each corner of the punch, and finding a support each of the groove.
+fn Stroke.setup_work(self) -> Int {
+  (@job.machine.punch.corners.size + @supports.size * @motion.groove.size) * work.per_angle
+}
+
 // Most sweeps are settled by the two ends of the stroke, so those are only worked out once.
 fn Stroke.pose(self, time: F64) -> Pose {
   if time == 0.0 { return @first_pose }
   if time == motion.duration { @last_pose } else { @motion.pose(time) }
 }
 
-inline fn Stroke.run(self, shape: Sheet, check: Check) -> Obstruction? {
+// The work of a reading that measures from a point to an edge this many times.
+fn Stroke.reading_work(self, time: F64, edges: Int) -> Int {
+  is_cached = time == 0.0 or time == motion.duration
+  posing = if is_cached { 0 } else { work.per_angle + @motion.groove.size * work.per_edge }
+  work.per_reading + posing + edges * work.per_edge
+}
+
+inline fn Stroke.run(self, shape: Sheet, check: Check) -> Finding {
   match check {
     :seating => @check_seating()
     :leg(end) =>
       @check_leg(if end == @setup.back { shape.back.leg_end() } else { shape.front.leg_end() }, end)
-    :machine(rank) => @check_machine(try shape.body(rank))
+    :machine(rank) => @check_machine(shape.body(rank) else return nothing)
     :pair(rank, nearer) => if nearer < rank {
-      @check_pair(try shape.body(rank), try shape.body(nearer))
+      @check_pair(shape.body(rank) else return nothing, shape.body(nearer) else return nothing)
     } else {
-      none
+      nothing
     }
   }
 }
 
-inline fn Stroke.also_run(self, shape: Sheet, check: Check, edit worst: Obstruction?) {
+inline fn Stroke.also_run(self, shape: Sheet, check: Check, edit worst: Finding) {
   claim gravity(worst) >= gravity(old worst)
   claim if @run(shape, check) returns found { gravity(found) <= gravity(worst) }
 
   keep_worst(edit worst, () => @run(shape, check))
 }
 
-// Keeps the first collision, or else the first close call.
-fn keep_worst(edit worst: Obstruction?, find: fn() -> Obstruction?) {
-  if worst?.severity == :collision { return }
-  found = find() else return
-  if worst is none or found.severity is :collision { worst = found }
+// Keeps the first collision, or else the first close call, and adds up the work.
+fn keep_worst(edit worst: Finding, find: fn() -> Finding) {
+  if worst.found?.severity == :collision { return }
+  next = find()
+  worst.work += work.per_check + next.work
+  found = next.found else return
+  if worst.found is none or found.severity is :collision { worst.found = found }
 }
 
 // Checks that the die can form this bend at all.
-fn Stroke.check_seating(self) -> Obstruction? {
+fn Stroke.check_seating(self) -> Finding {
   working = @setup.bend
-  if @bottoming() is some(found) {
-    return @describe(found, :meets(:bend(working), :die), working, working)
+  var seating = @bottoming()
+  if seating.found is not none {
+    return @describe(seating, :meets(:bend(working), :die), working, working)
   }
 
-  if @motion.rests_on_legs(@motion.pose(motion.bottom), skin) { return none }
-  @describe(Approach { severity: :collision, time: motion.bottom }, :rests_on_arc, working, working)
+  if not @motion.rests_on_legs(@motion.pose(motion.bottom), skin) {
+    seating.found = Approach { severity: :collision, time: motion.bottom }
+  }
+
+  @describe(seating, :rests_on_arc, working, working)
 }
 
 // Finds when the working bend runs into the groove's walls or floor. Its underside is meant to
 // touch the shoulders all along, so a sweep would crawl. But the bend only sinks, so once it's in
 // the die it stays there, and bisection will do.
-fn Stroke.bottoming(self) -> Approach? {
-  if not @has_cut_die(motion.bottom) { return none }
+fn Stroke.bottoming(self) -> Counted<Approach> {
+  var spent = 0
+  if not @has_cut_die(motion.bottom, edit spent) { return Counted { found: none, work: spent } }
   var before = 0.0, after = motion.bottom
   for _ in 0..16 {
     middle = (before + after) / 2.0
-    if @has_cut_die(middle) { after = middle } else { before = middle }
+    if @has_cut_die(middle, edit spent) { after = middle } else { before = middle }
   }
 
-  Approach { severity: :collision, time: after }
+  Counted { found: Approach { severity: :collision, time: after }, work: spent }
 }
 
 // Whether any of the die is above the underside of the working bend's core.
-fn Stroke.has_cut_die(self, time: F64) -> Bool {
+fn Stroke.has_cut_die(self, time: F64, edit spent: Int) -> Bool {
   pose = @motion.pose(time)
   end = @motion.place(pose, point(0.0, skin))
   top = max(end.y, 0.0) + 1.0
   above = Polygon { corners: @working_face(pose, skin) + [point(end.x, top), point(-end.x, top)] }
+  spent += @reading_work(time, gap_edges(above, @job.machine.die))
   above.gap(@job.machine.die) == 0.0
 }
 
 // Checks that a leg reaches each corner of the die's shoulder for as long as it lies on it.
-fn Stroke.check_leg(self, leg_end: Piece, end: End) -> Obstruction? {
-  claim if result is some(found) { found.depends_on(leg_end.outermost_bend) }
+fn Stroke.check_leg(self, leg_end: Piece, end: End) -> Finding {
+  claim if result.found is some(found) { found.depends_on(leg_end.outermost_bend) }
 
-  var worst: Obstruction? = none
+  var worst = nothing
   for support in @supports {
     keep_worst(edit worst, () => {
-      found = try @slip(leg_end.leg_length, support)
+      found = @slip(leg_end.leg_length, support)
       @describe(found, :slips(end), @setup.bend, leg_end.outermost_bend)
     })
   }
@@ -257,26 +295,32 @@ fn Stroke.check_leg(self, leg_end: Piece, end: End) -> Obstruction? {
 }
 
 // Follows how far a leg reaches past one corner. Before that carries it, a corner farther out does.
-fn Stroke.slip(self, leg_length: F64, support: Support) -> Approach? {
+fn Stroke.slip(self, leg_length: F64, support: Support) -> Counted<Approach> {
   Support { corner, until } = support
   farthest_center = max(@motion.outer_radius(), -@last_pose.center.y)
   swing = @motion.neutral_radius + corner.length() + farthest_center
   sweep.first_approach(until, time => {
     pose = @pose(time)
     spare = leg_length + pose.slack - (corner - pose.center).dot(pose.along)
-    Reading { gap: max(0.0, spare + skin), odometer: swing * pose.tilt + pose.sunk }
+    Reading {
+      gap: max(0.0, spare + skin),
+      odometer: swing * pose.tilt + pose.sunk,
+      work: @reading_work(time, 0),
+    }
   })
 }
 
-fn Stroke.check_machine(self, body: Body) -> Obstruction? {
-  claim if result is some(found) { found.depends_on(@outermost_bend(body)) }
+fn Stroke.check_machine(self, body: Body) -> Finding {
+  claim if result.found is some(found) { found.depends_on(@outermost_bend(body)) }
 
   // No contact with the frame is intended, so none of it is ever left out.
   claim every part in @job.machine.frame {
-    if result is none and @approach(body, part.shape, part.on_ram) returns found { found is none }
+    if result.found is none and @approach(body, part.shape, part.on_ram) returns swept {
+      swept.found is none
+    }
   }
 
-  var worst: Obstruction? = none
+  var worst = nothing
 
   // The sheet is meant to touch the punch and the die at the bend, and may lie against them next
   // to it. Where it can't cut into them, those surfaces are left out.
@@ -309,20 +353,27 @@ fn Stroke.check_body(
   obstacle: Obstacle,
   shape: Polygon,
   on_ram: Bool,
-) -> Obstruction? {
-  found = try @approach(body, shape, on_ram)
+) -> Finding {
+  found = @approach(body, shape, on_ram)
   @describe(found, :meets(@section(body), obstacle), @setup.bend, @outermost_bend(body))
 }
 
-fn Stroke.approach(self, body: Body, shape: Polygon, on_ram: Bool) -> Approach? {
+fn Stroke.approach(self, body: Body, shape: Polygon, on_ram: Bool) -> Counted<Approach> {
   swing = @swing(body)
   sweep.first_approach(motion.duration, time => {
     pose = @pose(time)
     origin = point(0.0, if on_ram { pose.punch_height } else { 0.0 })
     bounds = @bounds(body, pose)
-    rough_gap = shape.distance(bounds.center - origin) - bounds.radius
-    gap = if is_ample(rough_gap, bounds) { rough_gap } else { shape.gap(@core(body, pose, origin)) }
-    Reading { gap, odometer: swing * pose.tilt + if on_ram { pose.slid } else { pose.sunk } }
+    var gap = shape.distance(bounds.center - origin) - bounds.radius
+    var edges: Int = shape.corners.size
+    if not is_ample(gap, bounds) {
+      core = @core(body, pose, origin)
+      gap = shape.gap(core)
+      edges += gap_edges(shape, core)
+    }
+
+    odometer = swing * pose.tilt + if on_ram { pose.slid } else { pose.sunk }
+    Reading { gap, odometer, work: @reading_work(time, edges) }
   })
 }
 
@@ -337,26 +388,26 @@ fn can_meet(body: Body, nearer: Body) -> Bool {
   }
 }
 
-fn Stroke.check_pair(self, body: Body, other: Body) -> Obstruction? {
-  claim if result is some(found) {
+fn Stroke.check_pair(self, body: Body, other: Body) -> Finding {
+  claim if result.found is some(found) {
     found.depends_on(@outermost_bend(body)) and found.depends_on(@outermost_bend(other))
   }
 
-  if not can_meet(body, other) { return none }
+  if not can_meet(body, other) { return nothing }
   swing = @swing(body) + @swing(other)
   origin = point(0.0, 0.0)
-  found = try sweep.first_approach(motion.duration, time => {
+  found = sweep.first_approach(motion.duration, time => {
     pose = @pose(time)
     (ours, theirs) = (@bounds(body, pose), @bounds(other, pose))
-    rough_gap = (ours.center - theirs.center).length() - ours.radius - theirs.radius
-    gap = if is_ample(rough_gap, ours) and is_ample(rough_gap, theirs) {
-      rough_gap
-    } else {
-      @core(body, pose, origin).gap(@core(other, pose, origin))
+    var gap = (ours.center - theirs.center).length() - ours.radius - theirs.radius, edges = 0
+    if not (is_ample(gap, ours) and is_ample(gap, theirs)) {
+      (our_core, their_core) = (@core(body, pose, origin), @core(other, pose, origin))
+      gap = our_core.gap(their_core)
+      edges = gap_edges(our_core, their_core)
     }
 
     // A gap between two cores has twice the error, so this is measured at half scale.
-    Reading { gap: gap / 2.0, odometer: swing * pose.tilt / 2.0 }
+    Reading { gap: gap / 2.0, odometer: swing * pose.tilt / 2.0, work: @reading_work(time, edges) }
   })
 
   cause: Cause = :meets(@section(body), :sheet(@section(other)))
@@ -367,16 +418,28 @@ fn Stroke.check_pair(self, body: Body, other: Body) -> Obstruction? {
 // large enough that it can't be taken for a close call, or slow the sweep down.
 fn is_ample(rough_gap: F64, bounds: Circle) -> Bool { rough_gap > 1.0 + bounds.radius / 2.0 }
 
-fn Stroke.describe(self, found: Approach, cause: Cause, bend: Size, other: Size) -> Obstruction {
-  pose = @motion.pose(found.time)
-  Obstruction {
-    severity: found.severity,
+// The gap between two polygons is measured from each corner to each of the other's edges.
+fn gap_edges(one: Polygon, other: Polygon) -> Int { 2 * one.corners.size * other.corners.size }
+
+fn Stroke.describe(
+  self,
+  swept: Counted<Approach>,
+  cause: Cause,
+  bend: Size,
+  other: Size,
+) -> Finding {
+  approach = swept.found else return Counted { found: none, work: swept.work }
+  pose = @motion.pose(approach.time)
+  found = Obstruction {
+    severity: approach.severity,
     cause,
     phase: pose.phase,
     degrees: (2.0 * pose.tilt).to_degrees(),
     first_bend: min(bend, other),
     last_bend: max(bend, other),
   }
+
+  Counted { found, work: swept.work }
 }
 
 fn Stroke.section(self, body: Body) -> Section {

@@ -199,6 +199,21 @@ test "a vast bend that slides on the shoulders is judged quickly" {
   expect collision(last_stroke(part, Machine(drawing))) == :rests_on_arc
 }
 
+// The work of a stroke with a plate on the ram, which comes down `gap` beyond the sheet's end.
+fn work_beside_plate(gap: F64, extra_corners: Size) -> Int {
+  left = 100.0 + 0.75 * math.pi + gap
+  var plate = FrameDrawing { ..block("plate", left, -200.0, 300.0, 0.0), on_ram: true }
+  plate.outline += List.filled_by(extra_corners, at => (left, -0.1 * F64(at + 1)))
+  job = Job { part: angle_iron, machine: press(frame: [plate]) }
+  examine(job, [false], Setup { bend: 0, back: :a }, :full).work
+}
+
+test "a stroke takes more work if an outline has many corners, or passes close by" {
+  plain = work_beside_plate(50.0, 0)
+  expect work_beside_plate(50.0, 1000) > 5 * plain
+  expect work_beside_plate(0.02, 0) > 5 * plain
+}
+
 // Whatever is far from the circle is passed without a closer look.
 test "each body stays inside its bounding circle" (seed: u64) {
   var rng = random.new(seed)

@@ -1,6 +1,7 @@
 // Checks a whole motion, and not just samples of it. Two shapes can't close a gap without moving
 // that far, so a span of time is clear if the gaps at its ends add up to more than the travel
 // between them. Any other span is halved and checked again.
+import ./work { Counted }
 
 // Gaps are measured from the sheet's core, which is the sheet with this much taken off each face
 // and each end. If even the core touches something, the collision is real, and not a matter of
@@ -21,6 +22,7 @@ pub data Reading {
   gap: F64,
   // This never falls as time goes on, and the true gap changes no faster than it does.
   odometer: F64,
+  work: Int = 0,  // What it took to measure this.
 }
 
 // `too_close` is for a gap that's too small to tell from a collision.
@@ -30,28 +32,32 @@ pub data Approach { severity: Severity, time: F64 }
 
 data Sample { time: F64, reading: Reading }
 
-// Returns the first collision between times 0 and `end`, or else the first moment that's too
+// Finds the first collision between times 0 and `end`, or else the first moment that's too
 // close, or else none, which means that the true gap stays above zero throughout.
-pub fn first_approach(end: F64, measure: fn(F64) -> Reading) -> Approach? {
+pub fn first_approach(end: F64, measure: fn(F64) -> Reading) -> Counted<Approach> {
   require end > 0.0
 
   // No moment of a clear motion is skipped. `stays_apart` says what that means for the true gap.
-  claim if result is none {
+  claim if result.found is none {
     every moment: F64 {
       if 0.0 <= moment <= end { is_covered(moment, end, measure) }
     }
   }
 
   // A collision is a reading with no gap at all.
-  claim if result is some(found) and found.severity is :collision { measure(found.time).gap == 0.0 }
-  claim if result is some(found) { 0.0 <= found.time <= end }
+  claim if result.found is some(found) and found.severity is :collision {
+    measure(found.time).gap == 0.0
+  }
+
+  claim if result.found is some(found) { 0.0 <= found.time <= end }
 
   // A near miss is clear.
-  claim if is_roomy(end, measure) { result is none }
+  claim if is_roomy(end, measure) { result.found is none }
 
   var from = Sample { time: 0.0, reading: measure(0.0) }
   var ahead: List<Sample> = [Sample { time: end, reading: measure(end) }]
   var close_call: Approach? = none
+  var spent = from.reading.work + ahead[0].reading.work
   loop {
     invariant 0.0 <= from.time <= end and identical(from.reading, measure(from.time))
     invariant every sample in ahead {
@@ -71,14 +77,19 @@ pub fn first_approach(end: F64, measure: fn(F64) -> Reading) -> Approach? {
       }
     }
 
-    if from.reading.gap == 0.0 { return Approach { severity: :collision, time: from.time } }
-    to = ahead.last() else return close_call
+    if from.reading.gap == 0.0 {
+      return Counted { found: Approach { severity: :collision, time: from.time }, work: spent }
+    }
+
+    to = ahead.last() else return Counted { found: close_call, work: spent }
     if not is_clear(from.reading, to.reading) {
       proof is_close_or_long(from.reading, to.reading)
       if to.reading.odometer - from.reading.odometer > skin {
         time = (from.time + to.time) / 2.0
         if not (from.time < time < to.time) { panic("an odometer never jumps") }
-        ahead.push(Sample { time, reading: measure(time) })
+        reading = measure(time)
+        spent += reading.work
+        ahead.push(Sample { time, reading })
         continue
       }
 

@@ -36,7 +36,7 @@ proof fn same_answer(
 ) {
   require ours.is_drawn(stroke.job.part, made, stroke.setup),
     theirs.is_drawn(stroke.job.part, other, stroke.setup)
-  require stroke.run(ours, check) is some(found)
+  require stroke.run(ours, check).found is some(found)
     and found.depends_on(stroke.setup.bend)
     and sheet.agree(made, other, found.first_bend, found.last_bend)
 

@@ -1,0 +1,11 @@
+// Work is counted and never timed, so a job takes the same amount on any computer. One stroke can
+// take thousands of times as long to check as another, so it isn't enough to count the strokes.
+
+// What a check found, if anything, and the work that it took.
+pub data Counted<T> { found: T?, work: Int }
+
+// At these rates, a unit of work is roughly a nanosecond.
+pub const per_check = 10    // Starting one of a stroke's checks, even if it has nothing to sweep.
+pub const per_reading = 20  // Looking at one moment of a sweep.
+pub const per_edge = 3      // Measuring from a point to an edge.
+pub const per_angle = 30    // Working out a point or a pose from an angle.
