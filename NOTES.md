@@ -11,8 +11,6 @@
 - **Should a part be refused if the machine would hit itself?** It isn't. A clamp on the ram that
   comes down onto a fixed gauge still gets an order. Checking would also refuse parts that only
   overlap in the drawing, such as a ram between its side frames.
-- **Should the search give up after a while?** It doesn't, so a long, curved part that's too deep
-  for the frame can take minutes or far longer, and gigabytes. A limit needs a fourth answer.
 - **Are the lengths outside dimensions?** We assume not. They're the straight stretches between
   the bends' arcs, and the file calls them `straights` so that nobody mixes the two up.
 
@@ -24,7 +22,8 @@
    the machine or itself, at any moment of any stroke. It only touches the punch and the die where
    they form the bend.
 4. A part is called impossible only if every order and orientation runs into something real, even
-   with stops, and I'm told what's in the way. A near miss never counts as a collision.
+   with stops, and I'm told what's in the way. A near miss never counts as a collision, and a search
+   that gives up never rules a part out.
 5. A file with a mistake in it is refused with the reason, and never gets a plan.
 
 ## Other rules
@@ -46,6 +45,10 @@
 - Each bend is made in one stroke, with the one punch and die. There are no hems.
 - The search prefers to leave the same face up and the same end in, but doesn't promise the fewest
   turns.
+- If the search without stops gives up, an order with stops may be offered though one without them
+  exists.
+- If the only order that's found grazes something, and the search for a clear one gives up, the part
+  is undecided, and not too close to call.
 - An impossible part's report names everything that its argument ran into, and details the twelve
   simplest obstructions. The part may have other problems too.
 - Lengths and coordinates go up to 100 m, and a sheet is at least 0.05 mm thick, so that the

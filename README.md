@@ -53,6 +53,7 @@ In the way: the punch.
 | 1 | Every order and orientation is ruled out. |
 | 2 | The file or the command line has a mistake, or the output couldn't be written. |
 | 3 | Too close to call: an order has no collision, but grazes something, and none is sure to clear. |
+| 4 | Undecided: the search reached its limit. The part may still be possible. |
 
 ## The job file
 It's JSON, in millimeters and degrees, and every field is required. This is examples/channel.json:
@@ -105,9 +106,23 @@ the punch goes back up, to its open height or to a stop. The check bounds how fa
 move between the moments that it looks at, so even a thin obstacle in mid-swing is found. NOTES.md
 has the tolerances.
 
+## The search's limit
 Most parts take a fraction of a second, even with forty bends. But the worst case grows
-exponentially, and there's no time limit. It's met by a long, curved part whose middle bends reach
-the frame whichever end goes in. One with 24 bends took over two minutes and 1.4 GB.
+exponentially. It's met by a long, curved part whose middle bends reach the frame whichever end goes
+in. So the search gives up at a limit, and the output then ends like this:
+
+```
+Undecided: the search reached its limit. The part may still be possible.
+```
+
+The limit is **15,000,000,000 + 500 × bends³ units of work** for an order without stops, and as much
+again with stops allowed. Work is counted and never timed, so the same file always gets the same
+answer. It counts what's measured in each stroke and what the search remembers, at the rates in
+src/work.stet, where a unit is roughly a nanosecond.
+
+With up to forty bends, giving up took 9 to 46 s and under 150 MB in our trials, some with outlines
+of thousands of corners. The cube leaves room for long, plain parts, such as a corrugation of 500
+bends. The limit never cuts short the check of one stroke, or the final check of an answer.
 
 ## What's proved and what's tested
 The proofs are about runs that finish. They cover the logic, but not the geometry: that the gaps

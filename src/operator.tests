@@ -29,6 +29,7 @@ fn WorkOrder.expect_sound(self, edit rng: Rng) -> Verdict {
     :sequence(_, _) => @follow(report.verdict(given.part, verdict))
     :impossible(evidence) => for ban in evidence.bans_in_use() { @expect_real(ban, edit rng) }
     :too_close(calls) => expect calls.all(call => call.obstruction.severity is :too_close)
+    :undecided => panic("a few bends are far within the limit")
   }
 
   verdict
@@ -128,7 +129,7 @@ test "the shop's jobs include long plans, and parts that are in their own way" {
           .any(ban => ban.obstruction.cause is :meets(_, :sheet(_))) {
         tangles += 1
       }
-      :too_close(_) => {}
+      :too_close(_) | :undecided => {}
     }
   }
 

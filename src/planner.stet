@@ -5,7 +5,8 @@ import ./job { Job }
 import ./motion { Rise }
 import ./refutation { Refutation }
 import ./search
-import ./stroke { Obstruction, Setup }
+import ./stroke { Finding, Obstruction, Setup }
+import ./work { Budget }
 
 pub data CloseCall { setup: Setup, obstruction: Obstruction }
 
@@ -15,6 +16,8 @@ pub type Verdict =
   | impossible(Refutation)
   // No sequence is sure to clear, and one has no collision. These are that one's close calls.
   | too_close(List<CloseCall>)
+  // The search reached its limit.
+  | undecided
 
 pub fn plan(job: Job) -> Verdict {
   claim if result is :sequence(steps, _) { is_order(steps, job.part.bends.size) }
@@ -37,38 +40,60 @@ pub fn plan(job: Job) -> Verdict {
       and every ban in evidence.bans { ban.obstruction.severity is :collision and ban.is_real(job) }
   }
 
-  verdict = propose(job)
+  verdict = propose(job, work_limit(job.part.bends.size))
   is_sound = match verdict {
     :sequence(steps, stops) =>
       makes_each_bend_once(steps, job.part.bends.size) and is_clear(job, steps, stops)
     :impossible(evidence) =>
       evidence.is_complete(job.part.bends.size) and evidence.bans.all(ban => ban.is_real(job))
     :too_close(calls) => not calls.is_empty()
+    :undecided => true
   }
 
   if not is_sound { panic("the search's answer failed its check") }
   verdict
 }
 
-// A sequence without stops is best. Any other verdict is reached with a stop allowed at every step.
-fn propose(job: Job) -> Verdict {
-  without_stops = propose_with(job, :full)
-  if without_stops is :sequence(_, _) { without_stops } else { propose_with(job, :short) }
+// Checking just one order takes work that grows with the cube of the bends. The second term leaves
+// room to do that several times, and hardly matters below a hundred bends.
+fn work_limit(bend_count: Size) -> Int {
+  (15e9 + 500.0 * F64(bend_count).powi(3)).to_int_clamped(0, Int.max_value())
+}
+
+// A sequence without stops is best. Any other verdict has to allow a stop at every step. The search
+// with stops has a budget of its own, in case the first one runs out.
+fn propose(job: Job, limit: Int) -> Verdict {
+  without_stops = propose_with(job, :full, limit) catch work.RanOut { .. } { :undecided }
+  if without_stops is :sequence(_, _) { return without_stops }
+
+  // If no stop would avoid any of these collisions, another search would only find them again.
+  if without_stops is :impossible(evidence) and evidence.bans.all(ban => ban.is_real(job)) {
+    return without_stops
+  }
+
+  propose_with(job, :short, limit) catch work.RanOut { .. } { :undecided }
 }
 
 // Only collisions can rule a part out, so the first search lets close calls through. If its
 // sequence has any, a second search looks for one that has none.
-fn propose_with(job: Job, rise: Rise) -> Verdict {
+fn propose_with(job: Job, rise: Rise, limit: Int) -> Verdict {
   directions = job.part.bends.map(bend => bend.direction)
-  var steps = match search.search(directions, (made, setup) => collision(job, made, setup, rise)) {
+  var budget = Budget(limit)
+  lenient =
+    search.search(directions, edit budget, (made, setup) => collision(job, made, setup, rise))
+  var steps = match take lenient {
     :refuted(evidence) => return :impossible(evidence)
     :found(found) => found
   }
 
   calls = close_calls(job, steps, rise)
   if not calls.is_empty() {
-    outcome = search.search(directions, (made, setup) => stroke.obstruction(job, made, setup, rise))
-    steps = match outcome {
+    strict = search.search(
+      directions,
+      edit budget,
+      (made, setup) => stroke.examine(job, made, setup, rise),
+    )
+    steps = match strict {
       :refuted(_) => return :too_close(calls)
       :found(found) => found
     }
@@ -77,9 +102,10 @@ fn propose_with(job: Job, rise: Rise) -> Verdict {
   :sequence(steps, if rise is :short { needed_stops(job, steps) } else { [] })
 }
 
-fn collision(job: Job, made: [Bool], setup: Setup, rise: Rise) -> Obstruction? {
-  found = try stroke.obstruction(job, made, setup, rise)
-  if found.severity is :collision { found } else { none }
+fn collision(job: Job, made: [Bool], setup: Setup, rise: Rise) -> Finding {
+  var finding = stroke.examine(job, made, setup, rise)
+  if finding.found?.severity == :too_close { finding.found = none }
+  finding
 }
 
 fn close_calls(job: Job, steps: [Setup], rise: Rise) -> List<CloseCall> {

@@ -1,4 +1,4 @@
-import random
+import random { Rng }
 import ./fixtures { block, folded, press, straight_punch, vee_die }
 import ./machine { Drawing, FrameDrawing, Machine, Outline }
 import ./part { Bend, End, KFactor, Part, Thickness }
@@ -97,27 +97,34 @@ fn can_finish(job: Job, made: [Bool], rise: Rise, allows_close_calls: Bool) -> B
   not made.has(false)
 }
 
-test "the verdict is the one that trying every order gives" (seed: u64) {
-  set_time_limit(120s)
-  var rng = random.new(seed)
+// A few bends, between a wall and an arm that a flat sheet grazes.
+fn cramped_job(edit rng: Rng) -> Job {
   bend_count = 1 + rng.below(4)
   straights = List.filled_by(bend_count + 1, _ => F64(8 + rng.below(50)))
   angles = List.filled_by(bend_count, _ => [90.0, -90.0, 90.0, 45.0, -60.0, 110.0][rng.below(6)])
   wall = F64(30 + rng.below(100))
   frame = [block("wall", wall, -50.0, 200.0, 300.0), block("arm", -90.0, -9.0, -80.0, 0.0)]
-  _ = expect_as_if_all_were_tried(Job {
-    part: folded(straights, angles),
-    machine: press(frame: frame),
-  })
+  Job { part: folded(straights, angles), machine: press(frame: frame) }
+}
+
+fn hooked_job(edit rng: Rng) -> Job {
+  (part, brake) = shop.hooked_part_and_brake(edit rng, 2 + rng.below(3))
+  Job { part, machine: Machine(brake) }
+}
+
+test "the verdict is the one that trying every order gives" (seed: u64) {
+  set_time_limit(120s)
+  var rng = random.new(seed)
+  _ = expect_as_if_all_were_tried(cramped_job(edit rng))
 }
 
 test "the same goes for parts that hook over the ram, many of which need a stop" {
   set_time_limit(120s)
   var rng = random.new(1), with_stops = 0
   for _ in 0..200 {
-    (part, brake) = shop.hooked_part_and_brake(edit rng, 2 + rng.below(3))
-    verdict = expect_as_if_all_were_tried(Job { part, machine: Machine(brake) })
-    if verdict is :sequence(_, [_, ..]) { with_stops += 1 }
+    if expect_as_if_all_were_tried(hooked_job(edit rng)) is :sequence(_, [_, ..]) {
+      with_stops += 1
+    }
   }
 
   expect with_stops >= 20
@@ -136,9 +143,65 @@ fn expect_as_if_all_were_tried(job: Job) -> Verdict {
       expect can_finish(job, flat, :short, true)
       expect Rise.all.all(rise => not can_finish(job, flat, rise, false))
     }
+    :undecided => panic("a few bends are far within the limit")
   }
 
   verdict
+}
+
+// Raises the limit from next to nothing until no search reaches it. Returns whether some limit gave
+// an order even though the search without stops ran out.
+fn expect_right_at_any_limit(job: Job) -> Bool {
+  unlimited = plan(job)
+  var limit = 100, was_rescued = false
+  expect propose(job, limit) is :undecided
+  loop {
+    limit += limit / 5
+    without_stops: Verdict = propose_with(job, :full, limit) catch _ { :undecided }
+    with_stops: Verdict = propose_with(job, :short, limit) catch _ { :undecided }
+    match propose(job, limit) {
+      :sequence(steps, stops) => {
+        expect makes_each_bend_once(steps, job.part.bends.size) and is_clear(job, steps, stops)
+        if without_stops is :undecided { was_rescued = true }
+      }
+      :impossible(_) => expect unlimited is :impossible(_)
+      :too_close(_) => expect unlimited is :too_close(_)
+      :undecided => expect with_stops is :undecided and without_stops is not :sequence(_, _)
+    }
+
+    if without_stops is not :undecided and with_stops is not :undecided { return was_rescued }
+  }
+}
+
+test "wherever the search gives up, that's never taken for another verdict" (seed: u64) {
+  set_time_limit(120s)
+  var rng = random.new(seed)
+  _ = expect_right_at_any_limit(
+    if rng.chance(0.5) { cramped_job(edit rng) } else { hooked_job(edit rng) }
+  )
+}
+
+test "running out while looking for a way around a graze isn't too close to call" {
+  machine = press(frame: [block("arm", 50.0, -10.0, 90.0, 0.0)])
+  _ = expect_right_at_any_limit(Job { part: folded([100.0, 30.0], [90.0]), machine })
+}
+
+test "running out without stops doesn't cost an order with them" {
+  expect expect_right_at_any_limit(Job {
+    part: shallow_channel,
+    machine: press(frame: [ledge(10.0)]),
+  })
+}
+
+test "the limit leaves room to check a corrugation's order four times, however long it is" {
+  count = each(500, 2000)
+  angles = List.filled_by(count, bend => if bend % 2 == 0 { 45.0 } else { -45.0 })
+  job = Job { part: folded(List.filled(count + 1, 40.0), angles), machine: press() }
+
+  // The middle stroke has the most pairs to check.
+  setup = Setup { bend: count / 2, back: :a }
+  finding = stroke.examine(job, List.filled_by(count, bend => bend < setup.bend), setup, :full)
+  expect finding.found is none and 4 * count * finding.work < work_limit(count)
 }
 
 type FewBends = List<(Bend, Length)> where it.size <= 3

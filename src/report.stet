@@ -65,6 +65,7 @@ pub fn verdict(part: Part, reached: Verdict) -> Text {
     :sequence(steps, stops) => sequence(part, steps) + stop_notes(part, stops)
     :impossible(evidence) => impossible(evidence)
     :too_close(calls) => too_close(calls)
+    :undecided => "Undecided: the search reached its limit. The part may still be possible.\n"
   }
 }
 

@@ -6,21 +6,31 @@
 // closes on the punch. So one runs forward and one backward, and they take turns.
 import ./part { Direction, End }
 import ./refutation { Ban, Course, DeadEnd, Pattern, Reason, Refutation }
-import ./stroke { Obstruction, Setup }
+import ./stroke { Finding, Setup }
+import ./work { Budget }
 
 pub type Outcome = found(List<Setup>) | refuted(Refutation)
 
-// `check` says what obstructs a setup, given the bends that are made.
-pub fn search(directions: [Direction], check: fn([Bool], Setup) -> Obstruction?) -> Outcome {
+// `check` says what obstructs a setup, given the bends that are made. A search that uses up its
+// budget has no outcome, and fails with `work.RanOut`.
+pub fn search(
+  directions: [Direction],
+  edit budget: Budget,
+  check: fn([Bool], Setup) -> Finding,
+) -> Outcome {
   var searches = Course.all.map(course => Search { course, directions })
   loop {
     for edit state in searches {
-      return state.take_turn(check) catch TurnIsOver { .. } { continue }
+      return state.take_turn(edit budget, check) catch TurnIsOver { .. } { continue }
     }
   }
 }
 
 type TurnIsOver {}
+
+// Roughly the memory that's kept for a pattern, and for each reason of a dead end.
+const pattern_bytes = 300
+const reason_bytes = 30
 
 type Search {
   course: Course,
@@ -35,11 +45,15 @@ type Search {
 }
 
 // Starts the course again, with all that earlier turns learned.
-fn Search.take_turn(edit self, check: fn([Bool], Setup) -> Obstruction?) -> Outcome {
+fn Search.take_turn(
+  edit self,
+  edit budget: Budget,
+  check: fn([Bool], Setup) -> Finding,
+) -> Outcome {
   if @dead_ends.size >= @most_dead_ends { @most_dead_ends = 2 * @dead_ends.size }
   @made = List.filled(@directions.size, not @course.goal)
   @steps.clear()
-  if @explore(check) is some(start) {
+  if @explore(edit budget, check) is some(start) {
     return :refuted(Refutation { course: @course, bans: @bans, dead_ends: @dead_ends, start })
   }
 
@@ -47,20 +61,20 @@ fn Search.take_turn(edit self, check: fn([Bool], Setup) -> Obstruction?) -> Outc
 }
 
 // Returns a dead end that the sheet fits now, or none once `steps` finishes the course.
-fn Search.explore(edit self, check: fn([Bool], Setup) -> Obstruction?) -> Size? {
+fn Search.explore(edit self, edit budget: Budget, check: fn([Bool], Setup) -> Finding) -> Size? {
   if @dead_ends.size >= @most_dead_ends { fail TurnIsOver {} }
 
   var reasons: List<Reason?> =
     @made.map(is_made => if is_made == @course.goal { :already_moved } else { none })
   var bend = try @next_bend(Span { first: 0, end: @made.size }, reasons)
   loop {
-    reason = try @attempt(bend, check)
+    reason = try @attempt(bend, edit budget, check)
     if reason is :leads_to(id) and not @span_of(reason).has(bend) { return id }
     reasons[bend] = reason
 
     // Only the bends that this failure depends on can get around it.
     span = @involved(bend, reasons)
-    bend = @next_bend(span, reasons) else return @add_dead_end(span, reasons)
+    bend = @next_bend(span, reasons) else return @add_dead_end(span, reasons, edit budget)
   }
 }
 
@@ -78,10 +92,15 @@ fn Search.next_bend(self, span: Span, reasons: [Reason?]) -> Size? {
 }
 
 // Moves this bend next. Returns why that fails, or none once `steps` finishes the course.
-fn Search.attempt(edit self, bend: Size, check: fn([Bool], Setup) -> Obstruction?) -> Reason? {
+fn Search.attempt(
+  edit self,
+  bend: Size,
+  edit budget: Budget,
+  check: fn([Bool], Setup) -> Finding,
+) -> Reason? {
   var after = copy @made
   after[bend] = @course.goal
-  if @dead_end_index.find(after) is some(id) { return :leads_to(id) }
+  if @dead_end_index.find(after, edit budget) is some(id) { return :leads_to(id) }
 
   // Whichever the course, a stroke starts with its own bend flat.
   var before_stroke = copy @made
@@ -89,16 +108,16 @@ fn Search.attempt(edit self, bend: Size, check: fn([Bool], Setup) -> Obstruction
 
   // The operator would rather not turn the sheet around. Either way gives the same shape.
   var setup = Setup { bend, back: @steps.last()?.back else End.a }
-  if @find_ban(before_stroke, setup, check) is some(first) {
+  if @find_ban(before_stroke, setup, edit budget, check) is some(first) {
     setup.back = setup.back.other()
-    if @find_ban(before_stroke, setup, check) is some(second) {
+    if @find_ban(before_stroke, setup, edit budget, check) is some(second) {
       return if setup.back is :b { :banned(first, second) } else { :banned(second, first) }
     }
   }
 
   @made[bend] = @course.goal
   @steps.push(setup)
-  id = try @explore(check)
+  id = try @explore(edit budget, check)
   _ = @steps.pop()
   @made[bend] = not @course.goal
   :leads_to(id)
@@ -108,15 +127,18 @@ fn Search.find_ban(
   edit self,
   made: [Bool],
   setup: Setup,
-  check: fn([Bool], Setup) -> Obstruction?,
+  edit budget: Budget,
+  check: fn([Bool], Setup) -> Finding,
 ) -> Size? {
   edit index = @ban_index.get_or_insert(setup, PatternIndex {})
-  if index.find(made) is some(id) { return id }
+  if index.find(made, edit budget) is some(id) { return id }
 
-  obstruction = try check(made, setup)
+  finding = check(made, setup)
+  budget.spend(finding.work)
+  obstruction = try finding.found
   when = Span { first: obstruction.first_bend, end: obstruction.last_bend + 1 }.pattern(made)
   id = @bans.size
-  index.add(when, id)
+  index.add(when, id, edit budget)
   @bans.push(Ban { setup, when, obstruction })
   id
 }
@@ -145,11 +167,12 @@ fn Search.span_of(self, reason: Reason) -> Span {
   }
 }
 
-fn Search.add_dead_end(edit self, span: Span, reasons: [Reason?]) -> Size {
+fn Search.add_dead_end(edit self, span: Span, reasons: [Reason?], edit budget: Budget) -> Size {
   pattern = span.pattern(@made)
   known = reasons[span.first..span.end].map(reason => reason else panic("every bend was tried"))
+  budget.spend(known.size * reason_bytes * work.per_byte)
   id = @dead_ends.size
-  @dead_end_index.add(pattern, id)
+  @dead_end_index.add(pattern, id, edit budget)
   @dead_ends.push(DeadEnd { pattern, reasons: known })
   id
 }
@@ -172,12 +195,14 @@ fn Span.pattern(self, made: [Bool]) -> Pattern {
 // Finds a pattern that a sheet fits, with one lookup for each span that any pattern has.
 type PatternIndex { by_span: Map<Span, Map<List<Bool>, Size>> = Map() }
 
-fn PatternIndex.add(edit self, pattern: Pattern, id: Size) {
+fn PatternIndex.add(edit self, pattern: Pattern, id: Size, edit budget: Budget) {
+  budget.spend(pattern_bytes * work.per_byte)
   @by_span.get_or_insert(Span.of(pattern), Map()).put(pattern.made, id)
 }
 
-fn PatternIndex.find(self, made: [Bool]) -> Size? {
+fn PatternIndex.find(self, made: [Bool], edit budget: Budget) -> Size? {
   for span, ids in @by_span {
+    budget.spend(work.per_lookup)
     if ids.get(made[span.first..span.end]) is some(id) { return id }
   }
 

@@ -1,5 +1,6 @@
 // These tests make up their obstructions, so that they can tangle the bends in any way.
 import random { Rng }
+import ./stroke { Obstruction }
 
 // A setup is obstructed if the bends from `first` on are as `made` says.
 data Rule { setup: Setup, first: Size, made: List<Bool> }
@@ -19,8 +20,14 @@ fn apply(rules: [Rule], made: [Bool], setup: Setup) -> Obstruction? {
   }
 }
 
+const work_per_check = 100_000
+
+fn counted(found: Obstruction?) -> Finding { work.Counted { found, work: work_per_check } }
+
 fn search_with(bend_count: Size, rules: [Rule]) -> Outcome {
-  search(List.filled(bend_count, Direction.up), (made, setup) => apply(rules, made, setup))
+  var budget = Budget(Int.max_value())
+  directions = List.filled(bend_count, Direction.up)
+  search(directions, edit budget, (made, setup) => counted(apply(rules, made, setup)))
 }
 
 fn either_way(bend: Size, first: Size, made: [Bool]) -> List<Rule> {
@@ -83,8 +90,15 @@ test "so does each course alone, though its turns are cut short" (seed: u64) {
   rules = random_rules(bend_count, seed)
   directions = List.filled(bend_count, Direction.up)
   var state = Search { course: each(Course.all), directions, most_dead_ends: 1 }
+  var budget = Budget(Int.max_value())
   loop {
-    outcome = state.take_turn((made, setup) => apply(rules, made, setup)) catch _ { continue }
+    outcome = state.take_turn(
+      edit budget,
+      (made, setup) => counted(apply(rules, made, setup)),
+    ) catch TurnIsOver { .. } {
+      continue
+    }
+
     expect_right(outcome, bend_count, rules)
     return
   }
@@ -107,8 +121,9 @@ test "sixty bends that only work backward are found" {
 }
 
 test "bends that keep the same face up go together" {
-  :found(steps) =
-    search([:up, :down, :up, :down], (_, _) => none) else panic("nothing is in the way")
+  var budget = Budget(Int.max_value())
+  :found(steps) = search([:up, :down, :up, :down], edit budget, (_, _) => counted(none))
+    else panic("nothing is in the way")
   expect steps.map(step => step.bend) == [0, 2, 1, 3]
 }
 
@@ -127,13 +142,14 @@ fn Bottleneck.obstruction(self, made: [Bool], setup: Setup) -> Obstruction? {
 }
 
 // Searches a part of forty bends, and checks how much work that takes and what comes of it.
-fn Bottleneck.expect_prompt_answer(self, edit rng: Rng) {
-  var checks = 0
+fn Bottleneck.expect_prompt_answer(self, edit rng: Rng, limit: Int) {
+  var checks = 0, budget = Budget(limit)
   directions = List.filled_by(40, _ => Direction.all[rng.below(2)])
-  outcome = search(directions, (made, setup) => {
+  outcome = search(directions, edit budget, (made, setup) => {
+    if checks * work_per_check > limit { panic("the search went on past its limit") }
     checks += 1
     if checks > 20_000 { panic("the search made over 20,000 checks") }
-    @obstruction(made, setup)
+    counted(@obstruction(made, setup))
   })
 
   match outcome {
@@ -153,7 +169,7 @@ test "the work stays small when only the first few steps go wrong, or the last f
   first = rng.below(41 - size)
   done = each(0, 1, size - 2, size - 1)
   way_through = each(none, some(first + rng.below(size)))
-  Bottleneck { first, size, done, way_through }.expect_prompt_answer(edit rng)
+  Bottleneck { first, size, done, way_through }.expect_prompt_answer(edit rng, Int.max_value())
 }
 
 test "the work is bounded whichever step goes wrong" (seed: u64) {
@@ -162,5 +178,19 @@ test "the work is bounded whichever step goes wrong" (seed: u64) {
   size = 1 + rng.below(40)
   first = rng.below(41 - size)
   way_through = each(none, some(first + rng.below(size)))
-  Bottleneck { first, size, done: rng.below(size), way_through }.expect_prompt_answer(edit rng)
+  bottleneck = Bottleneck { first, size, done: rng.below(size), way_through }
+  limit = rng.below(20_000) * work_per_check
+  bottleneck.expect_prompt_answer(edit rng, limit) catch work.RanOut { .. } {}
+}
+
+test "what's remembered is bounded too, even if the checks take no work" {
+  bottleneck = Bottleneck { first: 0, size: 40, done: 20, way_through: none }
+  directions = List.filled(40, Direction.up)
+  var state = Search { course: each(Course.all), directions, most_dead_ends: Int.max_value() }
+  var budget = Budget(1_000_000 * work.per_byte)
+  expect state.take_turn(edit budget, (made, setup) => {
+    work.Counted { found: bottleneck.obstruction(made, setup), work: 0 }
+  }) fails work.RanOut {}
+
+  expect state.bans.size + state.dead_ends.size < 4000
 }

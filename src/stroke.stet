@@ -42,7 +42,8 @@ pub fn obstruction(job: Job, made: [Bool], setup: Setup, rise: Rise) -> Obstruct
 
 pub type Finding = Counted<Obstruction>
 
-const nothing: Finding = Counted { found: none, work: 0 }
+// A constant would be copied at each use, which is slower.
+fn nothing() -> Finding { Counted { found: none, work: 0 } }
 
 // Finds the stroke's obstruction, and counts the work that takes.
 pub fn examine(job: Job, made: [Bool], setup: Setup, rise: Rise) -> Finding {
@@ -214,11 +215,11 @@ inline fn Stroke.run(self, shape: Sheet, check: Check) -> Finding {
     :seating => @check_seating()
     :leg(end) =>
       @check_leg(if end == @setup.back { shape.back.leg_end() } else { shape.front.leg_end() }, end)
-    :machine(rank) => @check_machine(shape.body(rank) else return nothing)
+    :machine(rank) => @check_machine(shape.body(rank) else return nothing())
     :pair(rank, nearer) => if nearer < rank {
-      @check_pair(shape.body(rank) else return nothing, shape.body(nearer) else return nothing)
+      @check_pair(shape.body(rank) else return nothing(), shape.body(nearer) else return nothing())
     } else {
-      nothing
+      nothing()
     }
   }
 }
@@ -283,7 +284,7 @@ fn Stroke.has_cut_die(self, time: F64, edit spent: Int) -> Bool {
 fn Stroke.check_leg(self, leg_end: Piece, end: End) -> Finding {
   claim if result.found is some(found) { found.depends_on(leg_end.outermost_bend) }
 
-  var worst = nothing
+  var worst = nothing()
   for support in @supports {
     keep_worst(edit worst, () => {
       found = @slip(leg_end.leg_length, support)
@@ -320,7 +321,7 @@ fn Stroke.check_machine(self, body: Body) -> Finding {
     }
   }
 
-  var worst = nothing
+  var worst = nothing()
 
   // The sheet is meant to touch the punch and the die at the bend, and may lie against them next
   // to it. Where it can't cut into them, those surfaces are left out.
@@ -393,7 +394,7 @@ fn Stroke.check_pair(self, body: Body, other: Body) -> Finding {
     found.depends_on(@outermost_bend(body)) and found.depends_on(@outermost_bend(other))
   }
 
-  if not can_meet(body, other) { return nothing }
+  if not can_meet(body, other) { return nothing() }
   swing = @swing(body) + @swing(other)
   origin = point(0.0, 0.0)
   found = sweep.first_approach(motion.duration, time => {

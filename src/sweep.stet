@@ -55,9 +55,14 @@ pub fn first_approach(end: F64, measure: fn(F64) -> Reading) -> Counted<Approach
   claim if is_roomy(end, measure) { result.found is none }
 
   var from = Sample { time: 0.0, reading: measure(0.0) }
-  var ahead: List<Sample> = [Sample { time: end, reading: measure(end) }]
+  last = Sample { time: end, reading: measure(end) }
+  var spent = from.reading.work + last.reading.work
+
+  // Most sweeps are settled by their two ends, and needn't make a list.
+  if is_clear(from.reading, last.reading) { return Counted { found: none, work: spent } }
+
+  var ahead: List<Sample> = [last]
   var close_call: Approach? = none
-  var spent = from.reading.work + ahead[0].reading.work
   loop {
     invariant 0.0 <= from.time <= end and identical(from.reading, measure(from.time))
     invariant every sample in ahead {

@@ -9,3 +9,18 @@ pub const per_check = 10    // Starting one of a stroke's checks, even if it has
 pub const per_reading = 20  // Looking at one moment of a sweep.
 pub const per_edge = 3      // Measuring from a point to an edge.
 pub const per_angle = 30    // Working out a point or a pose from an angle.
+pub const per_lookup = 30   // Looking for a pattern in one of the search's tables.
+
+// The search also pays for what it remembers, so that a limit on its work limits its memory.
+pub const per_byte = 25
+
+pub type Budget { left: Int }
+
+pub data RanOut {}
+
+pub fn Budget.new(limit: Int) -> Budget { Budget { left: limit } }
+
+pub fn Budget.spend(edit self, work: Int) {
+  if work > @left { fail RanOut {} }
+  @left -= work
+}

@@ -33,6 +33,11 @@ write_job 200 60 30 up down down up
 grep -qx 'Flat length: 12374.16 mm' out
 [ "$(grep -cE '(top|bottom) +[AB]$' out)" = 200 ]
 
+# The search's limit leaves room for a much longer one.
+write_job 500 40 45 up down
+"$PROGRAM" job.json > out
+[ "$(grep -cE '(top|bottom) +[AB]$' out)" = 500 ]
+
 # A tube closes on the punch whichever bend is last, so the search has many orders to rule out.
 for count in 15 40; do
   write_job "$count" $((375 / count)) $((360 / count)) up
