@@ -1,18 +1,7 @@
 # Notes
 
 ## Open questions
-- **What if the sheet only grazes the machine?** That's neither clear nor ruled out, so there's a
-  third answer, "too close to call".
-- **May the sheet lie on a support arm, or touch a back gauge?** We assume not, so a part that has
-  to gets no order. The alternative is a way to mark the frame parts that it's meant to touch.
-- **May a flat nose stand off the inside of its bend?** We assume that the tip touches the sheet, so
-  the nose has to fit within the bend's radius. A flat that's 0.5 mm wide makes a 2 mm radius
-  impossible. The alternative is to stop the ram where the nose's corners touch.
-- **Should a part be refused if the machine would hit itself?** It isn't. A clamp on the ram that
-  comes down onto a fixed gauge still gets an order. Checking would also refuse parts that only
-  overlap in the drawing, such as a ram between its side frames.
-- **Are the lengths outside dimensions?** We assume not. They're the straight stretches between
-  the bends' arcs, and the file calls them `straights` so that nobody mixes the two up.
+None.
 
 ## Rules that must always hold
 1. The blank is the right length: every straight, plus each bend's arc along the layer that doesn't
@@ -27,6 +16,12 @@
 5. A file with a mistake in it is refused with the reason, and never gets a plan.
 
 ## Other rules
+- `straights` are the flat stretches between the bends' arcs, and not outside dimensions.
+- A graze is neither clear nor ruled out. It's "too close to call".
+- Touching a support arm, a back gauge or any other frame part is never intended, so a part that has
+  to gets no order.
+- The punch's tip touches the sheet, so its nose has to fit within the bend's radius.
+- The machine isn't checked against itself.
 - The sheet lies still on the die while the ram comes down, and while it goes back up.
 - A gap of more than about 0.02 mm always counts as clear, and an overlap of more than about that as
   a collision. Anything between may be too close to call. Between two flaps, those figures double.
@@ -34,7 +29,7 @@
   tolerance, unless the last straight is under 0.01 mm long.
 - The intended contact is the bend and its two flat legs against the punch and the die, where an
   overlap of about 0.01 mm is let through. Sheet that's in line with a leg may also lie on the die's
-  top or against the punch's flank. Touching the frame, even a support arm, is never intended.
+  top or against the punch's flank.
 - Each leg has to be flat out to where it lies on the die, or it would slip in. That's the groove's
   top edge at the start, and farther in as the leg rolls down a rounded shoulder. A bend that isn't
   made yet counts as flat. So neighboring bends, however shallow, have to be about half the groove's

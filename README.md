@@ -49,8 +49,8 @@ In the way: the punch.
 
 | Exit code | Meaning |
 |-|-|
-| 0 | Here's an order that clears. |
-| 1 | Every order and orientation is ruled out. |
+| 0 | Here's an order that clears, with any stops that it needs. |
+| 1 | Every order and orientation is ruled out, even with stops. |
 | 2 | The file or the command line has a mistake, or the output couldn't be written. |
 | 3 | Too close to call: an order has no collision, but grazes something, and none is sure to clear. |
 | 4 | Undecided: the search reached its limit. The part may still be possible. |
@@ -106,6 +106,9 @@ the punch goes back up, to its open height or to a stop. The check bounds how fa
 move between the moments that it looks at, so even a thin obstacle in mid-swing is found. NOTES.md
 has the tolerances.
 
+The machine isn't checked against itself, so a clamp on the ram that comes down onto a fixed gauge
+still gets an order. Sliding the sheet in and out sideways isn't checked either, even at a stop.
+
 ## The search's limit
 Most parts take a fraction of a second, even with forty bends. But the worst case grows
 exponentially. It's met by a long, curved part whose middle bends reach the frame whichever end goes
@@ -135,42 +138,48 @@ which the program measures are the real ones is only tested.
 
 **An offered order** (src/planner.stet, src/stroke.stet, src/sweep.stet)
 - Checked on every run, and proved never to be skipped: it makes each bend exactly once, and each of
-  its strokes passes the clearance check, with just the earlier steps' bends made.
+  its strokes passes the clearance check, with just the earlier steps' bends made. That's with the
+  short rise if it has a stop, and otherwise the full one. No step with a stop passes with the full
+  rise.
 - Proved: a stroke only passes if every one of its checks does, and a close call in one never hides a
   collision in another. A section's check only passes if it's swept against every part of the frame.
 - Proved, for gaps and travels under 1000 km: a sweep skips no moment. Each lies in a span whose gaps
   exceed its travel, so the true gap stays above zero, provided that the gaps are measured to
   0.0142 mm and the travel isn't understated. A sweep only reports a collision where it measures no
   gap, and is always clear if it measures at least 0.0201 mm throughout.
-- Only tested: the sheet's shape and motion, and so those gaps and travels. That a stroke's checks
-  run from its start to its finish, and cover its seating on the die, both legs, every section and
-  every pair of sections. And that it's safe to pass some things without a sweep: the tools' faces
-  where they form the bend, and pairs of sections that can't move into each other.
+- Only tested: the sheet's shape and motion and how far the ram rises, and so those gaps and
+  travels. That a stroke's checks run from its start to its finish, and cover its seating on the
+  die, both legs, every section and every pair of sections. And that it's safe to pass some things
+  without a sweep: the tools' faces where they form the bend, and pairs of sections that can't move
+  into each other.
 
 **An impossible part** (src/refutation.stet, src/proofs/)
 - Checked on every run, and proved never to be skipped: its evidence has no hole, and each
-  obstruction in it is a collision that the clearance check finds again in this job.
+  obstruction in it is a collision that the clearance check finds again in this job, with a stop.
 - Proved: such a collision stays, whichever of the bends that the evidence leaves open are made. So
-  every order, in any orientations, has a stroke in which the clearance check finds a collision.
-- Only tested: that what the check calls a collision is a real one, and the report's words, including
-  which bends it blames.
+  every order, in any orientations, has a stroke in which the clearance check finds a collision even
+  with a stop.
+- Only tested: that what the check calls a collision is a real one, that a full rise wouldn't avoid
+  it, and the report's words, including which bends it blames.
 
 **What's printed** (src/report.stet, src/main.stet)
 - Proved: the command prints one report, on the checked verdict for the job that it read, and none
   for a file that it refuses. The report has the blank's measurements, and for an order, each checked
-  step's bend and end, with the face up that the bend folds toward. Once it's written, the exit code
-  is 0 just for an order, and 1 just for an impossible part.
+  step's bend and end, with the face up that the bend folds toward, and a line for each stop. Once
+  it's written, the exit code is 0 just for an order, 1 just for an impossible part, and 4 just for
+  an undecided one.
 - Only tested: the tables' headings and layout, and that the file is read correctly and its mistakes
-  are refused. Also that the search reaches a verdict, and only says "too close to call" when it has
-  to, which is compared with trying every order.
+  are refused. Also that the search only offers stops or says "too close to call" when it has to,
+  which is compared with trying every order, and that it gives up at its limit and no sooner.
 
 **How the geometry is tested.** src/model.tests is a plain model of the sheet that shares no geometry
 with the program. It judges generated strokes with nine dies, six punches, open heights up to
-200 mm and angles up to 179°.
+200 mm and angles up to 179°, with and without a stop.
 - A collision has to overlap by 0.005 mm in the model, at the section and moment reported. A leg that
   slips or a radius that's too large has to miss by as much.
 - A clear stroke has to be clear for all of the ram's way down and up, and at 15 moments of the bend.
   Wires are put in its path at other moments, and its dimensions are changed until it just collides.
 - Legs are shortened and radii enlarged until they're refused, in grooves of random shapes.
-- Printed orders are followed in the model, where no two sections may overlap after any step.
+- Printed orders are followed in the model, with just the stops that they give. No two sections may
+  overlap after any step.
 - src/stroke_exemptions.tests has cases worked by hand, at the edge of what's passed without a sweep.
