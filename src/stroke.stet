@@ -37,6 +37,9 @@ pub fn Obstruction.depends_on(self, bend: Size) -> Bool { @first_bend <= bend <=
 // Returns none if the stroke is clear. Otherwise it prefers a collision to a close call, and then
 // what's nearest to the working bend, since that rules out the most orders.
 pub fn obstruction(job: Job, made: [Bool], setup: Setup, rise: Rise) -> Obstruction? {
+  // Nothing that `examine` finds is dropped, so its claims carry over.
+  claim identical(result, examine(job, made, setup, rise).found)
+
   examine(job, made, setup, rise).found
 }
 

@@ -70,6 +70,8 @@ pub fn first_approach(end: F64, measure: fn(F64) -> Reading) -> Counted<Approach
     }
 
     invariant if ahead.is_empty() { from.time == end } else { ahead[0].time == end }
+
+    // What's held back for the end is never a collision, and lies within the motion.
     invariant if close_call is some(call) {
       call.severity is :too_close and 0.0 <= call.time <= end
     }
