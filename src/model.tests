@@ -150,10 +150,11 @@ fn arc_rest(outer_radius: F64, tilt: F64, underside: F64, die: Outline) -> F64 {
 }
 
 // A leg may lie on several corners at once. This is the one that it lay on an instant earlier, or
-// for a flat sheet, an instant later.
+// for a flat sheet, an instant later. If the sheet rests on its arc, it's the one nearest to a leg.
 fn support(outer_radius: F64, tilt: F64, die: Outline) -> Dot {
   nearby = (tilt - 1e-9).abs()
-  (x, y) = die.max_by(corner => resting_heights(outer_radius, nearby, [corner]).0)
+  (by_legs, by_arc) = resting_heights(outer_radius, nearby, die)
+  (x, y) = die.min_by(corner => arc_rest(outer_radius, nearby, max(by_legs, by_arc), [corner]))
     else panic("a die has corners")
   Dot { x: x.abs(), y }
 }

@@ -114,3 +114,11 @@ test "the bend may touch a ridge in the groove, but not rest on it" {
   found = answer(folded([30.0, 30.0], [90.0]), 0, brake(straight_punch, die))
   expect if is_clear { found is none } else { is_collision(found, :rests_on_arc) }
 }
+
+test "a short leg still lies on the shoulder when the arc has only just passed that" {
+  // At 60°, an outer radius of 16 mm ends right on the shoulders.
+  var part = folded([4.0, 2.0], [-60.0715])
+  part.thickness = 4.0
+  part.bends[0].radius = 12.0
+  expect answer(part, 0, Drawing { ..brake(stub_punch), open_height: 4.0 }) is none
+}
