@@ -1,7 +1,11 @@
 # Notes
 
 ## Open questions
-None.
+- Does the gauge's finger have to clear the ram where it really is, or at its position for the whole
+  stroke? It's checked where it really is: at its position until the punch touches the sheet, and
+  backed off from then on. The other reading would scribe a few more steps.
+- A height is printed to 0.01 mm, but may be listed more finely, as 3.175 is. Which does the operator
+  set? For now it has to work both as listed and as printed.
 
 ## Rules that must always hold
 1. The blank is the right length: every straight, plus each bend's arc along the layer that doesn't
@@ -14,14 +18,18 @@ None.
    with stops, and I'm told what's in the way. A near miss never counts as a collision, and a search
    that gives up never rules a part out.
 5. A file with a mistake in it is refused with the reason, and never gets a plan.
+6. If I set the gauge as printed and push the sheet against it, the bend's line is within 0.02 mm of
+   the punch's center. With the printed back-off, neither the sheet nor the tools ever hit the finger.
+7. A gauge never costs me a part. A job that gets an order without its gauge gets one with it, and
+   any other job gets the same report as without it.
 
 ## Other rules
 - `straights` are the flat stretches between the bends' arcs, and not outside dimensions.
 - A graze is neither clear nor ruled out. It's "too close to call".
-- Touching a support arm, a back gauge or any other frame part is never intended, so a part that has
-  to gets no order.
+- Touching a frame part is never intended, even if it's named "back gauge", so a part that has to
+  gets no order.
 - The punch's tip touches the sheet, so its nose has to fit within the bend's radius.
-- The machine isn't checked against itself.
+- The machine isn't checked against itself, apart from the gauge's finger.
 - The sheet lies still on the die while the ram comes down, and while it goes back up.
 - A gap of more than about 0.02 mm always counts as clear, and an overlap of more than about that as
   a collision. Anything between may be too close to call. Between two flaps, those figures double.
@@ -38,10 +46,18 @@ None.
   arc may pass the die's shoulder by 0.01 mm.
 - The sheet goes in and comes out sideways, along the bend line, and that isn't checked.
 - Each bend is made in one stroke, with the one punch and die. There are no hems.
-- The search prefers to leave the same face up and the same end in, but doesn't promise the fewest
-  turns.
-- If the search without stops gives up, an order with stops may be offered though one without them
-  exists.
+- Without a gauge, the search prefers to leave the same face up and the same end in, but doesn't
+  promise the fewest turns. If the search without stops gives up, an order with stops may be offered
+  though one without them exists.
+- With a gauge, the order has the fewest scribed steps, then the fewest stops, then the fewest turns,
+  unless the output says that the search reached its limit. Even then, it's no worse by those
+  measures than the order that the job gets without its gauge.
+- A step uses the first listed height at which the sheet meets the finger's face squarely, the
+  finger clears the die and the ram, and both the position and the back-off are within the gauge's
+  travel. If there's none, the step is scribed.
+- Sheet that's exactly level with the finger's top or underside counts as between them.
+- The back-off is the least that clears the sheet. It isn't made larger to clear the ram.
+- A `back_gauge` of `null` is refused. Leave the field out for a machine that has none.
 - If the only order that's found grazes something, and the search for a clear one gives up, the part
   is undecided, and not too close to call.
 - An impossible part's report names everything that its argument ran into, and details the twelve
