@@ -26,5 +26,9 @@ pub fn parse(source: [u8]) -> Job {
     fail BadJob { message: `"machine.open_height": must be at least the sheet's thickness` }
   }
 
+  if press.back_gauge is some(gauge) and gauge.farthest < gauge.nearest {
+    fail BadJob { message: `"machine.back_gauge.farthest": must be at least "nearest"` }
+  }
+
   Job { part: file.part, machine: press }
 }

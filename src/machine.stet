@@ -8,10 +8,24 @@ pub type Outline = List<(Coordinate, Coordinate)>
 
 pub data FrameDrawing { name: Text, on_ram: Bool, outline: Outline }
 
-// The machine as the job file gives it.
-pub data Drawing { open_height: Length, punch: Outline, die: Outline, frame: List<FrameDrawing> }
+pub type FingerThickness = F64 where 2.0 <= it <= units.max_length, "must be from 2 to 100000 mm"
 
-pub Drawing is Json
+pub type Heights = List<Coordinate> where not it.is_empty(), "needs at least one height"
+
+// The finger is a level bar that runs backward without end. Its front face travels from x =
+// `nearest` to `farthest`, and its underside is at one of the `heights`.
+pub data BackGauge { nearest: Length, farthest: Length, finger: FingerThickness, heights: Heights }
+
+// The machine as the job file gives it.
+pub data Drawing {
+  open_height: Length,
+  punch: Outline,
+  die: Outline,
+  frame: List<FrameDrawing>,
+  back_gauge: BackGauge? = none,
+}
+
+pub Drawing is Json { null_is_none = false }
 
 pub data FramePart { name: Text, on_ram: Bool, shape: Polygon }
 
@@ -26,6 +40,7 @@ pub type Machine {
   // The corners of the groove's back half, from its shoulder down. The front half mirrors it.
   pub readonly groove: List<Point>,
   pub readonly frame: List<FramePart>,
+  pub readonly back_gauge: BackGauge?,
 }
 
 pub table Flaw  | message: Str {
@@ -60,6 +75,7 @@ pub fn Machine.new(drawing: Drawing) -> Machine {
     die_back: die.half(1.0),
     groove,
     frame,
+    back_gauge: drawing.back_gauge,
   }
 }
 

@@ -193,6 +193,39 @@ test "a mistake in the machine is refused with its place" with scenarios {
   })
 }
 
+const usual_gauge: Str = `{"nearest": 10, "farthest": 500, "finger": 10, "heights": [0.2, -12, 15]}`
+
+fn with_gauge(text: Str, gauge: Str = usual_gauge) -> Text {
+  text.replace(`"frame": [`, "\"back_gauge\": {gauge}, \"frame\": [")
+}
+
+test "a mistake in the gauge is refused with its field" with scenarios {
+  (right, wrong, field, reason) = each(
+    (`"nearest": 10`, `"nearest": -1`, "nearest", "must be from 0 to 100000 mm"),
+    (`"farthest": 500`, `"farthest": 9.99`, "farthest", `must be at least "nearest"`),
+    (`"finger": 10`, `"finger": 1.99`, "finger", "must be from 2 to 100000 mm"),
+    ("[0.2, -12, 15]", "[]", "heights", "needs at least one height"),
+    ("-12", "-1e9", "heights[1]", "must be from -100000 to 100000 mm"),
+    (`"nearest": 10, `, "", "nearest", "is needed"),
+    (`"farthest": 500, `, "", "farthest", "is needed"),
+    (`"finger": 10, `, "", "finger", "is needed"),
+    (`, "heights": [0.2, -12, 15]`, "", "heights", "is needed"),
+  )
+
+  with_tool(() => {
+    expect run_job(with_gauge(channel, usual_gauge.replace(right, wrong)))
+      == refusal("\"machine.back_gauge.{field}\": {reason}")
+  })
+}
+
+test "a gauge may be at the edge of what's allowed, but can't be null" with scenarios {
+  with_tool(() => {
+    least = `{"nearest": 0, "farthest": 0, "finger": 2, "heights": [0]}`
+    expect run_job(with_gauge(channel, least)).exit_code == 0
+    expect run_job(with_gauge(channel, "null")).exit_code == 2
+  })
+}
+
 // Reading any of these leniently could leave an obstacle out.
 test "a field that's repeated, missing or unknown is refused, as is a second job" with scenarios {
   with_tool(() => {
