@@ -33,6 +33,12 @@ fn Edge.passes_through(self, spot: Point) -> Bool {
   (@to - @from).cross(spot - @from) == 0.0 and (spot - @from).dot(spot - @to) <= 0.0
 }
 
+// The x at which the edge passes from above a level to on or below it, or the other way.
+fn Edge.crossing(self, level: F64) -> F64? {
+  if (@from.y > level) == (@to.y > level) { return none }
+  @from.x + (level - @from.y) / (@to.y - @from.y) * (@to.x - @from.x)
+}
+
 // A filled shape, whose last corner joins its first. With two corners it's just a line segment.
 pub data Polygon { corners: List<Point> }
 
@@ -47,10 +53,7 @@ fn Polygon.contains(self, inner: Point) -> Bool {
   if @corners.size < 3 { return false }
   var is_inside = false
   for index in 0..@corners.size {
-    Edge { from, to } = @edge(index)
-    if (from.y > inner.y) == (to.y > inner.y) { continue }
-    crossing_x = from.x + (inner.y - from.y) / (to.y - from.y) * (to.x - from.x)
-    if crossing_x > inner.x { is_inside = not is_inside }
+    if @edge(index).crossing(inner.y) is some(x) and x > inner.x { is_inside = not is_inside }
   }
 
   is_inside
@@ -140,4 +143,50 @@ pub fn Polygon.bounds(self) -> Circle {
   }
 
   Circle { center: low.mix(high, 0.5), radius: (high - low).length() / 2.0 }
+}
+
+// All that lies from one level up to another, including both.
+pub data Band { bottom: F64, top: F64 }
+
+fn Band.has(self, level: F64) -> Bool { @bottom <= level <= @top }
+
+// A negative `extra` narrows it.
+pub fn Band.widened(self, extra: F64) -> Band {
+  Band { bottom: @bottom - extra, top: @top + extra }
+}
+
+// The greatest x of the polygon in a band, or minus infinity if it has nothing there.
+pub fn Polygon.reach(self, band: Band) -> F64 {
+  var greatest = -F64.infinity()
+  for index in 0..@corners.size {
+    edge = @edge(index)
+    if band.has(edge.from.y) { greatest = max(greatest, edge.from.x) }
+    for level in [band.bottom, band.top] {
+      if edge.crossing(level) is some(x) { greatest = max(greatest, x) }
+    }
+  }
+
+  greatest
+}
+
+// Less than half a circle, counterclockwise between two unit directions from its center.
+pub data Arc { center: Point, radius: F64, from: Point, to: Point }
+
+fn Arc.spans(self, offset: Point) -> Bool {
+  @from.cross(offset) >= 0.0 and offset.cross(@to) >= 0.0 and offset.dot(@from + @to) >= 0.0
+}
+
+// Like a polygon's reach, but it may leave out the arc's two ends.
+pub fn Arc.reach(self, band: Band) -> F64 {
+  if band.has(@center.y) and @spans(point(1.0, 0.0)) { return @center.x + @radius }
+  var greatest = -F64.infinity()
+  for rise in [band.bottom - @center.y, band.top - @center.y] {
+    if rise.abs() > @radius { continue }
+    run = ((@radius - rise) * (@radius + rise)).sqrt()
+    for x in [-run, run] {
+      if @spans(point(x, rise)) { greatest = max(greatest, @center.x + x) }
+    }
+  }
+
+  greatest
 }

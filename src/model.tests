@@ -185,6 +185,29 @@ pub fn Lay.overhang(self, straight: Size, toward: End, shoulder: Dot) -> F64 {
   leftness(shoulder, under, over) / @thickness.copysign(shoulder.x)
 }
 
+// The greatest x of any sheet from one level up to another, or minus infinity if there's none.
+pub fn Lay.reach(self, bottom: F64, top: F64) -> F64 {
+  var greatest = -F64.infinity()
+  for strip in @strips {
+    dots = @shape(strip, 0.0).dots
+    for index, a in dots {
+      b = dots[(index + 1) % dots.size]
+      (low, high) = if a.y < b.y { (a, b) } else { (b, a) }
+      if high.y < bottom or low.y > top { continue }
+      first = if low.y < bottom {
+        low.toward(high, (bottom - low.y) / (high.y - low.y))
+      } else {
+        low
+      }
+
+      last = if high.y > top { high.toward(low, (high.y - top) / (high.y - low.y)) } else { high }
+      greatest = max(greatest, max(first.x, last.x))
+    }
+  }
+
+  greatest
+}
+
 pub fn Dot.toward(self, other: Dot, share: F64) -> Dot {
   Dot { x: @x + (other.x - @x) * share, y: @y + (other.y - @y) * share }
 }
