@@ -3,6 +3,7 @@
 import ./geometry { Arc, Band, Polygon, point }
 import ./part { End, Part }
 import ./stroke { Setup }
+import ./work
 
 // Each arc is a face of a bend that's made. A flat lies at each of its ends, even one of no length.
 pub type Profile { flats: List<Polygon> = [], arcs: List<Arc> = [] }
@@ -55,3 +56,7 @@ pub fn Profile.reach(self, band: Band) -> F64 {
   for arc in @arcs { greatest = max(greatest, arc.reach(band)) }
   greatest
 }
+
+pub fn Profile.tracing_work(self) -> Int { 4 * @flats.size * work.per_angle }
+
+pub fn Profile.reach_work(self) -> Int { (4 * @flats.size + @arcs.size) * work.per_edge }
