@@ -143,7 +143,7 @@ fn Trial.overhang(self, lay: Lay, toward: End) -> F64 {
   lay.overhang(straight, toward, Dot { x: if toward == @setup.back { x } else { -x }, y })
 }
 
-data Tool { obstacle: Obstacle, shape: Shape }
+pub data Tool { obstacle: Obstacle, shape: Shape }
 
 // The highest that the punch's tip gets while the sheet lies like this.
 pub fn Trial.highest_tip(self, lay: Lay, phase: Phase) -> F64 {
@@ -154,7 +154,7 @@ pub fn Trial.highest_tip(self, lay: Lay, phase: Phase) -> F64 {
 }
 
 // All the space that the machine takes up while the sheet lies like this.
-fn Trial.tools(self, lay: Lay, phase: Phase) -> List<Tool> {
+pub fn Trial.tools(self, lay: Lay, phase: Phase) -> List<Tool> {
   Drawing { punch, die, frame, .. } = @brake
   top = @highest_tip(lay, phase)
   var tools = swept(:die, die, 0.0, 0.0) + swept(:punch, punch, lay.tip_height, top)

@@ -2,10 +2,10 @@
 import random { Rng }
 import ./fixtures { block, straight_punch, vee_die }
 import ./judge { Trial }
-import ./machine { Drawing, FrameDrawing, Outline }
+import ./machine { BackGauge, Drawing, FingerThickness, FrameDrawing, Outline }
 import ./part { Angle, Bend, End, KFactor, Part, Thickness }
 import ./stroke { Setup }
-import ./units { Length }
+import ./units { Coordinate, Length }
 
 pub const gooseneck: Outline = [
   (0.0, 0.0),
@@ -157,6 +157,34 @@ pub fn hooked_part_and_brake(edit rng: Rng, bend_count: Size) -> (Part, Drawing)
   } else {
     (hooked, Drawing { open_height, punch: stub_punch, die: vee_die, frame: [ledge] })
   }
+}
+
+pub fn back_gauge(edit rng: Rng) -> BackGauge {
+  heights = List.filled_by(1 + rng.below(4), _ => {
+    (low, high) = pick(edit rng, [(0.2, 0.2), (-3.0, 1.0), (-30.0, 0.0), (0.0, 30.0), (4.0, 12.0)])
+    Coordinate(if low == high { low } else { measure(edit rng, low, high) })
+  })
+
+  BackGauge {
+    nearest: Length(pick(edit rng, [0.0, 10.0, 30.0])),
+    farthest: Length(pick(edit rng, [50.0, 90.0, 500.0])),
+    finger: FingerThickness(pick(edit rng, [2.0, 10.0, 10.0, 25.0])),
+    heights,
+  }
+}
+
+// Mostly square bends either way, whose flanges a gauge can use, under a ram with a low clamp.
+pub fn flanged_part_and_brake(edit rng: Rng, bend_count: Size) -> (Part, Drawing) {
+  flanged = fixtures.folded(
+    List.filled_by(bend_count + 1, _ => measure(edit rng, 8.0, 60.0)),
+    List.filled_by(bend_count, _ => pick(edit rng, [90.0, 90.0, -90.0, -90.0, 45.0, -105.0])),
+  )
+
+  (x, y) = (measure(edit rng, 10.0, 90.0), measure(edit rng, 25.0, 70.0))
+  clamp = FrameDrawing { ..block("clamp", x, y, x + 6.0, y + 6.0), on_ram: true }
+  punch = pick(edit rng, [straight_punch, gooseneck])
+  open_height = Length(pick(edit rng, [10.0, 40.0]))
+  (flanged, Drawing { open_height, punch, die: vee_die, frame: [clamp] })
 }
 
 // One stroke on a part with up to five bends, most of which are made.
