@@ -9,6 +9,8 @@ JobFile is Json
 
 pub data Job { part: Part, machine: Machine }
 
+pub fn Job.without_gauge(self) -> Job { Job { part: @part, machine: @machine.without_gauge() } }
+
 // Says what's wrong with a job file, and where.
 pub data BadJob { message: Text }
 

@@ -79,6 +79,8 @@ pub fn Machine.new(drawing: Drawing) -> Machine {
   }
 }
 
+pub fn Machine.without_gauge(self) -> Machine { Machine { ..self, back_gauge: none } }
+
 // Returns the outline counterclockwise, without repeated corners.
 fn solid(outline: Outline) -> Polygon {
   var corners = outline.map(((x, y)) => point(x, y))

@@ -16,10 +16,10 @@ Options is cli.Cli { file as "FILE" }
 const exit_trouble: u8 = 2
 
 table exit_code(verdict: Verdict) -> u8 {
-  :sequence(_, _) => 0
-  :impossible(_)  => 1
-  :too_close(_)   => 3
-  :undecided      => 4
+  :sequence(_, _, _) => 0
+  :impossible(_)     => 1
+  :too_close(_)      => 3
+  :undecided         => 4
 }
 
 fn refuse(message: Str) -> u8 {
@@ -48,7 +48,7 @@ fn main() -> u8 {
   claim if io.read failed _ or job.parse failed _ or io.write_stdout failed _ { result == 2 }
   claim every planner.plan(_) returned reached {
     if io.write_stdout returned _ {
-      (result == 0) == (reached is :sequence(_, _))
+      (result == 0) == (reached is :sequence(_, _, _))
         and (result == 1) == (reached is :impossible(_))
         and (result == 4) == (reached is :undecided)
     }

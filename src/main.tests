@@ -199,6 +199,63 @@ fn with_gauge(text: Str, gauge: Str = usual_gauge) -> Text {
   text.replace(`"frame": [`, "\"back_gauge\": {gauge}, \"frame\": [")
 }
 
+// The channel's machine with a gauge, and a part with these straights and bends of a 2 mm radius. A
+// negative angle is a bend down.
+fn gauged_job(straights: Str, angles: [Int], gauge: Str = usual_gauge) -> Text {
+  bends = angles.map(angle => {
+    direction = if angle > 0 { "up" } else { "down" }
+    "\{\"angle\": {angle.abs()}, \"radius\": 2, \"direction\": \"{direction}\"}"
+  })
+
+  (_, some(machine)) = channel.cut_text(`"machine": `) else panic("there's a machine")
+  part = "\"thickness\": 2, \"k_factor\": 0.44, \"straights\": {straights}, \"bends\": [{bends.join(", ")}]"
+  with_gauge("\{\"part\": \{{part}}, \"machine\": {machine}", gauge)
+}
+
+// The lines of the order that's offered, from the table's heading on.
+fn table_for(text: Str) -> List<Text> {
+  result = run_job(text)
+  expect result.exit_code == 0 and result.stdout.ends_with("\n")
+  (_, some(order)) = result.stdout.cut_text("Bending order:\n\n") else panic("there's an order")
+  order.lines().map(line => "{line}")
+}
+
+test "with a gauge, each step has its position, height and back-off" with scenarios {
+  with_tool(() => {
+    expect table_for(with_gauge(channel)) == [
+      "Step  Bend  Face up  End into the machine     Gauge   Height  Back off",
+      "   1     1  top      A                     27.26 mm  0.20 mm      1 mm",
+      "   2     2  top      A                     86.26 mm  0.20 mm      1 mm",
+    ]
+
+    expect table_for(gauged_job("[25, 40, 600]", [90, -90])) == [
+      "Step  Bend  Face up  End into the machine     Gauge     Height  Back off",
+      "   1     1  top      A                     27.26 mm    0.20 mm      1 mm",
+      "   2     2  bottom   A                     46.26 mm  -12.00 mm      9 mm",
+    ]
+  })
+}
+
+test "a step is scribed if only a slope meets the finger" with scenarios {
+  with_tool(() => {
+    expect table_for(gauged_job("[60, 50, 600]", [45, 90])) == [
+      "Step  Bend  Face up  End into the machine     Gauge   Height  Back off",
+      "   1     1  top      A                     61.13 mm  0.20 mm      1 mm",
+      "   2     2  top      A                       scribe        -         -",
+    ]
+  })
+}
+
+test "a gauge changes nothing for a part that has no order, or no bends" with scenarios {
+  with_tool(() => {
+    grazing = channel.replace("[25, 80, 25]", "[7.314, 80, 25]")
+    expect run_job(with_gauge(deep_channel)) == run_job(deep_channel)
+    expect run_job(with_gauge(grazing)) == run_job(grazing)
+    expect run_job(gauged_job("[25]", []))
+      == CommandResult { stdout: "Flat length: 25.00 mm\n\nThere's nothing to bend.\n" }
+  })
+}
+
 test "a mistake in the gauge is refused with its field" with scenarios {
   (right, wrong, field, reason) = each(
     (`"nearest": 10`, `"nearest": -1`, "nearest", "must be from 0 to 100000 mm"),

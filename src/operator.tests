@@ -26,7 +26,7 @@ fn WorkOrder.expect_sound(self, edit rng: Rng) -> Verdict {
   verdict = planner.plan(given)
   @expect_blank(report.blank(given.part))
   match verdict {
-    :sequence(_, _) => @follow(report.verdict(given.part, verdict))
+    :sequence(_, _, _) => @follow(report.verdict(given.part, verdict))
     :impossible(evidence) => for ban in evidence.bans_in_use() { @expect_real(ban, edit rng) }
     :too_close(calls) => expect calls.all(call => call.obstruction.severity is :too_close)
     :undecided => panic("a few bends are far within the limit")
@@ -124,7 +124,7 @@ test "the shop's jobs include long plans, and parts that are in their own way" {
   var rng = random.new(1), long_plans = 0, tangles = 0
   for _ in 0..400 {
     match work_order(edit rng).expect_sound(edit rng) {
-      :sequence(steps, _) => if steps.size >= 3 { long_plans += 1 }
+      :sequence(steps, _, _) => if steps.size >= 3 { long_plans += 1 }
       :impossible(evidence) => if evidence.bans_in_use()
           .any(ban => ban.obstruction.cause is :meets(_, :sheet(_))) {
         tangles += 1

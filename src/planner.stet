@@ -1,7 +1,9 @@
 // Reaches a verdict on a job. The search proposes one, and it's checked before it's given.
 part proofs/planner
 
+import ./gauge { Setting }
 import ./job { Job }
+import ./machine { BackGauge }
 import ./motion { Rise }
 import ./refutation { Refutation }
 import ./search
@@ -10,9 +12,12 @@ import ./work { Budget }
 
 pub data CloseCall { setup: Setup, obstruction: Obstruction }
 
+// Each step has a setting, or none if it's scribed.
+pub data Gauging { settings: List<Setting?> }
+
 pub type Verdict =
   // `stops` has the positions of the steps that end with a stop, in order.
-  | sequence(List<Setup>, stops: List<Size>)
+  | sequence(List<Setup>, stops: List<Size>, gauging: Gauging?)
   | impossible(Refutation)
   // No sequence is sure to clear, and one has no collision. These are that one's close calls.
   | too_close(List<CloseCall>)
@@ -20,10 +25,10 @@ pub type Verdict =
   | undecided
 
 pub fn plan(job: Job) -> Verdict {
-  claim if result is :sequence(steps, _) { is_order(steps, job.part.bends.size) }
+  claim if result is :sequence(steps, _, _) { is_order(steps, job.part.bends.size) }
 
   // Each step clears as the operator is told to make it, and has a stop just if it needs one.
-  claim if result is :sequence(steps, stops) {
+  claim if result is :sequence(steps, stops, _) {
     every at in 0..steps.size {
       if stops.has(at) {
         obstruction_at(job, steps, at, :short) is none
@@ -40,9 +45,9 @@ pub fn plan(job: Job) -> Verdict {
       and every ban in evidence.bans { ban.obstruction.severity is :collision and ban.is_real(job) }
   }
 
-  verdict = propose(job, work_limit(job.part.bends.size))
+  verdict = add_gauge(job, propose(job.without_gauge(), work_limit(job.part.bends.size)))
   is_sound = match verdict {
-    :sequence(steps, stops) =>
+    :sequence(steps, stops, _) =>
       makes_each_bend_once(steps, job.part.bends.size) and is_clear(job, steps, stops)
     :impossible(evidence) =>
       evidence.is_complete(job.part.bends.size) and evidence.bans.all(ban => ban.is_real(job))
@@ -64,7 +69,7 @@ fn work_limit(bend_count: Size) -> Int {
 // with stops has a budget of its own, in case the first one runs out.
 fn propose(job: Job, limit: Int) -> Verdict {
   without_stops = propose_with(job, :full, limit) catch work.RanOut { .. } { :undecided }
-  if without_stops is :sequence(_, _) { return without_stops }
+  if without_stops is :sequence(_, _, _) { return without_stops }
 
   // If no stop would avoid any of these collisions, another search would only find them again.
   if without_stops is :impossible(evidence) and evidence.bans.all(ban => ban.is_real(job)) {
@@ -99,7 +104,20 @@ fn propose_with(job: Job, rise: Rise, limit: Int) -> Verdict {
     }
   }
 
-  :sequence(steps, if rise is :short { needed_stops(job, steps) } else { [] })
+  :sequence(steps, if rise is :short { needed_stops(job, steps) } else { [] }, none)
+}
+
+// Takes the verdict that the job gets without its gauge. A step can always be scribed, so the gauge
+// has no say in whether there's an order.
+fn add_gauge(job: Job, take plain: Verdict) -> Verdict {
+  back_gauge = job.machine.back_gauge else return plain
+  :sequence(steps, stops, _) = plain else return plain
+  settings = List.filled_by(steps.size, at => setting_at(job, back_gauge, steps, at))
+  :sequence(steps, stops, Gauging { settings })
+}
+
+fn setting_at(job: Job, back_gauge: BackGauge, steps: [Setup], at: Size) -> Setting? {
+  gauge.setting(job, back_gauge, made_before(steps, at, job.part.bends.size), steps[at]).found
 }
 
 fn collision(job: Job, made: [Bool], setup: Setup, rise: Rise) -> Finding {

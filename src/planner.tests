@@ -9,12 +9,12 @@ test "the sheet is turned so that its long end misses a wall behind the die" {
   machine = press(frame: [block("wall", 60.0, -50.0, 70.0, 300.0)])
   (straights, back) = each(([200.0, 30.0], End.b), ([30.0, 200.0], End.a))
   expect plan(Job { part: folded(straights, [90.0]), machine })
-    == :sequence([Setup { bend: 0, back }], [])
+    == :sequence([Setup { bend: 0, back }], [], none)
 }
 
 test "a return flap is bent before its wall" {
   part = folded([90.0, 60.0, 10.0], [90.0, 90.0])
-  expect plan(Job { part, machine: press() }) is :sequence(steps, [])
+  expect plan(Job { part, machine: press() }) is :sequence(steps, [], none)
     and steps.map(step => step.bend) == [1, 0]
 }
 
@@ -34,7 +34,7 @@ test "a close call is avoided if it can be, and otherwise isn't called impossibl
   part = folded([100.0, 30.0], [90.0])
   behind = block("arm", 50.0, -10.0, 90.0, 0.0)
   expect plan(Job { part, machine: press(frame: [behind]) })
-    == :sequence([Setup { bend: 0, back: :b }], [])
+    == :sequence([Setup { bend: 0, back: :b }], [], none)
 
   ahead = block("arm", -90.0, -10.0, -50.0, 0.0)
   expect plan(Job { part, machine: press(frame: [behind, ahead]) }) is :too_close([_])
@@ -61,7 +61,8 @@ test "a step has a stop if a part on the ram would hit or graze the sheet on its
 
   // The side's inner corner ends 36 mm along one leg's underside and 24 mm above it.
   machine = press(frame: [ledge(12.0 / 2.0.sqrt() + overlap)])
-  expect plan(Job { part: shallow_channel, machine }) is :sequence(_, found) and found == stops
+  expect plan(Job { part: shallow_channel, machine }) is :sequence(_, found, none)
+    and found == stops
 }
 
 test "a close call leaves out what a stop would avoid" {
@@ -122,7 +123,7 @@ test "the same goes for parts that hook over the ram, many of which need a stop"
   set_time_limit(120s)
   var rng = random.new(1), with_stops = 0
   for _ in 0..200 {
-    if expect_as_if_all_were_tried(hooked_job(edit rng)) is :sequence(_, [_, ..]) {
+    if expect_as_if_all_were_tried(hooked_job(edit rng)) is :sequence(_, [_, ..], none) {
       with_stops += 1
     }
   }
@@ -135,8 +136,8 @@ fn expect_as_if_all_were_tried(job: Job) -> Verdict {
   flat = List.filled(job.part.bends.size, false)
   verdict = plan(job)
   match verdict {
-    :sequence(_, []) => expect can_finish(job, flat, :full, false)
-    :sequence(_, _) =>
+    :sequence(_, [], none) => expect can_finish(job, flat, :full, false)
+    :sequence(_, _, _) =>
       expect can_finish(job, flat, :short, false) and not can_finish(job, flat, :full, false)
     :impossible(_) => expect Rise.all.all(rise => not can_finish(job, flat, rise, true))
     :too_close(_) => {
@@ -160,13 +161,13 @@ fn expect_right_at_any_limit(job: Job) -> Bool {
     without_stops: Verdict = propose_with(job, :full, limit) catch _ { :undecided }
     with_stops: Verdict = propose_with(job, :short, limit) catch _ { :undecided }
     match propose(job, limit) {
-      :sequence(steps, stops) => {
+      :sequence(steps, stops, _) => {
         expect makes_each_bend_once(steps, job.part.bends.size) and is_clear(job, steps, stops)
         if without_stops is :undecided { was_rescued = true }
       }
       :impossible(_) => expect unlimited is :impossible(_)
       :too_close(_) => expect unlimited is :too_close(_)
-      :undecided => expect with_stops is :undecided and without_stops is not :sequence(_, _)
+      :undecided => expect with_stops is :undecided and without_stops is not :sequence(_, _, _)
     }
 
     if without_stops is not :undecided and with_stops is not :undecided { return was_rescued }
@@ -216,7 +217,7 @@ test "any numbers that a file allows get a verdict" (
   straights = [first] + rest.map(((_, straight)) => straight)
   part = Part { thickness, k_factor, straights, bends: rest.map(((bend, _)) => bend) }
   drawing = Drawing { open_height: thickness, punch: straight_punch, die: vee_die, frame: [] }
-  expect plan(Job { part, machine: Machine(drawing) }) is :sequence(_, _)
+  expect plan(Job { part, machine: Machine(drawing) }) is :sequence(_, _, _)
     | :impossible(_)
     | :too_close([_, ..])
 }
@@ -236,6 +237,6 @@ test "a gooseneck punch makes a channel that a straight one can't" {
   expect plan(Job { part, machine: press() }) is :impossible(_)
 
   // The first side has to be in front, where it swings into the punch's throat.
-  expect plan(Job { part, machine: press(gooseneck) }) is :sequence([_, last], [])
+  expect plan(Job { part, machine: press(gooseneck) }) is :sequence([_, last], [], none)
     and last == Setup { bend: 1, back: :b }
 }

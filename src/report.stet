@@ -1,8 +1,9 @@
 // The words that the operator reads. Straights and bends are numbered from 1, starting at end A.
 import printf
 import unicode { Align }
+import ./gauge { Setting }
 import ./part { Direction, End, Part }
-import ./planner { CloseCall, Verdict }
+import ./planner { CloseCall, Gauging, Verdict }
 import ./refutation { Pattern, Refutation }
 import ./sheet { Section }
 import ./stroke { Cause, Obstacle, Obstruction, Setup }
@@ -11,7 +12,7 @@ import ./stroke { Cause, Obstacle, Obstruction, Setup }
 const max_listed = 12
 
 const bend_alignments: List<Align> = [:right, :right, :left, :right, :right]
-const step_alignments: List<Align> = [:right, :right]
+const step_alignments: List<Align> = [:right, :right, :left, :left, :right, :right, :right]
 
 pub fn blank(part: Part) -> Text {
   spec length = part.blank().length.to_fixed(2)
@@ -55,14 +56,14 @@ fn bend_rows(part: Part) -> List<List<Text>> {
 }
 
 pub fn verdict(part: Part, reached: Verdict) -> Text {
-  claim if reached is :sequence(steps, stops) and not steps.is_empty() {
+  claim if reached is :sequence(steps, stops, gauging) and not steps.is_empty() {
     result
-      == "Bending order:\n\n{unicode.format_table(step_rows(part, steps), step_alignments)}"
+      == "Bending order:\n\n{unicode.format_table(step_rows(part, steps, gauging), step_alignments)}"
         + stop_notes(part, stops)
   }
 
   match reached {
-    :sequence(steps, stops) => sequence(part, steps) + stop_notes(part, stops)
+    :sequence(steps, stops, gauging) => sequence(part, steps, gauging) + stop_notes(part, stops)
     :impossible(evidence) => impossible(evidence)
     :too_close(calls) => too_close(calls)
     :undecided => "Undecided: the search reached its limit. The part may still be possible.\n"
@@ -75,32 +76,58 @@ table face_up(direction: Direction) -> Str {
   :down => "bottom"
 }
 
-fn sequence(part: Part, steps: [Setup]) -> Text {
+fn sequence(part: Part, steps: [Setup], gauging: Gauging?) -> Text {
   if steps.is_empty() { return "There's nothing to bend.\n" }
-  "Bending order:\n\n{unicode.format_table(step_rows(part, steps), step_alignments)}"
+  "Bending order:\n\n{unicode.format_table(step_rows(part, steps, gauging), step_alignments)}"
 }
 
-fn step_rows(part: Part, steps: [Setup]) -> List<List<Text>> {
+fn step_rows(part: Part, steps: [Setup], gauging: Gauging?) -> List<List<Text>> {
   require steps.all(step => step.bend < part.bends.size)
 
   // Below the heading, each step has a row with its bend, the face that the bend folds toward, and
   // the end that was checked behind the punch.
   claim result.size == steps.size + 1
   claim every index, step in steps {
-    result[index + 1] is [number, bend, face, end]
+    result[index + 1] is [number, bend, face, end, ..]
       and number == "{index + 1}"
       and bend == "{step.bend + 1}"
       and face == (if part.bends[step.bend].direction is :up { "top" } else { "bottom" })
       and end == (if step.back is :a { "A" } else { "B" })
   }
 
+  // With a gauge, the row ends with that step's own setting. Otherwise it ends there.
+  claim every index in 0..steps.size {
+    if gauging is some(gauged) {
+      result[index + 1][4..] == setting_cells(gauged.settings[index])
+    } else {
+      result[index + 1].size == 4
+    }
+  }
+
   var rows: List<List<Text>> = [["Step", "Bend", "Face up", "End into the machine"]]
+  if gauging is not none { rows[0].extend(["Gauge", "Height", "Back off"]) }
   for index, step in steps {
     face = face_up(part.bends[step.bend].direction)
-    rows.push(["{index + 1}", "{step.bend + 1}", face, end_name(step.back)])
+    var row: List<Text> = ["{index + 1}", "{step.bend + 1}", face, end_name(step.back)]
+    if gauging is some(gauged) { row += setting_cells(gauged.settings[index]) }
+    rows.push(row)
   }
 
   rows
+}
+
+fn setting_cells(setting: Setting?) -> List<Text> {
+  claim result is [position, height, back_off]
+    and if setting is some(given) {
+      position == "{given.position.to_fixed(2)} mm"
+        and height == "{given.height.to_fixed(2)} mm"
+        and back_off == "{given.back_off} mm"
+    } else {
+      position == "scribe"
+    }
+
+  Setting { position, height, back_off } = setting else return ["scribe", "-", "-"]
+  ["{position.to_fixed(2)} mm", "{height.to_fixed(2)} mm", "{back_off} mm"]
 }
 
 fn stop_notes(part: Part, stops: [Size]) -> Text {
