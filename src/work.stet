@@ -11,6 +11,7 @@ pub const per_edge = 3      // Measuring from a point to an edge.
 pub const per_angle = 30    // Working out a point or a pose from an angle.
 pub const per_height = 400  // Rounding one of the gauge's heights, and its position.
 pub const per_lookup = 30   // Looking for a pattern in one of the search's tables.
+pub const per_move = 400    // Ranking one way to go on with an order.
 
 // The search also pays for what it remembers, so that a limit on its work limits its memory.
 pub const per_byte = 25
