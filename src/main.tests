@@ -246,6 +246,37 @@ test "a step is scribed if only a slope meets the finger" with scenarios {
   })
 }
 
+test "with a gauge, the order has the fewest scribed steps, and then turns" with scenarios {
+  with_tool(() => {
+    short_gauge = `{"nearest": 10, "farthest": 60, "finger": 10, "heights": [-5, 0.2]}`
+    expect table_for(gauged_job("[10, 80, 25]", [90, 90], short_gauge)) == [
+      "Step  Bend  Face up  End into the machine     Gauge    Height  Back off",
+      "   1     1  top      A                     12.26 mm   0.20 mm      1 mm",
+      "   2     2  top      B                     27.26 mm  -5.00 mm      1 mm",
+    ]
+
+    expect table_for(gauged_job("[20, 40, 90, 50, 10]", [-90, 60, 90, 90])) == [
+      "Step  Bend  Face up  End into the machine      Gauge   Height  Back off",
+      "   1     1  bottom   A                      22.26 mm  0.20 mm      1 mm",
+      "   2     2  top      B                     160.56 mm  0.20 mm      1 mm",
+      "   3     4  top      B                      12.26 mm  0.20 mm      1 mm",
+      "   4     3  top      B                      56.26 mm  0.20 mm      1 mm",
+    ]
+  })
+}
+
+test "stops follow a gauged table too" with scenarios {
+  with_tool(() => {
+    expect table_for(with_gauge(gooseneck)) == [
+      "Step  Bend  Face up  End into the machine     Gauge   Height  Back off",
+      "   1     1  top      B                     76.79 mm  0.20 mm      1 mm",
+      "   2     2  top      B                     42.26 mm  0.20 mm      1 mm",
+      "",
+      "Step 2: raise the ram only 2.00 mm, then slide the part off sideways.",
+    ]
+  })
+}
+
 test "a gauge changes nothing for a part that has no order, or no bends" with scenarios {
   with_tool(() => {
     grazing = channel.replace("[25, 80, 25]", "[7.314, 80, 25]")

@@ -5,15 +5,18 @@ import ./gauge { Setting }
 import ./job { Job }
 import ./machine { BackGauge }
 import ./motion { Rise }
+import ./ranking { Needs, Step }
 import ./refutation { Refutation }
 import ./search
 import ./stroke { Finding, Obstruction, Setup }
-import ./work { Budget }
+import ./work { Budget, Counted }
 
 pub data CloseCall { setup: Setup, obstruction: Obstruction }
 
-// Each step has a setting, or none if it's scribed.
-pub data Gauging { settings: List<Setting?> }
+pub data Gauging {
+  settings: List<Setting?>,  // One for each step, or none if it's scribed.
+  is_best: Bool,             // This is false if the search for a better order reached its limit.
+}
 
 pub type Verdict =
   // `stops` has the positions of the steps that end with a stop, in order.
@@ -45,7 +48,8 @@ pub fn plan(job: Job) -> Verdict {
       and every ban in evidence.bans { ban.obstruction.severity is :collision and ban.is_real(job) }
   }
 
-  verdict = add_gauge(job, propose(job.without_gauge(), work_limit(job.part.bends.size)))
+  plain = propose(job.without_gauge(), work_limit(job.part.bends.size))
+  verdict = add_gauge(job, plain, ranking_limit)
   is_sound = match verdict {
     :sequence(steps, stops, _) =>
       makes_each_bend_once(steps, job.part.bends.size) and is_clear(job, steps, stops)
@@ -64,6 +68,9 @@ pub fn plan(job: Job) -> Verdict {
 fn work_limit(bend_count: Size) -> Int {
   (15e9 + 500.0 * F64(bend_count).powi(3)).to_int_clamped(0, Int.max_value())
 }
+
+// With a gauge, the search for the best order gets this much more.
+const ranking_limit = 10_000_000_000
 
 // A sequence without stops is best. Any other verdict has to allow a stop at every step. The search
 // with stops has a budget of its own, in case the first one runs out.
@@ -109,11 +116,44 @@ fn propose_with(job: Job, rise: Rise, limit: Int) -> Verdict {
 
 // Takes the verdict that the job gets without its gauge. A step can always be scribed, so the gauge
 // has no say in whether there's an order.
-fn add_gauge(job: Job, take plain: Verdict) -> Verdict {
+fn add_gauge(job: Job, take plain: Verdict, limit: Int) -> Verdict {
   back_gauge = job.machine.back_gauge else return plain
   :sequence(steps, stops, _) = plain else return plain
-  settings = List.filled_by(steps.size, at => setting_at(job, back_gauge, steps, at))
-  :sequence(steps, stops, Gauging { settings })
+  known = List.filled_by(steps.size, at => {
+    is_scribed = setting_at(job, back_gauge, steps, at) is none
+    Step { setup: steps[at], needs: Needs { is_scribed, has_stop: stops.has(at) } }
+  })
+
+  directions = job.part.bends.map(bend => bend.direction)
+  ranked = ranking.best_order(
+    directions,
+    known,
+    limit,
+    (made, setup) => needs(job, back_gauge, made, setup),
+  )
+  best = ranked.steps.map(step => step.setup)
+  settings = List.filled_by(best.size, at => setting_at(job, back_gauge, best, at))
+  :sequence(best, needed_stops(job, best), Gauging { settings, is_best: ranked.is_best })
+}
+
+// Finds none for a stroke that doesn't clear, even with a stop.
+fn needs(job: Job, back_gauge: BackGauge, made: [Bool], setup: Setup) -> Counted<Needs> {
+  full = stroke.examine(job, made, setup, :full)
+  var spent = full.work
+  if full.found is some(obstruction) {
+    // A stop only changes the ram's way back up.
+    if obstruction.phase is not :retreat and obstruction.severity is :collision {
+      return Counted { found: none, work: spent }
+    }
+
+    short = stroke.examine(job, made, setup, :short)
+    spent += short.work
+    if short.found is not none { return Counted { found: none, work: spent } }
+  }
+
+  gauged = gauge.setting(job, back_gauge, made, setup)
+  found = Needs { is_scribed: gauged.found is none, has_stop: full.found is not none }
+  Counted { found, work: spent + gauged.work }
 }
 
 fn setting_at(job: Job, back_gauge: BackGauge, steps: [Setup], at: Size) -> Setting? {

@@ -23,7 +23,7 @@ pub fn best_order(
   check: fn([Bool], Setup) -> Counted<Needs>,
 ) -> Ranked {
   var best = Order.empty(directions.size)
-  for step in known { best = best.then(step, directions) }
+  for step in known { best.push(step, directions) }
 
   var ranking = Ranking { directions, best, budget: Budget(limit) }, width = 0
   loop {
@@ -60,18 +60,10 @@ fn Order.empty(bend_count: Size) -> Order {
   Order { steps: [], made: List.filled(bend_count, false), score: Score {} }
 }
 
-fn Order.then(self, step: Step, directions: [Direction]) -> Order {
-  Order {
-    steps: @steps + [step],
-    made: @made_with(step.setup.bend),
-    score: @score.with_needs(step.needs).with_turn(@turns_for(step.setup, directions)),
-  }
-}
-
-fn Order.made_with(self, bend: Size) -> List<Bool> {
-  var made = copy @made
-  made[bend] = true
-  made
+fn Order.push(edit self, step: Step, directions: [Direction]) {
+  @score = @score.with_needs(step.needs).with_turn(@turns_for(step.setup, directions))
+  @made[step.setup.bend] = true
+  @steps.push(step)
 }
 
 fn Order.turns_for(self, next: Setup, directions: [Direction]) -> Bool {
@@ -111,7 +103,7 @@ fn Ranking.pass(edit self, width: Int, check: fn([Bool], Setup) -> Counted<Needs
   var layer: List<Order> = [Order.empty(@directions.size)], is_whole = true
   var rival = Order.empty(@directions.size)
   for step in copy @best.steps {
-    rival = rival.then(step, @directions)
+    rival.push(step, @directions)
     layer = @next_layer(layer, rival, width, edit is_whole, check)
   }
 
@@ -140,12 +132,14 @@ fn Ranking.next_layer(
     if bound > @best.score { break }
     if bound == @best.score and order.tie_keys() + [tie_key(setup)] > rival.tie_keys() { break }
 
-    state = (order.made_with(setup.bend), @directions[setup.bend], setup.back)
+    var made = copy order.made
+    made[setup.bend] = true
+    state = (made, @directions[setup.bend], setup.back)
     if reached.has(state) { continue }
     if reached.size >= width and state.0 != rival.made {
       is_whole = false
     } else if move.needs is some(needs) {
-      reached[state] = order.then(Step { setup, needs }, @directions)
+      reached.get_or_insert(state, order).push(Step { setup, needs }, @directions)
     } else if @needs(order.made, setup, check) is some(needs) {
       moves.push(Move { bound: bound.with_needs(needs), from, setup, needs }, comes_first)
     }

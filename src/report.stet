@@ -60,10 +60,16 @@ pub fn verdict(part: Part, reached: Verdict) -> Text {
     result
       == "Bending order:\n\n{unicode.format_table(step_rows(part, steps, gauging), step_alignments)}"
         + stop_notes(part, stops)
+        + if gauging?.is_best == false {
+          "\nThe search reached its limit, so a better order may exist.\n"
+        } else {
+          ""
+        }
   }
 
   match reached {
-    :sequence(steps, stops, gauging) => sequence(part, steps, gauging) + stop_notes(part, stops)
+    :sequence(steps, stops, gauging) =>
+      sequence(part, steps, gauging) + stop_notes(part, stops) + limit_note(gauging)
     :impossible(evidence) => impossible(evidence)
     :too_close(calls) => too_close(calls)
     :undecided => "Undecided: the search reached its limit. The part may still be possible.\n"
@@ -151,6 +157,11 @@ fn stop_lines(part: Part, stops: [Size]) -> List<Text> {
   stops.map(
     at => "Step {at + 1}: raise the ram only {rise} mm, then slide the part off sideways.\n"
   )
+}
+
+fn limit_note(gauging: Gauging?) -> Str {
+  if gauging?.is_best != false { return "" }
+  "\nThe search reached its limit, so a better order may exist.\n"
 }
 
 fn too_close(calls: [CloseCall]) -> Text {

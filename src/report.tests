@@ -48,3 +48,19 @@ test "the circumstances name the bends that are made and those that aren't" {
   expect circumstances(pattern, 3) == " after 2, 3 and 6 but before 5"
   expect circumstances(Pattern { first: 0, made: [false, false] }, 0) == " before 2"
 }
+
+test "an order that may not be the best says so, after its stops" {
+  gauging = Gauging { settings: [none], is_best: false }
+  reached: Verdict = :sequence([Setup { bend: 0, back: :b }], [0], gauging)
+  expect verdict(folded([30.0, 30.0], [90.0]), reached) == """
+    Bending order:
+
+    Step  Bend  Face up  End into the machine   Gauge  Height  Back off
+       1     1  top      B                     scribe       -         -
+
+    Step 1: raise the ram only 2.00 mm, then slide the part off sideways.
+
+    The search reached its limit, so a better order may exist.
+
+    """
+}
