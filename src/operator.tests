@@ -1,6 +1,8 @@
 // Follows whole reports in the plain model, as an operator would: from the printed words alone.
 import json
 import random { Rng }
+import ./gauge { Setting }
+import ./gauge_judge
 import ./job
 import ./judge { Trial }
 import ./machine { Drawing }
@@ -57,10 +59,20 @@ fn WorkOrder.expect_blank(self, printed: Str) {
   }
 }
 
+fn printed_setting(words: [Str]) -> Setting? {
+  if words is ["scribe", "-", "-"] { return none }
+  [position, "mm", height, "mm", back_off, "mm"] = words else panic("a setting has three lengths")
+  Setting {
+    position: position.to_float() else panic("a position is a number"),
+    height: height.to_float() else panic("a height is a number"),
+    back_off: back_off.to_int() else panic("a back-off is a whole number"),
+  }
+}
+
 fn WorkOrder.follow(self, printed: Str) {
   var made = List.filled(@part.bends.size, false), stops = List<Text>()
   for index, row in rows(printed).first_items(made.size) {
-    [_, number, face, end] = row else panic("a step has four words")
+    [_, number, face, end, ..] = row else panic("a step has at least four words")
     bend = (number.to_int() else panic("a bend has a number")) - 1
     back = End.from_name(end.lower_ascii()) else panic("an end is A or B")
     expect not made[bend]
@@ -71,6 +83,12 @@ fn WorkOrder.follow(self, printed: Str) {
     has_stop = printed.contains(stop)
     trial = Trial { part: @part, brake: @brake, made, setup: Setup { bend, back }, has_stop }
     trial.expect_no_overlap(0.0)
+    if @brake.back_gauge is some(back_gauge) {
+      gauge_judge.expect_right(trial, back_gauge, printed_setting(row[4..]))
+    } else {
+      expect row.size == 4
+    }
+
     if has_stop {
       expect Trial { ..trial, has_stop: false }.expect_agreement() is not none
       stops.push(stop)
@@ -116,6 +134,15 @@ test "the same goes for parts that hook over the punch or the ram" (seed: u64) {
   set_time_limit(120s)
   var rng = random.new(seed)
   _ = hooked_work_order(edit rng).expect_sound(edit rng)
+}
+
+test "the same goes with a gauge, set as it's printed" (seed: u64) {
+  set_time_limit(120s)
+  var rng = random.new(seed)
+  (part, brake) = shop.flanged_part_and_brake(edit rng, 1 + rng.below(5))
+  var order = each(WorkOrder { part, brake }, work_order(edit rng), hooked_work_order(edit rng))
+  order.brake.back_gauge = shop.back_gauge(edit rng)
+  _ = order.expect_sound(edit rng)
 }
 
 // Otherwise the tests above could pass without trying much.

@@ -2,6 +2,7 @@ import random { Rng }
 import ./fixtures { block, folded, press, straight_punch, vee_die }
 import ./machine { Drawing, FrameDrawing, Machine, Outline }
 import ./part { Bend, End, KFactor, Part, Thickness }
+import ./preferences { rank }
 import ./shop
 import ./units { Length }
 
@@ -205,6 +206,82 @@ test "the limit leaves room to check a corrugation's order four times, however l
   expect finding.found is none and 4 * count * finding.work < work_limit(count)
 }
 
+// Tries every order and orientation that starts with these steps, and remembers nothing.
+fn best_gauged(job: Job, back_gauge: BackGauge, start: [Step]) -> List<Step>? {
+  made = List.filled_by(job.part.bends.size, bend => start.any(step => step.setup.bend == bend))
+  if not made.has(false) { return copy start }
+  var orders = List<List<Step>>()
+  for bend, is_made in made {
+    for back in End.all {
+      setup = Setup { bend, back }
+      if is_made or Rise.all.all(rise => stroke.obstruction(job, made, setup, rise) is not none) {
+        continue
+      }
+
+      is_scribed = gauge.setting(job, back_gauge, made, setup).found is none
+      has_stop = stroke.obstruction(job, made, setup, :full) is not none
+      step = Step { setup, needs: Needs { is_scribed, has_stop } }
+      if best_gauged(job, back_gauge, start + [step]) is some(order) { orders.push(order) }
+    }
+  }
+
+  orders.min_by(order => rank(job.part.bends.map(bend => bend.direction), order))
+}
+
+// Returns the steps that are offered, if any.
+fn expect_best_with_gauge(edit rng: Rng) -> List<Step> {
+  bend_count = 1 + rng.below(4)
+  (part, brake) = match rng.below(3) {
+    0 => shop.part_and_brake(edit rng, bend_count)
+    1 => shop.hooked_part_and_brake(edit rng, bend_count)
+    else => shop.flanged_part_and_brake(edit rng, bend_count)
+  }
+
+  back_gauge = shop.back_gauge(edit rng)
+  job = Job { part, machine: Machine(Drawing { ..brake, back_gauge }) }
+  (plain, gauged) = (plan(Job { part, machine: Machine(brake) }), plan(job))
+  if plain is not :sequence(_, _, _) {
+    expect gauged == plain
+    return []
+  }
+
+  :sequence(steps, stops, some(gauging)) = gauged else panic("the gauge cost the part")
+  offered = List.filled_by(steps.size, at => {
+    is_scribed = gauging.settings[at] is none
+    Step { setup: steps[at], needs: Needs { is_scribed, has_stop: stops.has(at) } }
+  })
+
+  expect gauging.is_best and offered == best_gauged(job, back_gauge, [])
+  offered
+}
+
+test "with a gauge, the order is the best that trying them all gives" (seed: u64) {
+  set_time_limit(120s)
+  var rng = random.new(seed)
+  _ = expect_best_with_gauge(edit rng)
+}
+
+// Otherwise the test above could pass without trying much.
+test "those orders include many with stops, and many with scribed steps" {
+  set_time_limit(120s)
+  var rng = random.new(1)
+  orders = List.filled_by(400, _ => expect_best_with_gauge(edit rng))
+  expect orders.count(steps => steps.any(step => step.needs.has_stop)) >= 10
+  expect orders.count(steps => steps.any(step => step.needs.is_scribed)) >= 30
+}
+
+test "with no work to spare for the gauge, the order that's in hand gets its settings" {
+  back_gauge = BackGauge { nearest: 10.0, farthest: 60.0, finger: 10.0, heights: [0.2] }
+  brake = Drawing { open_height: 10.0, punch: straight_punch, die: vee_die, frame: [], back_gauge }
+  job = Job { part: folded([10.0, 80.0, 25.0], [90.0, 90.0]), machine: Machine(brake) }
+  settings = [some(Setting { position: 12.36, height: 0.2, back_off: 1 }), none]
+  expect add_gauge(job, plan(job.without_gauge()), 0)
+    == :sequence([Setup { bend: 0, back: :a }, Setup { bend: 1, back: :a }], [], Gauging {
+      settings,
+      is_best: false,
+    })
+}
+
 type FewBends = List<(Bend, Length)> where it.size <= 3
 
 test "any numbers that a file allows get a verdict" (
@@ -212,11 +289,19 @@ test "any numbers that a file allows get a verdict" (
   k_factor: KFactor,
   first: Length,
   rest: FewBends,
+  back_gauge: BackGauge?,
 ) {
   set_time_limit(120s)
   straights = [first] + rest.map(((_, straight)) => straight)
   part = Part { thickness, k_factor, straights, bends: rest.map(((bend, _)) => bend) }
-  drawing = Drawing { open_height: thickness, punch: straight_punch, die: vee_die, frame: [] }
+  drawing = Drawing {
+    open_height: thickness,
+    punch: straight_punch,
+    die: vee_die,
+    frame: [],
+    back_gauge,
+  }
+
   expect plan(Job { part, machine: Machine(drawing) }) is :sequence(_, _, _)
     | :impossible(_)
     | :too_close([_, ..])

@@ -1,5 +1,6 @@
 // These tests make up what each step needs, so that any order can be the best.
 import random
+import ./preferences { rank }
 
 // Each stroke's answer is drawn from its own seed. The shares are how often each thing happens.
 data Puzzle { directions: List<Direction>, seed: u64, blocked: F64, scribed: F64, stopped: F64 }
@@ -51,17 +52,6 @@ fn Puzzle.solve(self, limit: Int = Int.max_value()) -> Ranked {
     checks += 1
     Counted { found: @needs(made, setup), work: work_per_check }
   })
-}
-
-// The ticket's four preferences, in order.
-pub fn rank(directions: [Direction], steps: [Step]) -> (Int, Int, Int, List<(Int, Bool)>) {
-  poses = steps.map(step => (directions[step.setup.bend], step.setup.back))
-  (
-    steps.count(step => step.needs.is_scribed),
-    steps.count(step => step.needs.has_stop),
-    max(0, poses.chunks_by(pose => pose).size - 1),
-    steps.map(step => (Int(step.setup.bend), step.setup.back is :b)),
-  )
 }
 
 // Tries every order and orientation that starts with these setups.
