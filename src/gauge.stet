@@ -6,6 +6,7 @@ import ./motion { Motion }
 import ./profile { Profile }
 import ./sheet { rounding }
 import ./stroke { Setup, Swing }
+import ./sweep { Approach }
 import ./work { Counted }
 
 // The position and the height are rounded as they're printed.
@@ -23,6 +24,19 @@ const far_back = 1e9
 
 // Uses the first listed height that works. If none does, the step is scribed.
 pub fn setting(job: Job, gauge: BackGauge, made: [Bool], setup: Setup) -> Counted<Setting> {
+  claim if result.found is some(found) { stays_in_travel(gauge, found) }
+
+  // No height is passed over if it works.
+  spec ready = Step { job, gauge, made, setup, profile: Profile(job.part, made, setup) }
+  claim if result.found is none {
+    every height in gauge.heights { ready.setting_at(height).found is none }
+  } else {
+    any at in 0..gauge.heights.size {
+      identical(result.found, ready.setting_at(gauge.heights[at]).found)
+        and every earlier in 0..at { ready.setting_at(gauge.heights[earlier]).found is none }
+    }
+  }
+
   step = Step { job, gauge, made, setup, profile: Profile(job.part, made, setup) }
   var spent = step.profile.tracing_work()
   for height in gauge.heights {
@@ -34,9 +48,27 @@ pub fn setting(job: Job, gauge: BackGauge, made: [Bool], setup: Setup) -> Counte
   Counted { found: none, work: spent }
 }
 
+// The finger always backs off, and is never sent past either end of its travel.
+spec fn stays_in_travel(gauge: BackGauge, found: Setting) -> Bool {
+  found.back_off >= 1
+    and found.position >= gauge.nearest
+    and found.position + F64(found.back_off) <= gauge.farthest + 1e-7
+}
+
 data Step { job: read Job, gauge: read BackGauge, made: [Bool], setup: Setup, profile: Profile }
 
 fn Step.setting_at(self, height: F64) -> Counted<Setting> {
+  claim if result.found is some(found) { stays_in_travel(@gauge, found) }
+
+  // The back-off that's given passes the sweep, and a millimeter less doesn't.
+  spec bar = Finger(height, @gauge.finger)
+  claim if result.found is some(found) {
+    face = min(found.position, @profile.reach(bar.whole.widened(rounding)))
+    moving = Swing(@job, @made, @setup)
+    bar.sweep(moving, face, found.back_off).found is none
+      and (found.back_off == 1 or bar.sweep(moving, face, found.back_off - 1).found is not none)
+  }
+
   finger = Finger(height, @gauge.finger)
   reach = @profile.reach(finger.whole.widened(rounding))
   contact = @profile.reach(finger.middle.widened(rounding))
@@ -55,11 +87,8 @@ fn Step.setting_at(self, height: F64) -> Counted<Setting> {
   // Rounding the position mustn't be what makes room for the sheet.
   swing = Swing(@job, @made, @setup)
   spent += swing.setup_work()
-  back_off = least_back_off(distance => {
-    swept = swing.approach(finger.shape(min(position, reach) + F64(distance)))
-    spent += swept.work
-    swept.found is none
-  })
+  back_off =
+    least_back_off(edit spent, distance => finger.sweep(swing, min(position, reach), distance))
 
   // It's backed off for the rest of the stroke. A stop would only shorten the ram's way back up.
   bending = Motion(@job.part, @job.part.bends[@setup.bend], press, :full)
@@ -82,19 +111,27 @@ fn is_in_range(gauge: BackGauge, position: F64, back_off: Int) -> Bool {
 }
 
 // A finger that's farther back only takes up less room, so doubling and then halving will do.
-fn least_back_off(clears: fn(Int) -> Bool) -> Int {
+fn least_back_off(edit spent: Int, sweep_at: fn(Int) -> Counted<Approach>) -> Int {
+  claim result >= 1 and sweep_at(result).found is none
+  claim result == 1 or sweep_at(result - 1).found is not none
+
   var too_little = 0, enough = 1
-  while not clears(enough) {
+  while not is_clear(sweep_at(enough), edit spent) {
     too_little = enough
     enough *= 2
   }
 
   while enough - too_little > 1 {
     middle = (too_little + enough) / 2
-    if clears(middle) { enough = middle } else { too_little = middle }
+    if is_clear(sweep_at(middle), edit spent) { enough = middle } else { too_little = middle }
   }
 
   enough
+}
+
+fn is_clear(swept: Counted<Approach>, edit spent: Int) -> Bool {
+  spent += swept.work
+  swept.found is none
 }
 
 // A height has to work both as it's listed and as it's printed. `whole` is what the finger takes up
@@ -110,11 +147,13 @@ fn Finger.new(height: F64, thickness: F64) -> Finger {
   }
 }
 
-fn Finger.shape(self, face: F64) -> Polygon {
+// Sweeps the sheet against the finger, once that has backed off from `position`.
+fn Finger.sweep(self, swing: Swing, position: F64, back_off: Int) -> Counted<Approach> {
   Band { bottom, top } = @whole
-  Polygon {
+  face = position + F64(back_off)
+  swing.approach(Polygon {
     corners: [point(face, bottom), point(far_back, bottom), point(far_back, top), point(face, top)],
-  }
+  })
 }
 
 // Whether it clears the die, and all that's on the ram while the punch's tip is anywhere from

@@ -116,5 +116,9 @@ test "the range applies to the printed position, and includes its ends" {
 type Distance = Int where 1 <= it <= 1_000_000
 
 test "the least back-off is found, however large" (least: Distance) {
-  expect least_back_off(distance => distance >= least) == least
+  var spent = 0
+  hit = Approach { severity: :collision, time: 1.5 }
+  expect least == least_back_off(edit spent, distance => {
+    Counted { found: if distance < least { hit } else { none }, work: 0 }
+  })
 }

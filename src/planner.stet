@@ -42,6 +42,22 @@ pub fn plan(job: Job) -> Verdict {
     }
   }
 
+  // With a gauge, each step has the setting for the sheet as the steps before it leave it.
+  claim if result is :sequence(steps, _, gauging) and job.machine.back_gauge is some(back_gauge) {
+    gauging is some(gauged) and gauged.settings.size == steps.size and every at in 0..steps.size {
+      identical(gauged.settings[at], setting_at(job, back_gauge, steps, at))
+    }
+  }
+
+  // `gauge_never_costs_a_part` says what follows from this.
+  spec proposed = propose(job.without_gauge(), work_limit(job.part.bends.size))
+  claim propose(job.without_gauge(), work_limit(job.part.bends.size)) returns _
+  claim if proposed is :sequence(_, _, _) {
+    result is :sequence(_, _, _)
+  } else {
+    identical(result, proposed)
+  }
+
   // `impossible_means_every_order_collides` says what follows from this.
   claim if result is :impossible(evidence) {
     evidence.is_complete(job.part.bends.size)

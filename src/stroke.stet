@@ -110,6 +110,13 @@ pub fn Swing.setup_work(self) -> Int { @stroke.setup_work() + @shape.drawing_wor
 
 // Finds a moment at which some of the sheet hits or grazes the shape, if there is one.
 pub fn Swing.approach(self, fixed: Polygon) -> Counted<Approach> {
+  // No section is left out.
+  claim every rank in 0..@shape.rank_count() {
+    if result.found is none and @shape.body(rank) is some(body) {
+      @stroke.approach(body, fixed, false).found is none
+    }
+  }
+
   var spent = 0
   for rank in 0..@shape.rank_count() {
     body = @shape.body(rank) else continue

@@ -1,8 +1,20 @@
-// Why a part that's called impossible has a collision in every order and orientation, even if every
-// step ends with a stop.
+// Why a gauge never costs a part, and why a part that's called impossible has a collision in every
+// order and orientation, even if every step ends with a stop.
 part of planner
 
 import ../refutation { Ban }
+
+pub proof fn gauge_never_costs_a_part(job: Job) {
+  require plan(job) returns _, plan(job.without_gauge()) returns _
+
+  claim if plan(job.without_gauge()) is :sequence(_, _, _) {
+    plan(job) is :sequence(_, _, _)
+  } else {
+    identical(plan(job), plan(job.without_gauge()))
+  }
+
+  prove identical(job.without_gauge().without_gauge(), job.without_gauge())
+}
 
 pub proof fn impossible_means_every_order_collides(job: Job, steps: [Setup]) {
   require plan(job) is :impossible(_), is_order(steps, job.part.bends.size)
