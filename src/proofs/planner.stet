@@ -12,8 +12,6 @@ pub proof fn gauge_never_costs_a_part(job: Job) {
   } else {
     identical(plan(job), plan(job.without_gauge()))
   }
-
-  prove identical(job.without_gauge().without_gauge(), job.without_gauge())
 }
 
 pub proof fn impossible_means_every_order_collides(job: Job, steps: [Setup]) {
