@@ -130,7 +130,7 @@ fn least_back_off(edit spent: Int, sweep_at: fn(Int) -> Counted<Approach>) -> In
 }
 
 fn is_clear(swept: Counted<Approach>, edit spent: Int) -> Bool {
-  spent += swept.work
+  spent += work.finger_sweep_factor * swept.work
   swept.found is none
 }
 

@@ -13,6 +13,9 @@ pub const per_height = 400  // Rounding one of the gauge's heights, and its posi
 pub const per_lookup = 30   // Looking for a pattern in one of the search's tables.
 pub const per_move = 400    // Ranking one way to go on with an order.
 
+// A sweep against the gauge's finger takes longer than its few edges account for.
+pub const finger_sweep_factor = 2
+
 // The search also pays for what it remembers, so that a limit on its work limits its memory.
 pub const per_byte = 25
 
