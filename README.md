@@ -1,7 +1,8 @@
 # bendseq
 
 Works out the flat length of a sheet metal part, and finds a bending order that keeps it clear of a
-press brake's punch, die and frame. If there's no such order, it says what's in the way.
+press brake's punch, die and frame. If there's no such order, it says what's in the way. If the
+machine has a back gauge, it sets that for every step.
 
     stet build
     tmp/main examples/bracket.json
@@ -34,8 +35,8 @@ Step 2: raise the ram only 2.00 mm, then slide the part off sideways.
 ```
 
 A step has a stop just when its full rise would hit or graze the sheet, by the punch or by anything
-else on the ram. An order without stops is preferred, but one with stops needn't have the fewest.
-"Impossible" and "Too close to call" are judged with stops allowed.
+else on the ram. Without a gauge, an order with no stops is preferred, but one with stops needn't have
+the fewest. "Impossible" and "Too close to call" are judged with stops allowed.
 
 For `tmp/main examples/deep-channel.json`, the output ends like this:
 
@@ -56,7 +57,8 @@ In the way: the punch.
 | 4 | Undecided: the search reached its limit. The part may still be possible. |
 
 ## The job file
-It's JSON, in millimeters and degrees, and every field is required. This is examples/channel.json:
+It's JSON, in millimeters and degrees, and every field but `back_gauge` is required. This is
+examples/channel.json:
 
 ```json
 {
@@ -99,6 +101,41 @@ It's JSON, in millimeters and degrees, and every field is required. This is exam
   stand still.
 - `open_height` is how far the punch's tip is above the die when the ram is up.
 
+## The back gauge
+`machine` may have a gauge, with all four of these fields:
+
+    "back_gauge": {"nearest": 10, "farthest": 500, "finger": 10, "heights": [0.2, -12, 15]}
+
+Its finger is a level bar that's `finger` thick, at least 2 mm, and runs backward without end. Its
+upright front face travels from x = `nearest` to `farthest`, and its underside is at y = one of the
+`heights`. For `tmp/main examples/gauged.json`, the order is:
+
+```
+Step  Bend  Face up  End into the machine     Gauge     Height  Back off
+   1     1  top      A                     27.26 mm    0.20 mm      1 mm
+   2     2  bottom   A                     46.26 mm  -12.00 mm      9 mm
+```
+
+- **Gauge** is how far behind the punch's center to set the finger's face. Push the sheet against it.
+- **Height** is where to set the finger's underside, measured up from the die's top. In step 2 the
+  first flange hangs down, so the finger goes below the die's top to meet it.
+- **Back off** is how far the finger moves straight back, once the punch touches the sheet and before
+  bending starts. It stays there for the rest of the stroke. It's the least whole number of
+  millimeters, at least 1, that clears the sheet, here as the hanging flange swings out.
+
+A step uses the first listed height at which:
+1. some sheet is within 0.01 mm of the face, at least 0.5 mm from the finger's top and underside,
+2. the finger clears the die, the punch and all that's on the ram, throughout the stroke, and
+3. the position is at least `nearest`, and with the back-off added is at most `farthest`.
+
+The finger passes between fixed frame parts. If no height works, the step's row ends in
+`scribe  -  -`: take the finger away, and sight a marked line. The exit code is still 0.
+
+Of all the orders that clear, with stops allowed, you get the one with the fewest scribed steps, then
+the fewest stops, and then the fewest turns. A step is one turn if its face up, its end into the
+machine or both differ from the previous step's. At the first step where tied orders differ, the
+lower bend wins, and then end A. A job that has no order gets the same report as without its gauge.
+
 ## What's checked in a stroke
 The sheet lies on the die, and the punch comes down from its open height. The sheet wraps around the
 tip at the bend's radius, while its legs rise equally and slide over the groove's shoulders. Then
@@ -106,13 +143,14 @@ the punch goes back up, to its open height or to a stop. The check bounds how fa
 move between the moments that it looks at, so even a thin obstacle in mid-swing is found. NOTES.md
 has the tolerances.
 
-The machine isn't checked against itself, so a clamp on the ram that comes down onto a fixed gauge
-still gets an order. Sliding the sheet in and out sideways isn't checked either, even at a stop.
+Apart from the gauge's finger, the machine isn't checked against itself, so a clamp on the ram that
+comes down onto a fixed frame part still gets an order. Sliding the sheet in and out sideways isn't
+checked either, even at a stop.
 
 ## The search's limit
-Most parts take a fraction of a second, even with forty bends. But the worst case grows
-exponentially. It's met by a long, curved part whose middle bends reach the frame whichever end goes
-in. So the search gives up at a limit, and the output then ends like this:
+For most parts, finding an order takes a fraction of a second, even with forty bends. But the worst
+case grows exponentially. It's met by a long, curved part whose middle bends reach the frame
+whichever end goes in. So the search gives up at a limit, and the output then ends like this:
 
 ```
 Undecided: the search reached its limit. The part may still be possible.
@@ -126,6 +164,15 @@ src/work.stet, where a unit is roughly a nanosecond.
 With up to forty bends, giving up took 9 to 46 s and under 150 MB in our trials, some with outlines
 of thousands of corners. The cube leaves room for long, plain parts, such as a corrugation of 500
 bends. The limit never cuts short the check of one stroke, or the final check of an answer.
+
+With a gauge, the search for the best order starts from that one, and gets **10,000,000,000 units**
+more. In our trials, ten bends took about 0.2 s, or 1 s with outlines of hundreds of corners. From
+about sixteen bends on, it often reaches that limit, which added 5 to 12 s, or about 20 s with 2,000
+heights. It then offers the best order that it found, with every setting, exits with 0, and ends with:
+
+```
+The search reached its limit, so a better order may exist.
+```
 
 ## What's proved and what's tested
 The proofs are about runs that finish. They cover the logic, but not the geometry: that the gaps
@@ -153,6 +200,19 @@ which the program measures are the real ones is only tested.
   without a sweep: the tools' faces where they form the bend, and pairs of sections that can't move
   into each other.
 
+**The back gauge** (src/gauge.stet, src/ranking.stet, src/planner.stet)
+- Proved: a job gets an order with its gauge just if it gets one without, and otherwise gets the same
+  verdict. The order is checked like any other, and each step's setting is worked out with just the
+  earlier steps' bends made.
+- Proved: a setting's position is at least `nearest`. Its back-off is at least 1 mm, and takes the
+  finger no more than 0.0000001 mm past `farthest`. With that back-off, every section of the sheet
+  passes a sweep against the finger, and with a millimeter less, unless that's 0, one doesn't. No
+  height is passed over that the program finds to work.
+- Only tested: the position itself, and so that the bend's line is within 0.02 mm of the punch's
+  center. That the sheet meets the finger's face, the finger's shape, and that it clears the die and
+  the ram. And that the order is the best, which is compared with trying every order on up to five
+  bends.
+
 **An impossible part** (src/refutation.stet, src/proofs/)
 - Checked on every run, and proved never to be skipped: its evidence has no hole, and each
   obstruction in it is a collision that the clearance check finds again in this job, with a stop.
@@ -165,9 +225,9 @@ which the program measures are the real ones is only tested.
 **What's printed** (src/report.stet, src/main.stet)
 - Proved: the command prints one report, on the checked verdict for the job that it read, and none
   for a file that it refuses. The report has the blank's measurements, and for an order, each checked
-  step's bend and end, with the face up that the bend folds toward, and a line for each stop. Once
-  it's written, the exit code is 0 just for an order, 1 just for an impossible part, and 4 just for
-  an undecided one.
+  step's bend and end, with the face up that the bend folds toward, its gauge setting or "scribe",
+  a line for each stop, and a last line if a better order may exist. Once it's written, the exit code
+  is 0 just for an order, 1 just for an impossible part, and 4 just for an undecided one.
 - Only tested: the tables' headings and layout, and that the file is read correctly and its mistakes
   are refused. Also that the search only offers stops or says "too close to call" when it has to,
   which is compared with trying every order, and that it gives up at its limit and no sooner.
@@ -182,4 +242,6 @@ with the program. It judges generated strokes with nine dies, six punches, open 
 - Legs are shortened and radii enlarged until they're refused, in grooves of random shapes.
 - Printed orders are followed in the model, with just the stops that they give. No two sections may
   overlap after any step.
+- A gauge that's set as printed has to meet the sheet at the right place, and clear the sheet and the
+  tools for the whole stroke. No smaller back-off or earlier height may work with room to spare.
 - src/stroke_exemptions.tests has cases worked by hand, at the edge of what's passed without a sweep.

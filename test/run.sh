@@ -24,6 +24,9 @@ expect_exit 0 "$PROGRAM" "$examples/channel.json"
 expect_text out 'Flat length: 139.05 mm'
 expect_text out 'Bending order'
 
+expect_exit 0 "$PROGRAM" "$examples/gauged.json"
+expect_text out '46.26 mm  -12.00 mm      9 mm'
+
 expect_exit 1 "$PROGRAM" "$examples/deep-channel.json"
 expect_text out 'In the way: the punch.'
 
