@@ -71,8 +71,7 @@ fn Order.turns_for(self, next: Setup, directions: [Direction]) -> Bool {
   last.back != next.back or directions[last.bend] != directions[next.bend]
 }
 
-// Between orders with one score, the lower bend wins at the first step that differs, and then end
-// A.
+// At the first step where tied orders differ, the lower bend wins, and then end A.
 fn tie_key(setup: Setup) -> Int {
   2 * setup.bend + if setup.back is :a { 0 } else { 1 }
 }
@@ -112,8 +111,7 @@ fn Ranking.pass(edit self, width: Int, check: fn([Bool], Setup) -> Counted<Needs
 }
 
 // Extends a layer's orders by a step, taking the most promising first. `rival` is as much of the
-// best order so far. Its sheet is kept whatever the width, so a pass never loses its way to the
-// end.
+// best order so far. Its sheet is kept whatever the width, so a pass always reaches the end.
 fn Ranking.next_layer(
   edit self,
   layer: [Order],

@@ -25,7 +25,8 @@ run_job() {
 END
 
   timeout "$3" "$PROGRAM" job.json > out
-  [ "$(grep -cE '(top|bottom) +[AB] +(scribe +- +-|[0-9.]+ mm +-?[0-9.]+ mm +[0-9]+ mm)$' out)" = "$1" ]
+  setting='scribe +- +-|[0-9.]+ mm +-?[0-9.]+ mm +[0-9]+ mm'
+  [ "$(grep -cE "(top|bottom) +[AB] +($setting)\$" out)" = "$1" ]
 }
 
 # Ten bends get the best order, even if no step can be gauged, so that none is ruled out early. The
