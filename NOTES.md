@@ -1,11 +1,12 @@
 # Notes
 
 ## Open questions
-- Does the gauge's finger have to clear the ram where it really is, or at its position for the whole
-  stroke? It's checked where it really is: at its position until the punch touches the sheet, and
-  backed off from then on. The other reading would scribe a few more steps.
-- A height is printed to 0.01 mm, but may be listed more finely, as 3.175 is. Which does the operator
-  set? For now it has to work both as listed and as printed.
+- What's a part called if it has an order, but none that keeps the margin? The margin's ticket doesn't
+  say, and rule 4 forbids "impossible" for a near miss. So it's "too close to call", with exit code 3,
+  and the report says where the margin isn't kept. Outlines that are drawn larger give exit code 1.
+- Should rule 9 cover the order that a gauge picks? Say that only that order is known to keep the
+  margin, and the search for one gives up. Offering it would break rule 7, since the job is undecided
+  without its gauge. Rule 7 is kept, so the job is undecided with its gauge too.
 
 ## Rules that must always hold
 1. The blank is the right length: every straight, plus each bend's arc along the layer that doesn't
@@ -22,6 +23,10 @@
    the punch's center. With the printed back-off, neither the sheet nor the tools ever hit the finger.
 7. A gauge never costs me a part. A job that gets an order without its gauge gets one with it, and
    any other job gets the same report as without it.
+8. If I follow an offered order, with its stops, the sheet never comes nearer to the frame than my
+   margin, at any moment of any stroke.
+9. A margin never costs me the part if the order that I get without it keeps it with room to spare.
+   If the search reaches its limit, that's only promised for the order that I get without a gauge.
 
 ## Other rules
 - `straights` are the flat stretches between the bends' arcs, and not outside dimensions.
@@ -33,8 +38,11 @@
 - The sheet lies still on the die while the ram comes down, and while it goes back up.
 - A gap of more than about 0.02 mm always counts as clear, and an overlap of more than about that as
   a collision. Anything between may be too close to call. Between two flaps, those figures double.
-  No safety margin is added, so draw the outlines larger to get one. The sheet's ends have the same
-  tolerance, unless the last straight is under 0.01 mm long.
+  The sheet's ends have the same tolerance, unless the last straight is under 0.01 mm long.
+- The margin is the shortest straight line from the sheet to any frame part, fixed or on the ram. More
+  than about 0.02 mm beyond it is always enough, and exactly the margin isn't. It doesn't apply to the
+  punch, the die, the gauge's finger or the sheet itself.
+- A job that gets no order without its margin gets the same report with it.
 - The intended contact is the bend and its two flat legs against the punch and the die, where an
   overlap of about 0.01 mm is let through. Sheet that's in line with a leg may also lie on the die's
   top or against the punch's flank.
@@ -55,9 +63,13 @@
 - A step uses the first listed height at which the sheet meets the finger's face squarely, the
   finger clears the die and the ram, and both the position and the back-off are within the gauge's
   travel. If there's none, the step is scribed.
+- The finger is checked against the ram where the finger really is at each moment: at its position
+  until the punch touches the sheet, and backed off from then on.
+- A height is printed to 0.01 mm, but may be listed more finely, as 3.175 is. It has to work both as
+  listed and as printed.
 - Sheet that's exactly level with the finger's top or underside counts as between them.
 - The back-off is the least that clears the sheet. It isn't made larger to clear the ram.
-- A `back_gauge` of `null` is refused. Leave the field out for a machine that has none.
+- A `back_gauge` or a `margin` of `null` is refused. Leave the field out for a machine that has none.
 - If the only order that's found grazes something, and the search for a clear one gives up, the part
   is undecided, and not too close to call.
 - An impossible part's report names everything that its argument ran into, and details the twelve
