@@ -23,6 +23,7 @@ pub data Drawing {
   die: Outline,
   frame: List<FrameDrawing>,
   back_gauge: BackGauge? = none,
+  margin: Length = 0.0,
 }
 
 pub Drawing is Json { null_is_none = false }
@@ -41,6 +42,8 @@ pub type Machine {
   pub readonly groove: List<Point>,
   pub readonly frame: List<FramePart>,
   pub readonly back_gauge: BackGauge?,
+  // How far the sheet has to stay from every part of the frame.
+  pub readonly margin: Length,
 }
 
 pub table Flaw  | message: Str {
@@ -76,6 +79,7 @@ pub fn Machine.new(drawing: Drawing) -> Machine {
     groove,
     frame,
     back_gauge: drawing.back_gauge,
+    margin: drawing.margin,
   }
 }
 

@@ -314,6 +314,36 @@ test "a gauge may be at the edge of what's allowed, but can't be null" with scen
   })
 }
 
+fn with_margin(text: Str, margin: Str) -> Text {
+  text.replace(`"frame": [`, "\"margin\": {margin}, \"frame\": [")
+}
+
+test "a margin has to be a number from 0 to 100000" with scenarios {
+  (margin, reason) = each(
+    ("-1", "must be from 0 to 100000 mm"),
+    ("-0.001", "must be from 0 to 100000 mm"),
+    ("100000.01", "must be from 0 to 100000 mm"),
+    ("null", "is null"),
+    (`"3"`, "must be a number"),
+    (`"NaN"`, "must be a finite number"),
+    ("true", "must be a number"),
+    ("[3]", "must be a number"),
+  )
+
+  with_tool(() => {
+    expect run_job(with_margin(channel, margin)) == refusal("\"machine.margin\": {reason}")
+  })
+}
+
+test "a margin of 0 is the same as none" with scenarios {
+  grazing = channel.replace("[25, 80, 25]", "[7.314, 80, 25]")
+  with_tool(() => {
+    for text in [bracket, deep_channel, gooseneck, grazing, with_gauge(gooseneck)] {
+      expect run_job(with_margin(text, "0")) == run_job(text)
+    }
+  })
+}
+
 // Reading any of these leniently could leave an obstacle out.
 test "a field that's repeated, missing or unknown is refused, as is a second job" with scenarios {
   with_tool(() => {
