@@ -27,8 +27,9 @@ pub fn press(
   punch: Outline = straight_punch,
   die: Outline = vee_die,
   frame: [FrameDrawing] = [],
+  margin: Length = 0.0,
 ) -> Machine {
-  Machine(Drawing { open_height: 10.0, punch, die, frame })
+  Machine(Drawing { open_height: 10.0, punch, die, frame, margin })
 }
 
 // A part that's 2 mm thick, with 2 mm radii. A negative angle is a bend down.

@@ -78,7 +78,7 @@ pub fn Trial.expect_real(self, found: Obstruction) {
     :meets(section, obstacle) => {
       shape = lay.shape(lay.strip(section), inset)
       expect @tools(lay, found.phase)
-        .any(tool => tool.obstacle == obstacle and shape.gap(tool.shape) <= widest)
+        .any(tool => tool.obstacle == obstacle and @spare(shape, tool) <= widest)
     }
     :slips(end) => expect @overhang(lay, end) <= widest - inset
     :rests_on_arc => expect lay.arc_rest >= least_collision
@@ -108,9 +108,9 @@ pub fn Trial.overlap(self, degrees: F64, phase: Phase, allowed: F64) -> Cause? {
   for strip in lay.strips {
     whole = lay.shape(strip, allowed)
     pressed = lay.shape(strip, max(allowed, intended_overlap))
-    for Tool { obstacle, shape } in tools {
-      gap = if obstacle is :frame(_) { whole.gap(shape) } else { pressed.gap(shape) }
-      if gap == 0.0 { return :meets(strip.section, obstacle) }
+    for tool in tools {
+      spare = @spare(if tool.obstacle is :punch | :die { pressed } else { whole }, tool)
+      if spare <= 0.0 { return :meets(strip.section, tool.obstacle) }
     }
   }
 
@@ -145,6 +145,12 @@ fn Trial.overhang(self, lay: Lay, toward: End) -> F64 {
 
 pub data Tool { obstacle: Obstacle, shape: Shape }
 
+// How much farther some sheet is from a tool than it has to be.
+fn Trial.spare(self, sheet: Shape, tool: Tool) -> F64 {
+  needed: F64 = if tool.obstacle is :margin(_) { @brake.margin } else { 0.0 }
+  sheet.gap(tool.shape, needed + 1.0) - needed
+}
+
 // The highest that the punch's tip gets while the sheet lies like this.
 pub fn Trial.highest_tip(self, lay: Lay, phase: Phase) -> F64 {
   if phase is :bending { return lay.tip_height }
@@ -160,7 +166,8 @@ pub fn Trial.tools(self, lay: Lay, phase: Phase) -> List<Tool> {
   var tools = swept(:die, die, 0.0, 0.0) + swept(:punch, punch, lay.tip_height, top)
   for part in frame {
     (low, high) = if part.on_ram { (lay.tip_height, top) } else { (0.0, 0.0) }
-    tools += swept(:frame(part.name), part.outline, low, high)
+    obstacle: Obstacle = if @brake.margin == 0.0 { :frame(part.name) } else { :margin(part.name) }
+    tools += swept(obstacle, part.outline, low, high)
   }
 
   tools

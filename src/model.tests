@@ -233,11 +233,11 @@ pub fn Shape.raised(outline: Outline, height: F64) -> Shape {
   Shape(outline.map(((x, y)) => Dot { x, y: y + height }))
 }
 
-// This is 0 for shapes that overlap. If they're over a millimeter apart, it may be too small.
-pub fn Shape.gap(self, other: Shape) -> F64 {
+// This is 0 for shapes that overlap. If they're over `exact_to` apart, it may be too small.
+pub fn Shape.gap(self, other: Shape, exact_to: F64 = 1.0) -> F64 {
   across = max(@low.x - other.high.x, other.low.x - @high.x)
   boxes = max(across, max(@low.y - other.high.y, other.low.y - @high.y))
-  if boxes > 1.0 { return boxes }
+  if boxes > exact_to { return boxes }
   if @surrounds(other.dots[0]) or other.surrounds(@dots[0]) { return 0.0 }
 
   var least = F64.infinity()

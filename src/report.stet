@@ -249,6 +249,7 @@ fn obstacle_name(obstacle: Obstacle) -> Text {
     :punch => "the punch"
     :die => "the die"
     :frame(name) => "the frame ({printf.replace_control_chars(name)})"
+    :margin(name) => "the margin around {obstacle_name(:frame(name))}"
     :sheet(section) => section_name(section)
   }
 }

@@ -173,6 +173,12 @@ pub fn back_gauge(edit rng: Rng) -> BackGauge {
   }
 }
 
+// From less than the tolerance to more than a flange's length.
+pub fn margin(edit rng: Rng) -> Length {
+  (low, high) = pick(edit rng, [(0.001, 0.03), (0.0, 3.0), (0.0, 10.0), (0.0, 10.0), (10.0, 50.0)])
+  Length(measure(edit rng, low, high))
+}
+
 // Mostly square bends either way, whose flanges a gauge can use, under a ram with a low clamp.
 pub fn flanged_part_and_brake(edit rng: Rng, bend_count: Size) -> (Part, Drawing) {
   flanged = fixtures.folded(

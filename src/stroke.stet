@@ -14,7 +14,9 @@ import ./work { Counted }
 // a choice, since the punch only folds upward.
 pub data Setup { bend: Size, back: End }
 
-pub type Obstacle = punch | die | frame(Text) | sheet(Section)
+// If the machine has a margin, each frame part is replaced by `margin`: all that's within that
+// distance of it. To collide with that is only to come too near.
+pub type Obstacle = punch | die | frame(Text) | margin(Text) | sheet(Section)
 
 pub type Cause =
   | meets(Section, Obstacle)
@@ -347,9 +349,10 @@ fn Stroke.slip(self, leg_length: F64, support: Support) -> Counted<Approach> {
 fn Stroke.check_machine(self, body: Body) -> Finding {
   claim if result.found is some(found) { found.depends_on(@outermost_bend(body)) }
 
-  // No contact with the frame is intended, so none of it is ever left out.
+  // No contact with the frame is intended, so none of it is ever left out, and nor is its margin.
   claim every part in @job.machine.frame {
-    if result.found is none and @approach(body, part.shape, part.on_ram) returns swept {
+    if result.found is none
+        and @approach(body, part.shape, part.on_ram, @job.machine.margin) returns swept {
       swept.found is none
     }
   }
@@ -374,8 +377,12 @@ fn Stroke.check_machine(self, body: Body) -> Finding {
     }
   }
 
+  margin = @job.machine.margin
   for part in @job.machine.frame {
-    keep_worst(edit worst, () => @check_body(body, :frame(part.name), part.shape, part.on_ram))
+    keep_worst(edit worst, () => {
+      obstacle: Obstacle = if margin > 0.0 { :margin(part.name) } else { :frame(part.name) }
+      @check_body(body, obstacle, part.shape, part.on_ram, margin)
+    })
   }
 
   worst
@@ -387,22 +394,30 @@ fn Stroke.check_body(
   obstacle: Obstacle,
   shape: Polygon,
   on_ram: Bool,
+  margin: F64 = 0.0,
 ) -> Finding {
-  found = @approach(body, shape, on_ram)
+  found = @approach(body, shape, on_ram, margin)
   @describe(found, :meets(@section(body), obstacle), @setup.bend, @outermost_bend(body))
 }
 
-fn Stroke.approach(self, body: Body, shape: Polygon, on_ram: Bool) -> Counted<Approach> {
+// Sweeps the body against all that's within `margin` of the shape.
+fn Stroke.approach(
+  self,
+  body: Body,
+  shape: Polygon,
+  on_ram: Bool,
+  margin: F64 = 0.0,
+) -> Counted<Approach> {
   swing = @swing(body)
   sweep.first_approach(motion.duration, time => {
     pose = @pose(time)
     origin = point(0.0, if on_ram { pose.punch_height } else { 0.0 })
     bounds = @bounds(body, pose)
-    var gap = shape.distance(bounds.center - origin) - bounds.radius
+    var gap = shape.distance(bounds.center - origin) - bounds.radius - margin
     var edges: Int = shape.corners.size
     if not is_ample(gap, bounds) {
       core = @core(body, pose, origin)
-      gap = shape.gap(core)
+      gap = max(0.0, shape.gap(core) - margin)
       edges += gap_edges(shape, core)
     }
 

@@ -3,6 +3,7 @@ import ./fixtures { block, folded, press, straight_punch, vee_die }
 import ./machine { Drawing, FrameDrawing, Machine, Outline }
 import ./part { Bend, Part }
 import ./shop
+import ./units { Length }
 
 // Checks the last bend, with all the others made.
 fn last_stroke(part: Part, machine: Machine = press(), back: End = :a) -> Obstruction? {
@@ -160,6 +161,25 @@ test "so does an end that has next to no straight after its bend" {
   arm = block("arm", 20.0, -9.0, 50.0, -2.0 - straight + overlap)
   part = folded([straight, 30.0, 30.0], [-90.0, 90.0])
   expect last_stroke(part, press(frame: [arm]))?.severity == severity
+}
+
+test "a margin is a straight line, at corners too, and has the usual tolerance" {
+  (spare, severity): (F64, Severity?) = each((0.02, none), (0.0, :too_close), (-0.02, :collision))
+
+  // The flat sheet's lower corner is 3 and 4 units from the block's, and then swings away from it.
+  unit = each(0.1, 1.0, 10_000.0)
+  (left, top) = (100.0 + 0.75 * math.pi + 3.0 * unit, -4.0 * unit)
+  frame = [block("bed", left, top - 9.0, left + 9.0, top)]
+  found = last_stroke(angle_iron, press(frame: frame, margin: Length(5.0 * unit - spare)))
+  expect found?.severity == severity
+  expect found is none or found?.cause is some(:meets(_, :margin("bed")))
+}
+
+test "a margin doesn't apply to the punch, the die or the sheet itself" {
+  machine = press([(0.0, 0.0), (5.0, 10.0), (-5.0, 10.0)], margin: 100_000.0)
+  part = folded([45.0, 50.0, 50.0, 45.0], [90.0, 90.0, 90.0])
+  expect obstruction(Job { part, machine }, [true, false, true], Setup { bend: 1, back: :a }, :full)
+    is none
 }
 
 test "flaps that close on each other above a short punch are found" {

@@ -1,4 +1,5 @@
 // Random strokes seldom come close to anything. These tests look for the ones that do.
+import math
 import random { Rng }
 import ./fixtures { block }
 import ./judge { Trial, sure_overlap }
@@ -73,7 +74,24 @@ test "the same goes for a sheet that ends in a bend" (seed: u64) {
   }
 }
 
-type Knob = straight(Size) | angle(Size) | radius | open_height
+test "a margin finds a wire that's been moved that far from the sheet, in any direction" (
+  seed: u64,
+) {
+  set_time_limit(120s)
+  var rng = random.new(seed)
+  trial = clear_trial(edit rng)
+  for _ in 0..10 {
+    var wired = trial.with_wire(edit rng, 0.0)
+    (margin, heading) = (shop.margin(edit rng), between(edit rng, 0.0, math.tau))
+    wire = wired.brake.frame.pop() else panic("there's a wire")
+    outline: Outline =
+      wire.outline.map(((x, y)) => (x + margin * heading.cos(), y + margin * heading.sin()))
+    wired.brake = Drawing { ..wired.brake, frame: [FrameDrawing { ..wire, outline }], margin }
+    expect wired.expect_agreement()?.cause is some(:meets(_, :margin("wire")))
+  }
+}
+
+type Knob = straight(Size) | angle(Size) | radius | open_height | margin
 
 fn Trial.turned(self, knob: Knob, share: F64) -> Trial {
   var trial = self
@@ -87,6 +105,7 @@ fn Trial.turned(self, knob: Knob, share: F64) -> Trial {
     :radius =>
       part.bends[@setup.bend].radius = Length(mix(part.bends[@setup.bend].radius, 30.0, share))
     :open_height => trial.brake.open_height = Length(mix(@brake.open_height, 300.0, share))
+    :margin => trial.brake.margin = Length(mix(@brake.margin, 300.0, share))
   }
 
   trial
@@ -145,6 +164,13 @@ test "the answer changes within the tolerance of where the model touches" (seed:
   set_time_limit(120s)
   var rng = random.new(seed)
   while not try_a_limit(edit rng) {}
+}
+
+test "a margin is only too large if the model comes within the tolerance of it" (seed: u64) {
+  set_time_limit(120s)
+  var rng = random.new(seed), trial = clear_trial(edit rng)
+  while trial.turned(:margin, 1.0).obstruction() is none { trial = clear_trial(edit rng) }
+  expect_tight_limit(trial, :margin)
 }
 
 // A groove of any shape, with up to five corners on each side below its top edge.

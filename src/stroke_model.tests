@@ -84,13 +84,24 @@ test "the same goes for any tools, open height and angle" (seed: u64) {
   for _ in 0..10 { _ = shop.trial(edit rng).expect_agreement() }
 }
 
+test "the same goes with a margin" (seed: u64) {
+  set_time_limit(120s)
+  var rng = random.new(seed)
+  for _ in 0..10 {
+    var trial = shop.trial(edit rng)
+    trial.brake.margin = shop.margin(edit rng)
+    _ = trial.expect_agreement()
+    expect_stays(trial)
+  }
+}
+
 fn kind_of_answer(trial: Trial, answer: Obstruction?) -> Text {
   found = answer else return if trial.angle() > 150.0 { "clear and acute" } else { "clear" }
   if found.severity is :too_close { return "close call" }
   match found.cause {
     :meets(_, :punch) => "punch in {found.phase}"
     :meets(section, :die) => if section == :bend(trial.setup.bend) { "groove" } else { "die" }
-    :meets(_, :frame(_)) => "frame in {found.phase}"
+    :meets(_, :frame(_) | :margin(_)) => "frame in {found.phase}"
     :meets(_, :sheet(_)) => "sheet"
     :slips(_) => "slip in {found.phase}"
     :rests_on_arc => "arc"
