@@ -11,6 +11,8 @@ pub data Job { part: Part, machine: Machine }
 
 pub fn Job.without_gauge(self) -> Job { Job { part: @part, machine: @machine.without_gauge() } }
 
+pub fn Job.without_margin(self) -> Job { Job { part: @part, machine: @machine.without_margin() } }
+
 // Says what's wrong with a job file, and where.
 pub data BadJob { message: Text }
 

@@ -85,6 +85,8 @@ pub fn Machine.new(drawing: Drawing) -> Machine {
 
 pub fn Machine.without_gauge(self) -> Machine { Machine { ..self, back_gauge: none } }
 
+pub fn Machine.without_margin(self) -> Machine { Machine { ..self, margin: 0.0 } }
+
 // Returns the outline counterclockwise, without repeated corners.
 fn solid(outline: Outline) -> Polygon {
   var corners = outline.map(((x, y)) => point(x, y))

@@ -344,6 +344,96 @@ test "a margin of 0 is the same as none" with scenarios {
   })
 }
 
+test "a margin changes the order, but not how near the finger is" with scenarios {
+  with_tool(() => {
+    zed = gauged_job("[55, 40, 25]", [90, -90])
+    expect table_for(with_margin(zed, "0")) == [
+      "Step  Bend  Face up  End into the machine     Gauge     Height  Back off",
+      "   1     1  top      A                     57.26 mm    0.20 mm      1 mm",
+      "   2     2  bottom   A                     46.26 mm  -12.00 mm     26 mm",
+    ]
+
+    expect table_for(with_margin(zed, "5")) == [
+      "Step  Bend  Face up  End into the machine      Gauge   Height  Back off",
+      "   1     2  bottom   A                     101.79 mm  0.20 mm      1 mm",
+      "   2     1  top      A                      57.26 mm  0.20 mm      1 mm",
+    ]
+  })
+}
+
+fn with_frame_part(text: Str, name: Str, on_ram: Bool, outline: Str) -> Text {
+  part = "\{\"name\": \"{name}\", \"on_ram\": {on_ram}, \"outline\": {outline}}"
+  text.replace(`"frame": [`, "\"frame\": [{part}, ")
+}
+
+// A leg of 100 mm swings past this bracket's corner, about 4 mm from it.
+fn by_bracket(straights: Str, gauge: Str = usual_gauge) -> Text {
+  outline = "[[97, 41], [120, 41], [120, 60], [97, 60]]"
+  with_frame_part(gauged_job(straights, [90], gauge), "bracket", false, outline)
+}
+
+fn without_gauge(text: Str) -> Text { text.replace("\"back_gauge\": {usual_gauge}, ", "") }
+
+test "the sheet is turned to keep its margin from a corner, even if it's then scribed"
+    with scenarios {
+  with_tool(() => {
+    expect table_for(with_margin(by_bracket("[100, 40]"), "3.5")) == [
+      "Step  Bend  Face up  End into the machine      Gauge   Height  Back off",
+      "   1     1  top      A                     102.26 mm  0.20 mm      1 mm",
+    ]
+
+    expect order_for(with_margin(without_gauge(by_bracket("[100, 40]")), "4.5"))
+      == ["   1     1  top      B"]
+
+    far_gauge = usual_gauge.replace(`"nearest": 10`, `"nearest": 20`)
+    expect table_for(with_margin(by_bracket("[100, 12]", far_gauge), "4.5")) == [
+      "Step  Bend  Face up  End into the machine   Gauge  Height  Back off",
+      "   1     1  top      B                     scribe       -         -",
+    ]
+  })
+}
+
+test "a step gets a stop if only the full rise comes too near" with scenarios {
+  with_tool(() => {
+    wide_open =
+      gauged_job("[30, 42, 30]", [90, 90]).replace(`"open_height": 10`, `"open_height": 100`)
+    clamped = with_frame_part(wide_open, "clamp", true, "[[-8, 25], [8, 25], [8, 35], [-8, 35]]")
+    steps: List<Text> = [
+      "Step  Bend  Face up  End into the machine     Gauge   Height  Back off",
+      "   1     1  top      A                     32.26 mm  0.20 mm      1 mm",
+      "   2     2  top      A                     48.26 mm  0.20 mm      1 mm",
+    ]
+
+    expect table_for(clamped) == steps
+    expect table_for(with_margin(clamped, "3"))
+      == steps + ["", "Step 2: raise the ram only 2.00 mm, then slide the part off sideways."]
+  })
+}
+
+test "a margin changes nothing for a part that has no order without it" with scenarios {
+  margin = each("5", "100000")
+  with_tool(() => {
+    for text in [deep_channel, channel.replace("[25, 80, 25]", "[7.314, 80, 25]")] {
+      expect run_job(with_margin(text, margin)) == run_job(text)
+    }
+  })
+}
+
+test "a part that only the margin stops is too close to call, and not impossible" with scenarios {
+  with_tool(() => {
+    // The bed is 60 mm below the flat sheet, and the bend has sunk 3 mm by 45.2°.
+    text = with_margin(gauged_job("[25, 25]", [90]), "57")
+    result = run_job(text)
+    expect result == run_job(without_gauge(text))
+    expect result.exit_code == 3 and result.stdout.ends_with("""
+      Too close to call: no order is sure to clear, and one comes down to this.
+
+      - Bend 1, end A in: bend 1 enters the margin around the frame (bed) at about 45° of bend.
+
+      """)
+  })
+}
+
 // Reading any of these leniently could leave an obstacle out.
 test "a field that's repeated, missing or unknown is refused, as is a second job" with scenarios {
   with_tool(() => {

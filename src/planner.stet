@@ -22,7 +22,8 @@ pub type Verdict =
   // `stops` has the positions of the steps that end with a stop, in order.
   | sequence(List<Setup>, stops: List<Size>, gauging: Gauging?)
   | impossible(Refutation)
-  // No sequence is sure to clear, and one has no collision. These are that one's close calls.
+  // No sequence is sure to clear, and one hits nothing real. These are that one's close calls, or
+  // the steps at which it doesn't keep the margin.
   | too_close(List<CloseCall>)
   // The search reached its limit.
   | undecided
@@ -58,10 +59,12 @@ pub fn plan(job: Job) -> Verdict {
     identical(result, proposed)
   }
 
-  // `impossible_means_every_order_collides` says what follows from this.
+  // Coming too near the frame never rules a part out. `impossible_means_every_order_collides` says
+  // what follows from this.
   claim if result is :impossible(evidence) {
-    evidence.is_complete(job.part.bends.size)
-      and every ban in evidence.bans { ban.obstruction.severity is :collision and ban.is_real(job) }
+    evidence.is_complete(job.part.bends.size) and every ban in evidence.bans {
+      ban.obstruction.severity is :collision and ban.is_real(job.without_margin())
+    }
   }
 
   plain = propose(job.without_gauge(), work_limit(job.part.bends.size))
@@ -69,8 +72,10 @@ pub fn plan(job: Job) -> Verdict {
   is_sound = match verdict {
     :sequence(steps, stops, _) =>
       makes_each_bend_once(steps, job.part.bends.size) and is_clear(job, steps, stops)
-    :impossible(evidence) =>
-      evidence.is_complete(job.part.bends.size) and evidence.bans.all(ban => ban.is_real(job))
+    :impossible(evidence) => {
+      bare = job.without_margin()
+      evidence.is_complete(job.part.bends.size) and evidence.bans.all(ban => ban.is_real(bare))
+    }
     :too_close(calls) => not calls.is_empty()
     :undecided => true
   }
@@ -88,10 +93,23 @@ fn work_limit(bend_count: Size) -> Int {
 // With a gauge, the search for the best order gets this much more.
 const ranking_limit = 10_000_000_000
 
-// A sequence without stops is best. Any other verdict has to allow a stop at every step. The search
-// with stops has a budget of its own, in case the first one runs out.
+// The job is planned without its margin first. So only real collisions rule a part out, and an
+// order that keeps the margin anyway is never lost to the limit.
 fn propose(job: Job, limit: Int) -> Verdict {
-  without_stops = propose_with(job, :full, limit) catch work.RanOut { .. } { :undecided }
+  var budgets = Budgets { full: Budget(limit), short: Budget(limit) }
+  bare = propose_bare(job.without_margin(), edit budgets)
+  add_margin(job, bare, edit budgets)
+}
+
+// The searches with stops have a budget of their own, in case those without run out.
+data Budgets { full: Budget, short: Budget }
+
+// A sequence without stops is best. Any other verdict has to allow a stop at every step.
+fn propose_bare(job: Job, edit budgets: Budgets) -> Verdict {
+  without_stops = propose_with(job, :full, edit budgets.full) catch work.RanOut { .. } {
+    :undecided
+  }
+
   if without_stops is :sequence(_, _, _) { return without_stops }
 
   // If no stop would avoid any of these collisions, another search would only find them again.
@@ -99,14 +117,13 @@ fn propose(job: Job, limit: Int) -> Verdict {
     return without_stops
   }
 
-  propose_with(job, :short, limit) catch work.RanOut { .. } { :undecided }
+  propose_with(job, :short, edit budgets.short) catch work.RanOut { .. } { :undecided }
 }
 
 // Only collisions can rule a part out, so the first search lets close calls through. If its
 // sequence has any, a second search looks for one that has none.
-fn propose_with(job: Job, rise: Rise, limit: Int) -> Verdict {
+fn propose_with(job: Job, rise: Rise, edit budget: Budget) -> Verdict {
   directions = job.part.bends.map(bend => bend.direction)
-  var budget = Budget(limit)
   lenient =
     search.search(directions, edit budget, (made, setup) => collision(job, made, setup, rise))
   var steps = match take lenient {
@@ -116,18 +133,46 @@ fn propose_with(job: Job, rise: Rise, limit: Int) -> Verdict {
 
   calls = close_calls(job, steps, rise)
   if not calls.is_empty() {
-    strict = search.search(
-      directions,
-      edit budget,
-      (made, setup) => stroke.examine(job, made, setup, rise),
-    )
-    steps = match strict {
-      :refuted(_) => return :too_close(calls)
-      :found(found) => found
-    }
+    steps = clear_order(job, rise, edit budget) else return :too_close(calls)
   }
 
   :sequence(steps, if rise is :short { needed_stops(job, steps) } else { [] }, none)
+}
+
+// Looks for an order in which every stroke clears, and finds none only if there is none.
+fn clear_order(job: Job, rise: Rise, edit budget: Budget) -> List<Setup>? {
+  directions = job.part.bends.map(bend => bend.direction)
+  strict =
+    search.search(directions, edit budget, (made, setup) => stroke.examine(job, made, setup, rise))
+  match take strict {
+    :refuted(_) => none
+    :found(steps) => steps
+  }
+}
+
+// Takes the verdict that the job gets without its margin, and what's left of the budgets.
+fn add_margin(job: Job, take bare: Verdict, edit budgets: Budgets) -> Verdict {
+  if job.machine.margin == 0.0 { return bare }
+  :sequence(steps, bare_stops, _) = bare else return bare
+  stops = needed_stops(job, steps)
+
+  // If the job needs stops even without its margin, there's no use looking for an order with none.
+  if bare_stops.is_empty() and not stops.is_empty() {
+    found = clear_order(job, :full, edit budgets.full) catch work.RanOut { .. } { none }
+    if found is some(other) { return :sequence(other, [], none) }
+  }
+
+  calls = stops.filter_map(at => {
+    CloseCall { setup: steps[at], obstruction: try obstruction_at(job, steps, at, :short) }
+  })
+
+  if calls.is_empty() { return :sequence(steps, stops, none) }
+  found = clear_order(job, :short, edit budgets.short) catch work.RanOut { .. } {
+    return :undecided
+  }
+
+  other = found else return :too_close(calls)
+  :sequence(other, needed_stops(job, other), none)
 }
 
 // Takes the verdict that the job gets without its gauge. A step can always be scribed, so the gauge

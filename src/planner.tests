@@ -151,6 +151,12 @@ fn expect_as_if_all_were_tried(job: Job) -> Verdict {
   verdict
 }
 
+// One rise's search, with a budget to itself.
+fn propose_alone(job: Job, rise: Rise, limit: Int) -> Verdict {
+  var budget = Budget(limit)
+  propose_with(job, rise, edit budget) catch _ { :undecided }
+}
+
 // Raises the limit from next to nothing until no search reaches it. Returns whether some limit gave
 // an order even though the search without stops ran out.
 fn expect_right_at_any_limit(job: Job) -> Bool {
@@ -159,8 +165,8 @@ fn expect_right_at_any_limit(job: Job) -> Bool {
   expect propose(job, limit) is :undecided
   loop {
     limit += limit / 5
-    without_stops: Verdict = propose_with(job, :full, limit) catch _ { :undecided }
-    with_stops: Verdict = propose_with(job, :short, limit) catch _ { :undecided }
+    without_stops = propose_alone(job, :full, limit)
+    with_stops = propose_alone(job, :short, limit)
     match propose(job, limit) {
       :sequence(steps, stops, _) => {
         expect makes_each_bend_once(steps, job.part.bends.size) and is_clear(job, steps, stops)

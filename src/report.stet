@@ -220,6 +220,8 @@ fn facing(ends: [End]) -> Text {
 fn event(obstruction: Obstruction) -> Text {
   is_real = obstruction.severity is :collision
   what = match obstruction.cause {
+    :meets(section, :margin(name)) if is_real =>
+      "{section_name(section)} enters {obstacle_name(:margin(name))}"
     :meets(section, obstacle) =>
       "{section_name(section)} {if is_real { "hits" } else { "grazes" }} {obstacle_name(obstacle)}"
     :slips(end) => {

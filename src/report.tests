@@ -43,6 +43,17 @@ test "a close call names what's grazed" {
     """
 }
 
+test "a margin's close call names the frame part, and says if the margin is only grazed" {
+  (margin, verb) = each((3.0, "grazes"), (3.1, "enters"))
+  machine = press(frame: [block("arm", 20.0, -9.0, 90.0, -3.0)], margin: margin)
+  expect verdict_on(folded([30.0, 30.0], [90.0]), machine) == """
+    Too close to call: no order is sure to clear, and one comes down to this.
+
+    - Bend 1, end A in: straight 1 {verb} the margin around the frame (arm) before the bend starts.
+
+    """
+}
+
 test "the circumstances name the bends that are made and those that aren't" {
   pattern = Pattern { first: 1, made: [true, true, false, false, true] }
   expect circumstances(pattern, 3) == " after 2, 3 and 6 but before 5"
