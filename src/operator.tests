@@ -8,7 +8,7 @@ import ./judge { Trial }
 import ./machine { Drawing }
 import ./model
 import ./part { End, Part }
-import ./planner { Verdict }
+import ./planner { CloseCall, Verdict }
 import ./refutation { Ban }
 import ./report
 import ./shop
@@ -30,7 +30,9 @@ fn WorkOrder.expect_sound(self, edit rng: Rng) -> Verdict {
   match verdict {
     :sequence(_, _, _) => @follow(report.verdict(given.part, verdict))
     :impossible(evidence) => for ban in evidence.bans_in_use() { @expect_real(ban, edit rng) }
-    :too_close(calls) => expect calls.all(call => call.obstruction.severity is :too_close)
+    :too_close(calls) => for CloseCall { obstruction, .. } in calls {
+      expect obstruction.severity is :too_close or obstruction.cause is :meets(_, :margin(_))
+    }
     :undecided => panic("a few bends are far within the limit")
   }
 
@@ -106,17 +108,16 @@ fn WorkOrder.follow(self, printed: Str) {
   expect below_table == stops.map(stop => "\n{stop}").join("")
 }
 
-// It has to be in the way even with a stop. The bends outside the ban's pattern are made or not at
-// random.
+// It has to be in the way even with a stop and no margin. The bends outside the ban's pattern are
+// made or not at random.
 fn WorkOrder.expect_real(self, ban: Ban, edit rng: Rng) {
   made = List.filled_by(@part.bends.size, bend => {
     ban.when.made.get(bend - ban.when.first) else rng.chance(0.5)
   })
 
   expect ban.obstruction.severity is :collision
-  Trial { part: @part, brake: @brake, made, setup: ban.setup, has_stop: true }.expect_real(
-    ban.obstruction
-  )
+  brake = Drawing { ..@brake, margin: 0.0 }
+  Trial { part: @part, brake, made, setup: ban.setup, has_stop: true }.expect_real(ban.obstruction)
 }
 
 test "a printed plan makes the part, and what's said to be in the way is there" (seed: u64) {
@@ -142,6 +143,16 @@ test "the same goes with a gauge, set as it's printed" (seed: u64) {
   (part, brake) = shop.flanged_part_and_brake(edit rng, 1 + rng.below(5))
   var order = each(WorkOrder { part, brake }, work_order(edit rng), hooked_work_order(edit rng))
   order.brake.back_gauge = shop.back_gauge(edit rng)
+  _ = order.expect_sound(edit rng)
+}
+
+test "the same goes with a margin, with or without a gauge" (seed: u64) {
+  set_time_limit(120s)
+  var rng = random.new(seed)
+  (part, brake) = shop.flanged_part_and_brake(edit rng, 1 + rng.below(5))
+  var order = each(WorkOrder { part, brake }, work_order(edit rng), hooked_work_order(edit rng))
+  order.brake.margin = shop.margin(edit rng)
+  if rng.chance(0.5) { order.brake.back_gauge = shop.back_gauge(edit rng) }
   _ = order.expect_sound(edit rng)
 }
 

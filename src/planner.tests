@@ -132,17 +132,48 @@ test "the same goes for parts that hook over the ram, many of which need a stop"
   expect with_stops >= 20
 }
 
+fn job_with_margin(edit rng: Rng) -> Job {
+  bend_count = 1 + rng.below(4)
+  (part, brake) = if rng.chance(0.5) {
+    shop.hooked_part_and_brake(edit rng, bend_count)
+  } else {
+    shop.flanged_part_and_brake(edit rng, bend_count)
+  }
+
+  Job { part, machine: Machine(Drawing { ..brake, margin: shop.margin(edit rng) }) }
+}
+
+test "the same goes with a margin, which changes many verdicts in each way" {
+  set_time_limit(120s)
+  var rng = random.new(1), changes = Map<Text, Int>()
+  for _ in 0..1000 {
+    job = job_with_margin(edit rng)
+    (bare, kept) = (plan(job.without_margin()), expect_as_if_all_were_tried(job))
+    if kept == bare { continue }
+    :sequence(bare_steps, _, _) = bare else panic("only an order changes")
+    changes.increment(match kept {
+      :sequence(steps, _, _) if steps == bare_steps => "another stop"
+      :sequence(_, [], _) => "another order"
+      :sequence(_, _, _) => "another order with stops"
+      :too_close(_) => "no order"
+      else => panic("a margin never rules a part out")
+    })
+  }
+
+  expect changes.size == 4 and changes.all((_, count) => count >= 3)
+}
+
 // Returns the verdict.
 fn expect_as_if_all_were_tried(job: Job) -> Verdict {
   flat = List.filled(job.part.bends.size, false)
-  verdict = plan(job)
+  (verdict, bare) = (plan(job), job.without_margin())
   match verdict {
     :sequence(_, [], none) => expect can_finish(job, flat, :full, false)
     :sequence(_, _, _) =>
       expect can_finish(job, flat, :short, false) and not can_finish(job, flat, :full, false)
-    :impossible(_) => expect Rise.all.all(rise => not can_finish(job, flat, rise, true))
+    :impossible(_) => expect Rise.all.all(rise => not can_finish(bare, flat, rise, true))
     :too_close(_) => {
-      expect can_finish(job, flat, :short, true)
+      expect can_finish(bare, flat, :short, true)
       expect Rise.all.all(rise => not can_finish(job, flat, rise, false))
     }
     :undecided => panic("a few bends are far within the limit")
@@ -201,6 +232,47 @@ test "running out without stops doesn't cost an order with them" {
   })
 }
 
+// The least limit, to within a tenth, at which the job gets an order.
+fn least_limit(job: Job) -> Int {
+  var limit = 100
+  while propose(job, limit) is not :sequence(_, _, _) { limit += limit / 10 }
+  limit
+}
+
+// Near the frame, a stroke takes more work to check with a margin than without.
+test "an order that keeps the margin anyway is offered at any limit that finds it" (seed: u64) {
+  set_time_limit(120s)
+  var rng = random.new(seed)
+  job = job_with_margin(edit rng)
+  bare = job.without_margin()
+  if plan(bare) is not :sequence(_, _, _) { return }
+  for limit in [least_limit(bare), work_limit(job.part.bends.size)] {
+    :sequence(steps, stops, _) = propose(bare, limit) else panic("there's an order")
+    if is_clear(job, steps, stops) { expect propose(job, limit) == :sequence(steps, stops, none) }
+  }
+}
+
+fn finds_clear_order(job: Job, limit: Int) -> Bool {
+  var budget = Budget(limit)
+  (clear_order(job, :full, edit budget) catch _ { none }) is not none
+}
+
+test "the search for a margin only gets the work that's left, and is undecided if that runs out" {
+  machine = press(frame: [block("wall", 110.0, -50.0, 120.0, 300.0)], margin: 10.0)
+  job = Job { part: folded([100.0, 30.0], [90.0]), machine }
+  expect plan(job) == :sequence([Setup { bend: 0, back: :b }], [], none)
+
+  // Each search alone fits into this limit, but the two together don't.
+  var limit = least_limit(job.without_margin())
+  while not finds_clear_order(job, limit) { limit += limit / 100 }
+  var budgets = Budgets { full: Budget(limit), short: Budget(0) }
+  bare = propose_bare(job.without_margin(), edit budgets)
+  expect bare is :sequence(_, _, _) and add_margin(job, bare, edit budgets) is :undecided
+
+  // The search with stops still has its own budget.
+  expect propose(job, limit) == plan(job)
+}
+
 test "the limit leaves room to check a corrugation's order four times, however long it is" {
   count = each(500, 2000)
   angles = List.filled_by(count, bend => if bend % 2 == 0 { 45.0 } else { -45.0 })
@@ -235,15 +307,15 @@ fn best_gauged(job: Job, back_gauge: BackGauge, start: [Step]) -> List<Step>? {
 }
 
 // Returns the steps that are offered, if any.
-fn expect_best_with_gauge(edit rng: Rng) -> List<Step> {
+fn expect_best_with_gauge(edit rng: Rng, margin: Length = 0.0) -> List<Step> {
   bend_count = 1 + rng.below(4)
-  (part, brake) = match rng.below(3) {
+  (part, drawn) = match rng.below(3) {
     0 => shop.part_and_brake(edit rng, bend_count)
     1 => shop.hooked_part_and_brake(edit rng, bend_count)
     else => shop.flanged_part_and_brake(edit rng, bend_count)
   }
 
-  back_gauge = shop.back_gauge(edit rng)
+  (brake, back_gauge) = (Drawing { ..drawn, margin }, shop.back_gauge(edit rng))
   job = Job { part, machine: Machine(Drawing { ..brake, back_gauge }) }
   (plain, gauged) = (plan(Job { part, machine: Machine(brake) }), plan(job))
   if plain is not :sequence(_, _, _) {
@@ -267,7 +339,14 @@ test "with a gauge, the order is the best that trying them all gives" (seed: u64
   _ = expect_best_with_gauge(edit rng)
 }
 
-// Otherwise the test above could pass without trying much.
+test "the same goes among the orders that keep a margin" (seed: u64) {
+  set_time_limit(120s)
+  var rng = random.new(seed)
+  margin = shop.margin(edit rng)
+  _ = expect_best_with_gauge(edit rng, margin)
+}
+
+// Otherwise the tests above could pass without trying much.
 test "those orders include many with stops, and many with scribed steps" {
   set_time_limit(120s)
   var rng = random.new(1)
@@ -289,6 +368,13 @@ test "with no work to spare for the gauge, the order that's in hand gets its set
 }
 
 type FewBends = List<(Bend, Length)> where it.size <= 3
+
+test "any margin that a file allows gets a verdict" (seed: u64, margin: Length) {
+  set_time_limit(120s)
+  var rng = random.new(seed)
+  (part, brake) = shop.flanged_part_and_brake(edit rng, 2)
+  _ = expect_as_if_all_were_tried(Job { part, machine: Machine(Drawing { ..brake, margin }) })
+}
 
 test "any numbers that a file allows get a verdict" (
   thickness: Thickness,
