@@ -50,10 +50,10 @@ pub fn plan(job: Job) -> Verdict {
     }
   }
 
-  // `gauge_never_costs_a_part` says what follows from this.
+  // `gauge_never_costs_a_part` and `margin_only_costs_orders_that_break_it` say what follows.
   spec proposed = propose(job.without_gauge(), work_limit(job.part.bends.size))
   claim propose(job.without_gauge(), work_limit(job.part.bends.size)) returns _
-  claim if proposed is :sequence(_, _, _) {
+  claim if proposed is :sequence(_, _, _) and job.machine.back_gauge is not none {
     result is :sequence(_, _, _)
   } else {
     identical(result, proposed)
@@ -152,6 +152,12 @@ fn clear_order(job: Job, rise: Rise, edit budget: Budget) -> List<Setup>? {
 
 // Takes the verdict that the job gets without its margin, and what's left of the budgets.
 fn add_margin(job: Job, take bare: Verdict, edit budgets: Budgets) -> Verdict {
+  claim if job.machine.margin > 0.0 and (old bare) is :sequence(steps, _, _) {
+    result is not :impossible(_) and if can_follow(job, steps) { result is :sequence(_, _, _) }
+  } else {
+    identical(result, old bare)
+  }
+
   if job.machine.margin == 0.0 { return bare }
   :sequence(steps, bare_stops, _) = bare else return bare
   stops = needed_stops(job, steps)
@@ -217,6 +223,13 @@ fn needs(job: Job, back_gauge: BackGauge, made: [Bool], setup: Setup) -> Counted
   Counted { found, work: spent + gauged.work }
 }
 
+// Whether each step clears, with a stop or without.
+spec fn can_follow(job: Job, steps: [Setup]) -> Bool {
+  every at in 0..steps.size {
+    obstruction_at(job, steps, at, :full) is none or obstruction_at(job, steps, at, :short) is none
+  }
+}
+
 fn setting_at(job: Job, back_gauge: BackGauge, steps: [Setup], at: Size) -> Setting? {
   gauge.setting(job, back_gauge, made_before(steps, at, job.part.bends.size), steps[at]).found
 }
@@ -239,6 +252,10 @@ fn close_calls(job: Job, steps: [Setup], rise: Rise) -> List<CloseCall> {
 }
 
 fn needed_stops(job: Job, steps: [Setup]) -> List<Size> {
+  claim every at in result {
+    at < steps.size and obstruction_at(job, steps, at, :full) is not none
+  }
+
   var stops = List<Size>()
   for at in 0..steps.size {
     if obstruction_at(job, steps, at, :full) is not none { stops.push(at) }

@@ -1,5 +1,5 @@
-// Why a gauge never costs a part, and why a part that's called impossible has a collision in every
-// order and orientation, even if every step ends with a stop.
+// Why a gauge never costs a part, when a margin can, and why a part that's called impossible has a
+// collision in every order and orientation, even with no margin and a stop at every step.
 part of planner
 
 import ../refutation { Ban }
@@ -14,20 +14,35 @@ pub proof fn gauge_never_costs_a_part(job: Job) {
   }
 }
 
+// With `gauge_never_costs_a_part`, this covers a job that has a gauge too.
+pub proof fn margin_only_costs_orders_that_break_it(job: Job) {
+  require job.machine.back_gauge is none
+  require plan(job) returns _, plan(job.without_margin()) returns _
+
+  claim if plan(job.without_margin()) is :sequence(steps, _, _) {
+    plan(job) is not :impossible(_)
+      and if can_follow(job, steps) { plan(job) is :sequence(_, _, _) }
+  } else {
+    identical(plan(job), plan(job.without_margin()))
+  }
+}
+
 pub proof fn impossible_means_every_order_collides(job: Job, steps: [Setup]) {
+  spec bare = job.without_margin()
+
   require plan(job) is :impossible(_), is_order(steps, job.part.bends.size)
-  require every at in 0..steps.size { obstruction_at(job, steps, at, :short) returns _ }
+  require every at in 0..steps.size { obstruction_at(bare, steps, at, :short) returns _ }
 
   claim any at in 0..steps.size {
-    obstruction_at(job, steps, at, :short)?.severity == :collision
+    obstruction_at(bare, steps, at, :short)?.severity == :collision
   }
 
   if plan(job) is :impossible(evidence) and every at in 0..steps.size {
-    obstruction_at(job, steps, at, :short)?.severity != :collision
+    obstruction_at(bare, steps, at, :short)?.severity != :collision
   } {
     flat = List.filled(job.part.bends.size, false)
     refutation.no_order_gets_through(evidence, flat, steps)
-    passes_every_ban(job, evidence.bans, steps, 0, flat)
+    passes_every_ban(bare, evidence.bans, steps, 0, flat)
   }
 }
 
