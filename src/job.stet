@@ -11,7 +11,12 @@ pub data Job { part: Part, machine: Machine }
 
 pub fn Job.without_gauge(self) -> Job { Job { part: @part, machine: @machine.without_gauge() } }
 
-pub fn Job.without_margin(self) -> Job { Job { part: @part, machine: @machine.without_margin() } }
+pub fn Job.without_margin(self) -> Job {
+  // The planner's claims about a margin rest on this.
+  claim result.machine.margin == 0.0 and identical(result.machine.frame, @machine.frame)
+
+  Job { part: @part, machine: @machine.without_margin() }
+}
 
 // Says what's wrong with a job file, and where.
 pub data BadJob { message: Text }
