@@ -25,8 +25,8 @@
    any other job gets the same report as without it.
 8. If I follow an offered order, with its stops, the sheet never comes nearer to the frame than my
    margin, at any moment of any stroke.
-9. A margin never costs me the part if the order that I get without it keeps it with room to spare.
-   If the search reaches its limit, that's only promised for the order that I get without a gauge.
+9. If the order that I get with no margin keeps my margin with room to spare, the margin never costs
+   me the part. Once the search reaches its limit, that only goes for the order without a gauge.
 
 ## Other rules
 - `straights` are the flat stretches between the bends' arcs, and not outside dimensions.

@@ -35,8 +35,9 @@ Step 2: raise the ram only 2.00 mm, then slide the part off sideways.
 ```
 
 A step has a stop just when its full rise would hit or graze the sheet, by the punch or by anything
-else on the ram. Without a gauge, an order with no stops is preferred, but one with stops needn't have
-the fewest. "Impossible" and "Too close to call" are judged with stops allowed.
+else on the ram, or wouldn't keep the margin. Without a gauge, an order with no stops is preferred,
+but one with stops needn't have the fewest. "Impossible" and "Too close to call" are judged with
+stops allowed.
 
 For `tmp/main examples/deep-channel.json`, the output ends like this:
 
@@ -53,12 +54,12 @@ In the way: the punch.
 | 0 | Here's an order that clears, with any stops that it needs. |
 | 1 | Every order and orientation is ruled out, even with stops. |
 | 2 | The file or the command line has a mistake, or the output couldn't be written. |
-| 3 | Too close to call: an order has no collision, but grazes something, and none is sure to clear. |
+| 3 | Too close to call: an order has no collision, but grazes something or doesn't keep the margin, and none is sure to clear. |
 | 4 | Undecided: the search reached its limit. The part may still be possible. |
 
 ## The job file
-It's JSON, in millimeters and degrees, and every field but `back_gauge` is required. This is
-examples/channel.json:
+It's JSON, in millimeters and degrees, and every field but `margin` and `back_gauge` is required.
+This is examples/channel.json:
 
 ```json
 {
@@ -100,6 +101,29 @@ examples/channel.json:
 - A `frame` part that's `on_ram` moves with the punch, and is drawn lowered with it. The others
   stand still.
 - `open_height` is how far the punch's tip is above the die when the ram is up.
+
+## The margin
+A frame is measured with a tape, and long flanges sag. To leave room for that, `machine` may have a
+margin, from 0 to 100000 mm. It's 0 if it's left out.
+
+    "margin": 3
+
+The sheet then stays at least that far from every `frame` part, fixed or on the ram, throughout each
+stroke. That's the shortest straight line, in any direction and at corners too. More than about
+0.02 mm beyond the margin is always enough. It doesn't apply to the punch, the die, the gauge's finger
+or the sheet itself.
+
+The usual preferences choose among the orders that keep the margin, and a step gets a stop if only
+the full rise would come too near. A margin never makes a part impossible. If there's an order, but
+none that keeps the margin, the exit code is 3, and you're told where one order comes too near:
+
+```
+Too close to call: no order is sure to clear, and one comes down to this.
+
+- Bend 1, end A in: bend 1 enters the margin around the frame (bed) at about 45° of bend.
+```
+
+A job that gets no order without its margin gets the same report with it.
 
 ## The back gauge
 `machine` may have a gauge, with all four of these fields:
@@ -165,6 +189,9 @@ With up to forty bends, giving up took 9 to 46 s and under 150 MB in our trials,
 of thousands of corners. The cube leaves room for long, plain parts, such as a corrugation of 500
 bends. The limit never cuts short the check of one stroke, or the final check of an answer.
 
+A margin adds nothing to the limit. The job is first planned without it, and that order stands if it
+keeps the margin. Otherwise the search goes on with the work that's left.
+
 With a gauge, the search for the best order starts from that one, and gets **10,000,000,000 units**
 more. In our trials, ten bends took about 0.2 s, or 1 s with outlines of hundreds of corners. From
 about sixteen bends on, it often reaches that limit, which added 5 to 12 s, or about 20 s with 2,000
@@ -189,7 +216,8 @@ which the program measures are the real ones is only tested.
   short rise if it has a stop, and otherwise the full one. No step with a stop passes with the full
   rise.
 - Proved: a stroke only passes if every one of its checks does, and a close call in one never hides a
-  collision in another. A section's check only passes if it's swept against every part of the frame.
+  collision in another. A section's check only passes if it's swept against every part of the frame,
+  with the machine's margin.
 - Proved, for gaps and travels under 1000 km: a sweep skips no moment. Each lies in a span whose gaps
   exceed its travel, so the true gap stays above zero, provided that the gaps are measured to
   0.0142 mm and the travel isn't understated. A sweep only reports a collision where it measures no
@@ -199,6 +227,16 @@ which the program measures are the real ones is only tested.
   die, both legs, every section and every pair of sections. And that it's safe to pass some things
   without a sweep: the tools' faces where they form the bend, and pairs of sections that can't move
   into each other.
+
+**The margin** (src/stroke.stet, src/planner.stet, src/proofs/planner.stet)
+- The check of an offered order, above, includes the margin, and a frame part's gap is then what's
+  left beyond the margin. That this is measured rightly is only tested.
+- Proved, for a job without a gauge: if the order that it gets without its margin passes the check
+  with the margin, with any stops, it gets an order, even if the search reaches its limit. A margin
+  never makes a part impossible, and changes no verdict but an order. The same goes with a gauge, but
+  the order that's meant is still the one without it.
+- Only tested: that an order is found whenever any keeps the margin, short of the limit, and that the
+  usual preferences choose it. Both are compared with trying every order.
 
 **The back gauge** (src/gauge.stet, src/ranking.stet, src/planner.stet)
 - Proved: a job gets an order with its gauge just if it gets one without, and otherwise gets the same
@@ -215,10 +253,11 @@ which the program measures are the real ones is only tested.
 
 **An impossible part** (src/refutation.stet, src/proofs/)
 - Checked on every run, and proved never to be skipped: its evidence has no hole, and each
-  obstruction in it is a collision that the clearance check finds again in this job, with a stop.
+  obstruction in it is a collision that the clearance check finds again in this job, with a stop and
+  without the margin.
 - Proved: such a collision stays, whichever of the bends that the evidence leaves open are made. So
   every order, in any orientations, has a stroke in which the clearance check finds a collision even
-  with a stop.
+  with a stop and no margin.
 - Only tested: that what the check calls a collision is a real one, that a full rise wouldn't avoid
   it, and the report's words, including which bends it blames.
 
@@ -242,6 +281,8 @@ with the program. It judges generated strokes with nine dies, six punches, open 
 - Legs are shortened and radii enlarged until they're refused, in grooves of random shapes.
 - Printed orders are followed in the model, with just the stops that they give. No two sections may
   overlap after any step.
+- Strokes and printed orders are judged with margins too. Wires are put a margin away from the sheet
+  in any direction, and the margin is enlarged until the stroke just fails.
 - A gauge that's set as printed has to meet the sheet at the right place, and clear the sheet and the
   tools for the whole stroke. No smaller back-off or earlier height may work with room to spare.
 - src/stroke_exemptions.tests has cases worked by hand, at the edge of what's passed without a sweep.
