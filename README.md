@@ -202,8 +202,17 @@ The search reached its limit, so a better order may exist.
 ```
 
 ## What's proved and what's tested
-The proofs are about runs that finish. They cover the logic, but not the geometry: that the gaps
-which the program measures are the real ones is only tested.
+The proofs are about runs that finish, and they all share three gaps:
+- They cover the logic, but not the geometry. The *clearance check* is the program's test of one
+  stroke, and it's only tested that the gaps which it measures are the real ones.
+- They don't say that a part which can be made gets an order. It's only tested that the search finds
+  one, that it only offers stops or says "too close to call" when it has to, and that it gives up at
+  its limit and no sooner. Its verdicts are compared with trying every order.
+- They start from the job as it was read. It's only tested that the file is read correctly, margin
+  included, and that its mistakes are refused.
+
+"Checked on every run" means that the program tests its own answer before printing it. If that test
+ever failed, it would stop with an error, and print no report.
 
 **The blank** (src/part.stet)
 - Proved: each allowance is within 0.00000001 mm of the formula above. The flat length is the sum of
@@ -211,17 +220,16 @@ which the program measures are the real ones is only tested.
   allowance, and the lines are in order and on the sheet.
 
 **An offered order** (src/planner.stet, src/stroke.stet, src/sweep.stet)
-- Checked on every run, and proved never to be skipped: it makes each bend exactly once, and each of
-  its strokes passes the clearance check, with just the earlier steps' bends made. That's with the
-  short rise if it has a stop, and otherwise the full one. No step with a stop passes with the full
-  rise.
+- Checked on every run, and proved never to be skipped: the order makes each bend exactly once, and
+  each stroke passes the clearance check, with just the earlier steps' bends made. A step with a stop
+  passes with the short rise, and doesn't with the full one. Every other step passes with the full rise.
 - Proved: a stroke only passes if every one of its checks does, and a close call in one never hides a
-  collision in another. A section's check only passes if it's swept against every part of the frame,
-  with the machine's margin.
-- Proved, for gaps and travels under 1000 km: a sweep skips no moment. Each lies in a span whose gaps
-  exceed its travel, so the true gap stays above zero, provided that the gaps are measured to
-  0.0142 mm and the travel isn't understated. A sweep only reports a collision where it measures no
-  gap, and is always clear if it measures at least 0.0201 mm throughout.
+  collision in another. The check of a *section*, which is one straight or one bend, takes in every
+  part of the frame.
+- Proved, for gaps and travels under 1000 km: a *sweep*, which follows one gap through a stroke, skips
+  no moment. If it passes, the true gap stays above zero, provided that gaps are measured to 0.0142 mm
+  and travel isn't understated. It only reports a collision where it measures no gap, and always
+  passes if it measures at least 0.0201 mm throughout.
 - Only tested: the sheet's shape and motion and how far the ram rises, and so those gaps and
   travels. That a stroke's checks run from its start to its finish, and cover its seating on the
   die, both legs, every section and every pair of sections. And that it's safe to pass some things
@@ -229,14 +237,14 @@ which the program measures are the real ones is only tested.
   into each other.
 
 **The margin** (src/stroke.stet, src/planner.stet, src/proofs/planner.stet)
-- The check of an offered order, above, includes the margin, and a frame part's gap is then what's
-  left beyond the margin. That this is measured rightly is only tested.
-- Proved, for a job without a gauge: if the order that it gets without its margin passes the check
-  with the margin, with any stops, it gets an order, even if the search reaches its limit. A margin
-  never makes a part impossible, and changes no verdict but an order. The same goes with a gauge, but
-  the order that's meant is still the one without it.
-- Only tested: that an order is found whenever any keeps the margin, short of the limit, and that the
-  usual preferences choose it. Both are compared with trying every order.
+- Proved: in the check of an offered order, each sweep against a frame part is given your margin.
+  That the sweep then keeps the sheet that far away is only tested.
+- Proved: a margin never makes a part impossible. A job that gets no order without its margin gets the
+  same verdict with it.
+- Proved: take the order that the job gets with no margin and no gauge. If that passes the clearance
+  check with your margin, with stops allowed, you get an order, even if the search reaches its limit.
+  This doesn't cover the order that a gauge picks, so a margin can leave such a job undecided.
+- Only tested: that the usual preferences choose among the orders that keep the margin.
 
 **The back gauge** (src/gauge.stet, src/ranking.stet, src/planner.stet)
 - Proved: a job gets an order with its gauge just if it gets one without, and otherwise gets the same
@@ -244,32 +252,32 @@ which the program measures are the real ones is only tested.
   earlier steps' bends made.
 - Proved: a setting's position is at least `nearest`. Its back-off is at least 1 mm, and takes the
   finger no more than 0.0000001 mm past `farthest`. With that back-off, every section of the sheet
-  passes a sweep against the finger, and with a millimeter less, unless that's 0, one doesn't. No
-  height is passed over that the program finds to work.
+  passes a sweep against the finger. If it's 2 mm or more, a millimeter less doesn't pass.
+- Proved: a step uses the first listed height that the program accepts. That it accepts every height
+  that works, and so only scribes a step when it has to, is only tested.
 - Only tested: the position itself, and so that the bend's line is within 0.02 mm of the punch's
-  center. That the sheet meets the finger's face, the finger's shape, and that it clears the die and
-  the ram. And that the order is the best, which is compared with trying every order on up to five
-  bends.
+  center. That the printed height is the one that was checked. That the sheet meets the finger's face,
+  the finger's shape, and that it clears the die and the ram. And that the order is the best, unless
+  the output says otherwise, which is compared with trying every order on up to five bends.
 
 **An impossible part** (src/refutation.stet, src/proofs/)
-- Checked on every run, and proved never to be skipped: its evidence has no hole, and each
-  obstruction in it is a collision that the clearance check finds again in this job, with a stop and
-  without the margin.
-- Proved: such a collision stays, whichever of the bends that the evidence leaves open are made. So
-  every order, in any orientations, has a stroke in which the clearance check finds a collision even
-  with a stop and no margin.
+- Checked on every run, and proved never to be skipped: the collisions that the search met rule out
+  every order between them, and the clearance check finds each one again, with a stop and no margin.
+- Proved: once that's checked, every order, in any orientations, has a stroke in which the clearance
+  check finds a collision, even with a stop and no margin.
 - Only tested: that what the check calls a collision is a real one, that a full rise wouldn't avoid
   it, and the report's words, including which bends it blames.
 
 **What's printed** (src/report.stet, src/main.stet)
-- Proved: the command prints one report, on the checked verdict for the job that it read, and none
-  for a file that it refuses. The report has the blank's measurements, and for an order, each checked
-  step's bend and end, with the face up that the bend folds toward, its gauge setting or "scribe",
-  a line for each stop, and a last line if a better order may exist. Once it's written, the exit code
-  is 0 just for an order, 1 just for an impossible part, and 4 just for an undecided one.
-- Only tested: the tables' headings and layout, and that the file is read correctly and its mistakes
-  are refused. Also that the search only offers stops or says "too close to call" when it has to,
-  which is compared with trying every order, and that it gives up at its limit and no sooner.
+- Proved: the command prints one report for the job that it read, and none for a file that it refuses.
+  The report has the blank's measurements.
+- Proved: a printed order is the one that was checked. Each step has its bend, its end, the face up
+  that the bend folds toward and, with a gauge, its setting or "scribe". Each stop has a line, which
+  gives the sheet's thickness as the rise. That's rounded, so it may be up to 0.005 mm more than was
+  checked.
+- Proved: once the report is written, the exit code is 0 just for an order, 1 just for an impossible
+  part, and 4 just for an undecided one.
+- Only tested: the tables' headings and layout, and all the words of a verdict that isn't an order.
 
 **How the geometry is tested.** src/model.tests is a plain model of the sheet that shares no geometry
 with the program. It judges generated strokes with nine dies, six punches, open heights up to
