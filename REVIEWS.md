@@ -10,7 +10,7 @@
   The model samples a stroke's moments, and doesn't judge gaps within about 0.06 mm of a limit.
 - 1,000 jobs of 6 to 22 bends, each also reversed and flipped, and without its margin. Offered orders
   were followed in the model. Five were undecided, all with 20 bends or more, in under 25 s. One of
-  those was found impossible when it was listed from its other end. No other verdict differed.
+  those was found impossible when it was listed from its other end. Reversing changed no other verdict.
 - Margins that are -0, tiny, huge, repeated, misspelled or not numbers. Extreme angles, radii and open
   heights. Control characters in a frame part's name.
 - Files that are empty, cut short, doubled, deeply nested, in other encodings, linked or piped. The
