@@ -50,14 +50,9 @@ pub fn plan(job: Job) -> Verdict {
     }
   }
 
-  // `gauge_never_costs_a_part` and `margin_only_costs_orders_that_break_it` say what follows.
-  spec proposed = propose(job.without_gauge(), work_limit(job.part.bends.size))
-  claim propose(job.without_gauge(), work_limit(job.part.bends.size)) returns _
-  claim if proposed is :sequence(_, _, _) and job.machine.back_gauge is not none {
-    result is :sequence(_, _, _)
-  } else {
-    identical(result, proposed)
-  }
+  // The lemmas about what a gauge or a margin can cost follow from this.
+  claim propose(job, work_limit(job.part.bends.size)) returns _
+  claim identical(result, propose(job, work_limit(job.part.bends.size)))
 
   // Coming too near the frame never rules a part out. `impossible_means_every_order_collides` says
   // what follows from this.
@@ -67,8 +62,7 @@ pub fn plan(job: Job) -> Verdict {
     }
   }
 
-  plain = propose(job.without_gauge(), work_limit(job.part.bends.size))
-  verdict = add_gauge(job, plain, ranking_limit)
+  verdict = propose(job, work_limit(job.part.bends.size))
   is_sound = match verdict {
     :sequence(steps, stops, _) =>
       makes_each_bend_once(steps, job.part.bends.size) and is_clear(job, steps, stops)
@@ -97,8 +91,9 @@ const ranking_limit = 10_000_000_000
 // order that keeps the margin anyway is never lost to the limit.
 fn propose(job: Job, limit: Int) -> Verdict {
   var budgets = Budgets { full: Budget(limit), short: Budget(limit) }
-  bare = propose_bare(job.without_margin(), edit budgets)
-  add_margin(job, bare, edit budgets)
+  bare = propose_bare(job.without_gauge().without_margin(), edit budgets)
+  plain = add_margin(job.without_gauge(), bare, edit budgets)
+  add_gauge(job, plain, ranking_limit)
 }
 
 // The searches with stops have a budget of their own, in case those without run out.

@@ -252,6 +252,48 @@ test "an order that keeps the margin anyway is offered at any limit that finds i
   }
 }
 
+fn gauged_job_with_margin(edit rng: Rng) -> Job {
+  (part, brake) = shop.flanged_part_and_brake(edit rng, 2 + rng.below(3))
+  (back_gauge, margin) = (shop.back_gauge(edit rng), shop.margin(edit rng))
+  Job { part, machine: Machine(Drawing { ..brake, back_gauge, margin }) }
+}
+
+// Returns whether it takes the gauge to get an order, at the least limit that finds one with no
+// margin.
+fn expect_gauged_order_is_not_lost(job: Job) -> Bool {
+  if plan(job.without_margin()) is not :sequence(_, _, _) { return false }
+  limit = least_limit(job.without_margin())
+  :sequence(bare_steps, _, _) = propose(job.without_margin(), limit) else panic("there's an order")
+  (plain, gauged) = (propose(job.without_gauge(), limit), propose(job, limit))
+  if is_clear(job, bare_steps, needed_stops(job, bare_steps)) {
+    expect gauged is :sequence(_, _, _)
+  }
+
+  :sequence(steps, stops, some(gauging)) = gauged else {
+    expect gauged == plain
+    return false
+  }
+
+  expect plain is :sequence(_, _, _) | :undecided
+  expect makes_each_bend_once(steps, job.part.bends.size) and is_clear(job, steps, stops)
+  if gauging.is_best { expect gauged == plan(job) }
+  plain is :undecided
+}
+
+test "the same goes for the order that a gauge picks" (seed: u64) {
+  set_time_limit(120s)
+  var rng = random.new(seed)
+  _ = expect_gauged_order_is_not_lost(gauged_job_with_margin(edit rng))
+}
+
+// Otherwise the test above could pass without trying much.
+test "many of those jobs are undecided without their gauge" {
+  set_time_limit(120s)
+  var rng = random.new(1)
+  jobs = List.filled_by(1000, _ => gauged_job_with_margin(edit rng))
+  expect jobs.count(expect_gauged_order_is_not_lost) >= 10
+}
+
 fn finds_clear_order(job: Job, limit: Int) -> Bool {
   var budget = Budget(limit)
   (clear_order(job, :full, edit budget) catch _ { none }) is not none

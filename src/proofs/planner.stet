@@ -14,7 +14,8 @@ pub proof fn gauge_never_costs_a_part(job: Job) {
   }
 }
 
-// With `gauge_never_costs_a_part`, this covers a job that has a gauge too.
+// With `gauge_never_costs_a_part`, this covers a job that has a gauge too, and the order that it
+// gets without that.
 pub proof fn margin_only_costs_orders_that_break_it(job: Job) {
   require job.machine.back_gauge is none
   require plan(job) returns _, plan(job.without_margin()) returns _
@@ -24,6 +25,15 @@ pub proof fn margin_only_costs_orders_that_break_it(job: Job) {
       and if can_follow(job, steps) { plan(job) is :sequence(_, _, _) }
   } else {
     identical(plan(job), plan(job.without_margin()))
+  }
+}
+
+// With a gauge or without, an order that keeps the margin anyway is never lost to the limit.
+pub proof fn limit_never_costs_an_order_that_keeps_the_margin(job: Job) {
+  require plan(job) returns _, plan(job.without_margin()) returns _
+
+  claim if plan(job.without_margin()) is :sequence(steps, _, _) and can_follow(job, steps) {
+    plan(job) is not :undecided | :impossible(_)
   }
 }
 
