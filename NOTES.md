@@ -4,9 +4,6 @@
 - What's a part called if it has an order, but none that keeps the margin? The margin's ticket doesn't
   say, and rule 4 forbids "impossible" for a near miss. So it's "too close to call", with exit code 3,
   and the report says where the margin isn't kept. Outlines that are drawn larger give exit code 1.
-- Should rule 9 cover the order that a gauge picks? Say that only that order is known to keep the
-  margin, and the search for one gives up. Offering it would break rule 7, since the job is undecided
-  without its gauge. Rule 7 is kept, so the job is undecided with its gauge too.
 
 ## Rules that must always hold
 1. The blank is the right length: every straight, plus each bend's arc along the layer that doesn't
@@ -21,12 +18,13 @@
 5. A file with a mistake in it is refused with the reason, and never gets a plan.
 6. If I set the gauge as printed and push the sheet against it, the bend's line is within 0.02 mm of
    the punch's center. With the printed back-off, neither the sheet nor the tools ever hit the finger.
-7. A gauge never costs me a part. A job that gets an order without its gauge gets one with it, and
-   any other job gets the same report as without it.
+7. A gauge never costs me a part. A job that gets an order without its gauge gets one with it. One
+   that has a margin and is undecided without its gauge may get an order with it. Any other job gets
+   the same report as without it.
 8. If I follow an offered order, with its stops, the sheet never comes nearer to the frame than my
    margin, at any moment of any stroke.
-9. If the order that I get with no margin keeps my margin with room to spare, the margin never costs
-   me the part. Once the search reaches its limit, that only goes for the order without a gauge.
+9. If the order that I get with no margin, with or without a gauge, keeps my margin with room to
+   spare, that margin never costs me the part.
 
 ## Other rules
 - `straights` are the flat stretches between the bends' arcs, and not outside dimensions.

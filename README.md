@@ -159,6 +159,7 @@ Of all the orders that clear, with stops allowed, you get the one with the fewes
 the fewest stops, and then the fewest turns. A step is one turn if its face up, its end into the
 machine or both differ from the previous step's. At the first step where tied orders differ, the
 lower bend wins, and then end A. A job that has no order gets the same report as without its gauge.
+But one with a margin that's undecided without its gauge may get an order with it.
 
 ## What's checked in a stroke
 The sheet lies on the die, and the punch comes down from its open height. The sheet wraps around the
@@ -200,6 +201,10 @@ heights. It then offers the best order that it found, with every setting, exits 
 ```
 The search reached its limit, so a better order may exist.
 ```
+
+If the search for an order that keeps the margin gives up, the gauge's units go to finding the order
+that the job gets with its gauge and no margin. That one is offered if it keeps the margin. If the
+margin gives it another stop, the output ends with the same line.
 
 ## What's proved and what's tested
 The proofs are about runs that finish, and they all share three gaps:
@@ -243,13 +248,15 @@ ever failed, it would stop with an error, and print no report.
   same verdict with it.
 - Proved: take the order that the job gets with no margin and no gauge. If that passes the clearance
   check with your margin, with stops allowed, you get an order, even if the search reaches its limit.
-  This doesn't cover the order that a gauge picks, so a margin can leave such a job undecided.
+- Proved: if the order that the job gets with its gauge and no margin passes that check, the job is
+  never undecided. That you then get an order, and aren't told that none keeps the margin, is only
+  tested.
 - Only tested: that the usual preferences choose among the orders that keep the margin.
 
 **The back gauge** (src/gauge.stet, src/ranking.stet, src/planner.stet)
-- Proved: a job gets an order with its gauge just if it gets one without, and otherwise gets the same
-  verdict. The order is checked like any other, and each step's setting is worked out with just the
-  earlier steps' bends made.
+- Proved: a job that gets an order without its gauge gets one with it. Any other gets the same verdict,
+  except that an undecided job with a margin may get an order. The order is checked like any other,
+  and each step's setting is worked out with just the earlier steps' bends made.
 - Proved: a setting's position is at least `nearest`. Its back-off is at least 1 mm, and takes the
   finger no more than 0.0000001 mm past `farthest`. With that back-off, every section of the sheet
   passes a sweep against the finger. If it's 2 mm or more, a millimeter less doesn't pass.

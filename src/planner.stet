@@ -93,6 +93,7 @@ fn propose(job: Job, limit: Int) -> Verdict {
   var budgets = Budgets { full: Budget(limit), short: Budget(limit) }
   bare = propose_bare(job.without_gauge().without_margin(), edit budgets)
   plain = add_margin(job.without_gauge(), bare, edit budgets)
+  if plain is :undecided { return gauged_without_margin(job, bare) }
   add_gauge(job, plain, ranking_limit)
 }
 
@@ -194,8 +195,22 @@ fn add_gauge(job: Job, take plain: Verdict, limit: Int) -> Verdict {
     (made, setup) => needs(job, back_gauge, made, setup),
   )
   best = ranked.steps.map(step => step.setup)
-  settings = List.filled_by(best.size, at => setting_at(job, back_gauge, best, at))
-  :sequence(best, needed_stops(job, best), Gauging { settings, is_best: ranked.is_best })
+  gauging = Gauging { settings: settings(job, back_gauge, best), is_best: ranked.is_best }
+  :sequence(best, needed_stops(job, best), gauging)
+}
+
+// The search for the margin may give up though the order that the gauge picks without the margin
+// keeps it. Takes the verdict that the job gets with neither, and offers that order if it can.
+fn gauged_without_margin(job: Job, take bare: Verdict) -> Verdict {
+  back_gauge = job.machine.back_gauge else return :undecided
+  :sequence(steps, bare_stops, gauging) =
+    add_gauge(job.without_margin(), bare, ranking_limit) else return :undecided
+  stops = needed_stops(job, steps)
+  if stops.any(at => obstruction_at(job, steps, at, :short) is not none) { return :undecided }
+
+  // A margin makes no order better, so the best one stays so unless the margin gives it a stop.
+  is_best = gauging?.is_best == true and stops == bare_stops
+  :sequence(steps, stops, Gauging { settings: settings(job, back_gauge, steps), is_best })
 }
 
 // Finds none for a stroke that doesn't clear, even with a stop.
@@ -223,6 +238,10 @@ spec fn can_follow(job: Job, steps: [Setup]) -> Bool {
   every at in 0..steps.size {
     obstruction_at(job, steps, at, :full) is none or obstruction_at(job, steps, at, :short) is none
   }
+}
+
+fn settings(job: Job, back_gauge: BackGauge, steps: [Setup]) -> List<Setting?> {
+  List.filled_by(steps.size, at => setting_at(job, back_gauge, steps, at))
 }
 
 fn setting_at(job: Job, back_gauge: BackGauge, steps: [Setup], at: Size) -> Setting? {

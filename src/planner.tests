@@ -294,6 +294,26 @@ test "many of those jobs are undecided without their gauge" {
   expect jobs.count(expect_gauged_order_is_not_lost) >= 10
 }
 
+test "such an order isn't called the best if the margin gives it a stop" {
+  (margin, stops): (Length, List<Size>) = each((0.5, []), (3.0, [1]))
+  back_gauge = BackGauge { nearest: 10.0, farthest: 500.0, finger: 10.0, heights: [0.2] }
+  frame = [FrameDrawing { ..block("clamp", -8.0, 25.0, 8.0, 35.0), on_ram: true }]
+  brake = Drawing {
+    open_height: 100.0,
+    punch: straight_punch,
+    die: vee_die,
+    frame,
+    back_gauge,
+    margin,
+  }
+
+  job = Job { part: folded([30.0, 42.0, 30.0], [90.0, 90.0]), machine: Machine(brake) }
+  expect gauged_without_margin(job, plan(job.without_gauge().without_margin()))
+      is :sequence(_, found, some(gauging))
+    and found == stops
+    and gauging.is_best == stops.is_empty()
+}
+
 fn finds_clear_order(job: Job, limit: Int) -> Bool {
   var budget = Budget(limit)
   (clear_order(job, :full, edit budget) catch _ { none }) is not none

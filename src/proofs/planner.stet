@@ -9,31 +9,26 @@ pub proof fn gauge_never_costs_a_part(job: Job) {
 
   claim if plan(job.without_gauge()) is :sequence(_, _, _) {
     plan(job) is :sequence(_, _, _)
+  } else if plan(job.without_gauge()) is :undecided and job.machine.margin > 0.0 {
+    plan(job) is :sequence(_, _, _) | :undecided
   } else {
     identical(plan(job), plan(job.without_gauge()))
   }
 }
 
-// With `gauge_never_costs_a_part`, this covers a job that has a gauge too, and the order that it
-// gets without that.
+// With a gauge or without, an order that keeps the margin anyway is never lost to the limit. With
+// `gauge_never_costs_a_part`, this also covers the order that a gauged job gets without its gauge.
 pub proof fn margin_only_costs_orders_that_break_it(job: Job) {
-  require job.machine.back_gauge is none
   require plan(job) returns _, plan(job.without_margin()) returns _
 
   claim if plan(job.without_margin()) is :sequence(steps, _, _) {
     plan(job) is not :impossible(_)
-      and if can_follow(job, steps) { plan(job) is :sequence(_, _, _) }
+      and if can_follow(job, steps) {
+        plan(job) is not :undecided
+          and if job.machine.back_gauge is none { plan(job) is :sequence(_, _, _) }
+      }
   } else {
     identical(plan(job), plan(job.without_margin()))
-  }
-}
-
-// With a gauge or without, an order that keeps the margin anyway is never lost to the limit.
-pub proof fn limit_never_costs_an_order_that_keeps_the_margin(job: Job) {
-  require plan(job) returns _, plan(job.without_margin()) returns _
-
-  claim if plan(job.without_margin()) is :sequence(steps, _, _) and can_follow(job, steps) {
-    plan(job) is not :undecided | :impossible(_)
   }
 }
 
