@@ -434,6 +434,67 @@ test "a part that only the margin stops is too close to call, and not impossible
   })
 }
 
+fn plain_job(straights: Str, angles: [Int]) -> Text { without_gauge(gauged_job(straights, angles)) }
+
+test "a bump-bent curve is a close call, and not impossible" with scenarios {
+  with_tool(() => {
+    angles = [3, 3, 3, 3, 3, 3]
+    expect run_job(plain_job("[50, 7.95, 7.95, 7.95, 7.95, 7.95, 50]", angles)).exit_code == 0
+    expect run_job(plain_job("[50, 7.85, 7.85, 7.85, 7.85, 7.85, 50]", angles)) == CommandResult {
+      exit_code: 3,
+      stdout: """
+        Flat length: 140.15 mm
+
+        Bend  Angle  Direction  Allowance  Line from end A
+           1     3°  up           0.15 mm         50.08 mm
+           2     3°  up           0.15 mm         58.08 mm
+           3     3°  up           0.15 mm         66.08 mm
+           4     3°  up           0.15 mm         74.08 mm
+           5     3°  up           0.15 mm         82.08 mm
+           6     3°  up           0.15 mm         90.08 mm
+
+        Too close to call: no order is sure to clear, and one comes down to this.
+
+        - Bend 2, end A in: the leg toward end A has a shallow bend inside the die's groove.
+        - Bend 3, end A in: the leg toward end A has a shallow bend inside the die's groove.
+        - Bend 4, end A in: the leg toward end A has a shallow bend inside the die's groove.
+        - Bend 5, end A in: the leg toward end A has a shallow bend inside the die's groove.
+        - Bend 6, end A in: the leg toward end A has a shallow bend inside the die's groove.
+
+        """,
+    }
+  })
+}
+
+test "a bend of 10° or less is shallow" with scenarios {
+  (angles, bend, end) = each(([1, 1], 2, "A"), ([30, 10], 1, "B"))
+  with_tool(() => {
+    result = run_job(plain_job("[50, 5, 50]", angles))
+    expect result.exit_code == 3 and result.stdout.ends_with("""
+      Too close to call: no order is sure to clear, and one comes down to this.
+
+      - Bend {bend}, end A in: the leg toward end {end} has a shallow bend inside the die's groove.
+
+      """)
+  })
+}
+
+test "a bend that's steeper, or folds the other way, still leaves its leg too short"
+    with scenarios {
+  angles = each([11, 11], [3, -3])
+  with_tool(() => {
+    result = run_job(plain_job("[50, 5, 50]", angles))
+    expect result.exit_code == 1 and result.stdout.ends_with("""
+      Impossible: bends 1 and 2 can't both be made, in any order or orientation.
+      In the way: the width of the die's groove.
+
+      - Bend 1 after 2, either end in: the leg toward end B is too short to reach the die's shoulder before the bend starts.
+      - Bend 2 after 1, either end in: the leg toward end A is too short to reach the die's shoulder before the bend starts.
+
+      """)
+  })
+}
+
 // Reading any of these leniently could leave an obstacle out.
 test "a field that's repeated, missing or unknown is refused, as is a second job" with scenarios {
   with_tool(() => {
