@@ -80,9 +80,38 @@ pub fn Trial.expect_real(self, found: Obstruction) {
       expect @tools(lay, found.phase)
         .any(tool => tool.obstacle == obstacle and @spare(shape, tool) <= widest)
     }
-    :slips(end) => expect @overhang(lay, end) <= widest - inset
+    :slips(end) => {
+      expect @overhang(lay, end) <= widest - inset
+      if found.severity is :collision { @expect_short_when_flattened(end) }
+    }
     :rests_on_arc => expect lay.arc_rest >= least_collision
   }
+}
+
+// The same stroke, without the shallow bends that shorten the leg toward this end.
+fn Trial.flattened(self, toward: End) -> Trial {
+  var trial = self, at: Int = @setup.bend
+  loop {
+    at += if toward is :a { -1 } else { 1 }
+    bend = @part.bends.get(at) else return trial
+    if bend.angle <= 10.0 and bend.direction == @part.bends[@setup.bend].direction {
+      trial.made[at] = false
+    }
+
+    if trial.made[at] { return trial }
+  }
+}
+
+// The model has to find the flattened leg too short as well, and the code says when to look.
+fn Trial.expect_short_when_flattened(self, toward: End) {
+  var flat = @flattened(toward)
+  if flat.made == @made { return }
+
+  // The other leg mustn't be what's found.
+  flat.part.straights[if toward is :a { @setup.bend + 1 } else { @setup.bend }] = 1000.0
+  found = flat.obstruction()
+  expect found?.severity == :collision and found?.cause == :slips(toward)
+  if found is some(slip) { flat.expect_real(slip) }
 }
 
 // Looks at all of the ram's way down and up, and at many moments of the bend.

@@ -137,6 +137,13 @@ test "the same goes for parts that hook over the punch or the ram" (seed: u64) {
   _ = hooked_work_order(edit rng).expect_sound(edit rng)
 }
 
+test "the same goes for parts whose bends are close together and shallow" (seed: u64) {
+  set_time_limit(120s)
+  var rng = random.new(seed)
+  (part, brake) = shop.bumped_part_and_brake(edit rng, 2 + rng.below(4))
+  _ = WorkOrder { part, brake }.expect_sound(edit rng)
+}
+
 test "the same goes with a gauge, set as it's printed" (seed: u64) {
   set_time_limit(120s)
   var rng = random.new(seed)

@@ -132,6 +132,13 @@ test "the same goes for parts that hook over the ram, many of which need a stop"
   expect with_stops >= 20
 }
 
+test "the same goes for parts whose bends are close together and shallow" (seed: u64) {
+  set_time_limit(120s)
+  var rng = random.new(seed)
+  (part, brake) = shop.bumped_part_and_brake(edit rng, 2 + rng.below(3))
+  _ = expect_as_if_all_were_tried(Job { part, machine: Machine(brake) })
+}
+
 fn job_with_margin(edit rng: Rng) -> Job {
   bend_count = 1 + rng.below(4)
   (part, brake) = if rng.chance(0.5) {

@@ -159,6 +159,23 @@ pub fn hooked_part_and_brake(edit rng: Rng, bend_count: Size) -> (Part, Drawing)
   }
 }
 
+// Bends that are closer than half a groove's width, many of them at or near the limit of shallow.
+pub fn bumped_part_and_brake(edit rng: Rng, bend_count: Size) -> (Part, Drawing) {
+  var bumped = fixtures.folded(
+    List.filled_by(bend_count + 1, _ => measure(edit rng, 0.0, 9.0)),
+    List.filled_by(bend_count, _ => pick(edit rng, [
+      0.5, 3.0, 3.0, 10.0, 10.01, -3.0, 90.0, 110.0,
+    ])),
+  )
+
+  for end in [0, bend_count] {
+    if rng.chance(0.7) { bumped.straights[end] = 50.0 }
+  }
+
+  for edit bend in bumped.bends { bend.radius = Length(pick(edit rng, [2.0, 2.0, 2.0, 20.0])) }
+  (bumped, brake(edit rng, bumped.thickness))
+}
+
 pub fn back_gauge(edit rng: Rng) -> BackGauge {
   heights = List.filled_by(1 + rng.below(4), _ => {
     (low, high) = pick(edit rng, [(0.2, 0.2), (-3.0, 1.0), (-30.0, 0.0), (0.0, 30.0), (4.0, 12.0)])
@@ -197,6 +214,16 @@ pub fn flanged_part_and_brake(edit rng: Rng, bend_count: Size) -> (Part, Drawing
 pub fn trial(edit rng: Rng) -> Trial {
   bend_count = 1 + rng.below(5)
   (drawn, tools) = part_and_brake(edit rng, bend_count)
+  trial_on(edit rng, drawn, tools)
+}
+
+pub fn bumped_trial(edit rng: Rng) -> Trial {
+  (drawn, tools) = bumped_part_and_brake(edit rng, 2 + rng.below(4))
+  trial_on(edit rng, drawn, tools)
+}
+
+fn trial_on(edit rng: Rng, drawn: Part, tools: Drawing) -> Trial {
+  bend_count = drawn.bends.size
   setup = Setup { bend: rng.below(bend_count), back: pick(edit rng, End.all) }
   made = List.filled_by(bend_count, bend => bend != setup.bend and rng.chance(0.7))
   Trial { part: drawn, brake: tools, made, setup, has_stop: rng.chance(0.3) }

@@ -95,6 +95,16 @@ test "the same goes with a margin" (seed: u64) {
   }
 }
 
+test "the same goes for bends that are close together and shallow" (seed: u64) {
+  set_time_limit(120s)
+  var rng = random.new(seed)
+  for _ in 0..10 {
+    trial = shop.bumped_trial(edit rng)
+    _ = trial.expect_agreement()
+    expect_stays(trial)
+  }
+}
+
 fn kind_of_answer(trial: Trial, answer: Obstruction?) -> Text {
   found = answer else return if trial.angle() > 150.0 { "clear and acute" } else { "clear" }
   if found.severity is :too_close { return "close call" }
