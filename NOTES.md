@@ -25,6 +25,8 @@
    margin, at any moment of any stroke.
 9. If the order that I get with no margin, with or without a gauge, keeps my margin with room to
    spare, that margin never costs me the part.
+10. A stroke is never ruled out just because a shallow bend shortens its leg, and a stroke with a
+    short leg is never offered.
 
 ## Other rules
 - `straights` are the flat stretches between the bends' arcs, and not outside dimensions.
@@ -46,8 +48,11 @@
   top or against the punch's flank.
 - Each leg has to be flat out to where it lies on the die, or it would slip in. That's the groove's
   top edge at the start, and farther in as the leg rolls down a rounded shoulder. A bend that isn't
-  made yet counts as flat. So neighboring bends, however shallow, have to be about half the groove's
-  width apart.
+  made yet counts as flat. So to get an order, neighboring bends, however shallow, have to be about
+  half the groove's width apart.
+- If a leg is too short even with its shallow bends flat, the report gives the moment at which the leg
+  as it's really bent misses the shoulder.
+- A stroke with a shallow bend inside the groove is reported for that, even if it also grazes something.
 - A bend can't be made if its arc would come to rest on the die before its angle is reached. The
   arc may pass the die's shoulder by 0.01 mm.
 - The sheet goes in and comes out sideways, along the bend line, and that isn't checked.

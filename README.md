@@ -54,7 +54,7 @@ In the way: the punch.
 | 0 | Here's an order that clears, with any stops that it needs. |
 | 1 | Every order and orientation is ruled out, even with stops. |
 | 2 | The file or the command line has a mistake, or the output couldn't be written. |
-| 3 | Too close to call: an order has no collision, but grazes something or doesn't keep the margin, and none is sure to clear. |
+| 3 | Too close to call: an order has no collision, but grazes something, has a shallow bend inside the die's groove or doesn't keep the margin, and none is sure to clear. |
 | 4 | Undecided: the search reached its limit. The part may still be possible. |
 
 ## The job file
@@ -168,6 +168,19 @@ the punch goes back up, to its open height or to a stop. The check bounds how fa
 move between the moments that it looks at, so even a thin obstacle in mid-swing is found. NOTES.md
 has the tolerances.
 
+Each leg has to be flat out to the die's shoulder, and a stroke with a shorter leg is never offered.
+But a short leg only rules a stroke out if it would still be too short with its **shallow bends**
+counted as flat. Shallow means 10° or less, and folding the same way as the bend that's being made.
+Otherwise the stroke is a close call, unless some other collision rules it out. So a bump-bent curve
+may get exit code 3, with lines like this:
+
+```
+- Bend 2, end A in: the leg toward end A has a shallow bend inside the die's groove.
+```
+
+A support that's level with the die counts as a graze, since the sheet lies on it. If there's no
+margin, you can draw it 0.1 mm low.
+
 Apart from the gauge's finger, the machine isn't checked against itself, so a clamp on the ram that
 comes down onto a fixed frame part still gets an order. Sliding the sheet in and out sideways isn't
 checked either, even at a stop.
@@ -235,6 +248,9 @@ ever failed, it would stop with an error, and print no report.
   no moment. If it passes, the true gap stays above zero, provided that gaps are measured to 0.0142 mm
   and travel isn't understated. It only reports a collision where it measures no gap, and always
   passes if it measures at least 0.0201 mm throughout.
+- Proved: a leg only passes if it reaches the shoulder at the length that it really has. If a shallow
+  bend ends it, it only rules a stroke out if it also misses at its flattened length. Finding the
+  shallow bends, and those two lengths, is only tested.
 - Only tested: the sheet's shape and motion and how far the ram rises, and so those gaps and
   travels. That a stroke's checks run from its start to its finish, and cover its seating on the
   die, both legs, every section and every pair of sections. And that it's safe to pass some things
@@ -293,6 +309,7 @@ with the program. It judges generated strokes with nine dies, six punches, open 
   slips or a radius that's too large has to miss by as much.
 - A clear stroke has to be clear for all of the ram's way down and up, and at 15 moments of the bend.
   Wires are put in its path at other moments, and its dimensions are changed until it just collides.
+- A short leg that rules a stroke out has to be too short with its shallow bends left flat as well.
 - Legs are shortened and radii enlarged until they're refused, in grooves of random shapes.
 - Printed orders are followed in the model, with just the stops that they give. No two sections may
   overlap after any step.

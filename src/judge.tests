@@ -84,12 +84,16 @@ pub fn Trial.expect_real(self, found: Obstruction) {
       expect @overhang(lay, end) <= widest - inset
       if found.severity is :collision { @expect_short_when_flattened(end) }
     }
+    :shallow_bend(end) => {
+      expect found.severity is :too_close and @overhang(lay, end) <= -least_collision
+      expect @flattened(end).made != @made
+    }
     :rests_on_arc => expect lay.arc_rest >= least_collision
   }
 }
 
 // The same stroke, without the shallow bends that shorten the leg toward this end.
-fn Trial.flattened(self, toward: End) -> Trial {
+pub fn Trial.flattened(self, toward: End) -> Trial {
   var trial = self, at: Int = @setup.bend
   loop {
     at += if toward is :a { -1 } else { 1 }
@@ -130,7 +134,11 @@ pub fn Trial.overlap(self, degrees: F64, phase: Phase, allowed: F64) -> Cause? {
   lay = @lay(degrees)
   if lay.arc_rest > intended_overlap { return :rests_on_arc }
   for end in End.all {
-    if @overhang(lay, end) <= -allowed { return :slips(end) }
+    if @overhang(lay, end) > -allowed { continue }
+
+    // Where a close call is allowed, so is a leg that's only short because of its shallow bends.
+    flat = @flattened(end)
+    if allowed == 0.0 or flat.overhang(flat.lay(degrees), end) <= -allowed { return :slips(end) }
   }
 
   tools = @tools(lay, phase)

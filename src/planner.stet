@@ -219,9 +219,8 @@ fn needs(job: Job, back_gauge: BackGauge, made: [Bool], setup: Setup) -> Counted
   var spent = full.work
   if full.found is some(obstruction) {
     // A stop only changes the ram's way back up.
-    if obstruction.phase is not :retreat and obstruction.severity is :collision {
-      return Counted { found: none, work: spent }
-    }
+    is_sure = obstruction.severity is :collision or obstruction.cause is :shallow_bend(_)
+    if obstruction.phase is not :retreat and is_sure { return Counted { found: none, work: spent } }
 
     short = stroke.examine(job, made, setup, :short)
     spent += short.work

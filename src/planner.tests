@@ -41,6 +41,21 @@ test "a close call is avoided if it can be, and otherwise isn't called impossibl
   expect plan(Job { part, machine: press(frame: [behind, ahead]) }) is :too_close([_])
 }
 
+test "a support that's level with the die is a graze, and clears if it's drawn 0.1 mm low" {
+  part = folded([100.0, 100.0], [90.0])
+  expect plan(Job { part, machine: press(frame: [block("table", -300.0, -20.0, -60.0, 0.0)]) })
+    is :too_close(_)
+  expect plan(Job { part, machine: press(frame: [block("table", -300.0, -20.0, -60.0, -0.1)]) })
+    is :sequence(_, _, _)
+}
+
+test "a long bump-bent curve is a close call without trying every order" {
+  set_time_limit(60s)
+  curve = folded([50.0] + List.filled(39, 5.0) + [50.0], List.filled(40, 1.0))
+  expect plan(Job { part: curve, machine: press() }) is :too_close(calls)
+    and calls.all(call => call.obstruction.cause is :shallow_bend(_))
+}
+
 test "the final check rejects a sequence that skips, repeats or collides" {
   (first, second) = (Setup { bend: 0, back: :a }, Setup { bend: 1, back: :a })
   expect not makes_each_bend_once([first], 2) and not makes_each_bend_once([first, first], 2)

@@ -228,6 +228,8 @@ fn event(obstruction: Obstruction) -> Text {
       how = if is_real { "is too short to reach" } else { "only just reaches" }
       "the leg toward end {end_name(end)} {how} the die's shoulder"
     }
+    :shallow_bend(end) =>
+      return "the leg toward end {end_name(end)} has a shallow bend inside the die's groove"
     :rests_on_arc => return "its radius is too large for the die's groove"
   }
 
@@ -242,7 +244,7 @@ fn culprit(cause: Cause) -> Text {
   match cause {
     :meets(_, :sheet(_)) => "the sheet itself"
     :meets(_, obstacle) => obstacle_name(obstacle)
-    :slips(_) | :rests_on_arc => "the width of the die's groove"
+    :slips(_) | :shallow_bend(_) | :rests_on_arc => "the width of the die's groove"
   }
 }
 

@@ -1,7 +1,7 @@
 // The shape of a partly bent sheet, on each side of the bend that's being made.
 import math
 import ./geometry { Circle, Point, Polygon, point }
-import ./part { End, Part }
+import ./part { Bend, End, Part }
 import ./sweep { max_sag, skin }
 
 pub type Section = straight(Size) | bend(Size)
@@ -15,13 +15,15 @@ pub data Piece {
   // The piece's shape and place depend only on the bends from the working one out to this one.
   outermost_bend: Size,
   is_leg: Bool,
+  is_flattened_leg: Bool,  // Whether it would be part of the leg if shallow bends were flat.
   // Whether the sheet, out to here, stays on or above the plane of the leg's underside without
   // turning back over the leg. It can then lie on its own half of the die, but can't cut into that.
   is_over_die: Bool,
   // Whether the sheet, out to here, stays on or below the plane of the leg's top face.
   is_under_punch: Bool,
-  leg_length: F64,  // How much of the leg there is out to here.
-  pen: Pen,         // Where the next piece starts.
+  leg_length: F64,        // How much of the leg there is out to here.
+  flattened_length: F64,  // The same, with shallow bends counted as flat.
+  pen: Pen,               // Where the next piece starts.
 }
 
 // Follows the middle of the sheet.
@@ -35,6 +37,16 @@ pub data Half { pieces: List<Piece> }
 // This is the piece that stops it.
 pub fn Half.leg_end(self) -> read Piece {
   @pieces[@pieces.find_where(piece => not piece.is_leg) else (@pieces.size - 1)]
+}
+
+// If it's a shallow bend that stops the leg, this is the piece that would if those were flat.
+pub fn Half.flattened_leg_end(self) -> read Piece? {
+  if @leg_end().is_leg or not @leg_end().is_flattened_leg { return none }
+  @pieces[@pieces.find_where(piece => not piece.is_flattened_leg) else (@pieces.size - 1)]
+}
+
+fn is_shallow(bend: Bend, working: Bend) -> Bool {
+  bend.angle <= 10.0 and bend.direction == working.direction
 }
 
 // Allows for rounding where a face lies exactly in a leg's plane.
@@ -106,6 +118,11 @@ fn Side.next_piece(self, index: Size, is_made: Bool, previous: read Piece?) -> P
 
   is_leg = (previous?.is_leg else true) and not is_arc
   leg_length = (previous?.leg_length else 0.0) + if is_leg { length } else { 0.0 }
+  is_flattened_leg = (previous?.is_flattened_leg else true)
+    and (not is_arc or is_shallow(bend, part.bends[@working]))
+  flattened_length = (previous?.flattened_length else 0.0)
+    + if is_flattened_leg { length } else { 0.0 }
+
   least_x = if is_leg { 0.0 } else { leg_length }
   is_over_die = (previous?.is_over_die else true)
     and core.corners.all(corner => corner.y >= skin - rounding and corner.x >= least_x - rounding)
@@ -120,9 +137,11 @@ fn Side.next_piece(self, index: Size, is_made: Bool, previous: read Piece?) -> P
     bounds,
     outermost_bend: outermost,
     is_leg,
+    is_flattened_leg,
     is_over_die,
     is_under_punch,
     leg_length,
+    flattened_length,
     pen,
   }
 }

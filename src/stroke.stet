@@ -20,8 +20,9 @@ pub type Obstacle = punch | die | frame(Text) | margin(Text) | sheet(Section)
 
 pub type Cause =
   | meets(Section, Obstacle)
-  | slips(End)    // The leg toward this end is too short to stay on the die's shoulder.
-  | rests_on_arc  // The bend's radius is too large for the groove.
+  | slips(End)         // The leg toward this end is too short to stay on the die's shoulder.
+  | shallow_bend(End)  // It's only that short because of a shallow bend. This is a close call.
+  | rests_on_arc       // The bend's radius is too large for the groove.
 
 pub data Obstruction {
   severity: Severity,
@@ -29,7 +30,7 @@ pub data Obstruction {
   phase: Phase,
   degrees: F64,  // How far the bend had got.
   // Only these bends and the ones between them matter. The same thing happens whichever of the
-  // others are made.
+  // others are made, though they may make a close call into a collision.
   first_bend: Size,
   last_bend: Size,
 }
@@ -134,7 +135,7 @@ fn check_for(cause: Cause, setup: Setup) -> Check {
   match cause {
     :rests_on_arc => :seating
     :meets(section, :die) if section == :bend(setup.bend) => :seating
-    :slips(end) => :leg(end)
+    :slips(end) | :shallow_bend(end) => :leg(end)
     :meets(section, :sheet(other)) => :pair(rank_of(section, setup), rank_of(other, setup))
     :meets(section, _) => :machine(rank_of(section, setup))
   }
@@ -248,8 +249,7 @@ fn Stroke.reading_work(self, time: F64, edges: Int) -> Int {
 inline fn Stroke.run(self, shape: Sheet, check: Check) -> Finding {
   match check {
     :seating => @check_seating()
-    :leg(end) =>
-      @check_leg(if end == @setup.back { shape.back.leg_end() } else { shape.front.leg_end() }, end)
+    :leg(end) => @check_leg(if end == @setup.back { shape.back } else { shape.front }, end)
     :machine(rank) => @check_machine(shape.body(rank) else return nothing())
     :pair(rank, nearer) => if nearer < rank {
       @check_pair(shape.body(rank) else return nothing(), shape.body(nearer) else return nothing())
@@ -266,13 +266,16 @@ inline fn Stroke.also_run(self, shape: Sheet, check: Check, edit worst: Finding)
   keep_worst(edit worst, () => @run(shape, check))
 }
 
-// Keeps the first collision, or else the first close call, and adds up the work.
+// Keeps the first collision, or else the first shallow bend in the groove, or else the first close
+// call, and adds up the work.
 fn keep_worst(edit worst: Finding, find: fn() -> Finding) {
   if worst.found?.severity == :collision { return }
   next = find()
   worst.work += work.per_check + next.work
   found = next.found else return
-  if worst.found is none or found.severity is :collision { worst.found = found }
+  is_worse = found.severity is :collision
+    or (found.cause is :shallow_bend(_) and worst.found?.cause is not some(:shallow_bend(_)))
+  if worst.found is none or is_worse { worst.found = found }
 }
 
 // Checks that the die can form this bend at all.
@@ -315,16 +318,49 @@ fn Stroke.has_cut_die(self, time: F64, edit spent: Int) -> Bool {
   above.gap(@job.machine.die) == 0.0
 }
 
+// A stroke with a short leg is never clear. But the sheet beyond a shallow bend may still lie on
+// the shoulder, in a way that isn't modeled, so that only counts as a close call.
+fn Stroke.check_leg(self, half: Half, end: End) -> Finding {
+  // A short leg never passes, and only rules the stroke out if it's too short when flattened.
+  claim (result.found is none)
+    == (@check_reach(half.leg_end().leg_length, end, half.leg_end().outermost_bend).found is none)
+  claim if result.found is some(found)
+      and found.severity is :collision
+      and half.flattened_leg_end() is some(flat) {
+    @check_reach(flat.flattened_length, end, flat.outermost_bend).found?.severity == :collision
+      and found.depends_on(flat.outermost_bend)
+  }
+
+  claim if result.found is some(found) { found.depends_on(half.leg_end().outermost_bend) }
+
+  leg_end = half.leg_end()
+  leg = @check_reach(leg_end.leg_length, end, leg_end.outermost_bend)
+  slip = leg.found else return leg
+  if slip.severity is :too_close { return leg }
+
+  flattened_end = half.flattened_leg_end() else return leg
+  flattened = @check_reach(flattened_end.flattened_length, end, flattened_end.outermost_bend)
+  found = if flattened.found is some(also) and also.severity is :collision {
+    // It takes both answers to rule the stroke out, so this depends on all that they do.
+    first_bend = min(slip.first_bend, also.first_bend)
+    Obstruction { ..slip, first_bend, last_bend: max(slip.last_bend, also.last_bend) }
+  } else {
+    Obstruction { ..slip, severity: :too_close, cause: :shallow_bend(end) }
+  }
+
+  Counted { found, work: leg.work + flattened.work }
+}
+
 // Checks that a leg reaches each corner of the die's shoulder for as long as it lies on it.
-fn Stroke.check_leg(self, leg_end: Piece, end: End) -> Finding {
-  claim if result.found is some(found) { found.depends_on(leg_end.outermost_bend) }
+fn Stroke.check_reach(self, length: F64, end: End, outermost_bend: Size) -> Finding {
+  claim if result.found is some(found) { found.depends_on(outermost_bend) }
 
   var worst = nothing()
   for support in @supports {
-    keep_worst(edit worst, () => {
-      found = @slip(leg_end.leg_length, support)
-      @describe(found, :slips(end), @setup.bend, leg_end.outermost_bend)
-    })
+    keep_worst(
+      edit worst,
+      () => @describe(@slip(length, support), :slips(end), @setup.bend, outermost_bend),
+    )
   }
 
   worst

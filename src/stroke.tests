@@ -50,6 +50,34 @@ test "a leg has to stay on its shoulder to the end of the stroke" {
   expect collision(last_stroke(folded([30.0, 7.0, 30.0], [90.0, 90.0]))) == :slips(:a)
 }
 
+test "a short leg is only ruled out if it's still too short with its shallow bends flat" {
+  // The leg needs 7.314 mm, and each shallow bend adds 0.524 mm to it.
+  (first, severity): (F64, Severity) =
+    each((2.3, :too_close), (2.266, :too_close), (2.23, :collision))
+  sign = each(1.0, -1.0)
+  part = folded([30.0, first, 2.0, 2.0, 30.0], [11.0, 10.0, 10.0, 90.0].map(angle => sign * angle))
+  found = last_stroke(part, back: each(End.all))
+  expect found?.severity == severity
+  if severity is :collision {
+    expect found?.cause == :slips(:a) and found?.first_bend == 0
+  } else {
+    expect found?.cause == :shallow_bend(:a) and found?.first_bend == 2
+  }
+}
+
+test "any other collision still rules out a stroke with a shallow bend in the groove" {
+  part = folded([100.0, 5.0, 30.0], [3.0, 90.0])
+  machine = press(frame: [block("wall", 60.0, -50.0, 70.0, 300.0)])
+  expect last_stroke(part, machine, :b)?.cause == :shallow_bend(:a)
+  expect collision(last_stroke(part, machine, :a)) == :meets(:straight(0), :frame("wall"))
+  expect collision(last_stroke(folded([100.0, 5.0, 3.0], [3.0, 90.0]))) == :slips(:b)
+}
+
+test "a shallow bend in the groove is named before a graze" {
+  part = folded([30.0, 5.0, 7.314], [3.0, 90.0])
+  expect last_stroke(part, back: each(End.all))?.cause == :shallow_bend(:a)
+}
+
 test "a radius can be too large for the groove" {
   var part = angle_iron
   part.bends[0].radius = 12.0

@@ -114,6 +114,7 @@ fn kind_of_answer(trial: Trial, answer: Obstruction?) -> Text {
     :meets(_, :frame(_) | :margin(_)) => "frame in {found.phase}"
     :meets(_, :sheet(_)) => "sheet"
     :slips(_) => "slip in {found.phase}"
+    :shallow_bend(_) => panic("that's a close call")
     :rests_on_arc => "arc"
   }
 }
@@ -132,6 +133,19 @@ test "the shop's strokes get every kind of answer" {
     == "arc, clear, clear and acute, die, frame in bending, frame in descent, frame in retreat, "
       + "groove, punch in bending, punch in descent, punch in retreat, sheet, slip in bending, "
       + "slip in descent"
+}
+
+test "so do its strokes with close, shallow bends" {
+  set_time_limit(120s)
+  var rng = random.new(1), spared = 0, ruled_out = 0
+  for _ in 0..1000 {
+    trial = shop.bumped_trial(edit rng)
+    found = trial.expect_agreement() else continue
+    if found.cause is :shallow_bend(_) { spared += 1 }
+    if found.cause is :slips(end) and trial.flattened(end).made != trial.made { ruled_out += 1 }
+  }
+
+  expect spared >= 30 and ruled_out >= 10
 }
 
 test "a collision stays, whatever is done to the bends that it doesn't depend on" (scene: Scene) {

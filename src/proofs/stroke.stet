@@ -37,6 +37,7 @@ proof fn same_answer(
   require ours.is_drawn(stroke.job.part, made, stroke.setup),
     theirs.is_drawn(stroke.job.part, other, stroke.setup)
   require stroke.run(ours, check).found is some(found)
+    and found.severity is :collision
     and found.depends_on(stroke.setup.bend)
     and sheet.agree(made, other, found.first_bend, found.last_bend)
 
@@ -91,9 +92,18 @@ proof fn same_body(
 proof fn same_leg(side: Side, ours: Half, made: [Bool], theirs: Half, other: [Bool]) {
   require side.is_drawn(ours, made), side.is_drawn(theirs, other)
   require sheet.agree(made, other, side.working, ours.leg_end().outermost_bend)
+  require if ours.flattened_leg_end() is some(flat) {
+    sheet.agree(made, other, side.working, flat.outermost_bend)
+  }
 
   claim identical(ours.leg_end(), theirs.leg_end())
+  claim identical(ours.flattened_leg_end(), theirs.flattened_leg_end())
 
   index = ours.pieces.find_where(piece => not piece.is_leg) else (ours.pieces.size - 1)
   sheet.ignores_outer_bends(side, ours, made, theirs, other, index)
+  if ours.flattened_leg_end() is not none {
+    farther =
+      ours.pieces.find_where(piece => not piece.is_flattened_leg) else (ours.pieces.size - 1)
+    sheet.ignores_outer_bends(side, ours, made, theirs, other, farther)
+  }
 }
