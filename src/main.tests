@@ -434,6 +434,41 @@ test "a part that only the margin stops is too close to call, and not impossible
   })
 }
 
+test "a margin that's missed isn't said to be too close to call" with scenarios {
+  with_tool(() => {
+    expect run_job(with_margin(channel, "55")) == CommandResult {
+      exit_code: 3,
+      stdout: """
+        Flat length: 139.05 mm
+
+        Bend  Angle  Direction  Allowance  Line from end A
+           1    90°  up           4.52 mm         27.26 mm
+           2    90°  up           4.52 mm        111.79 mm
+
+        Margin not kept: there's an order without the margin, but none is sure to keep it.
+
+        - Bend 1, end A in: bend 1 enters the margin around the frame (bed) at about 74° of bend.
+        - Bend 2, end A in: bend 2 enters the margin around the frame (bed) at about 74° of bend.
+
+        """,
+    }
+  })
+}
+
+test "a graze is still too close to call with a margin" with scenarios {
+  with_tool(() => {
+    outline = "[[-300, -20], [-60, -20], [-60, 0], [-300, 0]]"
+    on_table = with_frame_part(plain_job("[100, 100]", [90]), "table", false, outline)
+    result = run_job(with_margin(on_table, "3"))
+    expect result.exit_code == 3 and result.stdout.ends_with("""
+      Too close to call: no order is sure to clear, and one comes down to this.
+
+      - Bend 1, end A in: straight 2 grazes the frame (table) before the bend starts.
+
+      """)
+  })
+}
+
 fn plain_job(straights: Str, angles: [Int]) -> Text { without_gauge(gauged_job(straights, angles)) }
 
 test "a bump-bent curve is a close call, and not impossible" with scenarios {
