@@ -3,9 +3,9 @@ import json
 import random { Rng }
 import ./gauge { Setting }
 import ./gauge_judge
-import ./job
+import ./job { Job }
 import ./judge { Trial }
-import ./machine { Drawing }
+import ./machine { Drawing, Machine }
 import ./model
 import ./part { End, Part }
 import ./planner { CloseCall, Verdict }
@@ -27,6 +27,7 @@ fn WorkOrder.expect_sound(self, edit rng: Rng) -> Verdict {
   given = job.parse(file)
   verdict = planner.plan(given)
   @expect_blank(report.blank(given.part))
+  expect_true_heading(given, report.verdict(given.part, verdict))
   match verdict {
     :sequence(_, _, _) => @follow(report.verdict(given.part, verdict))
     :impossible(evidence) => for ban in evidence.bans_in_use() { @expect_real(ban, edit rng) }
@@ -37,6 +38,18 @@ fn WorkOrder.expect_sound(self, edit rng: Rng) -> Verdict {
   }
 
   verdict
+}
+
+// A job with no order blames its margin just if taking that away gives it one.
+fn expect_true_heading(given: Job, printed: Str) {
+  if printed.starts_with("Bending order:") { return }
+  bare = report.verdict(given.part, planner.plan(given.without_margin()))
+  if bare.starts_with("Bending order:") {
+    expect printed.lines()[0]
+      == "Margin not kept: there's an order without the margin, but none is sure to keep it."
+  } else {
+    expect printed == bare and not printed.starts_with("Margin not kept:")
+  }
 }
 
 // The words of each row of the table that follows a title.
@@ -179,4 +192,18 @@ test "the shop's jobs include long plans, and parts that are in their own way" {
   }
 
   expect long_plans >= 20 and tangles >= 10
+}
+
+test "they include many that only their margin stops" {
+  set_time_limit(120s)
+  var rng = random.new(1), stopped = 0
+  for _ in 0..200 {
+    (part, brake) = shop.flanged_part_and_brake(edit rng, 1 + rng.below(3))
+    given = Job { part, machine: Machine(Drawing { ..brake, margin: shop.margin(edit rng) }) }
+    printed = report.verdict(part, planner.plan(given))
+    expect_true_heading(given, printed)
+    if printed.starts_with("Margin not kept:") { stopped += 1 }
+  }
+
+  expect stopped >= 5
 }
