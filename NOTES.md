@@ -1,9 +1,7 @@
 # Notes
 
 ## Open questions
-- What's a part called if it has an order, but none that keeps the margin? The margin's ticket doesn't
-  say, and rule 4 forbids "impossible" for a near miss. So it's "too close to call", with exit code 3,
-  and the report says where the margin isn't kept. Outlines that are drawn larger give exit code 1.
+None.
 
 ## Rules that must always hold
 1. The blank is the right length: every straight, plus each bend's arc along the layer that doesn't

@@ -54,7 +54,7 @@ In the way: the punch.
 | 0 | Here's an order that clears, with any stops that it needs. |
 | 1 | Every order and orientation is ruled out, even with stops. |
 | 2 | The file or the command line has a mistake, or the output couldn't be written. |
-| 3 | Too close to call: an order has no collision, but grazes something, has a shallow bend inside the die's groove or doesn't keep the margin, and none is sure to clear. |
+| 3 | Too close to call: an order has no collision, but grazes something or has a shallow bend inside the die's groove, and none is sure to clear. Or margin not kept: there's an order without the margin, but none is sure to keep it. |
 | 4 | Undecided: the search reached its limit. The part may still be possible. |
 
 ## The job file
@@ -118,7 +118,7 @@ the full rise would come too near. A margin never makes a part impossible. If th
 none that keeps the margin, the exit code is 3, and you're told where one order comes too near:
 
 ```
-Too close to call: no order is sure to clear, and one comes down to this.
+Margin not kept: there's an order without the margin, but none is sure to keep it.
 
 - Bend 1, end A in: bend 1 enters the margin around the frame (bed) at about 45° of bend.
 ```
@@ -224,8 +224,8 @@ The proofs are about runs that finish, and they all share three gaps:
 - They cover the logic, but not the geometry. The *clearance check* is the program's test of one
   stroke, and it's only tested that the gaps which it measures are the real ones.
 - They don't say that a part which can be made gets an order. It's only tested that the search finds
-  one, that it only offers stops or says "too close to call" when it has to, and that it gives up at
-  its limit and no sooner. Its verdicts are compared with trying every order.
+  one, that it only offers stops or says "too close to call" or "margin not kept" when it has to, and
+  that it gives up at its limit and no sooner. Its verdicts are compared with trying every order.
 - They start from the job as it was read. It's only tested that the file is read correctly, margin
   included, and that its mistakes are refused.
 
@@ -261,7 +261,8 @@ ever failed, it would stop with an error, and print no report.
 - Proved: in the check of an offered order, each sweep against a frame part is given your margin.
   That the sweep then keeps the sheet that far away is only tested.
 - Proved: a margin never makes a part impossible. A job that gets no order without its margin gets the
-  same verdict with it.
+  same verdict with it. One that does get an order without it is never "too close to call", and no
+  other is told "margin not kept".
 - Proved: take the order that the job gets with no margin and no gauge. If that passes the clearance
   check with your margin, with stops allowed, you get an order, even if the search reaches its limit.
 - Proved: if the order that the job gets with its gauge and no margin passes that check, the job is

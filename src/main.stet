@@ -16,10 +16,11 @@ Options is cli.Cli { file as "FILE" }
 const exit_trouble: u8 = 2
 
 table exit_code(verdict: Verdict) -> u8 {
-  :sequence(_, _, _) => 0
-  :impossible(_)     => 1
-  :too_close(_)      => 3
-  :undecided         => 4
+  :sequence(_, _, _)  => 0
+  :impossible(_)      => 1
+  :too_close(_)       => 3
+  :margin_not_kept(_) => 3
+  :undecided          => 4
 }
 
 fn refuse(message: Str) -> u8 {

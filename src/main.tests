@@ -419,14 +419,14 @@ test "a margin changes nothing for a part that has no order without it" with sce
   })
 }
 
-test "a part that only the margin stops is too close to call, and not impossible" with scenarios {
+test "a part that only the margin stops is told so, and isn't impossible" with scenarios {
   with_tool(() => {
     // The bed is 60 mm below the flat sheet, and the bend has sunk 3 mm by 45.2°.
     text = with_margin(gauged_job("[25, 25]", [90]), "57")
     result = run_job(text)
     expect result == run_job(without_gauge(text))
     expect result.exit_code == 3 and result.stdout.ends_with("""
-      Too close to call: no order is sure to clear, and one comes down to this.
+      Margin not kept: there's an order without the margin, but none is sure to keep it.
 
       - Bend 1, end A in: bend 1 enters the margin around the frame (bed) at about 45° of bend.
 

@@ -32,7 +32,10 @@ fn WorkOrder.expect_sound(self, edit rng: Rng) -> Verdict {
     :sequence(_, _, _) => @follow(report.verdict(given.part, verdict))
     :impossible(evidence) => for ban in evidence.bans_in_use() { @expect_real(ban, edit rng) }
     :too_close(calls) => for CloseCall { obstruction, .. } in calls {
-      expect obstruction.severity is :too_close or obstruction.cause is :meets(_, :margin(_))
+      expect obstruction.severity is :too_close
+    }
+    :margin_not_kept(calls) => for CloseCall { obstruction, .. } in calls {
+      expect obstruction.cause is :meets(_, :margin(_))
     }
     :undecided => panic("a few bends are far within the limit")
   }
@@ -187,7 +190,7 @@ test "the shop's jobs include long plans, and parts that are in their own way" {
           .any(ban => ban.obstruction.cause is :meets(_, :sheet(_))) {
         tangles += 1
       }
-      :too_close(_) | :undecided => {}
+      :too_close(_) | :margin_not_kept(_) | :undecided => {}
     }
   }
 

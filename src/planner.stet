@@ -22,9 +22,11 @@ pub type Verdict =
   // `stops` has the positions of the steps that end with a stop, in order.
   | sequence(List<Setup>, stops: List<Size>, gauging: Gauging?)
   | impossible(Refutation)
-  // No sequence is sure to clear, and one hits nothing real. These are that one's close calls, or
-  // the steps at which it doesn't keep the margin.
+  // No sequence is sure to clear, and one hits nothing real. These are that one's close calls.
   | too_close(List<CloseCall>)
+  // There's a sequence without the margin, but none is sure to keep it. These are the steps at
+  // which one comes too near.
+  | margin_not_kept(List<CloseCall>)
   // The search reached its limit.
   | undecided
 
@@ -70,7 +72,7 @@ pub fn plan(job: Job) -> Verdict {
       bare = job.without_margin()
       evidence.is_complete(job.part.bends.size) and evidence.bans.all(ban => ban.is_real(bare))
     }
-    :too_close(calls) => not calls.is_empty()
+    :too_close(calls) | :margin_not_kept(calls) => not calls.is_empty()
     :undecided => true
   }
 
@@ -149,7 +151,8 @@ fn clear_order(job: Job, rise: Rise, edit budget: Budget) -> List<Setup>? {
 // Takes the verdict that the job gets without its margin, and what's left of the budgets.
 fn add_margin(job: Job, take bare: Verdict, edit budgets: Budgets) -> Verdict {
   claim if job.machine.margin > 0.0 and (old bare) is :sequence(steps, _, _) {
-    result is not :impossible(_) and if can_follow(job, steps) { result is :sequence(_, _, _) }
+    result is not :impossible(_) | :too_close(_)
+      and if can_follow(job, steps) { result is :sequence(_, _, _) }
   } else {
     identical(result, old bare)
   }
@@ -173,7 +176,7 @@ fn add_margin(job: Job, take bare: Verdict, edit budgets: Budgets) -> Verdict {
     return :undecided
   }
 
-  other = found else return :too_close(calls)
+  other = found else return :margin_not_kept(calls)
   :sequence(other, needed_stops(job, other), none)
 }
 

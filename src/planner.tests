@@ -177,7 +177,7 @@ test "the same goes with a margin, which changes many verdicts in each way" {
       :sequence(steps, _, _) if steps == bare_steps => "another stop"
       :sequence(_, [], _) => "another order"
       :sequence(_, _, _) => "another order with stops"
-      :too_close(_) => "no order"
+      :margin_not_kept(_) => "no order"
       else => panic("a margin never rules a part out")
     })
   }
@@ -196,6 +196,11 @@ fn expect_as_if_all_were_tried(job: Job) -> Verdict {
     :impossible(_) => expect Rise.all.all(rise => not can_finish(bare, flat, rise, true))
     :too_close(_) => {
       expect can_finish(bare, flat, :short, true)
+      expect Rise.all.all(rise => not can_finish(bare, flat, rise, false))
+      expect Rise.all.all(rise => not can_finish(job, flat, rise, false))
+    }
+    :margin_not_kept(_) => {
+      expect can_finish(bare, flat, :short, false)
       expect Rise.all.all(rise => not can_finish(job, flat, rise, false))
     }
     :undecided => panic("a few bends are far within the limit")
@@ -227,6 +232,7 @@ fn expect_right_at_any_limit(job: Job) -> Bool {
       }
       :impossible(_) => expect unlimited is :impossible(_)
       :too_close(_) => expect unlimited is :too_close(_)
+      :margin_not_kept(_) => panic("these jobs have no margin")
       :undecided => expect with_stops is :undecided and without_stops is not :sequence(_, _, _)
     }
 

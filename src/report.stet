@@ -71,7 +71,14 @@ pub fn verdict(part: Part, reached: Verdict) -> Text {
     :sequence(steps, stops, gauging) =>
       sequence(part, steps, gauging) + stop_notes(part, stops) + limit_note(gauging)
     :impossible(evidence) => impossible(evidence)
-    :too_close(calls) => too_close(calls)
+    :too_close(calls) => close_calls(
+      "Too close to call: no order is sure to clear, and one comes down to this.",
+      calls,
+    )
+    :margin_not_kept(calls) => close_calls(
+      "Margin not kept: there's an order without the margin, but none is sure to keep it.",
+      calls,
+    )
     :undecided => "Undecided: the search reached its limit. The part may still be possible.\n"
   }
 }
@@ -164,8 +171,8 @@ fn limit_note(gauging: Gauging?) -> Str {
   "\nThe search reached its limit, so a better order may exist.\n"
 }
 
-fn too_close(calls: [CloseCall]) -> Text {
-  var text = "Too close to call: no order is sure to clear, and one comes down to this.\n\n"
+fn close_calls(heading: Str, calls: [CloseCall]) -> Text {
+  var text = "{heading}\n\n"
   for CloseCall { setup, obstruction } in calls {
     text += "- Bend {setup.bend + 1}, {facing([setup.back])}: {event(obstruction)}.\n"
   }

@@ -47,7 +47,7 @@ test "a margin's close call names the frame part, and says if the margin is only
   (margin, verb) = each((3.0, "grazes"), (3.1, "enters"))
   machine = press(frame: [block("arm", 20.0, -9.0, 90.0, -3.0)], margin: margin)
   expect verdict_on(folded([30.0, 30.0], [90.0]), machine) == """
-    Too close to call: no order is sure to clear, and one comes down to this.
+    Margin not kept: there's an order without the margin, but none is sure to keep it.
 
     - Bend 1, end A in: straight 1 {verb} the margin around the frame (arm) before the bend starts.
 

@@ -45,5 +45,6 @@ run_panel 200
 for margin in 400 100000; do
   run_panel "$margin"
   [ "$code" = 3 ]
+  grep -q '^Margin not kept: ' out
   grep -q 'enters the margin around the frame (throat)' out
 done

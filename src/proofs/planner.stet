@@ -32,11 +32,13 @@ pub proof fn margin_only_costs_orders_that_break_it(job: Job) {
   }
 }
 
-// "No order is sure to clear" is never said of a job that has one without its margin.
+// "No order is sure to clear" is never said of a job that has one without its margin, and the
+// margin is never blamed for a job that has none.
 pub proof fn too_close_is_never_about_the_margin(job: Job) {
   require plan(job) returns _, plan(job.without_margin()) returns _
 
   claim (plan(job) is :too_close(_)) == (plan(job.without_margin()) is :too_close(_))
+  claim if plan(job) is :margin_not_kept(_) { plan(job.without_margin()) is :sequence(_, _, _) }
 }
 
 pub proof fn impossible_means_every_order_collides(job: Job, steps: [Setup]) {
