@@ -118,6 +118,19 @@ test "a stop's rise is the sheet's thickness, whichever face is up" with scenari
   })
 }
 
+test "a stop's rise is rounded down, and one that's given to 0.01 mm prints as given"
+    with scenarios {
+  (thickness, rise) = each(("1.127", "1.12"), ("1.15", "1.15"))
+  with_tool(() => {
+    expect order_for(gooseneck.replace(`"thickness": 2`, "\"thickness\": {thickness}")) == [
+      "   1     1  top      A",
+      "   2     2  top      B",
+      "",
+      "Step 2: raise the ram only {rise} mm, then slide the part off sideways.",
+    ]
+  })
+}
+
 test "each stop has a line, with the number of its step and not its bend" with scenarios {
   with_tool(() => {
     down = `{"angle": 90, "radius": 2, "direction": "down"}`
