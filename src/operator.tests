@@ -7,12 +7,13 @@ import ./job { Job }
 import ./judge { Trial }
 import ./machine { Drawing, Machine }
 import ./model
-import ./part { End, Part }
+import ./part { End, Part, Thickness }
 import ./planner { CloseCall, Verdict }
 import ./refutation { Ban }
 import ./report
 import ./shop
 import ./stroke { Setup }
+import ./units { Length }
 
 data WorkOrder { part: Part, brake: Drawing }
 
@@ -87,6 +88,18 @@ fn printed_setting(words: [Str]) -> Setting? {
   }
 }
 
+// The ram mustn't go higher than the model takes it, or stop 0.01 mm short of that.
+fn expect_right_rise(trial: Trial, line: Str) {
+  (_, some(rest)) = line.cut_text(": raise the ram only ") else panic("a stop has a rise")
+  (number, unit) = rest.cut(' ')
+  rise = number.to_float() else panic("a rise is a number")
+  expect number == rise.to_fixed(2) and unit == "mm, then slide the part off sideways."
+
+  lay = trial.lay(trial.angle())
+  expect lay.tip_height + rise <= trial.highest_tip(lay, :retreat)
+  expect rise > trial.part.thickness - 0.01 + 1e-9
+}
+
 fn WorkOrder.follow(self, printed: Str) {
   var made = List.filled(@part.bends.size, false), stops = List<Text>()
   for index, row in rows(printed).first_items(made.size) {
@@ -96,9 +109,8 @@ fn WorkOrder.follow(self, printed: Str) {
     expect not made[bend]
     expect (face, @part.bends[bend].direction) is ("top", :up) | ("bottom", :down)
 
-    rise = @part.thickness.to_fixed(2)
-    stop = "Step {index + 1}: raise the ram only {rise} mm, then slide the part off sideways."
-    has_stop = printed.contains(stop)
+    stop = printed.lines().first_where(line => line.starts_with("Step {index + 1}: "))
+    has_stop = stop is not none
     trial = Trial { part: @part, brake: @brake, made, setup: Setup { bend, back }, has_stop }
     trial.expect_no_overlap(0.0)
     if @brake.back_gauge is some(back_gauge) {
@@ -107,9 +119,10 @@ fn WorkOrder.follow(self, printed: Str) {
       expect row.size == 4
     }
 
-    if has_stop {
+    if stop is some(line) {
       expect Trial { ..trial, has_stop: false }.expect_agreement() is not none
-      stops.push(stop)
+      expect_right_rise(trial, line)
+      stops.push(line)
     }
 
     // A stroke's check leaves out the pairs on one side of its bend, and trusts the earlier strokes
@@ -151,6 +164,22 @@ test "the same goes for parts that hook over the punch or the ram" (seed: u64) {
   set_time_limit(120s)
   var rng = random.new(seed)
   _ = hooked_work_order(edit rng).expect_sound(edit rng)
+}
+
+test "the same goes for stops in sheet of any thickness, under any open height" {
+  set_time_limit(120s)
+  var rng = random.new(1), with_stops = 0
+  for _ in 0..200 {
+    var order = hooked_work_order(edit rng)
+    order.part.thickness = Thickness(shop.between(edit rng, 0.05, 4.0))
+    if rng.chance(0.3) {
+      order.brake.open_height = Length(order.part.thickness + rng.float())
+    }
+
+    if order.expect_sound(edit rng) is :sequence(_, [_, ..], _) { with_stops += 1 }
+  }
+
+  expect with_stops >= 10
 }
 
 test "the same goes for parts whose bends are close together and shallow" (seed: u64) {

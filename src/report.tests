@@ -1,6 +1,7 @@
 import ./fixtures { block, folded, press }
 import ./job { Job }
 import ./machine { Machine }
+import ./part { Thickness }
 
 fn verdict_on(part: Part, machine: Machine = press()) -> Text {
   verdict(part, planner.plan(Job { part, machine }))
@@ -74,4 +75,20 @@ test "an order that may not be the best says so, after its stops" {
     The search reached its limit, so a better order may exist.
 
     """
+}
+
+fn stop_in(thickness: F64) -> Text {
+  stop_lines(Part { ..folded([30.0, 30.0], [90.0]), thickness: Thickness(thickness) }, [0])[0]
+}
+
+type Hundredths = Int where 5 <= it < 10_000_000
+
+test "a stop's rise is the most hundredths that fit in the thickness" (drawn: Hundredths) {
+  for hundredths in [drawn, 5 + drawn % 1000] {
+    given = "{hundredths / 100}.{(hundredths % 100).zero_pad(2)}"
+    for more_digits in ["", "00001", "49", "5", "99999"] {
+      thickness = "{given}{more_digits}".to_float() else panic("that's a number")
+      expect stop_in(thickness).contains(" only {given} mm")
+    }
+  }
 }
