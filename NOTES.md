@@ -25,6 +25,7 @@ None.
    spare, that margin never costs me the part.
 10. A stroke is never ruled out just because a shallow bend shortens its leg, and a stroke with a
     short leg is never offered.
+11. A stop never tells me to raise the ram farther than was checked.
 
 ## Other rules
 - `straights` are the flat stretches between the bends' arcs, and not outside dimensions.

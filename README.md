@@ -28,7 +28,8 @@ Step  Bend  Face up  End into the machine
 "End into the machine" names the end of the blank whose side of the bend goes behind the punch.
 
 A step may end with a **stop**, where the ram only rises by the sheet's thickness, and never past its
-open height. For `tmp/main examples/gooseneck.json`, this follows the table:
+open height. The printed rise is rounded down to 0.01 mm. For `tmp/main examples/gooseneck.json`, this
+follows the table:
 
 ```
 Step 2: raise the ram only 2.00 mm, then slide the part off sideways.
@@ -297,8 +298,9 @@ ever failed, it would stop with an error, and print no report.
   The report has the blank's measurements.
 - Proved: a printed order is the one that was checked. Each step has its bend, its end, the face up
   that the bend folds toward and, with a gauge, its setting or "scribe". Each stop has a line, which
-  gives the sheet's thickness as the rise. That's rounded, so it may be up to 0.005 mm more than was
-  checked.
+  gives a rise that's no more than the sheet's thickness, and less than 0.0101 mm under it. It's only
+  tested that this rise is whole hundredths, so that printing doesn't round it up, and that the stroke
+  was checked that far.
 - Proved: once the report is written, the exit code is 0 just for an order, 1 just for an impossible
   part, and 4 just for an undecided one.
 - Only tested: the tables' headings and layout, and all the words of a verdict that isn't an order.

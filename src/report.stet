@@ -2,7 +2,7 @@
 import printf
 import unicode { Align }
 import ./gauge { Setting }
-import ./part { Direction, End, Part }
+import ./part { Direction, End, Part, Thickness }
 import ./planner { CloseCall, Gauging, Verdict }
 import ./refutation { Pattern, Refutation }
 import ./sheet { Section }
@@ -152,18 +152,27 @@ fn stop_notes(part: Part, stops: [Size]) -> Text {
 }
 
 fn stop_lines(part: Part, stops: [Size]) -> List<Text> {
-  // A line has its step's number in the table, and the rise that was checked.
+  // A line has its step's number in the table, and the rise that was checked, rounded down.
   claim result.size == stops.size
   claim every index, at in stops {
     result[index]
-      == "Step {at + 1}: raise the ram only {part.thickness.to_fixed(2)} mm, "
+      == "Step {at + 1}: raise the ram only {rounded_down(part.thickness).to_fixed(2)} mm, "
         + "then slide the part off sideways.\n"
   }
 
-  rise = part.thickness.to_fixed(2)
+  rise = rounded_down(part.thickness).to_fixed(2)
   stops.map(
     at => "Step {at + 1}: raise the ram only {rise} mm, then slide the part off sideways.\n"
   )
+}
+
+// Rounds down to 0.01 mm. `floor` won't do, since 1.15 × 100 comes to just under 115.
+fn rounded_down(rise: Thickness) -> F64 {
+  claim result <= rise
+  claim rise - result < 0.0101
+
+  hundredths = (rise * 100.0).round()
+  if hundredths / 100.0 <= rise { hundredths / 100.0 } else { (hundredths - 1.0) / 100.0 }
 }
 
 fn limit_note(gauging: Gauging?) -> Str {
