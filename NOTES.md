@@ -72,7 +72,7 @@ None.
 - Sheet that's exactly level with the finger's top or underside counts as between them.
 - The back-off is the least that clears the sheet. It isn't made larger to clear the ram.
 - A `back_gauge` or a `margin` of `null` is refused. Leave the field out for a machine that has none.
-- If the only order that's found grazes something, and the search for a clear one gives up, the part
+- If the only order that's found has a close call, and the search for a clear one gives up, the part
   is undecided, and not too close to call.
 - An impossible part's report names everything that its argument ran into, and details the twelve
   simplest obstructions. The part may have other problems too.

@@ -249,9 +249,9 @@ ever failed, it would stop with an error, and print no report.
   no moment. If it passes, the true gap stays above zero, provided that gaps are measured to 0.0142 mm
   and travel isn't understated. It only reports a collision where it measures no gap, and always
   passes if it measures at least 0.0201 mm throughout.
-- Proved: a leg only passes if it reaches the shoulder at the length that it really has. If a shallow
-  bend ends it, it only rules a stroke out if it also misses at its flattened length. Finding the
-  shallow bends, and those two lengths, is only tested.
+- Proved: a leg passes just if it passes the sweep against the die's shoulder at its real length. If a
+  shallow bend ends it, it only rules a stroke out if that sweep also fails it with its shallow bends
+  flat. Finding the shallow bends, and those two lengths, is only tested.
 - Only tested: the sheet's shape and motion and how far the ram rises, and so those gaps and
   travels. That a stroke's checks run from its start to its finish, and cover its seating on the
   die, both legs, every section and every pair of sections. And that it's safe to pass some things
