@@ -16,7 +16,7 @@ Options is cli.Cli { file as "FILE" }
 const exit_trouble: u8 = 2
 
 table exit_code(verdict: Verdict) -> u8 {
-  :sequence(_, _, _)  => 0
+  :sequence(_)        => 0
   :impossible(_)      => 1
   :too_close(_)       => 3
   :margin_not_kept(_) => 3
@@ -49,7 +49,7 @@ fn main() -> u8 {
   claim if io.read failed _ or job.parse failed _ or io.write_stdout failed _ { result == 2 }
   claim every planner.plan(_) returned reached {
     if io.write_stdout returned _ {
-      (result == 0) == (reached is :sequence(_, _, _))
+      (result == 0) == (reached is :sequence(_))
         and (result == 1) == (reached is :impossible(_))
         and (result == 4) == (reached is :undecided)
     }

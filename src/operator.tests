@@ -8,7 +8,8 @@ import ./judge { Trial }
 import ./machine { Drawing, Machine }
 import ./model
 import ./part { End, Part, Thickness }
-import ./planner { CloseCall, Verdict }
+import ./order { CloseCall }
+import ./planner { Verdict }
 import ./refutation { Ban }
 import ./report
 import ./shop
@@ -30,7 +31,7 @@ fn WorkOrder.expect_sound(self, edit rng: Rng) -> Verdict {
   @expect_blank(report.blank(given.part))
   expect_true_heading(given, report.verdict(given.part, verdict))
   match verdict {
-    :sequence(_, _, _) => @follow(report.verdict(given.part, verdict))
+    :sequence(_) => @follow(report.verdict(given.part, verdict))
     :impossible(evidence) => for ban in evidence.bans_in_use() { @expect_real(ban, edit rng) }
     :too_close(calls) => for CloseCall { obstruction, .. } in calls {
       expect obstruction.severity is :too_close
@@ -176,7 +177,9 @@ test "the same goes for stops in sheet of any thickness, under any open height" 
       order.brake.open_height = Length(order.part.thickness + rng.float())
     }
 
-    if order.expect_sound(edit rng) is :sequence(_, [_, ..], _) { with_stops += 1 }
+    if order.expect_sound(edit rng) is :sequence(offered) and not offered.stops().is_empty() {
+      with_stops += 1
+    }
   }
 
   expect with_stops >= 10
@@ -214,7 +217,7 @@ test "the shop's jobs include long plans, and parts that are in their own way" {
   var rng = random.new(1), long_plans = 0, tangles = 0
   for _ in 0..400 {
     match work_order(edit rng).expect_sound(edit rng) {
-      :sequence(steps, _, _) => if steps.size >= 3 { long_plans += 1 }
+      :sequence(order) => if order.steps.size >= 3 { long_plans += 1 }
       :impossible(evidence) => if evidence.bans_in_use()
           .any(ban => ban.obstruction.cause is :meets(_, :sheet(_))) {
         tangles += 1

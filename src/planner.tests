@@ -1,22 +1,27 @@
 import random { Rng }
 import ./fixtures { block, folded, press, straight_punch, vee_die }
+import ./gauge { Setting }
 import ./machine { Drawing, FrameDrawing, Machine, Outline }
 import ./part { Bend, End, KFactor, Part, Thickness }
 import ./preferences { rank }
 import ./shop
 import ./units { Length }
 
+// Whether an order has no stops, and nothing of a gauge's.
+fn is_plain(order: Order) -> Bool { order == Order.without_stops(order.setups()) }
+
 test "the sheet is turned so that its long end misses a wall behind the die" {
   machine = press(frame: [block("wall", 60.0, -50.0, 70.0, 300.0)])
   (straights, back) = each(([200.0, 30.0], End.b), ([30.0, 200.0], End.a))
   expect plan(Job { part: folded(straights, [90.0]), machine })
-    == :sequence([Setup { bend: 0, back }], [], none)
+    == :sequence(Order.without_stops([Setup { bend: 0, back }]))
 }
 
 test "a return flap is bent before its wall" {
   part = folded([90.0, 60.0, 10.0], [90.0, 90.0])
-  expect plan(Job { part, machine: press() }) is :sequence(steps, [], none)
-    and steps.map(step => step.bend) == [1, 0]
+  expect plan(Job { part, machine: press() }) is :sequence(order)
+    and is_plain(order)
+    and order.steps.map(step => step.setup.bend) == [1, 0]
 }
 
 test "a deep, narrow channel is impossible" {
@@ -35,7 +40,7 @@ test "a close call is avoided if it can be, and otherwise isn't called impossibl
   part = folded([100.0, 30.0], [90.0])
   behind = block("arm", 50.0, -10.0, 90.0, 0.0)
   expect plan(Job { part, machine: press(frame: [behind]) })
-    == :sequence([Setup { bend: 0, back: :b }], [], none)
+    == :sequence(Order.without_stops([Setup { bend: 0, back: :b }]))
 
   ahead = block("arm", -90.0, -10.0, -50.0, 0.0)
   expect plan(Job { part, machine: press(frame: [behind, ahead]) }) is :too_close([_])
@@ -46,7 +51,7 @@ test "a support that's level with the die is a graze, and clears if it's drawn 0
   expect plan(Job { part, machine: press(frame: [block("table", -300.0, -20.0, -60.0, 0.0)]) })
     is :too_close(_)
   expect plan(Job { part, machine: press(frame: [block("table", -300.0, -20.0, -60.0, -0.1)]) })
-    is :sequence(_, _, _)
+    is :sequence(_)
 }
 
 test "a long bump-bent curve is a close call without trying every order" {
@@ -62,7 +67,8 @@ test "the final check rejects a sequence that skips, repeats or collides" {
   expect not makes_each_bend_once([first, second], 1)
 
   job = Job { part: folded([90.0, 60.0, 10.0], [90.0, 90.0]), machine: press() }
-  expect is_clear(job, [second, first], []) and not is_clear(job, [first, second], [])
+  expect Order.without_stops([second, first]).is_clear(job)
+  expect not Order.without_stops([first, second]).is_clear(job)
 }
 
 // Its sides close in over a ledge on the ram, whichever end is in.
@@ -77,8 +83,9 @@ test "a step has a stop if a part on the ram would hit or graze the sheet on its
 
   // The side's inner corner ends 36 mm along one leg's underside and 24 mm above it.
   machine = press(frame: [ledge(12.0 / 2.0.sqrt() + overlap)])
-  expect plan(Job { part: shallow_channel, machine }) is :sequence(_, found, none)
-    and found == stops
+  expect plan(Job { part: shallow_channel, machine }) is :sequence(order)
+    and order.stops() == stops
+    and not order.is_gauged
 }
 
 test "a close call leaves out what a stop would avoid" {
@@ -89,12 +96,21 @@ test "a close call leaves out what a stop would avoid" {
     and calls.all(call => call.obstruction.cause is :meets(_, :frame("arm")))
 }
 
+// Two bends in turn, with end A in.
+fn with_stops_at(stops: [Size]) -> Order {
+  Order {
+    steps: List.filled_by(2, bend => Step {
+      setup: Setup { bend, back: :a },
+      has_stop: stops.has(bend),
+    }),
+  }
+}
+
 test "the final check rejects a stop that's missing, isn't needed or doesn't help" {
-  steps = [Setup { bend: 0, back: :a }, Setup { bend: 1, back: :a }]
   job = Job { part: shallow_channel, machine: press(frame: [ledge(10.0)]) }
-  expect is_clear(job, steps, [1])
-  expect not is_clear(job, steps, []) and not is_clear(job, steps, [0, 1])
-  expect not is_clear(Job { ..job, machine: press(frame: [ledge(20.0)]) }, steps, [1])
+  expect with_stops_at([1]).is_clear(job)
+  expect not with_stops_at([]).is_clear(job) and not with_stops_at([0, 1]).is_clear(job)
+  expect not with_stops_at([1]).is_clear(Job { ..job, machine: press(frame: [ledge(20.0)]) })
 }
 
 // Tries every order and orientation, and remembers nothing.
@@ -139,7 +155,8 @@ test "the same goes for parts that hook over the ram, many of which need a stop"
   set_time_limit(120s)
   var rng = random.new(1), with_stops = 0
   for _ in 0..200 {
-    if expect_as_if_all_were_tried(hooked_job(edit rng)) is :sequence(_, [_, ..], none) {
+    if expect_as_if_all_were_tried(hooked_job(edit rng)) is :sequence(order)
+        and not order.stops().is_empty() {
       with_stops += 1
     }
   }
@@ -172,11 +189,11 @@ test "the same goes with a margin, which changes many verdicts in each way" {
     job = job_with_margin(edit rng)
     (bare, kept) = (plan(job.without_margin()), expect_as_if_all_were_tried(job))
     if kept == bare { continue }
-    :sequence(bare_steps, _, _) = bare else panic("only an order changes")
+    :sequence(first) = bare else panic("only an order changes")
     changes.increment(match kept {
-      :sequence(steps, _, _) if steps == bare_steps => "another stop"
-      :sequence(_, [], _) => "another order"
-      :sequence(_, _, _) => "another order with stops"
+      :sequence(order) if order.setups() == first.setups() => "another stop"
+      :sequence(order) if order.stops().is_empty() => "another order"
+      :sequence(_) => "another order with stops"
       :margin_not_kept(_) => "no order"
       else => panic("a margin never rules a part out")
     })
@@ -190,8 +207,8 @@ fn expect_as_if_all_were_tried(job: Job) -> Verdict {
   flat = List.filled(job.part.bends.size, false)
   (verdict, bare) = (plan(job), job.without_margin())
   match verdict {
-    :sequence(_, [], none) => expect can_finish(job, flat, :full, false)
-    :sequence(_, _, _) =>
+    :sequence(order) if is_plain(order) => expect can_finish(job, flat, :full, false)
+    :sequence(_) =>
       expect can_finish(job, flat, :short, false) and not can_finish(job, flat, :full, false)
     :impossible(_) => expect Rise.all.all(rise => not can_finish(bare, flat, rise, true))
     :too_close(_) => {
@@ -226,14 +243,14 @@ fn expect_right_at_any_limit(job: Job) -> Bool {
     without_stops = propose_alone(job, :full, limit)
     with_stops = propose_alone(job, :short, limit)
     match propose(job, limit) {
-      :sequence(steps, stops, _) => {
-        expect makes_each_bend_once(steps, job.part.bends.size) and is_clear(job, steps, stops)
+      :sequence(order) => {
+        expect makes_each_bend_once(order.setups(), job.part.bends.size) and order.is_clear(job)
         if without_stops is :undecided { was_rescued = true }
       }
       :impossible(_) => expect unlimited is :impossible(_)
       :too_close(_) => expect unlimited is :too_close(_)
       :margin_not_kept(_) => panic("these jobs have no margin")
-      :undecided => expect with_stops is :undecided and without_stops is not :sequence(_, _, _)
+      :undecided => expect with_stops is :undecided and without_stops is not :sequence(_)
     }
 
     if without_stops is not :undecided and with_stops is not :undecided { return was_rescued }
@@ -263,7 +280,7 @@ test "running out without stops doesn't cost an order with them" {
 // The least limit, to within a tenth, at which the job gets an order.
 fn least_limit(job: Job) -> Int {
   var limit = 100
-  while propose(job, limit) is not :sequence(_, _, _) { limit += limit / 10 }
+  while propose(job, limit) is not :sequence(_) { limit += limit / 10 }
   limit
 }
 
@@ -273,10 +290,10 @@ test "an order that keeps the margin anyway is offered at any limit that finds i
   var rng = random.new(seed)
   job = job_with_margin(edit rng)
   bare = job.without_margin()
-  if plan(bare) is not :sequence(_, _, _) { return }
+  if plan(bare) is not :sequence(_) { return }
   for limit in [least_limit(bare), work_limit(job.part.bends.size)] {
-    :sequence(steps, stops, _) = propose(bare, limit) else panic("there's an order")
-    if is_clear(job, steps, stops) { expect propose(job, limit) == :sequence(steps, stops, none) }
+    :sequence(order) = propose(bare, limit) else panic("there's an order")
+    if order.is_clear(job) { expect propose(job, limit) == :sequence(order) }
   }
 }
 
@@ -289,22 +306,20 @@ fn gauged_job_with_margin(edit rng: Rng) -> Job {
 // Returns whether it takes the gauge to get an order, at the least limit that finds one with no
 // margin.
 fn expect_gauged_order_is_not_lost(job: Job) -> Bool {
-  if plan(job.without_margin()) is not :sequence(_, _, _) { return false }
+  if plan(job.without_margin()) is not :sequence(_) { return false }
   limit = least_limit(job.without_margin())
-  :sequence(bare_steps, _, _) = propose(job.without_margin(), limit) else panic("there's an order")
+  :sequence(first) = propose(job.without_margin(), limit) else panic("there's an order")
   (plain, gauged) = (propose(job.without_gauge(), limit), propose(job, limit))
-  if is_clear(job, bare_steps, needed_stops(job, bare_steps)) {
-    expect gauged is :sequence(_, _, _)
-  }
+  if Order.with_needed_stops(job, first.setups()).is_clear(job) { expect gauged is :sequence(_) }
 
-  :sequence(steps, stops, some(gauging)) = gauged else {
+  :sequence(order) = gauged else {
     expect gauged == plain
     return false
   }
 
-  expect plain is :sequence(_, _, _) | :undecided
-  expect makes_each_bend_once(steps, job.part.bends.size) and is_clear(job, steps, stops)
-  if gauging.is_best { expect gauged == plan(job) }
+  expect order.is_gauged and plain is :sequence(_) | :undecided
+  expect makes_each_bend_once(order.setups(), job.part.bends.size) and order.is_clear(job)
+  if not order.is_cut_short { expect gauged == plan(job) }
   plain is :undecided
 }
 
@@ -336,10 +351,10 @@ test "such an order isn't called the best if the margin gives it a stop" {
   }
 
   job = Job { part: folded([30.0, 42.0, 30.0], [90.0, 90.0]), machine: Machine(brake) }
-  expect gauged_without_margin(job, plan(job.without_gauge().without_margin()))
-      is :sequence(_, found, some(gauging))
-    and found == stops
-    and gauging.is_best == stops.is_empty()
+  expect gauged_without_margin(job, plan(job.without_gauge().without_margin())) is :sequence(order)
+    and order.is_gauged
+    and order.stops() == stops
+    and order.is_cut_short == not stops.is_empty()
 }
 
 fn finds_clear_order(job: Job, limit: Int) -> Bool {
@@ -350,14 +365,14 @@ fn finds_clear_order(job: Job, limit: Int) -> Bool {
 test "the search for a margin only gets the work that's left, and is undecided if that runs out" {
   machine = press(frame: [block("wall", 110.0, -50.0, 120.0, 300.0)], margin: 10.0)
   job = Job { part: folded([100.0, 30.0], [90.0]), machine }
-  expect plan(job) == :sequence([Setup { bend: 0, back: :b }], [], none)
+  expect plan(job) == :sequence(Order.without_stops([Setup { bend: 0, back: :b }]))
 
   // Each search alone fits into this limit, but the two together don't.
   var limit = least_limit(job.without_margin())
   while not finds_clear_order(job, limit) { limit += limit / 100 }
   var budgets = Budgets { full: Budget(limit), short: Budget(0) }
   bare = propose_bare(job.without_margin(), edit budgets)
-  expect bare is :sequence(_, _, _) and add_margin(job, bare, edit budgets) is :undecided
+  expect bare is :sequence(_) and add_margin(job, bare, edit budgets) is :undecided
 
   // The search with stops still has its own budget.
   expect propose(job, limit) == plan(job)
@@ -386,9 +401,9 @@ fn best_gauged(job: Job, back_gauge: BackGauge, start: [Step]) -> List<Step>? {
         continue
       }
 
-      is_scribed = gauge.setting(job, back_gauge, made, setup).found is none
+      setting = gauge.setting(job, back_gauge, made, setup).found
       has_stop = stroke.obstruction(job, made, setup, :full) is not none
-      step = Step { setup, needs: Needs { is_scribed, has_stop } }
+      step = Step { setup, has_stop, setting }
       if best_gauged(job, back_gauge, start + [step]) is some(order) { orders.push(order) }
     }
   }
@@ -408,19 +423,15 @@ fn expect_best_with_gauge(edit rng: Rng, margin: Length = 0.0) -> List<Step> {
   (brake, back_gauge) = (Drawing { ..drawn, margin }, shop.back_gauge(edit rng))
   job = Job { part, machine: Machine(Drawing { ..brake, back_gauge }) }
   (plain, gauged) = (plan(Job { part, machine: Machine(brake) }), plan(job))
-  if plain is not :sequence(_, _, _) {
+  if plain is not :sequence(_) {
     expect gauged == plain
     return []
   }
 
-  :sequence(steps, stops, some(gauging)) = gauged else panic("the gauge cost the part")
-  offered = List.filled_by(steps.size, at => {
-    is_scribed = gauging.settings[at] is none
-    Step { setup: steps[at], needs: Needs { is_scribed, has_stop: stops.has(at) } }
-  })
-
-  expect gauging.is_best and offered == best_gauged(job, back_gauge, [])
-  offered
+  :sequence(order) = gauged else panic("the gauge cost the part")
+  expect order.is_gauged and not order.is_cut_short
+  expect order.steps == best_gauged(job, back_gauge, [])
+  order.steps
 }
 
 test "with a gauge, the order is the best that trying them all gives" (seed: u64) {
@@ -441,20 +452,22 @@ test "those orders include many with stops, and many with scribed steps" {
   set_time_limit(120s)
   var rng = random.new(1)
   orders = List.filled_by(400, _ => expect_best_with_gauge(edit rng))
-  expect orders.count(steps => steps.any(step => step.needs.has_stop)) >= 10
-  expect orders.count(steps => steps.any(step => step.needs.is_scribed)) >= 30
+  expect orders.count(steps => steps.any(step => step.has_stop)) >= 10
+  expect orders.count(steps => steps.any(step => step.setting is none)) >= 30
 }
 
 test "with no work to spare for the gauge, the order that's in hand gets its settings" {
   back_gauge = BackGauge { nearest: 10.0, farthest: 60.0, finger: 10.0, heights: [0.2] }
   brake = Drawing { open_height: 10.0, punch: straight_punch, die: vee_die, frame: [], back_gauge }
   job = Job { part: folded([10.0, 80.0, 25.0], [90.0, 90.0]), machine: Machine(brake) }
-  settings = [some(Setting { position: 12.36, height: 0.2, back_off: 1 }), none]
+  setting = Setting { position: 12.36, height: 0.2, back_off: 1 }
+  steps: List<Step> = [
+    Step { setup: Setup { bend: 0, back: :a }, setting },
+    Step { setup: Setup { bend: 1, back: :a }, setting: none },
+  ]
+
   expect add_gauge(job, plan(job.without_gauge()), 0)
-    == :sequence([Setup { bend: 0, back: :a }, Setup { bend: 1, back: :a }], [], Gauging {
-      settings,
-      is_best: false,
-    })
+    == :sequence(Order { steps, is_gauged: true, is_cut_short: true })
 }
 
 type FewBends = List<(Bend, Length)> where it.size <= 3
@@ -484,7 +497,7 @@ test "any numbers that a file allows get a verdict" (
     back_gauge,
   }
 
-  expect plan(Job { part, machine: Machine(drawing) }) is :sequence(_, _, _)
+  expect plan(Job { part, machine: Machine(drawing) }) is :sequence(_)
     | :impossible(_)
     | :too_close([_, ..])
 }
@@ -504,6 +517,8 @@ test "a gooseneck punch makes a channel that a straight one can't" {
   expect plan(Job { part, machine: press() }) is :impossible(_)
 
   // The first side has to be in front, where it swings into the punch's throat.
-  expect plan(Job { part, machine: press(gooseneck) }) is :sequence([_, last], [], none)
+  expect plan(Job { part, machine: press(gooseneck) }) is :sequence(order)
+    and is_plain(order)
+    and order.setups() is [_, last]
     and last == Setup { bend: 1, back: :b }
 }

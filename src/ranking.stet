@@ -3,37 +3,41 @@
 //
 // A pass builds orders a step at a time, and keeps a limited number of states after each. Passes
 // get wider until one leaves nothing out, and then its order is the best of all.
+import ./order { Step }
 import ./part { Direction, End }
 import ./stroke { Setup }
 import ./work { Budget, Counted }
 
-// What a step that clears asks of the operator.
-pub data Needs { is_scribed: Bool, has_stop: Bool }
-
-pub data Step { setup: Setup, needs: Needs }
-
 // `is_best` is false if the search reached its limit first.
-pub data Ranked { steps: List<Step>, is_best: Bool }
+pub data Ranked { setups: List<Setup>, is_best: Bool }
 
-// `check` says what a setup needs, given the bends that are made, or finds none if it's obstructed.
+// `check` turns a setup into a step, given the bends that are made, or finds none if it's
+// obstructed.
 pub fn best_order(
   directions: [Direction],
   known: [Step],
   limit: Int,
-  check: fn([Bool], Setup) -> Counted<Needs>,
+  check: fn([Bool], Setup) -> Counted<Step>,
 ) -> Ranked {
-  var best = Order.empty(directions.size)
-  for step in known { best.push(step, directions) }
+  var best = Draft.empty(directions.size)
+  for step in known { best.push(step.setup, Needs.of(step), directions) }
 
   var ranking = Ranking { directions, best, budget: Budget(limit) }, width = 0
   loop {
     is_best = ranking.pass(width, check) catch work.RanOut { .. } {
-      return Ranked { steps: ranking.best.steps, is_best: false }
+      return Ranked { setups: ranking.best.setups, is_best: false }
     }
 
-    if is_best { return Ranked { steps: ranking.best.steps, is_best } }
+    if is_best { return Ranked { setups: ranking.best.setups, is_best } }
     width = 2 * width + 1
   }
+}
+
+// What a step asks of the operator. It's all that counts here, and far smaller than a step.
+data Needs { is_scribed: Bool = false, has_stop: Bool = false }
+
+fn Needs.of(step: Step) -> Needs {
+  Needs { is_scribed: step.setting is none, has_stop: step.has_stop }
 }
 
 // Lower is better, and the first field that differs decides.
@@ -53,21 +57,21 @@ fn Score.with_turn(self, is_turned: Bool) -> Score {
   if is_turned { Score { ..self, turns: @turns + 1 } } else { self }
 }
 
-// Some or all of an order's steps.
-data Order { steps: List<Step>, made: List<Bool>, score: Score }
+// Some or all of an order's setups.
+data Draft { setups: List<Setup>, made: List<Bool>, score: Score }
 
-fn Order.empty(bend_count: Size) -> Order {
-  Order { steps: [], made: List.filled(bend_count, false), score: Score {} }
+fn Draft.empty(bend_count: Size) -> Draft {
+  Draft { setups: [], made: List.filled(bend_count, false), score: Score {} }
 }
 
-fn Order.push(edit self, step: Step, directions: [Direction]) {
-  @score = @score.with_needs(step.needs).with_turn(@turns_for(step.setup, directions))
-  @made[step.setup.bend] = true
-  @steps.push(step)
+fn Draft.push(edit self, setup: Setup, needs: Needs, directions: [Direction]) {
+  @score = @score.with_needs(needs).with_turn(@turns_for(setup, directions))
+  @made[setup.bend] = true
+  @setups.push(setup)
 }
 
-fn Order.turns_for(self, next: Setup, directions: [Direction]) -> Bool {
-  last = @steps.last()?.setup else return false
+fn Draft.turns_for(self, next: Setup, directions: [Direction]) -> Bool {
+  last = @setups.last() else return false
   last.back != next.back or directions[last.bend] != directions[next.bend]
 }
 
@@ -76,7 +80,7 @@ fn tie_key(setup: Setup) -> Int {
   2 * setup.bend + if setup.back is :a { 0 } else { 1 }
 }
 
-fn Order.tie_keys(self) -> List<Int> { @steps.map(step => tie_key(step.setup)) }
+fn Draft.tie_keys(self) -> List<Int> { @setups.map(tie_key) }
 
 // One more step for the order at position `from` in a layer. No order that starts like that scores
 // less than `bound`, which only counts what the step needs once that's been checked.
@@ -92,17 +96,17 @@ const checked_bytes = 200
 
 type Ranking {
   directions: [Direction],
-  best: Order,
+  best: Draft,
   budget: Budget,
   checked: Map<(List<Bool>, Setup), Needs?> = Map(),
 }
 
 // Returns true if nothing was left out for lack of width.
-fn Ranking.pass(edit self, width: Int, check: fn([Bool], Setup) -> Counted<Needs>) -> Bool {
-  var layer: List<Order> = [Order.empty(@directions.size)], is_whole = true
-  var rival = Order.empty(@directions.size)
-  for step in copy @best.steps {
-    rival.push(step, @directions)
+fn Ranking.pass(edit self, width: Int, check: fn([Bool], Setup) -> Counted<Step>) -> Bool {
+  var layer: List<Draft> = [Draft.empty(@directions.size)], is_whole = true
+  var rival = Draft.empty(@directions.size)
+  for setup in copy @best.setups {
+    rival.push(setup, Needs {}, @directions)  // The rival's own score is never read.
     layer = @next_layer(layer, rival, width, edit is_whole, check)
   }
 
@@ -114,14 +118,14 @@ fn Ranking.pass(edit self, width: Int, check: fn([Bool], Setup) -> Counted<Needs
 // best order so far. Its sheet is kept whatever the width, so a pass always reaches the end.
 fn Ranking.next_layer(
   edit self,
-  layer: [Order],
-  rival: Order,
+  layer: [Draft],
+  rival: Draft,
   width: Int,
   edit is_whole: Bool,
-  check: fn([Bool], Setup) -> Counted<Needs>,
-) -> List<Order> {
+  check: fn([Bool], Setup) -> Counted<Step>,
+) -> List<Draft> {
   var moves = Heap.of(@moves(layer), comes_first)
-  var reached = Map<(List<Bool>, Direction, End), Order>()
+  var reached = Map<(List<Bool>, Direction, End), Draft>()
   while moves.pop(comes_first) is some(move) {
     Move { bound, from, setup, .. } = move
     order = layer[from]
@@ -137,7 +141,7 @@ fn Ranking.next_layer(
     if reached.size >= width and state.0 != rival.made {
       is_whole = false
     } else if move.needs is some(needs) {
-      reached.get_or_insert(state, order).push(Step { setup, needs }, @directions)
+      reached.get_or_insert(state, order).push(setup, needs, @directions)
     } else if @needs(order.made, setup, check) is some(needs) {
       moves.push(Move { bound: bound.with_needs(needs), from, setup, needs }, comes_first)
     }
@@ -146,7 +150,7 @@ fn Ranking.next_layer(
   reached.values().sorted_by(order => order.tie_keys())
 }
 
-fn Ranking.moves(edit self, layer: [Order]) -> List<Move> {
+fn Ranking.moves(edit self, layer: [Draft]) -> List<Move> {
   var moves = List<Move>()
   for from, order in layer {
     var faces_left = Set<Direction>()
@@ -174,12 +178,13 @@ fn Ranking.needs(
   edit self,
   made: [Bool],
   setup: Setup,
-  check: fn([Bool], Setup) -> Counted<Needs>,
+  check: fn([Bool], Setup) -> Counted<Step>,
 ) -> Needs? {
   key = (copy made, setup)
-  if @checked.get(key) is some(needs) { return needs }
+  if @checked.get(key) is some(known) { return known }
   answer = check(made, setup)
   @budget.spend(answer.work + (checked_bytes + made.size) * work.per_byte)
-  @checked[key] = answer.found
-  answer.found
+  needs = answer.found.map(step => Needs.of(step))
+  @checked[key] = needs
+  needs
 }

@@ -1,5 +1,6 @@
 // These tests make up what each step needs, so that any order can be the best.
 import random
+import ./gauge { Setting }
 import ./preferences { rank }
 
 // Each stroke's answer is drawn from its own seed. The shares are how often each thing happens.
@@ -13,7 +14,7 @@ fn Puzzle.new(bend_count: Size, seed: u64) -> Puzzle {
 }
 
 // Going from the last bend to the first with end B in always clears.
-fn Puzzle.needs(self, made: [Bool], setup: Setup) -> Needs? {
+fn Puzzle.step(self, made: [Bool], setup: Setup) -> Step? {
   var key = @seed ^ u64(2 * setup.bend + Int(setup.back))
   for is_made in made {
     key = key *% 1_000_003 +% if is_made { 1 } else { 0 }
@@ -22,7 +23,13 @@ fn Puzzle.needs(self, made: [Bool], setup: Setup) -> Needs? {
   var rng = random.new(key)
   is_known = setup.back is :b and made == List.filled_by(made.size, bend => bend > setup.bend)
   if rng.chance(@blocked) and not is_known { return none }
-  Needs { is_scribed: rng.chance(@scribed), has_stop: rng.chance(@stopped) }
+  setting: Setting? = if rng.chance(@scribed) {
+    none
+  } else {
+    Setting { position: 50.0, height: 0.2, back_off: 1 }
+  }
+
+  Step { setup, has_stop: rng.chance(@stopped), setting }
 }
 
 // Returns none if the setups don't clear.
@@ -30,7 +37,7 @@ fn Puzzle.steps(self, setups: [Setup]) -> List<Step>? {
   var made = List.filled(@directions.size, false), steps = List<Step>()
   for setup in setups {
     if made[setup.bend] { return none }
-    steps.push(Step { setup, needs: try @needs(made, setup) })
+    steps.push(try @step(made, setup))
     made[setup.bend] = true
   }
 
@@ -50,8 +57,14 @@ fn Puzzle.solve(self, limit: Int = Int.max_value()) -> Ranked {
   best_order(@directions, @known(), limit, (made, setup) => {
     if checks * work_per_check > limit { panic("the search went on past its limit") }
     checks += 1
-    Counted { found: @needs(made, setup), work: work_per_check }
+    Counted { found: @step(made, setup), work: work_per_check }
   })
+}
+
+// Expects an order that makes every bend, and clears.
+fn Puzzle.steps_of(self, ranked: Ranked) -> List<Step> {
+  expect ranked.setups.size == @directions.size
+  @steps(ranked.setups) else panic("the order doesn't clear")
 }
 
 // Tries every order and orientation that starts with these setups.
@@ -72,7 +85,7 @@ test "the order is the best of them all" (seed: u64) {
   set_time_limit(120s)
   puzzle = Puzzle(each(0, 1, 2, 3, 5), seed)
   ranked = puzzle.solve()
-  expect ranked.is_best and ranked.steps == puzzle.best_from([])
+  expect ranked.is_best and puzzle.steps_of(ranked) == puzzle.best_from([])
 }
 
 test "a higher limit never gives a worse order, and only the best is called so" (seed: u64) {
@@ -80,13 +93,13 @@ test "a higher limit never gives a worse order, and only the best is called so" 
   puzzle = Puzzle(6, seed)
   best = puzzle.solve()
   var limit = 1, earlier = puzzle.known()
-  expect puzzle.solve(0) == Ranked { steps: earlier, is_best: false }
+  expect puzzle.solve(0) == Ranked { setups: earlier.map(step => step.setup), is_best: false }
   loop {
-    Ranked { steps, is_best } = puzzle.solve(limit)
-    expect steps.size == 6 and puzzle.steps(steps.map(step => step.setup)) == steps
+    ranked = puzzle.solve(limit)
+    steps = puzzle.steps_of(ranked)
     expect rank(puzzle.directions, steps) <= rank(puzzle.directions, earlier)
-    if is_best {
-      expect steps == best.steps
+    if ranked.is_best {
+      expect ranked == best
       return
     }
 
@@ -102,14 +115,14 @@ test "forty bends are settled quickly if nothing stands in the way" {
     .filled_by(40, bend => bend)
     .sorted_by(bend => puzzle.directions[bend] != puzzle.directions[0])
   expect ranked.is_best
-  expect ranked.steps.map(step => step.setup)
-    == first_face_first.map(bend => Setup { bend, back: :a })
+  expect ranked.setups == first_face_first.map(bend => Setup { bend, back: :a })
 }
 
 test "forty tangled bends get a much better order by the limit" {
   set_time_limit(120s)
   puzzle = Puzzle { ..Puzzle(40, 1), blocked: 0.3, scribed: 0.7, stopped: 0.3 }
   ranked = puzzle.solve(5000 * work_per_check)
-  expect not ranked.is_best and puzzle.steps(ranked.steps.map(step => step.setup)) == ranked.steps
-  expect 4 * rank(puzzle.directions, ranked.steps).0 < rank(puzzle.directions, puzzle.known()).0
+  expect not ranked.is_best
+  expect 4 * rank(puzzle.directions, puzzle.steps_of(ranked)).0
+    < rank(puzzle.directions, puzzle.known()).0
 }

@@ -3,7 +3,8 @@ import printf
 import unicode { Align }
 import ./gauge { Setting }
 import ./part { Direction, End, Part, Thickness }
-import ./planner { CloseCall, Gauging, Verdict }
+import ./order { CloseCall, Order }
+import ./planner { Verdict }
 import ./refutation { Pattern, Refutation }
 import ./sheet { Section }
 import ./stroke { Cause, Obstacle, Obstruction, Setup }
@@ -56,11 +57,11 @@ fn bend_rows(part: Part) -> List<List<Text>> {
 }
 
 pub fn verdict(part: Part, reached: Verdict) -> Text {
-  claim if reached is :sequence(steps, stops, gauging) and not steps.is_empty() {
+  claim if reached is :sequence(order) and not order.steps.is_empty() {
     result
-      == "Bending order:\n\n{unicode.format_table(step_rows(part, steps, gauging), step_alignments)}"
-        + stop_notes(part, stops)
-        + if gauging?.is_best == false {
+      == "Bending order:\n\n{unicode.format_table(step_rows(part, order), step_alignments)}"
+        + stop_notes(part, order.stops())
+        + if order.is_cut_short {
           "\nThe search reached its limit, so a better order may exist.\n"
         } else {
           ""
@@ -68,8 +69,7 @@ pub fn verdict(part: Part, reached: Verdict) -> Text {
   }
 
   match reached {
-    :sequence(steps, stops, gauging) =>
-      sequence(part, steps, gauging) + stop_notes(part, stops) + limit_note(gauging)
+    :sequence(order) => sequence(part, order) + stop_notes(part, order.stops()) + limit_note(order)
     :impossible(evidence) => impossible(evidence)
     :too_close(calls) => close_calls(
       "Too close to call: no order is sure to clear, and one comes down to this.",
@@ -89,40 +89,40 @@ table face_up(direction: Direction) -> Str {
   :down => "bottom"
 }
 
-fn sequence(part: Part, steps: [Setup], gauging: Gauging?) -> Text {
-  if steps.is_empty() { return "There's nothing to bend.\n" }
-  "Bending order:\n\n{unicode.format_table(step_rows(part, steps, gauging), step_alignments)}"
+fn sequence(part: Part, order: Order) -> Text {
+  if order.steps.is_empty() { return "There's nothing to bend.\n" }
+  "Bending order:\n\n{unicode.format_table(step_rows(part, order), step_alignments)}"
 }
 
-fn step_rows(part: Part, steps: [Setup], gauging: Gauging?) -> List<List<Text>> {
-  require steps.all(step => step.bend < part.bends.size)
+fn step_rows(part: Part, order: Order) -> List<List<Text>> {
+  require order.steps.all(step => step.setup.bend < part.bends.size)
 
   // Below the heading, each step has a row with its bend, the face that the bend folds toward, and
   // the end that was checked behind the punch.
-  claim result.size == steps.size + 1
-  claim every index, step in steps {
+  claim result.size == order.steps.size + 1
+  claim every index, step in order.steps {
     result[index + 1] is [number, bend, face, end, ..]
       and number == "{index + 1}"
-      and bend == "{step.bend + 1}"
-      and face == (if part.bends[step.bend].direction is :up { "top" } else { "bottom" })
-      and end == (if step.back is :a { "A" } else { "B" })
+      and bend == "{step.setup.bend + 1}"
+      and face == (if part.bends[step.setup.bend].direction is :up { "top" } else { "bottom" })
+      and end == (if step.setup.back is :a { "A" } else { "B" })
   }
 
   // With a gauge, the row ends with that step's own setting. Otherwise it ends there.
-  claim every index in 0..steps.size {
-    if gauging is some(gauged) {
-      result[index + 1][4..] == setting_cells(gauged.settings[index])
+  claim every index, step in order.steps {
+    if order.is_gauged {
+      result[index + 1][4..] == setting_cells(step.setting)
     } else {
       result[index + 1].size == 4
     }
   }
 
   var rows: List<List<Text>> = [["Step", "Bend", "Face up", "End into the machine"]]
-  if gauging is not none { rows[0].extend(["Gauge", "Height", "Back off"]) }
-  for index, step in steps {
-    face = face_up(part.bends[step.bend].direction)
-    var row: List<Text> = ["{index + 1}", "{step.bend + 1}", face, end_name(step.back)]
-    if gauging is some(gauged) { row += setting_cells(gauged.settings[index]) }
+  if order.is_gauged { rows[0].extend(["Gauge", "Height", "Back off"]) }
+  for index, step in order.steps {
+    face = face_up(part.bends[step.setup.bend].direction)
+    var row: List<Text> = ["{index + 1}", "{step.setup.bend + 1}", face, end_name(step.setup.back)]
+    if order.is_gauged { row += setting_cells(step.setting) }
     rows.push(row)
   }
 
@@ -175,8 +175,8 @@ fn rounded_down(rise: Thickness) -> F64 {
   if hundredths / 100.0 <= rise { hundredths / 100.0 } else { (hundredths - 1.0) / 100.0 }
 }
 
-fn limit_note(gauging: Gauging?) -> Str {
-  if gauging?.is_best != false { return "" }
+fn limit_note(order: Order) -> Str {
+  if not order.is_cut_short { return "" }
   "\nThe search reached its limit, so a better order may exist.\n"
 }
 

@@ -1,6 +1,8 @@
 import ./fixtures { block, folded, press }
 import ./job { Job }
 import ./machine { Machine }
+import ./order { Step }
+import ./stroke { Setup }
 import ./part { Thickness }
 
 fn verdict_on(part: Part, machine: Machine = press()) -> Text {
@@ -62,8 +64,8 @@ test "the circumstances name the bends that are made and those that aren't" {
 }
 
 test "an order that may not be the best says so, after its stops" {
-  gauging = Gauging { settings: [none], is_best: false }
-  reached: Verdict = :sequence([Setup { bend: 0, back: :b }], [0], gauging)
+  step = Step { setup: Setup { bend: 0, back: :b }, has_stop: true }
+  reached: Verdict = :sequence(Order { steps: [step], is_gauged: true, is_cut_short: true })
   expect verdict(folded([30.0, 30.0], [90.0]), reached) == """
     Bending order:
 
