@@ -26,6 +26,8 @@ pub fn Order.without_stops(setups: [Setup]) -> Order {
 
 // Gives a stop to each step that doesn't clear with the full rise, whether or not that helps.
 pub fn Order.with_needed_stops(job: Job, setups: [Setup]) -> Order {
+  claim result.setups() == setups
+
   Order {
     steps: List.filled_by(setups.size, at => {
       Step { setup: setups[at], has_stop: obstruction_at(job, setups, at, :full) is not none }
@@ -34,6 +36,8 @@ pub fn Order.with_needed_stops(job: Job, setups: [Setup]) -> Order {
 }
 
 pub fn Order.with_settings(self, job: Job, back_gauge: BackGauge) -> Order {
+  claim identical(result.setups(), @setups())
+
   setups = @setups()
   steps = List.filled_by(setups.size, at => {
     Step { ..@steps[at], setting: setting_at(job, back_gauge, setups, at) }

@@ -1,5 +1,6 @@
-// Reaches a verdict on a job. The search proposes one, and it's checked before it's given.
-part proofs/planner
+// Reaches a verdict on a job. `propose` works one out in stages, and it's checked before it's
+// given.
+part planner/first_order, planner/margin, planner/gauging, planner/limits, proofs/planner
 
 import ./gauge
 import ./job { Job }
@@ -63,8 +64,9 @@ pub fn plan(job: Job) -> Verdict {
     :sequence(order) =>
       makes_each_bend_once(order.setups(), job.part.bends.size) and order.is_clear(job)
     :impossible(evidence) => {
-      bare = job.without_margin()
-      evidence.is_complete(job.part.bends.size) and evidence.bans.all(ban => ban.is_real(bare))
+      without_margin = job.without_margin()
+      evidence.is_complete(job.part.bends.size)
+        and evidence.bans.all(ban => ban.is_real(without_margin))
     }
     :too_close(calls) | :margin_not_kept(calls) => not calls.is_empty()
     :undecided => true
@@ -74,156 +76,27 @@ pub fn plan(job: Job) -> Verdict {
   verdict
 }
 
-// Checking just one order takes work that grows with the cube of the bends. The second term leaves
-// room to do that several times, and hardly matters below a hundred bends.
-fn work_limit(bend_count: Size) -> Int {
-  (15e9 + 500.0 * F64(bend_count).powi(3)).to_int_clamped(0, Int.max_value())
-}
-
-// With a gauge, the search for the best order gets this much more.
-const ranking_limit = 10_000_000_000
-
-// The job is planned without its margin first. So only real collisions rule a part out, and an
-// order that keeps the margin anyway is never lost to the limit.
+// Each stage takes on more of the job, and starts from an order that an earlier one found. So only
+// real collisions rule a part out, a gauge never costs a part, and an order that keeps the margin
+// anyway is never lost to the limit.
 fn propose(job: Job, limit: Int) -> Verdict {
-  var budgets = Budgets { full: Budget(limit), short: Budget(limit) }
-  bare = propose_bare(job.without_gauge().without_margin(), edit budgets)
-  plain = add_margin(job.without_gauge(), bare, edit budgets)
-  if plain is :undecided { return gauged_without_margin(job, bare) }
-  add_gauge(job, plain, ranking_limit)
-}
+  var budgets = Budgets(limit)
 
-// The searches with stops have a budget of their own, in case those without run out.
-data Budgets { full: Budget, short: Budget }
+  // 1. Find an order that clears the machine.
+  first_verdict = find_first_order(job.without_gauge().without_margin(), edit budgets)
+  :sequence(first) = first_verdict else return first_verdict
 
-// A sequence without stops is best. Any other verdict has to allow a stop at every step.
-fn propose_bare(job: Job, edit budgets: Budgets) -> Verdict {
-  without_stops = propose_with(job, :full, edit budgets.full) catch work.RanOut { .. } {
-    :undecided
+  // 2. Keep the margin.
+  margin_verdict = keep_margin(job.without_gauge(), first, edit budgets)
+
+  // 3. Choose the best order for the gauge. If stage 2 gave up, this may yet find one.
+  back_gauge = job.machine.back_gauge else return margin_verdict
+  best = match margin_verdict {
+    :sequence(known) => best_for_gauge(job, back_gauge, known, ranking_limit)
+    :undecided => best_ignoring_margin(job, back_gauge, first, ranking_limit) else return :undecided
+    else => return margin_verdict
   }
 
-  if without_stops is :sequence(_) { return without_stops }
-
-  // If no stop would avoid any of these collisions, another search would only find them again.
-  if without_stops is :impossible(evidence) and evidence.bans.all(ban => ban.is_real(job)) {
-    return without_stops
-  }
-
-  propose_with(job, :short, edit budgets.short) catch work.RanOut { .. } { :undecided }
-}
-
-// Only collisions can rule a part out, so the first search lets close calls through. If its
-// sequence has any, a second search looks for one that has none.
-fn propose_with(job: Job, rise: Rise, edit budget: Budget) -> Verdict {
-  directions = job.part.bends.map(bend => bend.direction)
-  lenient =
-    search.search(directions, edit budget, (made, setup) => collision(job, made, setup, rise))
-  var setups = match take lenient {
-    :refuted(evidence) => return :impossible(evidence)
-    :found(found) => found
-  }
-
-  calls = close_calls(job, setups, rise)
-  if not calls.is_empty() {
-    setups = clear_order(job, rise, edit budget) else return :too_close(calls)
-  }
-
-  match rise {
-    :full => :sequence(Order.without_stops(setups))
-    :short => :sequence(Order.with_needed_stops(job, setups))
-  }
-}
-
-// Looks for an order in which every stroke clears, and finds none only if there is none.
-fn clear_order(job: Job, rise: Rise, edit budget: Budget) -> List<Setup>? {
-  directions = job.part.bends.map(bend => bend.direction)
-  strict =
-    search.search(directions, edit budget, (made, setup) => stroke.examine(job, made, setup, rise))
-  match take strict {
-    :refuted(_) => none
-    :found(setups) => setups
-  }
-}
-
-// Takes the verdict that the job gets without its margin, and what's left of the budgets.
-fn add_margin(job: Job, take bare: Verdict, edit budgets: Budgets) -> Verdict {
-  claim if job.machine.margin > 0.0 and (old bare) is :sequence(first) {
-    result is not :impossible(_) | :too_close(_)
-      and if can_follow(job, first.setups()) { result is :sequence(_) }
-  } else {
-    identical(result, old bare)
-  }
-
-  if job.machine.margin == 0.0 { return bare }
-  :sequence(first) = bare else return bare
-  same = Order.with_needed_stops(job, first.setups())
-
-  // If the job needs stops even without its margin, there's no use looking for an order with none.
-  if first.stops().is_empty() and not same.stops().is_empty() {
-    found = clear_order(job, :full, edit budgets.full) catch work.RanOut { .. } { none }
-    if found is some(other) { return :sequence(Order.without_stops(other)) }
-  }
-
-  calls = same.failed_stops(job)
-  if calls.is_empty() { return :sequence(same) }
-  found = clear_order(job, :short, edit budgets.short) catch work.RanOut { .. } {
-    return :undecided
-  }
-
-  other = found else return :margin_not_kept(calls)
-  :sequence(Order.with_needed_stops(job, other))
-}
-
-// Takes the verdict that the job gets without its gauge. A step can always be scribed, so the gauge
-// has no say in whether there's an order.
-fn add_gauge(job: Job, take plain: Verdict, limit: Int) -> Verdict {
-  back_gauge = job.machine.back_gauge else return plain
-  :sequence(known) = plain else return plain
-  ranked = ranking.best_order(
-    job.part.bends.map(bend => bend.direction),
-    known.with_settings(job, back_gauge).steps,
-    limit,
-    (made, setup) => needs(job, back_gauge, made, setup),
-  )
-
-  best = Order { ..Order.with_needed_stops(job, ranked.setups), is_cut_short: not ranked.is_best }
+  // 4. Set the gauge for each step.
   :sequence(best.with_settings(job, back_gauge))
-}
-
-// The search for the margin may give up though the order that the gauge picks without the margin
-// keeps it. Takes the verdict that the job gets with neither, and offers that order if it can.
-fn gauged_without_margin(job: Job, take bare: Verdict) -> Verdict {
-  back_gauge = job.machine.back_gauge else return :undecided
-  :sequence(best) = add_gauge(job.without_margin(), bare, ranking_limit) else return :undecided
-  var same = Order.with_needed_stops(job, best.setups())
-  if not same.failed_stops(job).is_empty() { return :undecided }
-
-  // A margin makes no order better, so the best one stays so unless the margin gives it a stop.
-  same.is_cut_short = best.is_cut_short or same.stops() != best.stops()
-  :sequence(same.with_settings(job, back_gauge))
-}
-
-// Finds none for a stroke that doesn't clear, even with a stop.
-fn needs(job: Job, back_gauge: BackGauge, made: [Bool], setup: Setup) -> Counted<Step> {
-  full = stroke.examine(job, made, setup, :full)
-  var spent = full.work
-  if full.found is some(obstruction) {
-    // A stop only changes the ram's way back up.
-    is_sure = obstruction.severity is :collision or obstruction.cause is :shallow_bend(_)
-    if obstruction.phase is not :retreat and is_sure { return Counted { found: none, work: spent } }
-
-    short = stroke.examine(job, made, setup, :short)
-    spent += short.work
-    if short.found is not none { return Counted { found: none, work: spent } }
-  }
-
-  gauged = gauge.setting(job, back_gauge, made, setup)
-  found = Step { setup, has_stop: full.found is not none, setting: gauged.found }
-  Counted { found, work: spent + gauged.work }
-}
-
-fn collision(job: Job, made: [Bool], setup: Setup, rise: Rise) -> Finding {
-  var finding = stroke.examine(job, made, setup, rise)
-  if finding.found?.severity == :too_close { finding.found = none }
-  finding
 }

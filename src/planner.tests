@@ -7,6 +7,11 @@ import ./preferences { rank }
 import ./shop
 import ./units { Length }
 
+fn order_for(job: Job) -> Order {
+  :sequence(order) = plan(job) else panic("there's an order")
+  order
+}
+
 // Whether an order has no stops, and nothing of a gauge's.
 fn is_plain(order: Order) -> Bool { order == Order.without_stops(order.setups()) }
 
@@ -229,7 +234,7 @@ fn expect_as_if_all_were_tried(job: Job) -> Verdict {
 // One rise's search, with a budget to itself.
 fn propose_alone(job: Job, rise: Rise, limit: Int) -> Verdict {
   var budget = Budget(limit)
-  propose_with(job, rise, edit budget) catch _ { :undecided }
+  search_with_rise(job, rise, edit budget) catch _ { :undecided }
 }
 
 // Raises the limit from next to nothing until no search reaches it. Returns whether some limit gave
@@ -351,8 +356,8 @@ test "such an order isn't called the best if the margin gives it a stop" {
   }
 
   job = Job { part: folded([30.0, 42.0, 30.0], [90.0, 90.0]), machine: Machine(brake) }
-  expect gauged_without_margin(job, plan(job.without_gauge().without_margin())) is :sequence(order)
-    and order.is_gauged
+  first = order_for(job.without_gauge().without_margin())
+  expect best_ignoring_margin(job, back_gauge, first, ranking_limit) is some(order)
     and order.stops() == stops
     and order.is_cut_short == not stops.is_empty()
 }
@@ -371,8 +376,8 @@ test "the search for a margin only gets the work that's left, and is undecided i
   var limit = least_limit(job.without_margin())
   while not finds_clear_order(job, limit) { limit += limit / 100 }
   var budgets = Budgets { full: Budget(limit), short: Budget(0) }
-  bare = propose_bare(job.without_margin(), edit budgets)
-  expect bare is :sequence(_) and add_margin(job, bare, edit budgets) is :undecided
+  expect find_first_order(job.without_margin(), edit budgets) is :sequence(first)
+    and keep_margin(job, first, edit budgets) is :undecided
 
   // The search with stops still has its own budget.
   expect propose(job, limit) == plan(job)
@@ -466,8 +471,8 @@ test "with no work to spare for the gauge, the order that's in hand gets its set
     Step { setup: Setup { bend: 1, back: :a }, setting: none },
   ]
 
-  expect add_gauge(job, plan(job.without_gauge()), 0)
-    == :sequence(Order { steps, is_gauged: true, is_cut_short: true })
+  best = best_for_gauge(job, back_gauge, order_for(job.without_gauge()), 0)
+  expect best.with_settings(job, back_gauge) == Order { steps, is_gauged: true, is_cut_short: true }
 }
 
 type FewBends = List<(Bend, Length)> where it.size <= 3

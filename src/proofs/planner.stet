@@ -42,21 +42,23 @@ pub proof fn too_close_is_never_about_the_margin(job: Job) {
 }
 
 pub proof fn impossible_means_every_order_collides(job: Job, setups: [Setup]) {
-  spec bare = job.without_margin()
+  spec without_margin = job.without_margin()
 
   require plan(job) is :impossible(_), is_order(setups, job.part.bends.size)
-  require every at in 0..setups.size { obstruction_at(bare, setups, at, :short) returns _ }
+  require every at in 0..setups.size {
+    obstruction_at(without_margin, setups, at, :short) returns _
+  }
 
   claim any at in 0..setups.size {
-    obstruction_at(bare, setups, at, :short)?.severity == :collision
+    obstruction_at(without_margin, setups, at, :short)?.severity == :collision
   }
 
   if plan(job) is :impossible(evidence) and every at in 0..setups.size {
-    obstruction_at(bare, setups, at, :short)?.severity != :collision
+    obstruction_at(without_margin, setups, at, :short)?.severity != :collision
   } {
     flat = List.filled(job.part.bends.size, false)
     refutation.no_order_gets_through(evidence, flat, setups)
-    passes_every_ban(bare, evidence.bans, setups, 0, flat)
+    passes_every_ban(without_margin, evidence.bans, setups, 0, flat)
   }
 }
 
