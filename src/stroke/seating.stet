@@ -1,0 +1,107 @@
+// Whether the die can carry the sheet: the bend has to fit the groove, and each leg has to reach
+// its shoulder.
+part of stroke
+
+// Checks that the die can form this bend at all.
+fn Stroke.check_seating(self) -> Finding {
+  working = @setup.bend
+  var seating = @bottoming()
+  if seating.found is not none {
+    return @describe(seating, :meets(:bend(working), :die), working, working)
+  }
+
+  if not @motion.rests_on_legs(@motion.pose(motion.bottom), skin) {
+    seating.found = Approach { severity: :collision, time: motion.bottom }
+  }
+
+  @describe(seating, :rests_on_arc, working, working)
+}
+
+// Finds when the working bend runs into the groove's walls or floor. Its underside is meant to
+// touch the shoulders all along, so a sweep would crawl. But the bend only sinks, so once it's in
+// the die it stays there, and bisection will do.
+fn Stroke.bottoming(self) -> Counted<Approach> {
+  var spent = 0
+  if not @has_cut_die(motion.bottom, edit spent) { return Counted { found: none, work: spent } }
+  var before = 0.0, after = motion.bottom
+  for _ in 0..16 {
+    middle = (before + after) / 2.0
+    if @has_cut_die(middle, edit spent) { after = middle } else { before = middle }
+  }
+
+  Counted { found: Approach { severity: :collision, time: after }, work: spent }
+}
+
+// Whether any of the die is above the underside of the working bend's core.
+fn Stroke.has_cut_die(self, time: F64, edit spent: Int) -> Bool {
+  pose = @motion.pose(time)
+  end = @motion.place(pose, point(0.0, skin))
+  top = max(end.y, 0.0) + 1.0
+  above = Polygon { corners: @working_face(pose, skin) + [point(end.x, top), point(-end.x, top)] }
+  spent += @reading_work(time, gap_edges(above, @job.machine.die))
+  above.gap(@job.machine.die) == 0.0
+}
+
+// A stroke with a short leg is never clear. But the sheet beyond a shallow bend may still lie on
+// the shoulder, in a way that isn't modeled, so that only counts as a close call.
+fn Stroke.check_leg(self, half: Half, end: End) -> Finding {
+  // A short leg never passes, and only rules the stroke out if it's too short when flattened.
+  claim (result.found is none)
+    == (@check_reach(half.leg_end().leg_length, end, half.leg_end().outermost_bend).found is none)
+  claim if result.found is some(found)
+      and found.severity is :collision
+      and half.flattened_leg_end() is some(flat) {
+    @check_reach(flat.flattened_length, end, flat.outermost_bend).found?.severity == :collision
+      and found.depends_on(flat.outermost_bend)
+  }
+
+  claim if result.found is some(found) { found.depends_on(half.leg_end().outermost_bend) }
+
+  leg_end = half.leg_end()
+  leg = @check_reach(leg_end.leg_length, end, leg_end.outermost_bend)
+  slip = leg.found else return leg
+  if slip.severity is :too_close { return leg }
+
+  flattened_end = half.flattened_leg_end() else return leg
+  flattened = @check_reach(flattened_end.flattened_length, end, flattened_end.outermost_bend)
+  found = if flattened.found is some(also) and also.severity is :collision {
+    // It takes both answers to rule the stroke out, so this depends on all that they do.
+    first_bend = min(slip.first_bend, also.first_bend)
+    Obstruction { ..slip, first_bend, last_bend: max(slip.last_bend, also.last_bend) }
+  } else {
+    Obstruction { ..slip, severity: :too_close, cause: :shallow_bend(end) }
+  }
+
+  Counted { found, work: leg.work + flattened.work }
+}
+
+// Checks that a leg reaches each corner of the die's shoulder for as long as it lies on it.
+fn Stroke.check_reach(self, length: F64, end: End, outermost_bend: Size) -> Finding {
+  claim if result.found is some(found) { found.depends_on(outermost_bend) }
+
+  var worst = nothing()
+  for support in @supports {
+    keep_worst(
+      edit worst,
+      () => @describe(@slip(length, support), :slips(end), @setup.bend, outermost_bend),
+    )
+  }
+
+  worst
+}
+
+// Follows how far a leg reaches past one corner. Before that carries it, a corner farther out does.
+fn Stroke.slip(self, leg_length: F64, support: Support) -> Counted<Approach> {
+  Support { corner, until } = support
+  farthest_center = max(@motion.outer_radius(), -@last_pose.center.y)
+  swing = @motion.neutral_radius + corner.length() + farthest_center
+  sweep.first_approach(until, time => {
+    pose = @pose(time)
+    spare = leg_length + pose.slack - (corner - pose.center).dot(pose.along)
+    Reading {
+      gap: max(0.0, spare + skin),
+      odometer: swing * pose.tilt + pose.sunk,
+      work: @reading_work(time, 0),
+    }
+  })
+}
