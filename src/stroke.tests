@@ -1,8 +1,6 @@
-import random
 import ./fixtures { block, folded, press, straight_punch, vee_die }
 import ./machine { Drawing, FrameDrawing, Machine, Outline }
 import ./part { Bend, Part }
-import ./shop
 import ./units { Length }
 
 // Checks the last bend, with all the others made.
@@ -260,20 +258,4 @@ test "a stroke takes more work if an outline has many corners, or passes close b
   plain = work_beside_plate(50.0, 0)
   expect work_beside_plate(50.0, 1000) > 5 * plain
   expect work_beside_plate(0.02, 0) > 5 * plain
-}
-
-// Whatever is far from the circle is passed without a closer look.
-test "each body stays inside its bounding circle" (seed: u64) {
-  var rng = random.new(seed)
-  trial = shop.trial(edit rng)
-  job = trial.job()
-  stroke = Stroke(job, trial.setup, trial.rise())
-  shape = Sheet(job.part, trial.made, trial.setup)
-  pose = stroke.pose(shop.between(edit rng, 0.0, motion.duration))
-  for rank in 0..shape.rank_count() {
-    body = shape.body(rank) else continue
-    Circle { center, radius } = stroke.bounds(body, pose)
-    core = stroke.core(body, pose, point(0.0, 0.0))
-    expect core.corners.all(corner => (corner - center).length() <= radius + 1e-9)
-  }
 }

@@ -22,8 +22,13 @@ fn Sheet.drawing_work(self) -> Int {
   corners * work.per_angle
 }
 
-// The working bend has rank 0. From there outward, the back half's pieces have the odd ranks, and
-// the front half's have the even ones.
+// Bodies are ranked from the working bend outward, taking one from each half in turn:
+//
+//   front ...   4        2           0          1        3   ... back
+//              bend   straight  working bend  straight  bend
+//
+// So a loop over the ranks meets the nearest bodies first. If one half is shorter, some ranks have
+// no body. `rank_of` goes the other way.
 fn Sheet.body(self, rank: Size) -> Body? {
   if rank == 0 { return :working_bend }
   index = (rank - 1) / 2
@@ -34,14 +39,17 @@ fn Sheet.body(self, rank: Size) -> Body? {
   }
 }
 
+// The rank of the body that is this section.
 fn rank_of(section: Section, setup: Setup) -> Size {
-  steps_toward_b = match section {
+  // Straights and bends alternate, and straight i comes just before bend i. So the section is this
+  // many places from the working bend, and the count is negative toward end A.
+  places = match section {
     :straight(index) => 2 * (index - setup.bend) - 1
     :bend(index) => 2 * (index - setup.bend)
   }
 
-  is_behind = if setup.back is :b { steps_toward_b > 0 } else { steps_toward_b < 0 }
-  2 * steps_toward_b.abs() - if is_behind { 1 } else { 0 }
+  is_behind = if setup.back is :b { places > 0 } else { places < 0 }
+  2 * places.abs() - if is_behind { 1 } else { 0 }
 }
 
 fn Sheet.rank_count(self) -> Int { 2 * max(@back.pieces.size, @front.pieces.size) + 1 }
