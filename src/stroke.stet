@@ -143,18 +143,27 @@ inline fn Stroke.also_run(self, shape: Sheet, check: Check, edit worst: Finding)
   keep_worst(edit worst, () => @run(shape, check))
 }
 
-// Keeps the first collision, or else the first shallow bend in the groove, or else the first close
-// call, and adds up the work.
+// Keeps the first of the most serious obstructions, and adds up the work. Nothing is worse than a
+// collision, so after one there's no need to look.
 fn keep_worst(edit worst: Finding, find: fn() -> Finding) {
   if worst.found?.severity == :collision { return }
   next = find()
   worst.work += work.per_check + next.work
   found = next.found else return
-  is_worse = found.severity is :collision
-    or (found.cause is :shallow_bend(_) and worst.found?.cause is not some(:shallow_bend(_)))
-  if worst.found is none or is_worse { worst.found = found }
+  if worst.found is some(known) and seriousness(known) >= seriousness(found) { return }
+  worst.found = found
 }
 
+// A shallow bend in the groove outranks a graze, since the stroke surely can't be offered.
+fn seriousness(found: Obstruction) -> Int {
+  match (found.severity, found.cause) {
+    (:collision, _) => 3
+    (:too_close, :shallow_bend(_)) => 2
+    (:too_close, _) => 1
+  }
+}
+
+// The claims only tell a collision from a close call.
 spec fn gravity(finding: Finding) -> Int {
   if finding.found is some(obstruction) {
     if obstruction.severity is :collision { 2 } else { 1 }
