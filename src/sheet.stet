@@ -14,16 +14,46 @@ pub data Piece {
   bounds: Circle,
   // The piece's shape and place depend only on the bends from the working one out to this one.
   outermost_bend: Size,
-  is_leg: Bool,
-  is_flattened_leg: Bool,  // Whether it would be part of the leg if shallow bends were flat.
-  // Whether the sheet, out to here, stays on or above the plane of the leg's underside without
-  // turning back over the leg. It can then lie on its own half of the die, but can't cut into that.
-  is_over_die: Bool,
-  // Whether the sheet, out to here, stays on or below the plane of the leg's top face.
-  is_under_punch: Bool,
-  leg_length: F64,        // How much of the leg there is out to here.
-  flattened_length: F64,  // The same, with shallow bends counted as flat.
-  pen: Pen,               // Where the next piece starts.
+  stretch: Stretch,
+  lie: Lie,
+  pen: Pen,  // Where the next piece starts.
+}
+
+// A straight is flat, and so is a bend that isn't made yet. A made bend is shallow if it's 10° or
+// less and folds the same way as the working bend, and any other is steep.
+pub type Fold = flat | shallow | steep
+
+// A piece's share of the blank, measured from the end of the working bend's allowance.
+pub data Stretch { from: F64, to: F64, fold: Fold }
+
+// How the sheet lies against the tools, from the working bend out to the end of some piece.
+pub data Lie {
+  leg_ends_at: F64? = none,  // This is none for as long as the sheet is flat.
+  // Whether it stays on or above the plane of the leg's underside without turning back over the
+  // leg. It can then lie on its own half of the die, but can't cut into that.
+  is_over_die: Bool = true,
+  // Whether it stays on or below the plane of the leg's top face.
+  is_under_punch: Bool = true,
+}
+
+pub fn Lie.is_leg(self) -> Bool { @leg_ends_at is none }
+
+// How the sheet lies with one more piece.
+fn Lie.extended(self, stretch: Stretch, core: Polygon, thickness: F64) -> Lie {
+  leg_ends_at: F64? = if @is_leg() and stretch.fold is not :flat {
+    stretch.from
+  } else {
+    @leg_ends_at
+  }
+
+  least_x = leg_ends_at else 0.0
+  is_over_die = @is_over_die
+    and core.corners.all(corner => corner.y >= skin - rounding and corner.x >= least_x - rounding)
+
+  is_under_punch =
+    @is_under_punch and core.corners.all(corner => corner.y <= thickness - skin + rounding)
+
+  Lie { leg_ends_at, is_over_die, is_under_punch }
 }
 
 // Follows the middle of the sheet.
@@ -33,20 +63,37 @@ pub data Pen { at: Point, heading: F64 }
 // for each further bend.
 pub data Half { pieces: List<Piece> }
 
-// The leg is the flat stretch from the working bend to the first bend that's made, or to the end.
-// This is the piece that stops it.
-pub fn Half.leg_end(self) -> read Piece {
-  @pieces[@pieces.find_where(piece => not piece.is_leg) else (@pieces.size - 1)]
+// The sheet from the working bend out to a bend that stops it, or else to its end.
+pub data Leg {
+  length: F64,
+  outermost_bend: Size,  // It depends only on the bends from the working one out to this one.
+  is_stopped_by_shallow_bend: Bool,
 }
 
-// If it's a shallow bend that stops the leg, this is the piece that would if those were flat.
-pub fn Half.flattened_leg_end(self) -> read Piece? {
-  if @leg_end().is_leg or not @leg_end().is_flattened_leg { return none }
-  @pieces[@pieces.find_where(piece => not piece.is_flattened_leg) else (@pieces.size - 1)]
+// Any bend that's made stops the real leg. With its shallow bends counted as flat, it may be
+// longer.
+pub type ShallowBends = as_made | as_flat
+
+pub fn Half.leg(self, shallow_bends: ShallowBends) -> Leg {
+  Piece { outermost_bend, stretch, .. } = @pieces[@leg_end(shallow_bends)]
+  is_stopped = stops_leg(stretch.fold, shallow_bends)
+  Leg {
+    length: if is_stopped { stretch.from } else { stretch.to },
+    outermost_bend,
+    is_stopped_by_shallow_bend: stretch.fold is :shallow,
+  }
 }
 
-fn is_shallow(bend: Bend, working: Bend) -> Bool {
-  bend.angle <= 10.0 and bend.direction == working.direction
+// The position of the piece that stops the leg, or else of the last.
+pub fn Half.leg_end(self, shallow_bends: ShallowBends) -> Int {
+  @pieces.find_where(piece => stops_leg(piece.stretch.fold, shallow_bends)) else (@pieces.size - 1)
+}
+
+table stops_leg(fold: Fold, shallow_bends: ShallowBends) -> Bool {
+  :flat    | _        => false
+  :shallow | :as_flat => false
+  :shallow | :as_made => true
+  :steep   | _        => true
 }
 
 // Allows for rounding where a face lies exactly in a leg's plane.
@@ -92,58 +139,56 @@ fn Side.end_trim(self, index: Size) -> F64 {
   }
 }
 
-// Draws the piece at `index`. It's only told whether that piece's outermost bend is made.
+fn Side.section(self, index: Size) -> Section {
+  bend = @outermost_bend(index)
+  if index % 2 == 1 { return :bend(bend) }
+  :straight(if @end is :a { bend } else { bend + 1 })
+}
+
+fn Side.length(self, section: Section) -> F64 {
+  match section {
+    :straight(index) => @part.straights[index]
+    :bend(index) => @part.allowance(@part.bends[index])
+  }
+}
+
+fn Side.fold(self, section: Section, is_made: Bool) -> Fold {
+  :bend(index) = section else return :flat
+  if not is_made { return :flat }
+  bend = @part.bends[index]
+  if bend.angle <= 10.0 and @folds_toward_punch(bend) { :shallow } else { :steep }
+}
+
+// The working bend folds toward the punch, and so does any other with its direction.
+fn Side.folds_toward_punch(self, bend: Bend) -> Bool {
+  bend.direction == @part.bends[@working].direction
+}
+
+// Makes the piece at `index`. It's only told whether that piece's outermost bend is made.
 fn Side.next_piece(self, index: Size, is_made: Bool, previous: read Piece?) -> Piece {
   claim result.outermost_bend == @outermost_bend(index)
 
-  part = @part
-  outermost = @outermost_bend(index)
-  bend = part.bends[outermost]
-  straight = if @end is :a { outermost } else { outermost + 1 }
-  section: Section = if index % 2 == 0 { :straight(straight) } else { :bend(outermost) }
-  is_arc = section is :bend(_) and is_made
-  length = if section is :bend(_) { part.allowance(bend) } else { part.straights[straight] }
+  section = @section(index)
+  (from, length) = (previous?.stretch.to else 0.0, @length(section))
+  stretch = Stretch { from, to: from + length, fold: @fold(section, is_made) }
 
-  start = previous?.pen else Pen { at: point(0.0, part.thickness / 2.0), heading: 0.0 }
-  half_width = part.thickness / 2.0 - skin
-  trim = @end_trim(index)
-  (core, pen) = if is_arc {
-    // The working bend folds toward the punch, and so does any other with its direction.
-    turn = if bend.direction == part.bends[@working].direction { 1.0 } else { -1.0 }
-    radians = max(0.0, bend.angle.to_radians() - trim / (bend.radius + part.thickness))
-    start.arc(bend.radius + part.thickness / 2.0, turn * radians, half_width)
-  } else {
-    start.line(max(0.0, length - trim), half_width)
-  }
-
-  is_leg = (previous?.is_leg else true) and not is_arc
-  leg_length = (previous?.leg_length else 0.0) + if is_leg { length } else { 0.0 }
-  is_flattened_leg = (previous?.is_flattened_leg else true)
-    and (not is_arc or is_shallow(bend, part.bends[@working]))
-  flattened_length = (previous?.flattened_length else 0.0)
-    + if is_flattened_leg { length } else { 0.0 }
-
-  least_x = if is_leg { 0.0 } else { leg_length }
-  is_over_die = (previous?.is_over_die else true)
-    and core.corners.all(corner => corner.y >= skin - rounding and corner.x >= least_x - rounding)
-
-  is_under_punch = (previous?.is_under_punch else true)
-    and core.corners.all(corner => corner.y <= part.thickness - skin + rounding)
-
+  start = previous?.pen else Pen { at: point(0.0, @part.thickness / 2.0), heading: 0.0 }
+  (core, pen) = @draw(index, length, stretch.fold, start)
+  lie = (previous?.lie else Lie {}).extended(stretch, core, @part.thickness)
   bounds = core.bounds()
-  Piece {
-    section,
-    core,
-    bounds,
-    outermost_bend: outermost,
-    is_leg,
-    is_flattened_leg,
-    is_over_die,
-    is_under_punch,
-    leg_length,
-    flattened_length,
-    pen,
-  }
+  Piece { section, core, bounds, outermost_bend: @outermost_bend(index), stretch, lie, pen }
+}
+
+// Returns the core of the piece at `index`, and the pen at its far end.
+fn Side.draw(self, index: Size, length: F64, fold: Fold, start: Pen) -> (Polygon, Pen) {
+  half_width = @part.thickness / 2.0 - skin
+  trim = @end_trim(index)
+  if fold is :flat { return start.line(max(0.0, length - trim), half_width) }
+
+  bend = @part.bends[@outermost_bend(index)]
+  turn = if @folds_toward_punch(bend) { 1.0 } else { -1.0 }
+  radians = max(0.0, bend.angle.to_radians() - trim / (bend.radius + @part.thickness))
+  start.arc(bend.radius + @part.thickness / 2.0, turn * radians, half_width)
 }
 
 // Returns the core that's drawn, and the pen at its far end.

@@ -8,7 +8,7 @@ import ./job { Job }
 import ./motion { Motion, Phase, Pose, Rise, Support }
 import ./overhang { punch_overhang }
 import ./part { End, Part }
-import ./sheet { Half, Piece, Section, Side }
+import ./sheet { Half, Leg, Piece, Section, Side }
 import ./sweep { Approach, Reading, Severity, skin }
 import ./work { Counted }
 

@@ -91,19 +91,18 @@ proof fn same_body(
 
 proof fn same_leg(side: Side, ours: Half, made: [Bool], theirs: Half, other: [Bool]) {
   require side.is_drawn(ours, made), side.is_drawn(theirs, other)
-  require sheet.agree(made, other, side.working, ours.leg_end().outermost_bend)
-  require if ours.flattened_leg_end() is some(flat) {
-    sheet.agree(made, other, side.working, flat.outermost_bend)
+  require sheet.agree(made, other, side.working, ours.leg(:as_made).outermost_bend)
+  require if ours.leg(:as_made).is_stopped_by_shallow_bend {
+    sheet.agree(made, other, side.working, ours.leg(:as_flat).outermost_bend)
   }
 
-  claim identical(ours.leg_end(), theirs.leg_end())
-  claim identical(ours.flattened_leg_end(), theirs.flattened_leg_end())
+  claim identical(ours.leg(:as_made), theirs.leg(:as_made))
+  claim if ours.leg(:as_made).is_stopped_by_shallow_bend {
+    identical(ours.leg(:as_flat), theirs.leg(:as_flat))
+  }
 
-  index = ours.pieces.find_where(piece => not piece.is_leg) else (ours.pieces.size - 1)
-  sheet.ignores_outer_bends(side, ours, made, theirs, other, index)
-  if ours.flattened_leg_end() is not none {
-    farther =
-      ours.pieces.find_where(piece => not piece.is_flattened_leg) else (ours.pieces.size - 1)
-    sheet.ignores_outer_bends(side, ours, made, theirs, other, farther)
+  sheet.ignores_outer_bends(side, ours, made, theirs, other, ours.leg_end(:as_made))
+  if ours.leg(:as_made).is_stopped_by_shallow_bend {
+    sheet.ignores_outer_bends(side, ours, made, theirs, other, ours.leg_end(:as_flat))
   }
 }

@@ -16,15 +16,15 @@ fn Stroke.check_machine(self, body: Body) -> Finding {
 
   // The sheet is meant to touch the punch and the die at the bend, and may lie against them next
   // to it. Where it can't cut into them, those surfaces are left out.
-  if body is :rigid(piece, _) and not piece.is_over_die {
+  if body is :rigid(piece, _) and not piece.lie.is_over_die {
     worst = @check_body(body, :die, @job.machine.die, false)
-  } else if body is :rigid(piece, side) and not piece.is_leg {
+  } else if body is :rigid(piece, side) and not piece.lie.is_leg() {
     // A short leg can end below the die's top, and its flap then reaches across the groove.
     far_half = if side > 0.0 { @job.machine.die_front } else { @job.machine.die_back }
     worst = @check_body(body, :die, far_half, false)
   }
 
-  if body is :rigid(piece, _) and not piece.is_under_punch {
+  if body is :rigid(piece, _) and not piece.lie.is_under_punch {
     keep_worst(edit worst, () => @check_body(body, :punch, @job.machine.punch, true))
   } else {
     for edge in @overhang {
@@ -88,7 +88,8 @@ fn can_meet(body: Body, nearer: Body) -> Bool {
   :rigid(piece, side) = body else return false
   match nearer {
     :working_bend => piece.core.corners.any(corner => corner.x < -sheet.rounding)
-    :rigid(other, other_side) => side != other_side and not (piece.is_leg and other.is_leg)
+    :rigid(other, other_side) =>
+      side != other_side and not (piece.lie.is_leg() and other.lie.is_leg())
   }
 }
 

@@ -46,25 +46,24 @@ fn Stroke.has_cut_die(self, time: F64, edit spent: Int) -> Bool {
 // the shoulder, in a way that isn't modeled, so that only counts as a close call.
 fn Stroke.check_leg(self, half: Half, end: End) -> Finding {
   // A short leg never passes, and only rules the stroke out if it's too short when flattened.
-  claim (result.found is none)
-    == (@check_reach(half.leg_end().leg_length, end, half.leg_end().outermost_bend).found is none)
+  spec real = half.leg(:as_made)
+  spec flat = half.leg(:as_flat)
+  claim (result.found is none) == (@check_reach(real, end).found is none)
   claim if result.found is some(found)
       and found.severity is :collision
-      and half.flattened_leg_end() is some(flat) {
-    @check_reach(flat.flattened_length, end, flat.outermost_bend).found?.severity == :collision
-      and found.depends_on(flat.outermost_bend)
+      and real.is_stopped_by_shallow_bend {
+    @check_reach(flat, end).found?.severity == :collision and found.depends_on(flat.outermost_bend)
   }
 
-  claim if result.found is some(found) { found.depends_on(half.leg_end().outermost_bend) }
+  claim if result.found is some(found) { found.depends_on(real.outermost_bend) }
 
-  leg_end = half.leg_end()
-  leg = @check_reach(leg_end.leg_length, end, leg_end.outermost_bend)
-  slip = leg.found else return leg
-  if slip.severity is :too_close { return leg }
+  leg = half.leg(:as_made)
+  as_made = @check_reach(leg, end)
+  slip = as_made.found else return as_made
+  if slip.severity is :too_close or not leg.is_stopped_by_shallow_bend { return as_made }
 
-  flattened_end = half.flattened_leg_end() else return leg
-  flattened = @check_reach(flattened_end.flattened_length, end, flattened_end.outermost_bend)
-  found = if flattened.found is some(also) and also.severity is :collision {
+  as_flat = @check_reach(half.leg(:as_flat), end)
+  found = if as_flat.found is some(also) and also.severity is :collision {
     // It takes both answers to rule the stroke out, so this depends on all that they do.
     first_bend = min(slip.first_bend, also.first_bend)
     Obstruction { ..slip, first_bend, last_bend: max(slip.last_bend, also.last_bend) }
@@ -72,18 +71,18 @@ fn Stroke.check_leg(self, half: Half, end: End) -> Finding {
     Obstruction { ..slip, severity: :too_close, cause: :shallow_bend(end) }
   }
 
-  Counted { found, work: leg.work + flattened.work }
+  Counted { found, work: as_made.work + as_flat.work }
 }
 
 // Checks that a leg reaches each corner of the die's shoulder for as long as it lies on it.
-fn Stroke.check_reach(self, length: F64, end: End, outermost_bend: Size) -> Finding {
-  claim if result.found is some(found) { found.depends_on(outermost_bend) }
+fn Stroke.check_reach(self, leg: Leg, end: End) -> Finding {
+  claim if result.found is some(found) { found.depends_on(leg.outermost_bend) }
 
   var worst = nothing()
   for support in @supports {
     keep_worst(
       edit worst,
-      () => @describe(@slip(length, support), :slips(end), @setup.bend, outermost_bend),
+      () => @describe(@slip(leg.length, support), :slips(end), @setup.bend, leg.outermost_bend),
     )
   }
 
