@@ -1,10 +1,9 @@
 // Sets the back gauge for one stroke.
-import ./geometry { Band, Polygon, point }
+import ./geometry { Band, Polygon, point, rounding }
 import ./job { Job }
 import ./machine { BackGauge, Machine }
 import ./motion { Motion }
 import ./profile { Profile }
-import ./sheet { rounding }
 import ./stroke { Setup, Swing }
 import ./sweep { Approach }
 import ./work { Counted }
@@ -27,7 +26,7 @@ pub fn setting(job: Job, gauge: BackGauge, made: [Bool], setup: Setup) -> Counte
   claim if result.found is some(found) { stays_in_travel(gauge, found) }
 
   // No height is passed over if it works.
-  spec ready = Step { job, gauge, made, setup, profile: Profile(job.part, made, setup) }
+  spec ready = LaidSheet { job, gauge, made, setup, profile: Profile(job.part, made, setup) }
   claim if result.found is none {
     every height in gauge.heights { ready.setting_at(height).found is none }
   } else {
@@ -37,10 +36,10 @@ pub fn setting(job: Job, gauge: BackGauge, made: [Bool], setup: Setup) -> Counte
     }
   }
 
-  step = Step { job, gauge, made, setup, profile: Profile(job.part, made, setup) }
-  var spent = step.profile.tracing_work()
+  laid = LaidSheet { job, gauge, made, setup, profile: Profile(job.part, made, setup) }
+  var spent = laid.profile.tracing_work()
   for height in gauge.heights {
-    tried = step.setting_at(height)
+    tried = laid.setting_at(height)
     spent += tried.work
     if tried.found is not none { return Counted { found: tried.found, work: spent } }
   }
@@ -55,9 +54,16 @@ spec fn stays_in_travel(gauge: BackGauge, found: Setting) -> Bool {
     and found.position + F64(found.back_off) <= gauge.farthest + 1e-7
 }
 
-data Step { job: read Job, gauge: read BackGauge, made: [Bool], setup: Setup, profile: Profile }
+// A sheet that lies on the die, ready for its stroke, with the gauge still to be set.
+data LaidSheet {
+  job: read Job,
+  gauge: read BackGauge,
+  made: [Bool],
+  setup: Setup,
+  profile: Profile,
+}
 
-fn Step.setting_at(self, height: F64) -> Counted<Setting> {
+fn LaidSheet.setting_at(self, height: F64) -> Counted<Setting> {
   claim if result.found is some(found) { stays_in_travel(@gauge, found) }
 
   // The back-off that's given passes the sweep, and a millimeter less doesn't.

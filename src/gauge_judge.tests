@@ -92,12 +92,14 @@ fn Finger.is_reached(self, face: F64, gap: F64) -> Bool {
 
 // How near the die and the ram come, with the face at `position` until the bend starts.
 fn Finger.tool_gap(self, position: F64, backed_off: F64) -> F64 {
-  var bare = Trial { ..@trial, has_stop: false }
-  bare.brake.frame.retain(part => part.on_ram)
+  var ram_only = Trial { ..@trial, has_stop: false }
+  ram_only.brake.frame.retain(part => part.on_ram)
   var least = F64.infinity()
-  for (face, degrees) in [(position, 0.0), (backed_off, bare.angle())] {
+  for (face, degrees) in [(position, 0.0), (backed_off, ram_only.angle())] {
     bar = Shape.raised(block("finger", face, @bottom, 5000.0, @top).outline, 0.0)
-    for tool in bare.tools(bare.lay(degrees), :retreat) { least = min(least, bar.gap(tool.shape)) }
+    for tool in ram_only.tools(ram_only.lay(degrees), :retreat) {
+      least = min(least, bar.gap(tool.shape))
+    }
   }
 
   least

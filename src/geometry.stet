@@ -5,6 +5,10 @@ pub type Point = Vec2<F64>
 
 pub fn point(x: F64, y: F64) -> Point { vectors.vec2(x, y) }
 
+// Lengths within this many millimeters of each other count as equal, since floats are rounded. It's
+// far below every tolerance that the operator is promised.
+pub const rounding = 1e-7
+
 pub data Edge { from: Point, to: Point }
 
 fn Edge.squared_distance(self, to: Point) -> F64 {

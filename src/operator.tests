@@ -8,7 +8,7 @@ import ./judge { Trial }
 import ./machine { Drawing, Machine }
 import ./model
 import ./part { End, Part, Thickness }
-import ./order { CloseCall }
+import ./order { ObstructedStep }
 import ./planner { Verdict }
 import ./refutation { Ban }
 import ./report
@@ -33,10 +33,10 @@ fn WorkOrder.expect_sound(self, edit rng: Rng) -> Verdict {
   match verdict {
     :sequence(_) => @follow(report.verdict(given.part, verdict))
     :impossible(evidence) => for ban in evidence.bans_in_use() { @expect_real(ban, edit rng) }
-    :too_close(calls) => for CloseCall { obstruction, .. } in calls {
+    :too_close(calls) => for ObstructedStep { obstruction, .. } in calls {
       expect obstruction.severity is :too_close
     }
-    :margin_not_kept(calls) => for CloseCall { obstruction, .. } in calls {
+    :margin_not_kept(steps) => for ObstructedStep { obstruction, .. } in steps {
       expect obstruction.cause is :meets(_, :margin(_))
     }
     :undecided => panic("a few bends are far within the limit")
@@ -48,12 +48,12 @@ fn WorkOrder.expect_sound(self, edit rng: Rng) -> Verdict {
 // A job with no order blames its margin just if taking that away gives it one.
 fn expect_true_heading(given: Job, printed: Str) {
   if printed.starts_with("Bending order:") { return }
-  bare = report.verdict(given.part, planner.plan(given.without_margin()))
-  if bare.starts_with("Bending order:") {
+  without_margin = report.verdict(given.part, planner.plan(given.without_margin()))
+  if without_margin.starts_with("Bending order:") {
     expect printed.lines()[0]
       == "Margin not kept: there's an order without the margin, but none is sure to keep it."
   } else {
-    expect printed == bare and not printed.starts_with("Margin not kept:")
+    expect printed == without_margin and not printed.starts_with("Margin not kept:")
   }
 }
 

@@ -18,7 +18,8 @@ pub data Order {
   is_cut_short: Bool = false,  // A search reached its limit, so a gauge may have a better order.
 }
 
-pub data CloseCall { setup: Setup, obstruction: Obstruction }
+// A step that can't be offered, whether for a graze, a shallow bend or a missed margin.
+pub data ObstructedStep { setup: Setup, obstruction: Obstruction }
 
 pub fn Order.without_stops(setups: [Setup]) -> Order {
   Order { steps: setups.map(setup => Step { setup }) }
@@ -68,10 +69,10 @@ pub fn Order.stops(self) -> List<Size> {
 }
 
 // The steps that have a stop, and don't clear even so.
-pub fn Order.failed_stops(self, job: Job) -> List<CloseCall> {
+pub fn Order.failed_stops(self, job: Job) -> List<ObstructedStep> {
   setups = @setups()
   @stops().filter_map(at => {
-    CloseCall { setup: setups[at], obstruction: try obstruction_at(job, setups, at, :short) }
+    ObstructedStep { setup: setups[at], obstruction: try obstruction_at(job, setups, at, :short) }
   })
 }
 
@@ -95,15 +96,15 @@ pub fn Order.is_clear(self, job: Job) -> Bool {
 }
 
 // The steps that don't clear if all have this rise.
-pub fn close_calls(job: Job, setups: [Setup], rise: Rise) -> List<CloseCall> {
-  var calls = List<CloseCall>()
+pub fn obstructed_steps(job: Job, setups: [Setup], rise: Rise) -> List<ObstructedStep> {
+  var obstructed = List<ObstructedStep>()
   for at, setup in setups {
     if obstruction_at(job, setups, at, rise) is some(obstruction) {
-      calls.push(CloseCall { setup, obstruction })
+      obstructed.push(ObstructedStep { setup, obstruction })
     }
   }
 
-  calls
+  obstructed
 }
 
 // Checks one step, with the bends of the steps before it made.

@@ -1,7 +1,6 @@
 // The parts of a punch that a bend's legs can run into. They're meant to touch the rest.
-import ./geometry { Edge, Point, Polygon, point }
+import ./geometry { Edge, Point, Polygon, point, rounding }
 import ./motion { Motion }
-import ./sheet
 import ./sweep { skin }
 
 // The stretches of the punch's edges that are outside the finished bend's V, with its legs taken
@@ -35,7 +34,7 @@ fn fits_in_bend(corner: Point, bending: Motion) -> Bool {
 // Finds, by bisection, where an edge leaves the V.
 fn exit_point(inside: Point, outside: Point, bending: Motion) -> Point {
   var near = inside, far = outside
-  while (far - near).length() > sheet.rounding {
+  while (far - near).length() > rounding {
     middle = near.mix(far, 0.5)
     if fits_in_bend(middle, bending) { near = middle } else { far = middle }
   }

@@ -6,7 +6,9 @@ import ./gauge
 import ./job { Job }
 import ./machine { BackGauge }
 import ./motion { Rise }
-import ./order { CloseCall, Order, Step, can_follow, close_calls, is_order, is_state_before }
+import ./order {
+  ObstructedStep, Order, Step, can_follow, obstructed_steps, is_order, is_state_before,
+}
 import ./order { makes_each_bend_once, obstruction_at, setting_at }
 import ./ranking
 import ./refutation { Refutation }
@@ -18,10 +20,10 @@ pub type Verdict =
   | sequence(Order)
   | impossible(Refutation)
   // No sequence is sure to clear, and one hits nothing real. These are that one's close calls.
-  | too_close(List<CloseCall>)
+  | too_close(List<ObstructedStep>)
   // There's a sequence without the margin, but none is sure to keep it. These are the steps at
   // which one comes too near.
-  | margin_not_kept(List<CloseCall>)
+  | margin_not_kept(List<ObstructedStep>)
   // The search reached its limit.
   | undecided
 
@@ -68,7 +70,7 @@ pub fn plan(job: Job) -> Verdict {
       evidence.is_complete(job.part.bends.size)
         and evidence.bans.all(ban => ban.is_real(without_margin))
     }
-    :too_close(calls) | :margin_not_kept(calls) => not calls.is_empty()
+    :too_close(steps) | :margin_not_kept(steps) => not steps.is_empty()
     :undecided => true
   }
 

@@ -3,7 +3,7 @@ import printf
 import unicode { Align }
 import ./gauge { Setting }
 import ./part { Direction, End, Part, Thickness }
-import ./order { CloseCall, Order }
+import ./order { ObstructedStep, Order }
 import ./planner { Verdict }
 import ./refutation { Pattern, Refutation }
 import ./sheet { Section }
@@ -71,13 +71,13 @@ pub fn verdict(part: Part, reached: Verdict) -> Text {
   match reached {
     :sequence(order) => sequence(part, order) + stop_notes(part, order.stops()) + limit_note(order)
     :impossible(evidence) => impossible(evidence)
-    :too_close(calls) => close_calls(
+    :too_close(steps) => obstructed_steps(
       "Too close to call: no order is sure to clear, and one comes down to this.",
-      calls,
+      steps,
     )
-    :margin_not_kept(calls) => close_calls(
+    :margin_not_kept(steps) => obstructed_steps(
       "Margin not kept: there's an order without the margin, but none is sure to keep it.",
-      calls,
+      steps,
     )
     :undecided => "Undecided: the search reached its limit. The part may still be possible.\n"
   }
@@ -180,9 +180,9 @@ fn limit_note(order: Order) -> Str {
   "\nThe search reached its limit, so a better order may exist.\n"
 }
 
-fn close_calls(heading: Str, calls: [CloseCall]) -> Text {
+fn obstructed_steps(heading: Str, steps: [ObstructedStep]) -> Text {
   var text = "{heading}\n\n"
-  for CloseCall { setup, obstruction } in calls {
+  for ObstructedStep { setup, obstruction } in steps {
     text += "- Bend {setup.bend + 1}, {facing([setup.back])}: {event(obstruction)}.\n"
   }
 

@@ -46,7 +46,7 @@ test "a close call names what's grazed" {
     """
 }
 
-test "a margin's close call names the frame part, and says if the margin is only grazed" {
+test "a margin that's missed names the frame part, and says if it's only grazed" {
   (margin, verb) = each((3.0, "grazes"), (3.1, "enters"))
   machine = press(frame: [block("arm", 20.0, -9.0, 90.0, -3.0)], margin: margin)
   expect verdict_on(folded([30.0, 30.0], [90.0]), machine) == """

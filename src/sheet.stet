@@ -1,6 +1,6 @@
 // The shape of a partly bent sheet, on each side of the bend that's being made.
 import math
-import ./geometry { Circle, Point, Polygon, point }
+import ./geometry { Circle, Point, Polygon, point, rounding }
 import ./part { Bend, End, Part }
 import ./sweep { max_sag, skin }
 
@@ -95,9 +95,6 @@ table stops_leg(fold: Fold, shallow_bends: ShallowBends) -> Bool {
   :shallow | :as_made => true
   :steep   | _        => true
 }
-
-// Allows for rounding where a face lies exactly in a leg's plane.
-pub const rounding = 1e-7
 
 // The half that lies toward `end` from the bend `working`. `made` says which bends are made.
 pub fn half(part: Part, made: [Bool], working: Size, end: End) -> Half {

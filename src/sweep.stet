@@ -16,7 +16,7 @@ pub const max_sag = 0.4 * skin
 pub const max_error = 1.42 * skin
 
 // The gap that a clear motion keeps. It's over the error, to leave room for rounding.
-const margin = 1.5 * skin
+const least_gap = 1.5 * skin
 
 pub data Reading {
   gap: F64,
@@ -117,21 +117,21 @@ pub fn first_approach(end: F64, measure: fn(F64) -> Reading) -> Counted<Approach
 }
 
 fn is_clear(early: Reading, late: Reading) -> Bool {
-  claim if result { keeps_margin(early, late) }
+  claim if result { gaps_exceed_travel(early, late) }
 
   travel = late.odometer - early.odometer
-  min(early.gap, late.gap) > margin and early.gap + late.gap - travel > 2.0 * margin
+  min(early.gap, late.gap) > least_gap and early.gap + late.gap - travel > 2.0 * least_gap
 }
 
 // Whether a moment lies in a span of the motion that's clear.
 spec fn is_covered(moment: F64, end: F64, measure: fn(F64) -> Reading) -> Bool {
   any early: F64, late: F64 {
-    0.0 <= early <= moment <= late <= end and keeps_margin(measure(early), measure(late))
+    0.0 <= early <= moment <= late <= end and gaps_exceed_travel(measure(early), measure(late))
   }
 }
 
 // Whether the gaps at a span's ends add up to more than its travel, with room for their errors.
-spec fn keeps_margin(early: Reading, late: Reading) -> Bool {
+spec fn gaps_exceed_travel(early: Reading, late: Reading) -> Bool {
   opaque
   early.gap + late.gap - (late.odometer - early.odometer) > 0.03
 }
@@ -153,7 +153,7 @@ proof fn is_close_or_long(early: Reading, late: Reading) {
   claim if is_wide(early) and is_wide(late) { late.odometer - early.odometer > skin }
 }
 
-// Up to 1000 km, rounding is far smaller than the margin.
+// Up to 1000 km, rounding is far smaller than `least_gap`.
 spec fn is_in_range(reading: Reading) -> Bool {
   0.0 <= reading.gap <= 1e9 and reading.odometer.abs() <= 1e9
 }
@@ -161,7 +161,7 @@ spec fn is_in_range(reading: Reading) -> Bool {
 // At any moment of a clear span, the true gap is above zero. This takes the readings at the span's
 // ends to be as good as `max_error` and `Reading` promise.
 pub proof fn stays_apart(early: Reading, late: Reading, odometer: F64, true_gap: F64) {
-  require is_in_range(early), is_in_range(late), keeps_margin(early, late)
+  require is_in_range(early), is_in_range(late), gaps_exceed_travel(early, late)
   require early.odometer <= odometer <= late.odometer
   require true_gap >= early.gap - max_error - (odometer - early.odometer)
   require true_gap >= late.gap - max_error - (late.odometer - odometer)

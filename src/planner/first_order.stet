@@ -28,9 +28,9 @@ fn search_with_rise(job: Job, rise: Rise, edit budget: Budget) -> Verdict {
     :found(found) => found
   }
 
-  calls = close_calls(job, setups, rise)
-  if not calls.is_empty() {
-    setups = clear_order(job, rise, edit budget) else return :too_close(calls)
+  close_calls = obstructed_steps(job, setups, rise)
+  if not close_calls.is_empty() {
+    setups = clear_order(job, rise, edit budget) else return :too_close(close_calls)
   }
 
   match rise {

@@ -87,7 +87,7 @@ fn Stroke.approach(
 fn can_meet(body: Body, nearer: Body) -> Bool {
   :rigid(piece, side) = body else return false
   match nearer {
-    :working_bend => piece.core.corners.any(corner => corner.x < -sheet.rounding)
+    :working_bend => piece.core.corners.any(corner => corner.x < -rounding)
     :rigid(other, other_side) =>
       side != other_side and not (piece.lie.is_leg() and other.lie.is_leg())
   }
