@@ -1,5 +1,5 @@
 import random { Rng }
-import ./fixtures { block, folded, press, straight_punch, vee_die }
+import ./fixtures { block, deep_gooseneck, folded, press, straight_punch, vee_die }
 import ./gauge { Setting }
 import ./machine { Drawing, FrameDrawing, Machine, Outline }
 import ./part { Bend, End, KFactor, Part, Thickness }
@@ -509,20 +509,10 @@ test "any numbers that a file allows get a verdict" (
 
 test "a gooseneck punch makes a channel that a straight one can't" {
   part = folded([40.0, 30.0, 40.0], [90.0, 90.0])
-  gooseneck: Outline = [
-    (0.0, 0.0),
-    (50.0, 54.0),
-    (50.0, 120.0),
-    (-8.0, 120.0),
-    (-8.0, 105.0),
-    (35.0, 85.0),
-    (35.0, 52.0),
-    (-3.0, 6.0),
-  ]
   expect plan(Job { part, machine: press() }) is :impossible(_)
 
   // The first side has to be in front, where it swings into the punch's throat.
-  expect plan(Job { part, machine: press(gooseneck) }) is :sequence(order)
+  expect plan(Job { part, machine: press(deep_gooseneck) }) is :sequence(order)
     and is_plain(order)
     and order.setups() is [_, last]
     and last == Setup { bend: 1, back: :b }

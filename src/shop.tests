@@ -1,67 +1,11 @@
-// Draws jobs at random, from a rack of tools with many shapes.
+// Draws jobs at random, from the tools in src/fixtures.tests.
 import random { Rng }
-import ./fixtures { block, straight_punch, vee_die }
+import ./fixtures { block, dies, gooseneck, punches, slot_die, straight_punch, stub_punch, vee_die }
 import ./judge { Trial }
 import ./machine { BackGauge, Drawing, FingerThickness, FrameDrawing, Outline }
 import ./part { Angle, Bend, End, KFactor, Part, Thickness }
 import ./stroke { Setup }
 import ./units { Coordinate, Length }
-
-pub const gooseneck: Outline = [
-  (0.0, 0.0),
-  (3.0, 5.0),
-  (25.0, 32.0),
-  (25.0, 70.0),
-  (-8.0, 100.0),
-  (-8.0, 70.0),
-  (14.0, 50.0),
-  (14.0, 32.0),
-  (-3.0, 8.0),
-]
-
-// Completes an outline from its back half.
-pub fn mirrored(half: Outline) -> Outline { half + half.reversed().map(((x, y)) => (-x, y)) }
-
-// Flaps can meet above this one, and it fits into any bend with a radius of 1 mm or more.
-pub const stub_punch: Outline = mirrored([(0.0, 0.0), (0.1, 1.0)])
-
-const punches: List<Outline> = [
-  straight_punch,
-  gooseneck,
-  stub_punch,
-  mirrored([(0.0, 0.0), (0.2, 2.0), (0.2, 150.0)]),    // a blade
-  mirrored([(0.0, 0.0), (20.0, 20.0), (20.0, 60.0)]),  // a right angle
-  // A round nose.
-  mirrored([(0.0, 0.0), (1.0, 0.27), (1.73, 1.0), (2.0, 2.0), (2.0, 40.0), (12.0, 50.0)]),
-]
-
-pub const wide_die: Outline = mirrored([(0.0, -22.0), (20.0, 0.0), (45.0, 0.0), (45.0, -40.0)])
-
-// This is deep enough for acute bends.
-const slot_die: Outline =
-  mirrored([(6.0, -400.0), (6.0, -1.0), (7.0, 0.0), (9.0, 0.0), (9.0, -410.0)])
-
-// A slot at the bottom of a wide recess, where a short leg ends up well below the die's top.
-pub const stepped_die: Outline =
-  mirrored([(5.0, -60.0), (5.0, -10.0), (12.0, -10.0), (12.0, 0.0), (15.0, 0.0), (15.0, -70.0)])
-
-const dies: List<Outline> = [
-  vee_die,
-  // Rounded shoulders, so that the legs roll from corner to corner.
-  mirrored([(0.0, -14.0), (7.5, -1.2), (8.5, -0.3), (10.0, 0.0), (15.0, 0.0), (15.0, -60.0)]),
-  wide_die,
-  slot_die,
-  stepped_die,
-  // A shallow floor.
-  mirrored([(6.0, -3.0), (8.0, 0.0), (12.0, 0.0), (12.0, -20.0)]),
-  // A ridge in the groove.
-  mirrored([(0.0, -4.0), (5.0, -11.0), (9.0, 0.0), (14.0, 0.0), (14.0, -30.0)]),
-  // A narrow V with knife edges, on a wide foot.
-  mirrored([(0.0, -9.0), (3.0, 0.0), (4.0, -25.0), (40.0, -25.0), (40.0, -35.0)]),
-  // A second groove behind the first.
-  vee_die[..4]
-    + [(12.0, 0.0), (20.0, -9.0), (28.0, 0.0), (31.0, 0.0), (31.0, -60.0), (-15.0, -60.0)],
-]
 
 pub fn between(edit rng: Rng, low: F64, high: F64) -> F64 { low + (high - low) * rng.float() }
 

@@ -1,12 +1,11 @@
 // The stroke check leaves out pairs of sections that can't meet, and surfaces that the sheet is
 // meant to touch. These cases are worked by hand to lie at the edge of each, and the model judges
 // them too.
-import ./fixtures { folded, straight_punch, vee_die }
+import ./fixtures { folded, mirrored, stepped_die, straight_punch, stub_punch, vee_die, wide_die }
 import ./judge { Trial }
 import ./machine { Drawing, Outline }
 import ./part { End, Part }
 import ./sheet { Section }
-import ./shop { mirrored, stepped_die, stub_punch, wide_die }
 import ./stroke { Cause, Obstruction, Setup }
 import ./sweep { Severity }
 

@@ -1,7 +1,7 @@
 // Random strokes seldom come close to anything. These tests look for the ones that do.
 import math
 import random { Rng }
-import ./fixtures { block }
+import ./fixtures { block, mirrored, stub_punch }
 import ./judge { Trial, sure_overlap }
 import ./machine { Drawing, FrameDrawing, Outline }
 import ./motion { Phase }
@@ -181,7 +181,7 @@ fn any_die(edit rng: Rng) -> Outline {
     half.insert(0, (x * between(edit rng, 0.6, 1.0), between(edit rng, max(-80.0, y - 4.0), -0.01)))
   }
 
-  shop.mirrored([(0.0, -85.0)] + half)
+  mirrored([(0.0, -85.0)] + half)
 }
 
 // One bend with long legs, that clears a groove of any shape.
@@ -189,7 +189,7 @@ fn clear_angle_iron(edit rng: Rng) -> Trial {
   loop {
     var part = fixtures.folded([60.0, 60.0], [between(edit rng, 1.0, 170.0)])
     part.bends[0].radius = Length(between(edit rng, 1.0, 4.0))
-    brake = Drawing { open_height: 2.0, punch: shop.stub_punch, die: any_die(edit rng), frame: [] }
+    brake = Drawing { open_height: 2.0, punch: stub_punch, die: any_die(edit rng), frame: [] }
     trial = Trial {
       part,
       brake,

@@ -1,10 +1,10 @@
 // Compares the stroke check with the plain model, on generated parts and machines.
 import random
-import ./fixtures { block, straight_punch, vee_die }
+import ./fixtures { block, gooseneck, straight_punch, vee_die }
 import ./judge { Trial }
 import ./machine { Drawing, FrameDrawing, Outline }
 import ./part { Bend, Direction, End, Part }
-import ./shop { gooseneck }
+import ./shop
 import ./stroke { Obstruction, Setup }
 import ./units { Length }
 
