@@ -11,8 +11,9 @@ const bed: FrameDrawing = block("bed", -50.0, -400.0, 50.0, -60.0)
 pub data JobFile {
   straights: List<F64>,
   angles: List<F64>,
-  radius: F64 = 2.0,
+  radii: List<F64>? = none,  // One for each bend, or else 2 mm for all.
   thickness: F64 = 2.0,
+  k_factor: F64 = 0.44,
   open_height: F64 = 10.0,
   punch: Outline = straight_punch,
   frame: List<FrameDrawing> = [ram, bed],
@@ -21,6 +22,8 @@ pub data JobFile {
 }
 
 pub fn JobFile.new(straights: [F64], angles: [F64]) -> JobFile { JobFile { straights, angles } }
+
+pub fn JobFile.with_radii(self, take radii: List<F64>) -> JobFile { JobFile { ..self, radii } }
 
 // The gauge of examples/gauged.json.
 pub const usual_gauge: BackGauge = BackGauge {
@@ -45,15 +48,16 @@ pub fn JobFile.text(self) -> Text {
 }
 
 fn JobFile.part_text(self) -> Text {
-  bends = @angles.map(angle => object([
-    ("angle", "{angle.abs()}"),
-    ("radius", "{@radius}"),
-    ("direction", json.quote(if angle > 0.0 { "up" } else { "down" })),
+  radii = @radii else List.filled(@angles.size, 2.0)
+  bends = List.filled_by(@angles.size, at => object([
+    ("angle", "{@angles[at].abs()}"),
+    ("radius", "{radii[at]}"),
+    ("direction", json.quote(if @angles[at] > 0.0 { "up" } else { "down" })),
   ]))
 
   object([
     ("thickness", "{@thickness}"),
-    ("k_factor", "0.44"),
+    ("k_factor", "{@k_factor}"),
     ("straights", json.encode(@straights)),
     ("bends", "[{bends.join(", ")}]"),
   ])

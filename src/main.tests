@@ -70,6 +70,39 @@ test "prints the flat length and a bending order" with scenarios {
   })
 }
 
+test "a flat sheet has nothing to bend" with scenarios {
+  with_tool(() => {
+    expect run_job(JobFile([125.5], [])) == CommandResult {
+      stdout: """
+        Flat length: 125.50 mm
+
+        There's nothing to bend.
+
+        """,
+    }
+  })
+}
+
+test "a table that's drawn 0.1 mm low is no obstacle" with scenarios {
+  with_tool(() => {
+    low_table = block("table", -300.0, -20.0, -60.0, -0.1)
+    expect run_job(JobFile([100.0, 100.0], [90.0]).with_frame_part(low_table)) == CommandResult {
+      stdout: """
+        Flat length: 204.52 mm
+
+        Bend  Angle  Direction  Allowance  Line from end A
+           1    90°  up           4.52 mm        102.26 mm
+
+        Bending order:
+
+        Step  Bend  Face up  End into the machine
+           1     1  top      A
+
+        """,
+    }
+  })
+}
+
 // ---- Stops ----
 
 test "a gooseneck makes a channel, if the ram stops before it catches the flange" with scenarios {
@@ -209,6 +242,69 @@ test "a close call has its own exit code, and no order is offered" with scenario
   })
 }
 
+test "a radius that's too large for the groove makes a part impossible" with scenarios {
+  with_tool(() => {
+    expect run_job(JobFile([60.0, 60.0], [90.0]).with_radii([12.0])) == CommandResult {
+      exit_code: 1,
+      stdout: """
+        Flat length: 140.23 mm
+
+        Bend  Angle  Direction  Allowance  Line from end A
+           1    90°  up          20.23 mm         70.12 mm
+
+        Impossible: bend 1 can't be made, in any order or orientation.
+        In the way: the width of the die's groove.
+
+        - Bend 1, either end in: its radius is too large for the die's groove.
+
+        """,
+    }
+  })
+}
+
+test "each end names what's in its own way" with scenarios {
+  with_tool(() => {
+    wall = block("wall", 60.0, -50.0, 70.0, 300.0)
+    guard = block("guard", -90.0, 20.0, -50.0, 25.0)
+    hemmed_in = JobFile([100.0, 30.0], [90.0]).with_frame_part(wall).with_frame_part(guard)
+    expect run_job(hemmed_in) == CommandResult {
+      exit_code: 1,
+      stdout: """
+        Flat length: 134.52 mm
+
+        Bend  Angle  Direction  Allowance  Line from end A
+           1    90°  up           4.52 mm        102.26 mm
+
+        Impossible: bend 1 can't be made, in any order or orientation.
+        In the way: the frame (wall) and the frame (guard).
+
+        - Bend 1, end A in: straight 1 hits the frame (wall) before the bend starts.
+        - Bend 1, end B in: straight 1 hits the frame (guard) at about 25° of bend.
+
+        """,
+    }
+  })
+}
+
+test "a leg that only just reaches the shoulder is too close to call" with scenarios {
+  with_tool(() => {
+    expect run_job(JobFile([30.0, 7.314], [90.0])) == CommandResult {
+      exit_code: 3,
+      stdout: """
+        Flat length: 41.84 mm
+
+        Bend  Angle  Direction  Allowance  Line from end A
+           1    90°  up           4.52 mm         32.26 mm
+
+        Too close to call: no order is sure to clear, and one comes down to this.
+
+        - Bend 1, end A in: the leg toward end B only just reaches the die's shoulder at about 90° of bend.
+
+        """,
+    }
+  })
+}
+
 // ---- Shallow bends ----
 
 test "a bump-bent curve is a close call, and not impossible" with scenarios {
@@ -341,6 +437,32 @@ test "a gauge changes nothing for a part that has no order, or no bends" with sc
   })
 }
 
+test "each bend has its own radius, and a height is printed to 0.01 mm" with scenarios {
+  with_tool(() => {
+    part = JobFile([18.0, 45.0, 70.0, 22.0], [90.0, -90.0, 90.0]).with_radii([1.0, 3.0, 1.5])
+    back_gauge = BackGauge { ..usual_gauge, farthest: 80.0, heights: [0.254, -12.7] }
+    expect run_job(JobFile { ..part, thickness: 1.5, k_factor: 0.33, back_gauge })
+      == CommandResult {
+        stdout: """
+          Flat length: 165.97 mm
+
+          Bend  Angle  Direction  Allowance  Line from end A
+             1    90°  up           2.35 mm         19.17 mm
+             2    90°  down         5.49 mm         68.09 mm
+             3    90°  up           3.13 mm        142.41 mm
+
+          Bending order:
+
+          Step  Bend  Face up  End into the machine     Gauge     Height  Back off
+             1     1  top      A                     19.17 mm    0.25 mm      1 mm
+             2     2  bottom   A                     50.24 mm  -12.70 mm      4 mm
+             3     3  top      B                     23.57 mm    0.25 mm      1 mm
+
+          """,
+      }
+  })
+}
+
 // ---- The margin ----
 
 test "a margin of 0 is the same as none" with scenarios {
@@ -464,5 +586,25 @@ test "a graze is still too close to call with a margin" with scenarios {
       - Bend 1, end A in: straight 2 grazes the frame (table) before the bend starts.
 
       """)
+  })
+}
+
+test "exactly the margin isn't enough" with scenarios {
+  with_tool(() => {
+    by_arm = JobFile([30.0, 30.0], [90.0]).with_frame_part(block("arm", 20.0, -9.0, 90.0, -3.0))
+    expect run_job(by_arm.with_margin(3.0)) == CommandResult {
+      exit_code: 3,
+      stdout: """
+        Flat length: 64.52 mm
+
+        Bend  Angle  Direction  Allowance  Line from end A
+           1    90°  up           4.52 mm         32.26 mm
+
+        Margin not kept: there's an order without the margin, but none is sure to keep it.
+
+        - Bend 1, end A in: straight 1 grazes the margin around the frame (arm) before the bend starts.
+
+        """,
+    }
   })
 }

@@ -49,6 +49,14 @@ test "a mistake in the machine is refused with its place" with scenarios {
   })
 }
 
+test "a frame part whose outline crosses itself is refused" with scenarios {
+  post = `{"name": "post", "on_ram": false, "outline": [[50, 0], [60, 9], [60, 0], [50, 5]]}`
+  with_tool(() => {
+    expect run_text(edited(channel, "[-50, -400]]}", "[-50, -400]]}, {post}"))
+      == refusal(`"machine.frame[2]": crosses itself`)
+  })
+}
+
 // Reading any of these leniently could leave an obstacle out.
 test "a field that's repeated, missing or unknown is refused, as is a second job" with scenarios {
   with_tool(() => {
