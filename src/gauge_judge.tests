@@ -110,7 +110,8 @@ fn judged_setting(edit rng: random.Rng) -> Setting? {
   loop {
     var trial = shop.trial(edit rng)
     if rng.chance(0.5) {
-      (trial.part, trial.brake) = shop.flanged_part_and_brake(edit rng, trial.made.size)
+      flanged = shop.in_style(edit rng, :flanged, trial.made.size)
+      (trial.part, trial.brake) = (flanged.part, flanged.brake)
     }
 
     if trial.obstruction() is not none { continue }

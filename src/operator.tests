@@ -12,16 +12,9 @@ import ./order { ObstructedStep }
 import ./planner { Verdict }
 import ./refutation { Ban }
 import ./report
-import ./shop
+import ./shop { WorkOrder, work_order }
 import ./stroke { Setup }
 import ./units { Length }
-
-data WorkOrder { part: Part, brake: Drawing }
-
-fn work_order(edit rng: Rng) -> WorkOrder {
-  (part, brake) = shop.part_and_brake(edit rng, 1 + rng.below(5))
-  WorkOrder { part, brake }
-}
 
 // Checks the verdict on this job's file, and returns it.
 fn WorkOrder.expect_sound(self, edit rng: Rng) -> Verdict {
@@ -153,25 +146,20 @@ fn WorkOrder.expect_real(self, ban: Ban, edit rng: Rng) {
 test "a printed plan makes the part, and what's said to be in the way is there" (seed: u64) {
   set_time_limit(120s)
   var rng = random.new(seed)
-  _ = work_order(edit rng).expect_sound(edit rng)
-}
-
-fn hooked_work_order(edit rng: Rng) -> WorkOrder {
-  (part, brake) = shop.hooked_part_and_brake(edit rng, 2 + rng.below(3))
-  WorkOrder { part, brake }
+  _ = work_order(edit rng, [:varied], 1, 5).expect_sound(edit rng)
 }
 
 test "the same goes for parts that hook over the punch or the ram" (seed: u64) {
   set_time_limit(120s)
   var rng = random.new(seed)
-  _ = hooked_work_order(edit rng).expect_sound(edit rng)
+  _ = work_order(edit rng, [:hooked], 2, 4).expect_sound(edit rng)
 }
 
 test "the same goes for stops in sheet of any thickness, under any open height" {
   set_time_limit(120s)
   var rng = random.new(1), with_stops = 0
   for _ in 0..200 {
-    var order = hooked_work_order(edit rng)
+    var order = work_order(edit rng, [:hooked], 2, 4)
     order.part.thickness = Thickness(shop.between(edit rng, 0.05, 4.0))
     if rng.chance(0.3) {
       order.brake.open_height = Length(order.part.thickness + rng.float())
@@ -188,26 +176,28 @@ test "the same goes for stops in sheet of any thickness, under any open height" 
 test "the same goes for parts whose bends are close together and shallow" (seed: u64) {
   set_time_limit(120s)
   var rng = random.new(seed)
-  (part, brake) = shop.bumped_part_and_brake(edit rng, 2 + rng.below(4))
-  _ = WorkOrder { part, brake }.expect_sound(edit rng)
+  _ = work_order(edit rng, [:bumped], 2, 5).expect_sound(edit rng)
 }
+
+const styles_and_sizes: List<(shop.Style, Size, Size)> = [
+  (:flanged, 1, 5),
+  (:varied, 1, 5),
+  (:hooked, 2, 4),
+]
 
 test "the same goes with a gauge, set as it's printed" (seed: u64) {
   set_time_limit(120s)
   var rng = random.new(seed)
-  (part, brake) = shop.flanged_part_and_brake(edit rng, 1 + rng.below(5))
-  var order = each(WorkOrder { part, brake }, work_order(edit rng), hooked_work_order(edit rng))
-  order.brake.back_gauge = shop.back_gauge(edit rng)
-  _ = order.expect_sound(edit rng)
+  (style, fewest, most) = each(styles_and_sizes)
+  _ = work_order(edit rng, [style], fewest, most).with_gauge(edit rng).expect_sound(edit rng)
 }
 
 test "the same goes with a margin, with or without a gauge" (seed: u64) {
   set_time_limit(120s)
   var rng = random.new(seed)
-  (part, brake) = shop.flanged_part_and_brake(edit rng, 1 + rng.below(5))
-  var order = each(WorkOrder { part, brake }, work_order(edit rng), hooked_work_order(edit rng))
-  order.brake.margin = shop.margin(edit rng)
-  if rng.chance(0.5) { order.brake.back_gauge = shop.back_gauge(edit rng) }
+  (style, fewest, most) = each(styles_and_sizes)
+  var order = work_order(edit rng, [style], fewest, most).with_margin(edit rng)
+  if rng.chance(0.5) { order = order.with_gauge(edit rng) }
   _ = order.expect_sound(edit rng)
 }
 
@@ -216,7 +206,7 @@ test "the shop's jobs include long plans, and parts that are in their own way" {
   set_time_limit(120s)
   var rng = random.new(1), long_plans = 0, tangles = 0
   for _ in 0..400 {
-    match work_order(edit rng).expect_sound(edit rng) {
+    match work_order(edit rng, [:varied], 1, 5).expect_sound(edit rng) {
       :sequence(order) => if order.steps.size >= 3 { long_plans += 1 }
       :impossible(evidence) => if evidence.bans_in_use()
           .any(ban => ban.obstruction.cause is :meets(_, :sheet(_))) {
@@ -233,9 +223,8 @@ test "they include many that only their margin stops" {
   set_time_limit(120s)
   var rng = random.new(1), stopped = 0
   for _ in 0..200 {
-    (part, brake) = shop.flanged_part_and_brake(edit rng, 1 + rng.below(3))
-    given = Job { part, machine: Machine(Drawing { ..brake, margin: shop.margin(edit rng) }) }
-    printed = report.verdict(part, planner.plan(given))
+    given = work_order(edit rng, [:flanged], 1, 3).with_margin(edit rng).job()
+    printed = report.verdict(given.part, planner.plan(given))
     expect_true_heading(given, printed)
     if printed.starts_with("Margin not kept:") { stopped += 1 }
   }

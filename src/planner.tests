@@ -4,7 +4,7 @@ import ./gauge { Setting }
 import ./machine { Drawing, FrameDrawing, Machine, Outline }
 import ./part { Bend, End, KFactor, Part, Thickness }
 import ./preferences { rank }
-import ./shop
+import ./shop { WorkOrder, work_order }
 import ./units { Length }
 
 fn order_for(job: Job) -> Order {
@@ -135,33 +135,18 @@ fn can_finish(job: Job, made: [Bool], rise: Rise, allows_close_calls: Bool) -> B
   not made.has(false)
 }
 
-// A few bends, between a wall and an arm that a flat sheet grazes.
-fn cramped_job(edit rng: Rng) -> Job {
-  bend_count = 1 + rng.below(4)
-  straights = List.filled_by(bend_count + 1, _ => F64(8 + rng.below(50)))
-  angles = List.filled_by(bend_count, _ => [90.0, -90.0, 90.0, 45.0, -60.0, 110.0][rng.below(6)])
-  wall = F64(30 + rng.below(100))
-  frame = [block("wall", wall, -50.0, 200.0, 300.0), block("arm", -90.0, -9.0, -80.0, 0.0)]
-  Job { part: folded(straights, angles), machine: press(frame: frame) }
-}
-
-fn hooked_job(edit rng: Rng) -> Job {
-  (part, brake) = shop.hooked_part_and_brake(edit rng, 2 + rng.below(3))
-  Job { part, machine: Machine(brake) }
-}
-
 test "the verdict is the one that trying every order gives" (seed: u64) {
   set_time_limit(120s)
   var rng = random.new(seed)
-  _ = expect_as_if_all_were_tried(cramped_job(edit rng))
+  _ = expect_as_if_all_were_tried(work_order(edit rng, [:cramped], 1, 4).job())
 }
 
 test "the same goes for parts that hook over the ram, many of which need a stop" {
   set_time_limit(120s)
   var rng = random.new(1), with_stops = 0
   for _ in 0..200 {
-    if expect_as_if_all_were_tried(hooked_job(edit rng)) is :sequence(order)
-        and not order.stops().is_empty() {
+    job = work_order(edit rng, [:hooked], 2, 4).job()
+    if expect_as_if_all_were_tried(job) is :sequence(order) and not order.stops().is_empty() {
       with_stops += 1
     }
   }
@@ -172,26 +157,14 @@ test "the same goes for parts that hook over the ram, many of which need a stop"
 test "the same goes for parts whose bends are close together and shallow" (seed: u64) {
   set_time_limit(120s)
   var rng = random.new(seed)
-  (part, brake) = shop.bumped_part_and_brake(edit rng, 2 + rng.below(3))
-  _ = expect_as_if_all_were_tried(Job { part, machine: Machine(brake) })
-}
-
-fn job_with_margin(edit rng: Rng) -> Job {
-  bend_count = 1 + rng.below(4)
-  (part, brake) = if rng.chance(0.5) {
-    shop.hooked_part_and_brake(edit rng, bend_count)
-  } else {
-    shop.flanged_part_and_brake(edit rng, bend_count)
-  }
-
-  Job { part, machine: Machine(Drawing { ..brake, margin: shop.margin(edit rng) }) }
+  _ = expect_as_if_all_were_tried(work_order(edit rng, [:bumped], 2, 4).job())
 }
 
 test "the same goes with a margin, which changes many verdicts in each way" {
   set_time_limit(120s)
   var rng = random.new(1), changes = Map<Text, Int>()
   for _ in 0..1000 {
-    job = job_with_margin(edit rng)
+    job = work_order(edit rng, [:hooked, :flanged], 1, 4).with_margin(edit rng).job()
     (bare, kept) = (plan(job.without_margin()), expect_as_if_all_were_tried(job))
     if kept == bare { continue }
     :sequence(first) = bare else panic("only an order changes")
@@ -265,9 +238,8 @@ fn expect_right_at_any_limit(job: Job) -> Bool {
 test "wherever the search gives up, that's never taken for another verdict" (seed: u64) {
   set_time_limit(120s)
   var rng = random.new(seed)
-  _ = expect_right_at_any_limit(
-    if rng.chance(0.5) { cramped_job(edit rng) } else { hooked_job(edit rng) }
-  )
+  (style, fewest): (shop.Style, Size) = if rng.chance(0.5) { (:cramped, 1) } else { (:hooked, 2) }
+  _ = expect_right_at_any_limit(work_order(edit rng, [style], fewest, 4).job())
 }
 
 test "running out while looking for a way around a graze isn't too close to call" {
@@ -293,19 +265,13 @@ fn least_limit(job: Job) -> Int {
 test "an order that keeps the margin anyway is offered at any limit that finds it" (seed: u64) {
   set_time_limit(120s)
   var rng = random.new(seed)
-  job = job_with_margin(edit rng)
+  job = work_order(edit rng, [:hooked, :flanged], 1, 4).with_margin(edit rng).job()
   bare = job.without_margin()
   if plan(bare) is not :sequence(_) { return }
   for limit in [least_limit(bare), work_limit(job.part.bends.size)] {
     :sequence(order) = propose(bare, limit) else panic("there's an order")
     if order.is_clear(job) { expect propose(job, limit) == :sequence(order) }
   }
-}
-
-fn gauged_job_with_margin(edit rng: Rng) -> Job {
-  (part, brake) = shop.flanged_part_and_brake(edit rng, 2 + rng.below(3))
-  (back_gauge, margin) = (shop.back_gauge(edit rng), shop.margin(edit rng))
-  Job { part, machine: Machine(Drawing { ..brake, back_gauge, margin }) }
 }
 
 // Returns whether it takes the gauge to get an order, at the least limit that finds one with no
@@ -331,14 +297,18 @@ fn expect_gauged_order_is_not_lost(job: Job) -> Bool {
 test "the same goes for the order that a gauge picks" (seed: u64) {
   set_time_limit(120s)
   var rng = random.new(seed)
-  _ = expect_gauged_order_is_not_lost(gauged_job_with_margin(edit rng))
+  job = work_order(edit rng, [:flanged], 2, 4).with_gauge(edit rng).with_margin(edit rng).job()
+  _ = expect_gauged_order_is_not_lost(job)
 }
 
 // Otherwise the test above could pass without trying much.
 test "many of those jobs are undecided without their gauge" {
   set_time_limit(120s)
   var rng = random.new(1)
-  jobs = List.filled_by(1000, _ => gauged_job_with_margin(edit rng))
+  jobs = List.filled_by(
+    1000,
+    _ => work_order(edit rng, [:flanged], 2, 4).with_gauge(edit rng).with_margin(edit rng).job(),
+  )
   expect jobs.count(expect_gauged_order_is_not_lost) >= 10
 }
 
@@ -418,16 +388,11 @@ fn best_gauged(job: Job, back_gauge: BackGauge, start: [Step]) -> List<Step>? {
 
 // Returns the steps that are offered, if any.
 fn expect_best_with_gauge(edit rng: Rng, margin: Length = 0.0) -> List<Step> {
-  bend_count = 1 + rng.below(4)
-  (part, drawn) = match rng.below(3) {
-    0 => shop.part_and_brake(edit rng, bend_count)
-    1 => shop.hooked_part_and_brake(edit rng, bend_count)
-    else => shop.flanged_part_and_brake(edit rng, bend_count)
-  }
-
-  (brake, back_gauge) = (Drawing { ..drawn, margin }, shop.back_gauge(edit rng))
-  job = Job { part, machine: Machine(Drawing { ..brake, back_gauge }) }
-  (plain, gauged) = (plan(Job { part, machine: Machine(brake) }), plan(job))
+  var drawn = work_order(edit rng, [:varied, :hooked, :flanged], 1, 4)
+  drawn.brake.margin = margin
+  job = drawn.with_gauge(edit rng).job()
+  back_gauge = job.machine.back_gauge else panic("it was just given one")
+  (plain, gauged) = (plan(drawn.job()), plan(job))
   if plain is not :sequence(_) {
     expect gauged == plain
     return []
@@ -480,7 +445,7 @@ type FewBends = List<(Bend, Length)> where it.size <= 3
 test "any margin that a file allows gets a verdict" (seed: u64, margin: Length) {
   set_time_limit(120s)
   var rng = random.new(seed)
-  (part, brake) = shop.flanged_part_and_brake(edit rng, 2)
+  WorkOrder { part, brake } = shop.in_style(edit rng, :flanged, 2)
   _ = expect_as_if_all_were_tried(Job { part, machine: Machine(Drawing { ..brake, margin }) })
 }
 

@@ -1,11 +1,44 @@
 // Draws jobs at random, from the tools in src/fixtures.tests.
 import random { Rng }
 import ./fixtures { block, dies, gooseneck, punches, slot_die, straight_punch, stub_punch, vee_die }
+import ./job { Job }
 import ./judge { Trial }
-import ./machine { BackGauge, Drawing, FingerThickness, FrameDrawing, Outline }
+import ./machine { BackGauge, Drawing, Machine, FingerThickness, FrameDrawing, Outline }
 import ./part { Angle, Bend, End, KFactor, Part, Thickness }
 import ./stroke { Setup }
 import ./units { Coordinate, Length }
+
+// A job as its file would give it.
+pub data WorkOrder { part: Part, brake: Drawing }
+
+// Each style is drawn by the function below that has its name.
+pub type Style = varied | hooked | bumped | flanged | cramped
+
+// A job in one of these styles, with from `fewest` to `most` bends, no margin and no gauge.
+pub fn work_order(edit rng: Rng, styles: [Style], fewest: Size, most: Size) -> WorkOrder {
+  bend_count = fewest + rng.below(most - fewest + 1)
+  in_style(edit rng, if styles is [only] { only } else { pick(edit rng, styles) }, bend_count)
+}
+
+pub fn in_style(edit rng: Rng, style: Style, bend_count: Size) -> WorkOrder {
+  match style {
+    :varied => varied(edit rng, bend_count)
+    :hooked => hooked(edit rng, bend_count)
+    :bumped => bumped(edit rng, bend_count)
+    :flanged => flanged(edit rng, bend_count)
+    :cramped => cramped(edit rng, bend_count)
+  }
+}
+
+pub fn WorkOrder.with_margin(self, edit rng: Rng) -> WorkOrder {
+  WorkOrder { part: @part, brake: Drawing { ..@brake, margin: margin(edit rng) } }
+}
+
+pub fn WorkOrder.with_gauge(self, edit rng: Rng) -> WorkOrder {
+  WorkOrder { part: @part, brake: Drawing { ..@brake, back_gauge: back_gauge(edit rng) } }
+}
+
+pub fn WorkOrder.job(self) -> Job { Job { part: @part, machine: Machine(@brake) } }
 
 pub fn between(edit rng: Rng, low: F64, high: F64) -> F64 { low + (high - low) * rng.float() }
 
@@ -73,7 +106,8 @@ fn curled_part(edit rng: Rng, bend_count: Size) -> Part {
   curled
 }
 
-pub fn part_and_brake(edit rng: Rng, bend_count: Size) -> (Part, Drawing) {
+// Any numbers, in any of the tools.
+fn varied(edit rng: Rng, bend_count: Size) -> WorkOrder {
   is_curled = rng.chance(0.5)
   drawn = if is_curled { curled_part(edit rng, bend_count) } else { part(edit rng, bend_count) }
   var tools = brake(edit rng, drawn.thickness)
@@ -82,30 +116,36 @@ pub fn part_and_brake(edit rng: Rng, bend_count: Size) -> (Part, Drawing) {
     tools.die = slot_die
   }
 
-  (drawn, tools)
+  WorkOrder { part: drawn, brake: tools }
 }
 
 // Channels, whose sides often close in over a gooseneck's nose, or over a ledge on the ram.
-pub fn hooked_part_and_brake(edit rng: Rng, bend_count: Size) -> (Part, Drawing) {
-  var hooked = fixtures.folded(
+fn hooked(edit rng: Rng, bend_count: Size) -> WorkOrder {
+  var channel = fixtures.folded(
     List.filled_by(bend_count + 1, _ => measure(edit rng, 9.0, 45.0)),
     List.filled_by(bend_count, _ => pick(edit rng, [90.0, 90.0, 90.0, 75.0, -90.0])),
   )
 
-  hooked.thickness = Thickness(pick(edit rng, [0.5, 1.5, 2.0, 4.0]))
+  channel.thickness = Thickness(pick(edit rng, [0.5, 1.5, 2.0, 4.0]))
   height = measure(edit rng, 15.0, 45.0)
   ledge = FrameDrawing { ..block("ledge", -10.0, height, 10.0, height + 1.0), on_ram: true }
   open_height = Length(pick(edit rng, [10.0, 40.0, 100.0]))
   if rng.chance(0.5) {
-    (hooked, Drawing { open_height, punch: gooseneck, die: vee_die, frame: [] })
+    WorkOrder {
+      part: channel,
+      brake: Drawing { open_height, punch: gooseneck, die: vee_die, frame: [] },
+    }
   } else {
-    (hooked, Drawing { open_height, punch: stub_punch, die: vee_die, frame: [ledge] })
+    WorkOrder {
+      part: channel,
+      brake: Drawing { open_height, punch: stub_punch, die: vee_die, frame: [ledge] },
+    }
   }
 }
 
 // Bends that are closer than half a groove's width, many of them at or near the limit of shallow.
-pub fn bumped_part_and_brake(edit rng: Rng, bend_count: Size) -> (Part, Drawing) {
-  var bumped = fixtures.folded(
+fn bumped(edit rng: Rng, bend_count: Size) -> WorkOrder {
+  var curve = fixtures.folded(
     List.filled_by(bend_count + 1, _ => measure(edit rng, 0.0, 9.0)),
     List.filled_by(bend_count, _ => pick(edit rng, [
       0.5, 3.0, 3.0, 10.0, 10.01, -3.0, 90.0, 110.0,
@@ -113,11 +153,38 @@ pub fn bumped_part_and_brake(edit rng: Rng, bend_count: Size) -> (Part, Drawing)
   )
 
   for end in [0, bend_count] {
-    if rng.chance(0.7) { bumped.straights[end] = 50.0 }
+    if rng.chance(0.7) { curve.straights[end] = 50.0 }
   }
 
-  for edit bend in bumped.bends { bend.radius = Length(pick(edit rng, [2.0, 2.0, 2.0, 20.0])) }
-  (bumped, brake(edit rng, bumped.thickness))
+  for edit bend in curve.bends { bend.radius = Length(pick(edit rng, [2.0, 2.0, 2.0, 20.0])) }
+  WorkOrder { part: curve, brake: brake(edit rng, curve.thickness) }
+}
+
+// Mostly square bends either way, whose flanges a gauge can use, under a ram with a low clamp.
+fn flanged(edit rng: Rng, bend_count: Size) -> WorkOrder {
+  drawn = fixtures.folded(
+    List.filled_by(bend_count + 1, _ => measure(edit rng, 8.0, 60.0)),
+    List.filled_by(bend_count, _ => pick(edit rng, [90.0, 90.0, -90.0, -90.0, 45.0, -105.0])),
+  )
+
+  (x, y) = (measure(edit rng, 10.0, 90.0), measure(edit rng, 25.0, 70.0))
+  clamp = FrameDrawing { ..block("clamp", x, y, x + 6.0, y + 6.0), on_ram: true }
+  punch = pick(edit rng, [straight_punch, gooseneck])
+  open_height = Length(pick(edit rng, [10.0, 40.0]))
+  WorkOrder { part: drawn, brake: Drawing { open_height, punch, die: vee_die, frame: [clamp] } }
+}
+
+// Between a wall, and an arm that a flat sheet grazes.
+fn cramped(edit rng: Rng, bend_count: Size) -> WorkOrder {
+  drawn = fixtures.folded(
+    List.filled_by(bend_count + 1, _ => F64(8 + rng.below(50))),
+    List.filled_by(bend_count, _ => pick(edit rng, [90.0, -90.0, 90.0, 45.0, -60.0, 110.0])),
+  )
+
+  wall = F64(30 + rng.below(100))
+  frame = [block("wall", wall, -50.0, 200.0, 300.0), block("arm", -90.0, -9.0, -80.0, 0.0)]
+  tools = Drawing { open_height: 10.0, punch: straight_punch, die: vee_die, frame }
+  WorkOrder { part: drawn, brake: tools }
 }
 
 pub fn back_gauge(edit rng: Rng) -> BackGauge {
@@ -140,35 +207,16 @@ pub fn margin(edit rng: Rng) -> Length {
   Length(measure(edit rng, low, high))
 }
 
-// Mostly square bends either way, whose flanges a gauge can use, under a ram with a low clamp.
-pub fn flanged_part_and_brake(edit rng: Rng, bend_count: Size) -> (Part, Drawing) {
-  flanged = fixtures.folded(
-    List.filled_by(bend_count + 1, _ => measure(edit rng, 8.0, 60.0)),
-    List.filled_by(bend_count, _ => pick(edit rng, [90.0, 90.0, -90.0, -90.0, 45.0, -105.0])),
-  )
-
-  (x, y) = (measure(edit rng, 10.0, 90.0), measure(edit rng, 25.0, 70.0))
-  clamp = FrameDrawing { ..block("clamp", x, y, x + 6.0, y + 6.0), on_ram: true }
-  punch = pick(edit rng, [straight_punch, gooseneck])
-  open_height = Length(pick(edit rng, [10.0, 40.0]))
-  (flanged, Drawing { open_height, punch, die: vee_die, frame: [clamp] })
-}
-
 // One stroke on a part with up to five bends, most of which are made.
-pub fn trial(edit rng: Rng) -> Trial {
-  bend_count = 1 + rng.below(5)
-  (drawn, tools) = part_and_brake(edit rng, bend_count)
-  trial_on(edit rng, drawn, tools)
-}
+pub fn trial(edit rng: Rng) -> Trial { work_order(edit rng, [:varied], 1, 5).trial(edit rng) }
 
 pub fn bumped_trial(edit rng: Rng) -> Trial {
-  (drawn, tools) = bumped_part_and_brake(edit rng, 2 + rng.below(4))
-  trial_on(edit rng, drawn, tools)
+  work_order(edit rng, [:bumped], 2, 5).trial(edit rng)
 }
 
-fn trial_on(edit rng: Rng, drawn: Part, tools: Drawing) -> Trial {
-  bend_count = drawn.bends.size
+fn WorkOrder.trial(self, edit rng: Rng) -> Trial {
+  bend_count = @part.bends.size
   setup = Setup { bend: rng.below(bend_count), back: pick(edit rng, End.all) }
   made = List.filled_by(bend_count, bend => bend != setup.bend and rng.chance(0.7))
-  Trial { part: drawn, brake: tools, made, setup, has_stop: rng.chance(0.3) }
+  Trial { part: @part, brake: @brake, made, setup, has_stop: rng.chance(0.3) }
 }
