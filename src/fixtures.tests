@@ -114,3 +114,10 @@ pub fn block(name: Str, left: F64, bottom: F64, right: F64, top: F64) -> FrameDr
   outline: Outline = [(left, bottom), (right, bottom), (right, top), (left, top)]
   FrameDrawing { name, on_ram: false, outline }
 }
+
+// Its sides close in over a ledge on the ram, whichever end is in.
+pub const shallow_channel: Part = folded([20.0, 30.0, 20.0], [90.0, 90.0])
+
+pub fn ledge(reach: F64) -> FrameDrawing {
+  FrameDrawing { ..block("ledge", -reach, 30.0, reach, 31.0), on_ram: true }
+}
