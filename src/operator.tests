@@ -149,13 +149,13 @@ test "a printed plan makes the part, and what's said to be in the way is there" 
   _ = work_order(edit rng, [:varied], 1, 5).expect_sound(edit rng)
 }
 
-test "the same goes for parts that hook over the punch or the ram" (seed: u64) {
+test "a report holds in the model for parts that hook over the punch or the ram" (seed: u64) {
   set_time_limit(120s)
   var rng = random.new(seed)
   _ = work_order(edit rng, [:hooked], 2, 4).expect_sound(edit rng)
 }
 
-test "the same goes for stops in sheet of any thickness, under any open height" {
+test "printed stops hold in the model for sheet of any thickness, under any open height" {
   set_time_limit(120s)
   var rng = random.new(1), with_stops = 0
   for _ in 0..200 {
@@ -173,7 +173,7 @@ test "the same goes for stops in sheet of any thickness, under any open height" 
   expect with_stops >= 10
 }
 
-test "the same goes for parts whose bends are close together and shallow" (seed: u64) {
+test "a report holds in the model for parts with close, shallow bends" (seed: u64) {
   set_time_limit(120s)
   var rng = random.new(seed)
   _ = work_order(edit rng, [:bumped], 2, 5).expect_sound(edit rng)
@@ -185,14 +185,14 @@ const styles_and_sizes: List<(shop.Style, Size, Size)> = [
   (:hooked, 2, 4),
 ]
 
-test "the same goes with a gauge, set as it's printed" (seed: u64) {
+test "a report holds in the model with the gauge set as it's printed" (seed: u64) {
   set_time_limit(120s)
   var rng = random.new(seed)
   (style, fewest, most) = each(styles_and_sizes)
   _ = work_order(edit rng, [style], fewest, most).with_gauge(edit rng).expect_sound(edit rng)
 }
 
-test "the same goes with a margin, with or without a gauge" (seed: u64) {
+test "a report holds in the model with a margin, with or without a gauge" (seed: u64) {
   set_time_limit(120s)
   var rng = random.new(seed)
   (style, fewest, most) = each(styles_and_sizes)
@@ -219,7 +219,7 @@ test "the shop's jobs include long plans, and parts that are in their own way" {
   expect long_plans >= 20 and tangles >= 10
 }
 
-test "they include many that only their margin stops" {
+test "the shop's jobs include many that only their margin stops" {
   set_time_limit(120s)
   var rng = random.new(1), stopped = 0
   for _ in 0..200 {

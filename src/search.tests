@@ -85,7 +85,9 @@ test "finds an order exactly when trying them all does" (seed: u64) {
 }
 
 // So few bends would otherwise be settled in the first turn.
-test "so does each course alone, though its turns are cut short" (seed: u64) {
+test "each course alone finds an order just if there is one, though its turns are cut short" (
+  seed: u64,
+) {
   bend_count = each(1, 3, 6)
   rules = random_rules(bend_count, seed)
   directions = List.filled(bend_count, Direction.up)

@@ -178,7 +178,7 @@ test "the sheet's end grazes with the same tolerance as its faces" {
   expect last_stroke(part, press(frame: [bed]))?.severity == severity
 }
 
-test "so does an end that has next to no straight after its bend" {
+test "an end with next to no straight after its bend grazes with the usual tolerance" {
   (overlap, severity): (F64, Severity?) =
     each((-0.02, none), (0.0, :too_close), (0.002, :too_close), (0.02, :collision))
 

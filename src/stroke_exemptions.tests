@@ -61,7 +61,7 @@ test "a flap that's barely out of line with its leg is no longer meant to touch 
   expect is_collision(found, :meets(:straight(0), :die))
 }
 
-test "nor is it meant to touch the punch" {
+test "a flap that's barely out of line with its leg is no longer meant to touch the punch" {
   tools = brake(mirrored([(0.0, 0.0), (40.0, 40.0)]))
   var part = folded([10.0, 25.0, 30.0], [-0.2, 90.0])
   part.bends[1].radius = 0.0

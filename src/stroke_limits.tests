@@ -62,7 +62,7 @@ test "a wire is found wherever and whenever any of the sheet reaches it" (seed: 
   }
 }
 
-test "the same goes for a sheet that ends in a bend" (seed: u64) {
+test "a wire is found wherever a sheet that ends in a bend reaches it" (seed: u64) {
   set_time_limit(120s)
   var rng = random.new(seed), trial = clear_trial(edit rng, 0.0)
   while trial.part.straights[0] > 0.0 and trial.part.straights[trial.made.size] > 0.0 {

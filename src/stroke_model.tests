@@ -66,7 +66,7 @@ test "a clear stroke is clear in the model, and a collision is there too" (scene
 }
 
 // Generated scenes lean toward shallow bends, whose flaps seldom reach anything.
-test "the same goes for parts with steep bends" (drawn: Scene, seed: u64) {
+test "a stroke's check agrees with the model for parts with steep bends" (drawn: Scene, seed: u64) {
   set_time_limit(120s)
   var scene = drawn, rng = random.new(seed)
   for edit fold in scene.folds {
@@ -78,13 +78,13 @@ test "the same goes for parts with steep bends" (drawn: Scene, seed: u64) {
   _ = scene.trial().expect_agreement()
 }
 
-test "the same goes for any tools, open height and angle" (seed: u64) {
+test "a stroke's check agrees with the model for any tools, open height and angle" (seed: u64) {
   set_time_limit(120s)
   var rng = random.new(seed)
   for _ in 0..10 { _ = shop.trial(edit rng).expect_agreement() }
 }
 
-test "the same goes with a margin" (seed: u64) {
+test "with a margin, a stroke's check agrees with the model, and its collisions stay" (seed: u64) {
   set_time_limit(120s)
   var rng = random.new(seed)
   for _ in 0..10 {
@@ -95,7 +95,9 @@ test "the same goes with a margin" (seed: u64) {
   }
 }
 
-test "the same goes for bends that are close together and shallow" (seed: u64) {
+test "with close, shallow bends, a stroke's check agrees with the model, and its collisions stay" (
+  seed: u64,
+) {
   set_time_limit(120s)
   var rng = random.new(seed)
   for _ in 0..10 {
@@ -135,7 +137,7 @@ test "the shop's strokes get every kind of answer" {
       + "slip in descent"
 }
 
-test "so do its strokes with close, shallow bends" {
+test "of the shop's strokes with close, shallow bends, many are spared and many ruled out" {
   set_time_limit(120s)
   var rng = random.new(1), spared = 0, ruled_out = 0
   for _ in 0..1000 {
@@ -152,7 +154,7 @@ test "a collision stays, whatever is done to the bends that it doesn't depend on
   expect_stays(scene.trial())
 }
 
-test "the same goes for all the tools in the shop" (seed: u64) {
+test "with any of the shop's tools, a collision stays whatever is done to other bends" (seed: u64) {
   var rng = random.new(seed)
   expect_stays(shop.trial(edit rng))
 }

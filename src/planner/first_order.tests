@@ -84,13 +84,13 @@ test "a close call leaves out what a stop would avoid" {
     and calls.all(call => call.obstruction.cause is :meets(_, :frame("arm")))
 }
 
-test "the verdict is the one that trying every order gives" (seed: u64) {
+test "in a cramped machine, the verdict is the one that trying every order gives" (seed: u64) {
   set_time_limit(120s)
   var rng = random.new(seed)
   _ = expect_as_if_all_were_tried(work_order(edit rng, [:cramped], 1, 4).job())
 }
 
-test "the same goes for parts that hook over the ram, many of which need a stop" {
+test "hooked parts get the verdict that trying every order gives, and many need a stop" {
   set_time_limit(120s)
   var rng = random.new(1), with_stops = 0
   for _ in 0..200 {
@@ -103,7 +103,7 @@ test "the same goes for parts that hook over the ram, many of which need a stop"
   expect with_stops >= 20
 }
 
-test "the same goes for parts whose bends are close together and shallow" (seed: u64) {
+test "parts with close, shallow bends get the verdict that trying every order gives" (seed: u64) {
   set_time_limit(120s)
   var rng = random.new(seed)
   _ = expect_as_if_all_were_tried(work_order(edit rng, [:bumped], 2, 4).job())

@@ -54,7 +54,7 @@ test "with a gauge, the order is the best that trying them all gives" (seed: u64
   _ = expect_best_with_gauge(edit rng)
 }
 
-test "the same goes among the orders that keep a margin" (seed: u64) {
+test "with a gauge and a margin, the order is the best of those that keep the margin" (seed: u64) {
   set_time_limit(120s)
   var rng = random.new(seed)
   margin = shop.margin(edit rng)
@@ -62,7 +62,7 @@ test "the same goes among the orders that keep a margin" (seed: u64) {
 }
 
 // Otherwise the tests above could pass without trying much.
-test "those orders include many with stops, and many with scribed steps" {
+test "the best gauged orders include many with stops, and many with scribed steps" {
   set_time_limit(120s)
   var rng = random.new(1)
   orders = List.filled_by(400, _ => expect_best_with_gauge(edit rng))
@@ -104,7 +104,7 @@ fn expect_gauged_order_is_not_lost(job: Job) -> Bool {
   ungauged is :undecided
 }
 
-test "the same goes for the order that a gauge picks" (seed: u64) {
+test "a gauge's order that keeps the margin anyway isn't lost to the limit" (seed: u64) {
   set_time_limit(120s)
   var rng = random.new(seed)
   job = work_order(edit rng, [:flanged], 2, 4).with_gauge(edit rng).with_margin(edit rng).job()
@@ -112,7 +112,7 @@ test "the same goes for the order that a gauge picks" (seed: u64) {
 }
 
 // Otherwise the test above could pass without trying much.
-test "many of those jobs are undecided without their gauge" {
+test "at the least limit, many jobs with a margin only get an order through their gauge" {
   set_time_limit(120s)
   var rng = random.new(1)
   jobs = List.filled_by(
@@ -122,7 +122,7 @@ test "many of those jobs are undecided without their gauge" {
   expect jobs.count(expect_gauged_order_is_not_lost) >= 10
 }
 
-test "such an order isn't called the best if the margin gives it a stop" {
+test "an order that's chosen without the margin isn't called the best if that adds a stop" {
   (margin, stops): (Length, List<Size>) = each((0.5, []), (3.0, [1]))
   back_gauge = BackGauge { nearest: 10.0, farthest: 500.0, finger: 10.0, heights: [0.2] }
   frame = [FrameDrawing { ..block("clamp", -8.0, 25.0, 8.0, 35.0), on_ram: true }]

@@ -5,7 +5,7 @@ import ../machine { Drawing, Machine }
 import ../shop { WorkOrder, work_order }
 import ../units { Length }
 
-test "the same goes with a margin, which changes many verdicts in each way" {
+test "a margin changes many verdicts in each way, and each is what trying every order gives" {
   set_time_limit(120s)
   var rng = random.new(1), changes = Map<Text, Int>()
   for _ in 0..1000 {
