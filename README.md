@@ -1,66 +1,16 @@
 # bendseq
 
-Works out the flat length of a sheet metal part, and finds a bending order that keeps it clear of a
-press brake's punch, die and frame. If there's no such order, it says what's in the way. If the
-machine has a back gauge, it sets that for every step.
+bendseq plans a sheet metal part for a press brake. You describe the part and the machine in a file,
+and it prints the flat length to cut and an order in which to make the bends. If every order runs
+into something, it tells you what's in the way.
 
-    stet build
-    tmp/main examples/bracket.json
+A press brake folds sheet by pushing a blade, the **punch**, into the groove of a block, the **die**.
+The **ram** is the beam that carries the punch down and back up, and one such trip is a **stroke**.
+The sheet on both sides of the bend swings upward during a stroke, so if you fold in the wrong order,
+an earlier flap can hit the machine. bendseq works on a side view, and ignores springback.
 
-```
-Flat length: 226.59 mm
-
-Bend  Angle  Direction  Allowance  Line from end A
-   1    90°  down         4.52 mm         22.26 mm
-   2    60°  up           3.02 mm         66.03 mm
-   3    90°  up           4.52 mm        159.80 mm
-   4    90°  up           4.52 mm        214.33 mm
-
-Bending order:
-
-Step  Bend  Face up  End into the machine
-   1     1  bottom   A
-   2     2  top      A
-   3     4  top      B
-   4     3  top      B
-```
-
-"End into the machine" names the end of the blank whose side of the bend goes behind the punch.
-
-A step may end with a **stop**, where the ram only rises by the sheet's thickness, and never past its
-open height. The printed rise is rounded down to 0.01 mm. For `tmp/main examples/gooseneck.json`, this
-follows the table:
-
-```
-Step 2: raise the ram only 2.00 mm, then slide the part off sideways.
-```
-
-A step has a stop just when its full rise would hit or graze the sheet, by the punch or by anything
-else on the ram, or wouldn't keep the margin. Without a gauge, an order with no stops is preferred,
-but one with stops needn't have the fewest. "Impossible" and "Too close to call" are judged with
-stops allowed.
-
-For `tmp/main examples/deep-channel.json`, the output ends like this:
-
-```
-Impossible: bends 1 and 2 can't both be made, in any order or orientation.
-In the way: the punch.
-
-- Bend 1 after 2, either end in: straight 3 hits the punch at about 49° of bend.
-- Bend 2 after 1, either end in: straight 1 hits the punch at about 49° of bend.
-```
-
-| Exit code | Meaning |
-|-|-|
-| 0 | Here's an order that clears, with any stops that it needs. |
-| 1 | Every order and orientation is ruled out, even with stops. |
-| 2 | The file or the command line has a mistake, or the output couldn't be written. |
-| 3 | Too close to call: an order has no collision, but grazes something or has a shallow bend inside the die's groove, and none is sure to clear. Or margin not kept: there's an order without the margin, but none is sure to keep it. |
-| 4 | Undecided: the search reached its limit. The part may still be possible. |
-
-## The job file
-It's JSON, in millimeters and degrees, and every field but `margin` and `back_gauge` is required.
-This is examples/channel.json:
+## Run a job
+A job is a JSON file. This one is examples/channel.json, a channel with two square bends:
 
 ```json
 {
@@ -85,13 +35,39 @@ This is examples/channel.json:
 }
 ```
 
+Build the program and run it from the project's folder:
+
+    stet build
+    tmp/main examples/channel.json
+
+```
+Flat length: 139.05 mm
+
+Bend  Angle  Direction  Allowance  Line from end A
+   1    90°  up           4.52 mm         27.26 mm
+   2    90°  up           4.52 mm        111.79 mm
+
+Bending order:
+
+Step  Bend  Face up  End into the machine
+   1     1  top      A
+   2     2  top      A
+```
+
+Cut the sheet to the flat length, and mark each bend's line, measuring from the end that you call A.
+For each step, lay the sheet with the given face up and the given end behind the punch.
+
+## Write a job
+Lengths are in millimeters, and angles in degrees. Every field above is required.
+
 **The part** runs from end A to end B, and its straights and bends are numbered from 1 that way.
-- `straights` are the flat stretches between the bends' arcs, and **not outside dimensions**. There's
-  one more of them than there are bends.
-- `angle` is how far a bend turns from flat, up to 179. `radius` is its inside radius. `up` folds
-  toward the sheet's top face, and `down` toward its bottom face.
-- `k_factor` places the layer that doesn't stretch, from 0 at a bend's inside to 1 at its outside. A
-  bend uses up angle × (radius + k_factor × thickness), with the angle in radians.
+- The `straights` are the flat stretches between the bends' arcs, and **not outside dimensions**.
+  There's one more of them than there are bends.
+- A bend's `angle` is how far it turns from flat, up to 179, and its `radius` is the inside one. It
+  folds `up` toward the sheet's top face, or `down` toward its bottom face.
+- The `k_factor` places the layer that doesn't stretch, from 0 at a bend's inside to 1 at its outside.
+  A bend's allowance, which is the sheet that it uses up, is angle × (radius + k_factor × thickness),
+  with the angle in radians.
 
 **The machine** is drawn from the side, with x toward its back and y upward. Each outline lists the
 `[x, y]` corners of a solid shape, in either direction.
@@ -99,41 +75,29 @@ This is examples/channel.json:
 - The `punch` is drawn lowered, with its tip as a corner at `[0, 0]`. Give a round or flat nose a
   lowest corner in its middle. The nose has to fit within each bend's inside radius, so for a radius
   of 2 mm, a flat has to be under 0.4 mm wide.
-- A `frame` part that's `on_ram` moves with the punch, and is drawn lowered with it. The others
-  stand still.
-- `open_height` is how far the punch's tip is above the die when the ram is up.
+- The `frame` lists everything else that the sheet could hit. A part that's `on_ram` moves with the
+  punch, and is drawn lowered with it. The others stand still.
+- The `open_height` is how far the punch's tip is above the die when the ram is up.
 
-## The margin
-A frame is measured with a tape, and long flanges sag. To leave room for that, `machine` may have a
-margin, from 0 to 100000 mm. It's 0 if it's left out.
+### A margin
+To leave room for rough measurements and sagging flanges, add a field such as `"margin": 3` to
+`machine`. It may be from 0 to 100000 mm, and is 0 if it's left out.
 
-    "margin": 3
+The sheet then stays that far from every `frame` part, fixed or on the ram, by the shortest straight
+line. More than about 0.02 mm beyond the margin is always enough, and exactly the margin isn't. It
+doesn't apply to the punch, the die, the gauge's finger or the sheet itself. The usual preferences
+choose among the orders that keep it. A job that gets no order without its margin gets the same
+report with it.
 
-The sheet then stays at least that far from every `frame` part, fixed or on the ram, throughout each
-stroke. That's the shortest straight line, in any direction and at corners too. More than about
-0.02 mm beyond the margin is always enough. It doesn't apply to the punch, the die, the gauge's finger
-or the sheet itself.
-
-The usual preferences choose among the orders that keep the margin, and a step gets a stop if only
-the full rise would come too near. A margin never makes a part impossible. If there's an order, but
-none that keeps the margin, the exit code is 3, and you're told where one order comes too near:
-
-```
-Margin not kept: there's an order without the margin, but none is sure to keep it.
-
-- Bend 1, end A in: bend 1 enters the margin around the frame (bed) at about 45° of bend.
-```
-
-A job that gets no order without its margin gets the same report with it.
-
-## The back gauge
-`machine` may have a gauge, with all four of these fields:
+### A back gauge
+A back gauge is a finger behind the die that you push the sheet against, to put the bend's line under
+the punch. If your machine has one, add all four of its fields to `machine`:
 
     "back_gauge": {"nearest": 10, "farthest": 500, "finger": 10, "heights": [0.2, -12, 15]}
 
-Its finger is a level bar that's `finger` thick, at least 2 mm, and runs backward without end. Its
-upright front face travels from x = `nearest` to `farthest`, and its underside is at y = one of the
-`heights`. For `tmp/main examples/gauged.json`, the order is:
+The finger is a level bar that's `finger` thick, at least 2 mm, and runs backward without end. Its
+upright face travels from x = `nearest` to `farthest`, and its underside is at one of the `heights`.
+For examples/gauged.json, the order is:
 
 ```
 Step  Bend  Face up  End into the machine     Gauge     Height  Back off
@@ -141,183 +105,149 @@ Step  Bend  Face up  End into the machine     Gauge     Height  Back off
    2     2  bottom   A                     46.26 mm  -12.00 mm      9 mm
 ```
 
-- **Gauge** is how far behind the punch's center to set the finger's face. Push the sheet against it.
-- **Height** is where to set the finger's underside, measured up from the die's top. In step 2 the
-  first flange hangs down, so the finger goes below the die's top to meet it.
-- **Back off** is how far the finger moves straight back, once the punch touches the sheet and before
-  bending starts. It stays there for the rest of the stroke. It's the least whole number of
-  millimeters, at least 1, that clears the sheet, here as the hanging flange swings out.
+- **Gauge** is how far behind the punch's center to set the finger's face.
+- **Height** is where to set its underside, measured up from the die's top.
+- **Back off** is how far the finger moves straight back once the punch touches the sheet, and it
+  stays there for the rest of the stroke. It's the least whole number of millimeters, at least 1,
+  that clears the sheet.
 
 A step uses the first listed height at which:
 1. some sheet is within 0.01 mm of the face, at least 0.5 mm from the finger's top and underside,
 2. the finger clears the die, the punch and all that's on the ram, throughout the stroke, and
 3. the position is at least `nearest`, and with the back-off added is at most `farthest`.
 
-The finger passes between fixed frame parts. If no height works, the step's row ends in
-`scribe  -  -`: take the finger away, and sight a marked line. The exit code is still 0.
+If no height works, the step's row ends in `scribe  -  -`. Take the finger away for that step, and
+sight a marked line.
 
-Of all the orders that clear, with stops allowed, you get the one with the fewest scribed steps, then
-the fewest stops, and then the fewest turns. A step is one turn if its face up, its end into the
-machine or both differ from the previous step's. At the first step where tied orders differ, the
-lower bend wins, and then end A. A job that has no order gets the same report as without its gauge.
-But one with a margin that's undecided without its gauge may get an order with it.
+You get the order with the fewest scribed steps, then the fewest stops, and then the fewest turns. A
+step is one turn if its face up, its end or both differ from the previous step's. At the first step
+where tied orders differ, the lower bend wins, and then end A.
 
-## What's checked in a stroke
-The sheet lies on the die, and the punch comes down from its open height. The sheet wraps around the
-tip at the bend's radius, while its legs rise equally and slide over the groove's shoulders. Then
-the punch goes back up, to its open height or to a stop. The check bounds how far each piece can
-move between the moments that it looks at, so even a thin obstacle in mid-swing is found. NOTES.md
-has the tolerances.
+## Read the answer
+| Exit code | Answer | Meaning |
+|-|-|-|
+| 0 | Bending order | The order clears, with any stops that it gives. |
+| 1 | Impossible | Every order and orientation is ruled out, even with stops. |
+| 2 | | The file or the command line has a mistake, or the output couldn't be written. |
+| 3 | Too close to call | No order is sure to clear, even with stops. One has no collision, but grazes something or has a shallow bend inside the die's groove. |
+| 3 | Margin not kept | There's an order without the margin, but none is sure to keep it. |
+| 4 | Undecided | The search reached its limit. The part may still be possible. |
 
-Each leg has to be flat out to the die's shoulder, and a stroke with a shorter leg is never offered.
-But a short leg only rules a stroke out if it would still be too short with its **shallow bends**
-counted as flat. Shallow means 10° or less, and folding the same way as the bend that's being made.
-Otherwise the stroke is a close call, unless some other collision rules it out. So a bump-bent curve
-may get exit code 3, with lines like this:
+For codes 1 and 3, the report says what happens, and when. For examples/deep-channel.json, it ends:
 
 ```
-- Bend 2, end A in: the leg toward end A has a shallow bend inside the die's groove.
+Impossible: bends 1 and 2 can't both be made, in any order or orientation.
+In the way: the punch.
+
+- Bend 1 after 2, either end in: straight 3 hits the punch at about 49° of bend.
+- Bend 2 after 1, either end in: straight 1 hits the punch at about 49° of bend.
 ```
+
+### Stops
+A step ends with a **stop** just when the ram's full rise would hit or graze the sheet, or wouldn't
+keep the margin. The ram then only rises by the sheet's thickness, and never past its open height. The
+printed rise is rounded down to 0.01 mm. For examples/gooseneck.json, this follows the order:
+
+```
+Step 2: raise the ram only 2.00 mm, then slide the part off sideways.
+```
+
+Without a gauge, an order with no stops is preferred, but one with stops needn't have the fewest.
+
+### Short legs and shallow bends
+A bend's **legs** are the flat sheet on each side of it. Each has to reach the groove's edge, the
+die's **shoulder**, and a stroke with a shorter leg is never offered. But that only rules the stroke
+out if the leg would still be too short with its **shallow bends** counted as flat. Those are of 10°
+or less, and fold the same way as the bend that's being made. So a curve that's made of many close,
+shallow bends may be too close to call.
+
+### The search's limit
+Most parts take a fraction of a second, even with forty bends. But a long, curved part that reaches
+the frame can have too many orders to try, so the search gives up at a limit. With up to forty bends,
+that took 9 to 46 s and under 150 MB in our trials. Work is counted and never timed, at the rates in
+src/work.stet, so the same file always gets the same answer.
+
+- The search gets 15,000,000,000 + 500 × bends³ units of work without stops, and as much again with
+  them. The limit never cuts short the check of one stroke, or the final check of an answer.
+- A margin adds nothing to that. The job is first planned without it, and that order stands if it
+  keeps the margin. Otherwise the search goes on with the work that's left.
+- With a gauge, the search for the best order gets 10,000,000,000 units more. From about sixteen
+  bends on it often uses them all, which added 5 to 20 s. You then get the best order that it found,
+  and the report ends with "The search reached its limit, so a better order may exist."
+- If the search for the margin gives up, the gauge's units go to finding the order that the job gets
+  with no margin. That one is offered if it keeps the margin, and the report ends with the same line
+  if the margin gives it another stop.
+
+### What isn't checked
+- The machine isn't checked against itself, apart from the gauge's finger. A clamp on the ram that
+  comes down onto a fixed frame part still gets an order.
+- The finger is taken to pass between fixed frame parts, so see that yours has room to.
+- The sheet is taken to slide in and out sideways, and that isn't checked, even at a stop.
 
 A support that's level with the die counts as a graze, since the sheet lies on it. If there's no
 margin, you can draw it 0.1 mm low.
 
-Apart from the gauge's finger, the machine isn't checked against itself, so a clamp on the ram that
-comes down onto a fixed frame part still gets an order. Sliding the sheet in and out sideways isn't
-checked either, even at a stop.
+## What's proved and what's only tested
+**The arithmetic and the logic are proved, but the geometry is only tested.** The program has a
+*clearance check*, which follows one stroke from start to finish. It isn't proved that a stroke which
+passes that check really clears, or that a collision which it finds is real. Both are tested on many
+generated parts and machines, against a separate, simple model of the sheet.
 
-## The search's limit
-For most parts, finding an order takes a fraction of a second, even with forty bends. But the worst
-case grows exponentially. It's met by a long, curved part whose middle bends reach the frame
-whichever end goes in. So the search gives up at a limit, and the output then ends like this:
+"Proved" means that it holds for every job, in any run that finishes. "Checked on every run" means
+that the program is proved to test its own answer, and would stop with an error rather than print one
+that fails. All of it starts from the job as it was read. It's only tested that your file is read
+correctly, and that its mistakes are refused.
 
-```
-Undecided: the search reached its limit. The part may still be possible.
-```
+| You're told | What you can count on | What's only tested |
+|-|-|-|
+| The flat length | It's proved to be the sum of every straight and allowance, with each bend's line in the middle of its allowance. | The table's layout is only tested. |
+| An order | It's checked on every run that each bend is made once, that each step passes the clearance check, and that a step has a stop just if it needs one to pass. It's proved that this is the order that's printed, with the right face up. | It's only tested that the sheet really clears, and that a part which can be made gets an order. |
+| An order with a margin | It's proved that the check is given your margin for every frame part, and that a margin never makes a part impossible. | It's only tested that the sheet really stays that far away, and that the usual preferences still apply. |
+| A gauge setting | It's proved to stay within the gauge's travel, and that a job which gets an order without its gauge gets one with it. | It's only tested that the setting puts the bend's line within 0.02 mm of the punch's center, that the finger really clears, that a step is only scribed when it has to be, and that the order is the best. |
+| Impossible | It's checked on every run that every order, with either end in, has a stroke in which the clearance check finds a collision, even with a stop and no margin. | It's only tested that those collisions are real, that a full rise wouldn't avoid them, and that the report blames the right things. |
+| Any other answer | It's proved that "too close to call" is never about the margin, and that "margin not kept" is only said of a job that has an order without it. | It's only tested that these answers, and stops, are only given when they have to be, and that the search gives up at its limit and no sooner. |
 
-The limit is **15,000,000,000 + 500 × bends³ units of work** for an order without stops, and as much
-again with stops allowed. Work is counted and never timed, so the same file always gets the same
-answer. It counts what's measured in each stroke and what the search remembers, at the rates in
-src/work.stet, where a unit is roughly a nanosecond.
+### The finer points
+These are for a programmer. `stet prove --list-claims` lists the claims themselves.
+- **The blank.** Each allowance is proved to be within 0.00000001 mm of the formula, and the lines to
+  be in order and on the sheet. The sum is taken in floating point.
+- **The clearance check** is made of smaller checks. It's proved that a stroke only passes if they all
+  do, that a close call never hides a collision, and that none leaves out a frame part. It's only tested
+  that they cover the whole sheet and the whole stroke, and that what they skip is safe to skip.
+- **A sweep** follows one gap through a stroke. For gaps and travels under 1000 km, it's proved to skip
+  no moment, to find a collision only where it measures no gap, and to pass if it always measures at
+  least 0.0201 mm. If it passes, the true gap stays above zero, provided that gaps are measured to
+  0.0142 mm and travel isn't understated. Those two conditions are only tested.
+- **A leg** is proved to pass just if its sweep against the shoulder does. If a shallow bend ends it,
+  it only rules a stroke out if that sweep also fails it with its shallow bends flat. Finding those
+  bends, and the two lengths, is only tested.
+- **The margin.** It's proved that a job with no order without its margin gets the same verdict with
+  it, and that you get an order if the one with no margin and no gauge passes the check with your
+  margin. If it's the order with the gauge that passes, the job is proved never to be undecided, but
+  it's only tested that you then get an order.
+- **The gauge.** It's proved that a job with no order without its gauge gets the same verdict with it,
+  except that an undecided job with a margin may get an order. Each setting is worked out with just
+  the earlier bends made, at the first height that the program accepts. Its back-off is at least 1 mm,
+  ends no more than 0.0000001 mm past `farthest`, and passes a sweep against the sheet, which a
+  millimeter less doesn't unless it's 1 mm. That the printed height is the checked one is only tested.
+- **The output.** It's proved that a job gets one report and a refused file none, with each step's
+  setting, and that exit codes 0, 1 and 4 match a report that was written. Each stop has a line, whose
+  rise is at most the thickness and less than 0.0101 mm under it. It's only tested that printing
+  doesn't round that up, and that the stroke was checked that far.
 
-With up to forty bends, giving up took 9 to 46 s and under 150 MB in our trials, some with outlines
-of thousands of corners. The cube leaves room for long, plain parts, such as a corrugation of 500
-bends. The limit never cuts short the check of one stroke, or the final check of an answer.
+The model, src/model.tests, shares no geometry with the program. It judges generated strokes with nine
+dies and six punches, and follows printed orders with their stops and gauge settings. It looks at all
+of the ram's way down and up, and at 15 moments of each bend. Other tests put wires in the sheet's
+path, change a dimension until a stroke just collides, and compare verdicts on up to five bends with
+trying every order.
 
-A margin adds nothing to the limit. The job is first planned without it, and that order stands if it
-keeps the margin. Otherwise the search goes on with the work that's left.
+## Work on the code
+Run `stet test` as you edit. A change has to pass `stet prove --thorough`, and then
+`stet test --thorough --scripts`. NOTES.md has the rules that must always hold, and the tolerances.
 
-With a gauge, the search for the best order starts from that one, and gets **10,000,000,000 units**
-more. In our trials, ten bends took about 0.2 s, or 1 s with outlines of hundreds of corners. From
-about sixteen bends on, it often reaches that limit, which added 5 to 12 s, or about 20 s with 2,000
-heights. It then offers the best order that it found, with every setting, exits with 0, and ends with:
-
-```
-The search reached its limit, so a better order may exist.
-```
-
-If the search for an order that keeps the margin gives up, the gauge's units go to finding the order
-that the job gets with its gauge and no margin. That one is offered if it keeps the margin. If the
-margin gives it another stop, the output ends with the same line.
-
-## What's proved and what's tested
-The proofs are about runs that finish, and they all share three gaps:
-- They cover the logic, but not the geometry. The *clearance check* is the program's test of one
-  stroke, and it's only tested that the gaps which it measures are the real ones.
-- They don't say that a part which can be made gets an order. It's only tested that the search finds
-  one, that it only offers stops or says "too close to call" or "margin not kept" when it has to, and
-  that it gives up at its limit and no sooner. Its verdicts are compared with trying every order.
-- They start from the job as it was read. It's only tested that the file is read correctly, margin
-  included, and that its mistakes are refused.
-
-"Checked on every run" means that the program tests its own answer before printing it. If that test
-ever failed, it would stop with an error, and print no report.
-
-**The blank** (src/part.stet)
-- Proved: each allowance is within 0.00000001 mm of the formula above. The flat length is the sum of
-  every straight and allowance, added in floating point. Each bend's line is in the middle of its
-  allowance, and the lines are in order and on the sheet.
-
-**An offered order** (src/planner.stet, src/stroke.stet, src/sweep.stet)
-- Checked on every run, and proved never to be skipped: the order makes each bend exactly once, and
-  each stroke passes the clearance check, with just the earlier steps' bends made. A step with a stop
-  passes with the short rise, and doesn't with the full one. Every other step passes with the full rise.
-- Proved: a stroke only passes if every one of its checks does, and a close call in one never hides a
-  collision in another. The check of a *section*, which is one straight or one bend, takes in every
-  part of the frame.
-- Proved, for gaps and travels under 1000 km: a *sweep*, which follows one gap through a stroke, skips
-  no moment. If it passes, the true gap stays above zero, provided that gaps are measured to 0.0142 mm
-  and travel isn't understated. It only reports a collision where it measures no gap, and always
-  passes if it measures at least 0.0201 mm throughout.
-- Proved: a leg passes just if it passes the sweep against the die's shoulder at its real length. If a
-  shallow bend ends it, it only rules a stroke out if that sweep also fails it with its shallow bends
-  flat. Finding the shallow bends, and those two lengths, is only tested.
-- Only tested: the sheet's shape and motion and how far the ram rises, and so those gaps and
-  travels. That a stroke's checks run from its start to its finish, and cover its seating on the
-  die, both legs, every section and every pair of sections. And that it's safe to pass some things
-  without a sweep: the tools' faces where they form the bend, and pairs of sections that can't move
-  into each other.
-
-**The margin** (src/stroke.stet, src/planner.stet, src/proofs/planner.stet)
-- Proved: in the check of an offered order, each sweep against a frame part is given your margin.
-  That the sweep then keeps the sheet that far away is only tested.
-- Proved: a margin never makes a part impossible. A job that gets no order without its margin gets the
-  same verdict with it. One that does get an order without it is never "too close to call", and no
-  other is told "margin not kept".
-- Proved: take the order that the job gets with no margin and no gauge. If that passes the clearance
-  check with your margin, with stops allowed, you get an order, even if the search reaches its limit.
-- Proved: if the order that the job gets with its gauge and no margin passes that check, the job is
-  never undecided. That you then get an order, and aren't told that none keeps the margin, is only
-  tested.
-- Only tested: that the usual preferences choose among the orders that keep the margin.
-
-**The back gauge** (src/gauge.stet, src/ranking.stet, src/planner.stet)
-- Proved: a job that gets an order without its gauge gets one with it. Any other gets the same verdict,
-  except that an undecided job with a margin may get an order. The order is checked like any other,
-  and each step's setting is worked out with just the earlier steps' bends made.
-- Proved: a setting's position is at least `nearest`. Its back-off is at least 1 mm, and takes the
-  finger no more than 0.0000001 mm past `farthest`. With that back-off, every section of the sheet
-  passes a sweep against the finger. If it's 2 mm or more, a millimeter less doesn't pass.
-- Proved: a step uses the first listed height that the program accepts. That it accepts every height
-  that works, and so only scribes a step when it has to, is only tested.
-- Only tested: the position itself, and so that the bend's line is within 0.02 mm of the punch's
-  center. That the printed height is the one that was checked. That the sheet meets the finger's face,
-  the finger's shape, and that it clears the die and the ram. And that the order is the best, unless
-  the output says otherwise, which is compared with trying every order on up to five bends.
-
-**An impossible part** (src/refutation.stet, src/proofs/)
-- Checked on every run, and proved never to be skipped: the collisions that the search met rule out
-  every order between them, and the clearance check finds each one again, with a stop and no margin.
-- Proved: once that's checked, every order, in any orientations, has a stroke in which the clearance
-  check finds a collision, even with a stop and no margin.
-- Only tested: that what the check calls a collision is a real one, that a full rise wouldn't avoid
-  it, and the report's words, including which bends it blames.
-
-**What's printed** (src/report.stet, src/main.stet)
-- Proved: the command prints one report for the job that it read, and none for a file that it refuses.
-  The report has the blank's measurements.
-- Proved: a printed order is the one that was checked. Each step has its bend, its end, the face up
-  that the bend folds toward and, with a gauge, its setting or "scribe". Each stop has a line, which
-  gives a rise that's no more than the sheet's thickness, and less than 0.0101 mm under it. It's only
-  tested that this rise is whole hundredths, so that printing doesn't round it up, and that the stroke
-  was checked that far.
-- Proved: once the report is written, the exit code is 0 just for an order, 1 just for an impossible
-  part, and 4 just for an undecided one.
-- Only tested: the tables' headings and layout, and all the words of a verdict that isn't an order.
-
-**How the geometry is tested.** src/model.tests is a plain model of the sheet that shares no geometry
-with the program. It judges generated strokes with nine dies, six punches, open heights up to
-200 mm and angles up to 179°, with and without a stop.
-- A collision has to overlap by 0.005 mm in the model, at the section and moment reported. A leg that
-  slips or a radius that's too large has to miss by as much.
-- A clear stroke has to be clear for all of the ram's way down and up, and at 15 moments of the bend.
-  Wires are put in its path at other moments, and its dimensions are changed until it just collides.
-- A short leg that rules a stroke out has to be too short with its shallow bends left flat as well.
-- Legs are shortened and radii enlarged until they're refused, in grooves of random shapes.
-- Printed orders are followed in the model, with just the stops that they give. No two sections may
-  overlap after any step.
-- Strokes and printed orders are judged with margins too. Wires are put a margin away from the sheet
-  in any direction, and the margin is enlarged until the stroke just fails.
-- A gauge that's set as printed has to meet the sheet at the right place, and clear the sheet and the
-  tools for the whole stroke. No smaller back-off or earlier height may work with room to spare.
-- src/stroke_exemptions.tests has cases worked by hand, at the edge of what's passed without a sweep.
+- src/planner.stet reaches a verdict in stages, which are in src/planner/. They use src/search.stet
+  and src/ranking.stet to choose an order, and src/order.stet and src/refutation.stet check the answer.
+- src/stroke.stet is the clearance check, and its smaller checks are in src/stroke/.
+- src/job.stet reads the file, src/gauge.stet sets the gauge, and src/report.stet has the words.
+- Tests take their tools from src/fixtures.tests, and draw jobs from src/shop.tests. The scripts in
+  test/ run large jobs through the built program.

@@ -5,8 +5,10 @@ import ./job_file { JobFile, usual_gauge }
 import ./machine { BackGauge, FrameDrawing }
 
 const bracket_example: Str = embed "../examples/bracket.json"
+const channel_example: Str = embed "../examples/channel.json"
 const deep_channel_example: Str = embed "../examples/deep-channel.json"
 const gooseneck_example: Str = embed "../examples/gooseneck.json"
+const readme: Str = embed "../README.md"
 
 const channel: JobFile = JobFile([25.0, 80.0, 25.0], [90.0, 90.0])
 const deep_channel: JobFile = JobFile([60.0, 30.0, 60.0], [90.0, 90.0])
@@ -67,6 +69,15 @@ test "prints the flat length and a bending order" with scenarios {
 
         """,
     }
+  })
+}
+
+test "README.md's first example runs as it's shown" with scenarios {
+  with_tool(() => {
+    result = run_text(channel_example)
+    expect result.exit_code == 0
+    expect readme.contains("```json\n{channel_example}```")
+    expect readme.contains("```\n{result.stdout}```")
   })
 }
 
