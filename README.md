@@ -85,9 +85,9 @@ To leave room for rough measurements and sagging flanges, add a field such as `"
 
 The sheet then stays that far from every `frame` part, fixed or on the ram, by the shortest straight
 line. More than about 0.02 mm beyond the margin is always enough, and exactly the margin isn't. It
-doesn't apply to the punch, the die, the gauge's finger or the sheet itself. The usual preferences
-choose among the orders that keep it. A job that gets no order without its margin gets the same
-report with it.
+doesn't apply to the punch, the die, the gauge's finger or the sheet itself. Of the orders that keep it,
+one is chosen in the usual way. A job that gets no order without its margin gets the same report with
+it.
 
 ### A back gauge
 A back gauge is a finger behind the die that you push the sheet against, to put the bend's line under
@@ -128,7 +128,7 @@ where tied orders differ, the lower bend wins, and then end A.
 |-|-|-|
 | 0 | Bending order | The order clears, with any stops that it gives. |
 | 1 | Impossible | Every order and orientation is ruled out, even with stops. |
-| 2 | | The file or the command line has a mistake, or the output couldn't be written. |
+| 2 | An error message | The file or the command line has a mistake, or the output couldn't be written. |
 | 3 | Too close to call | No order is sure to clear, even with stops. One has no collision, but grazes something or has a shallow bend inside the die's groove. |
 | 3 | Margin not kept | There's an order without the margin, but none is sure to keep it. |
 | 4 | Undecided | The search reached its limit. The part may still be possible. |
@@ -188,10 +188,11 @@ A support that's level with the die counts as a graze, since the sheet lies on i
 margin, you can draw it 0.1 mm low.
 
 ## What's proved and what's only tested
-**The arithmetic and the logic are proved, but the geometry is only tested.** The program has a
-*clearance check*, which follows one stroke from start to finish. It isn't proved that a stroke which
-passes that check really clears, or that a collision which it finds is real. Both are tested on many
-generated parts and machines, against a separate, simple model of the sheet.
+**The flat length is proved. That the sheet clears your machine is only tested.** The program has a
+*clearance check*, which follows one stroke from start to finish, and it's proved that no order is
+offered without passing it. It isn't proved that a stroke which passes really clears, or that a
+collision which it finds is real. Both are tested on many generated parts and machines, against a
+separate, simple model of the sheet.
 
 "Proved" means that it holds for every job, in any run that finishes. "Checked on every run" means
 that the program is proved to test its own answer, and would stop with an error rather than print one
@@ -200,9 +201,9 @@ correctly, and that its mistakes are refused.
 
 | You're told | What you can count on | What's only tested |
 |-|-|-|
-| The flat length | It's proved to be the sum of every straight and allowance, with each bend's line in the middle of its allowance. | The table's layout is only tested. |
+| The flat length | It's proved to be the sum of every straight and allowance, with each bend's line in the middle of its allowance. | It's only tested that your numbers are read correctly. |
 | An order | It's checked on every run that each bend is made once, that each step passes the clearance check, and that a step has a stop just if it needs one to pass. It's proved that this is the order that's printed, with the right face up. | It's only tested that the sheet really clears, and that a part which can be made gets an order. |
-| An order with a margin | It's proved that the check is given your margin for every frame part, and that a margin never makes a part impossible. | It's only tested that the sheet really stays that far away, and that the usual preferences still apply. |
+| An order with a margin | It's proved that the check is given your margin for every frame part, and that a margin never makes a part impossible. | It's only tested that the sheet really stays that far away, and that the order is still chosen in the usual way. |
 | A gauge setting | It's proved to stay within the gauge's travel, and that a job which gets an order without its gauge gets one with it. | It's only tested that the setting puts the bend's line within 0.02 mm of the punch's center, that the finger really clears, that a step is only scribed when it has to be, and that the order is the best. |
 | Impossible | It's checked on every run that every order, with either end in, has a stroke in which the clearance check finds a collision, even with a stop and no margin. | It's only tested that those collisions are real, that a full rise wouldn't avoid them, and that the report blames the right things. |
 | Any other answer | It's proved that "too close to call" is never about the margin, and that "margin not kept" is only said of a job that has an order without it. | It's only tested that these answers, and stops, are only given when they have to be, and that the search gives up at its limit and no sooner. |
@@ -212,8 +213,9 @@ These are for a programmer. `stet prove --list-claims` lists the claims themselv
 - **The blank.** Each allowance is proved to be within 0.00000001 mm of the formula, and the lines to
   be in order and on the sheet. The sum is taken in floating point.
 - **The clearance check** is made of smaller checks. It's proved that a stroke only passes if they all
-  do, that a close call never hides a collision, and that none leaves out a frame part. It's only tested
-  that they cover the whole sheet and the whole stroke, and that what they skip is safe to skip.
+  do, that a close call never hides a collision, and that the check of a straight or a bend takes in
+  every frame part. It's only tested that the checks cover the whole sheet and the whole stroke, and
+  that what they skip is safe to skip.
 - **A sweep** follows one gap through a stroke. For gaps and travels under 1000 km, it's proved to skip
   no moment, to find a collision only where it measures no gap, and to pass if it always measures at
   least 0.0201 mm. If it passes, the true gap stays above zero, provided that gaps are measured to
@@ -233,12 +235,13 @@ These are for a programmer. `stet prove --list-claims` lists the claims themselv
 - **The output.** It's proved that a job gets one report and a refused file none, with each step's
   setting, and that exit codes 0, 1 and 4 match a report that was written. Each stop has a line, whose
   rise is at most the thickness and less than 0.0101 mm under it. It's only tested that printing
-  doesn't round that up, and that the stroke was checked that far.
+  doesn't round that up, and that the stroke was checked that far. The tables' layout and the words
+  of any answer but an order are only tested too.
 
 The model, src/model.tests, shares no geometry with the program. It judges generated strokes with nine
 dies and six punches, and follows printed orders with their stops and gauge settings. It looks at all
 of the ram's way down and up, and at 15 moments of each bend. Other tests put wires in the sheet's
-path, change a dimension until a stroke just collides, and compare verdicts on up to five bends with
+path, change a dimension until a stroke just collides, and compare verdicts on small parts with
 trying every order.
 
 ## Work on the code
