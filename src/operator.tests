@@ -5,10 +5,10 @@ import ./gauge { Setting }
 import ./gauge_judge
 import ./job { Job }
 import ./judge { Trial }
-import ./machine { Drawing, Machine }
+import ./machine { Drawing }
 import ./model
-import ./part { End, Part, Thickness }
 import ./order { ObstructedStep }
+import ./part { End, Thickness }
 import ./planner { Verdict }
 import ./refutation { Ban }
 import ./report

@@ -1,5 +1,4 @@
-// Reaches a verdict on a job. `propose` works one out in stages, and it's checked before it's
-// given.
+// Reaches a verdict on a job. The stages propose one, and it's checked before it's given.
 part planner/first_order, planner/margin, planner/gauging, planner/limits, proofs/planner
 
 import ./gauge
@@ -7,9 +6,9 @@ import ./job { Job }
 import ./machine { BackGauge }
 import ./motion { Rise }
 import ./order {
-  ObstructedStep, Order, Step, can_follow, obstructed_steps, is_order, is_state_before,
+  ObstructedStep, Order, Step, can_follow, is_order, is_state_before, makes_each_bend_once,
+  obstructed_steps, obstruction_at, setting_at,
 }
-import ./order { makes_each_bend_once, obstruction_at, setting_at }
 import ./ranking
 import ./refutation { Refutation }
 import ./search

@@ -1,6 +1,6 @@
 // What the tests of the planner's stages share. Each stage's own tests are beside it, in planner/.
-import ./fixtures { block, deep_gooseneck, folded, press, straight_punch, vee_die }
-import ./machine { Drawing, FrameDrawing, Machine, Outline }
+import ./fixtures { straight_punch, vee_die }
+import ./machine { Drawing, Machine }
 import ./part { Bend, End, KFactor, Part, Thickness }
 import ./units { Length }
 

@@ -1,6 +1,6 @@
 // Ranks whole orders for a machine with a gauge. It shares nothing with the search's own scores.
-import ./part { Direction }
 import ./order { Step }
+import ./part { Direction }
 
 // Lower is better: the scribed steps, the stops, the turns, and then each step's bend and end.
 pub fn rank(directions: [Direction], steps: [Step]) -> (Int, Int, Int, List<(Int, Bool)>) {

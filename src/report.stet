@@ -2,12 +2,12 @@
 import printf
 import unicode { Align }
 import ./gauge { Setting }
-import ./part { Direction, End, Part, Thickness }
 import ./order { ObstructedStep, Order }
+import ./part { Direction, End, Part, Thickness }
 import ./planner { Verdict }
 import ./refutation { Pattern, Refutation }
 import ./sheet { Section }
-import ./stroke { Cause, Obstacle, Obstruction, Setup }
+import ./stroke { Cause, Obstacle, Obstruction }
 
 // A tangled part can have thousands of obstructions, and the first few show what's wrong.
 const max_listed = 12

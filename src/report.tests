@@ -2,8 +2,8 @@ import ./fixtures { block, folded, press }
 import ./job { Job }
 import ./machine { Machine }
 import ./order { Step }
-import ./stroke { Setup }
 import ./part { Thickness }
+import ./stroke { Setup }
 
 fn verdict_on(part: Part, machine: Machine = press()) -> Text {
   verdict(part, planner.plan(Job { part, machine }))

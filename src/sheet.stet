@@ -70,8 +70,7 @@ pub data Leg {
   is_stopped_by_shallow_bend: Bool,
 }
 
-// Any bend that's made stops the real leg. With its shallow bends counted as flat, it may be
-// longer.
+// Any bend that's made stops the real leg. It may be longer with its shallow bends taken as flat.
 pub type ShallowBends = as_made | as_flat
 
 pub fn Half.leg(self, shallow_bends: ShallowBends) -> Leg {

@@ -3,7 +3,7 @@ import random { Rng }
 import ./fixtures { block, dies, gooseneck, punches, slot_die, straight_punch, stub_punch, vee_die }
 import ./job { Job }
 import ./judge { Trial }
-import ./machine { BackGauge, Drawing, Machine, FingerThickness, FrameDrawing, Outline }
+import ./machine { BackGauge, Drawing, FingerThickness, FrameDrawing, Machine }
 import ./part { Angle, Bend, End, KFactor, Part, Thickness }
 import ./stroke { Setup }
 import ./units { Coordinate, Length }

@@ -3,7 +3,7 @@
 part stroke/bodies, stroke/seating, stroke/clearance, stroke/swing, proofs/stroke
 
 import math
-import ./geometry { Circle, Edge, Point, Polygon, point, rounding }
+import ./geometry { Circle, Point, Polygon, point, rounding }
 import ./job { Job }
 import ./motion { Motion, Phase, Pose, Rise, Support }
 import ./overhang { punch_overhang }

@@ -1,6 +1,6 @@
 import ./fixtures { block, folded, press, straight_punch, vee_die }
 import ./machine { Drawing, FrameDrawing, Machine, Outline }
-import ./part { Bend, Part }
+import ./part { Part }
 import ./units { Length }
 
 // Checks the last bend, with all the others made.
