@@ -28,6 +28,9 @@ pub fn Order.without_stops(setups: [Setup]) -> Order {
 // Gives a stop to each step that doesn't clear with the full rise, whether or not that helps.
 pub fn Order.with_needed_stops(job: Job, setups: [Setup]) -> Order {
   claim result.setups() == setups
+  claim every at, step in result.steps {
+    step.has_stop == (obstruction_at(job, setups, at, :full) is not none)
+  }
 
   Order {
     steps: List.filled_by(setups.size, at => {
